@@ -1,0 +1,16 @@
+# Notes
+
+## Open questions about the spec
+- **What is a "share of the estimated error"?** The triangles' errors add up in squares, so the share is taken of the squared estimate, as is usual (Dörfler marking).
+- **Is the tolerance absolute or relative?** It's taken as relative to the field's energy norm, so that it means the same in any units.
+- **What if two edges with different fixed values meet?** The true flow between them is infinite, and no mesh would meet any tolerance, so the problem is refused. An insulated gap, or an exchange condition on one of them, makes it solvable.
+- **How general are materials, sources and conditions?** Each is constant over its material or its named edge, and a material conducts equally in all directions.
+
+## Rules that must always hold
+1. No refined mesh has a vertex in the middle of a neighbor's edge.
+2. Split triangles and edges inherit their parent's material and boundary name.
+3. Each round marks the fewest triangles that together hold the requested share of the estimated error.
+4. Refining never takes the mesh past my budget, and I'm told that the tolerance was met only if it was.
+5. What flows in through the edges and the sources flows out again.
+6. The field keeps my fixed values, and approaches the true field as the estimate falls.
+7. A mesh or a problem that has no single answer is refused, with the reason.
