@@ -1,0 +1,33 @@
+expect mark([1.0, 6.0, 3.0], 0.5) == [1]
+expect mark([1.0, 6.0, 3.0], 0.6) == [1]
+expect mark([1.0, 6.0, 3.0], 0.600001) == [1, 2]
+
+test "nothing is marked when there's no error" {
+  expect mark([], 0.5).is_empty()
+  expect mark([0.0, 0.0], 1).is_empty()
+}
+
+test "a tie marks only as many as are needed, at any scale" {
+  errors = List.filled(10, each(5e-324, 0.1, 1.0, F64.max_value()))
+  expect mark(errors, 0.1) == [0]
+  expect mark(errors, 0.3) == [0, 1, 2]
+}
+
+test "the whole share is every triangle that has any error" {
+  expect mark([1e-300, 0.0, 1e300, 1.0], 1) == [2, 0, 3]
+}
+
+type Percent = Int where 1 <= it <= 100
+
+test "a search of all selections finds none that's smaller" (errors: [u8; 7], percent: Percent) {
+  needed = errors.sum(error => Int(error)) * percent
+  var fewest = errors.size
+  for bits in 0..1 << errors.size {
+    chosen = List.filled_by(errors.size, at => at).filter(at => (bits >> at) & 1 == 1)
+    if chosen.sum(at => Int(errors[at])) * 100 >= needed { fewest = min(fewest, chosen.size) }
+  }
+
+  marked = mark(errors.map(error => F64(error) / 64.0), Share.units(percent * 10_000))
+  expect marked.size == fewest
+  expect marked.sum(at => Int(errors[at])) * 100 >= needed
+}
