@@ -1,0 +1,108 @@
+// A mesh as callers give it and get it back, and the check that it describes a real plate.
+
+import ./geometry { Line, Point }
+
+part outline
+
+// Triangles and edges refer to points by their positions in `points`.
+pub data Mesh { points: List<Point>, triangles: List<Triangle>, edges: List<NamedEdge> }
+
+// The corners may be given in either direction.
+pub data Triangle { corners: [Int; 3], material: Text }
+
+// A side of a triangle, on the outline or inside the plate. Many edges may share a name.
+pub data NamedEdge { ends: [Int; 2], name: Text }
+
+// Each number is a position in the mesh's list of points, triangles or edges.
+pub type MeshError =
+  | no_triangles
+  | point_out_of_range(Int)
+  | unused_point(Int)
+  | repeated_point(Int)
+  | hanging_point(Int)
+  | pinched_point(Int)
+  | unknown_corner(Int)
+  | flat_triangle(Int)
+  | overlapping_triangle(Int)
+  | unknown_edge(Int)
+  | repeated_edge(Int)
+
+pub MeshError is Shown {
+  fn text(self) -> Text {
+    match self {
+      :no_triangles => "the mesh has no triangles"
+      :point_out_of_range(at) => "point {at} isn't a finite number within 1e150 of 0"
+      :unused_point(at) => "point {at} isn't a corner of any triangle"
+      :repeated_point(at) => "point {at} is in the same place as another"
+      :hanging_point(at) => "point {at} is in the middle of a triangle's side"
+      :pinched_point(at) => "the plate narrows to nothing at point {at}"
+      :unknown_corner(at) => "triangle {at} has a corner that isn't one of the points"
+      :flat_triangle(at) => "triangle {at} has no area"
+      :overlapping_triangle(at) => "triangle {at} overlaps another"
+      :unknown_edge(at) => "edge {at} isn't a side of any triangle"
+      :repeated_edge(at) => "edge {at} joins the same points as an earlier one"
+    }
+  }
+}
+
+// Two vertices, as a key that's the same from either end.
+pub data Edge { low: Int, high: Int }
+
+pub fn Edge.new(a: Int, b: Int) -> Edge { Edge { low: min(a, b), high: max(a, b) } }
+
+// Fails unless the triangles cover their plate once, and meet only along whole sides.
+pub fn check(mesh: Mesh) fails MeshError {
+  if mesh.triangles.is_empty() { fail :no_triangles }
+  for at, point in mesh.points {
+    is_in_range = point.is_finite() and point.max_abs_component() <= geometry.max_coordinate
+    if not is_in_range { fail :point_out_of_range(at) }
+  }
+
+  resolution = geometry.resolution(mesh.points)
+  check_corners(mesh, resolution)
+  sides = directed_sides(mesh)
+  check_outline(mesh.points, sides, resolution)
+
+  var named = Set<Edge>()
+  for at, edge in mesh.edges {
+    [a, b] = edge.ends
+    if not sides.has((a, b)) and not sides.has((b, a)) { fail :unknown_edge(at) }
+    if named.has(Edge(a, b)) { fail :repeated_edge(at) }
+    named.add(Edge(a, b))
+  }
+}
+
+fn check_corners(mesh: Mesh, resolution: F64) fails MeshError {
+  points = mesh.points
+  var is_used = List.filled(points.size, false)
+  for at, triangle in mesh.triangles {
+    for corner in triangle.corners {
+      if not 0 <= corner < points.size { fail :unknown_corner(at) }
+      is_used[corner] = true
+    }
+
+    [a, b, c] = triangle.corners
+    if geometry.is_flat(points[a], points[b], points[c], resolution) { fail :flat_triangle(at) }
+  }
+
+  // The field would have no value there.
+  if is_used.find(false) is some(at) { fail :unused_point(at) }
+}
+
+pub fn counterclockwise(points: [Point], corners: [Int; 3]) -> [Int; 3] {
+  [a, b, c] = corners
+  if geometry.signed_area(points[a], points[b], points[c]) > 0.0 { [a, b, c] } else { [a, c, b] }
+}
+
+// Maps each side, from one point to another, to the triangle on its left.
+fn directed_sides(mesh: Mesh) -> Map<(Int, Int), Int> fails MeshError {
+  var sides = Map<(Int, Int), Int>()
+  for at, triangle in mesh.triangles {
+    [a, b, c] = counterclockwise(mesh.points, triangle.corners)
+    for side in [(a, b), (b, c), (c, a)] {
+      if sides.put(side, at) is not none { fail :overlapping_triangle(at) }
+    }
+  }
+
+  sides
+}

@@ -1,0 +1,70 @@
+// Finds gaps and overlaps from the sides that have a triangle on one side only. The number of
+// triangles that cover a place is the number of times that this outline winds around it, so the
+// other sides needn't be compared.
+
+part of mesh
+
+// A side of the outline, with its triangle on the left.
+data Border { ends: [Int; 2], line: Line, triangle: Int }
+
+fn Border.min_x(self) -> F64 { min(@line.from.x, @line.to.x) }
+fn Border.max_x(self) -> F64 { max(@line.from.x, @line.to.x) }
+fn Border.middle(self) -> Point { geometry.midpoint(@line.from, @line.to) }
+fn Border.spans(self, point: Point) -> Bool { @min_x() <= point.x < @max_x() }
+fn Border.is_underside(self) -> Bool { @line.from.x < @line.to.x }
+
+fn check_outline(points: [Point], sides: Map<(Int, Int), Int>, resolution: F64) fails MeshError {
+  var borders = List<Border>()
+  for (from, to), triangle in sides {
+    if sides.has((to, from)) { continue }
+    line = Line { from: points[from], to: points[to] }
+    borders.push(Border { ends: [from, to], line, triangle })
+  }
+
+  // A sweep from left to right compares only the borders that share some x.
+  borders.sort_by(border => border.min_x())
+  var layers_above = List.filled(borders.size, 0)
+  for at, border in borders {
+    for later in at + 1..borders.size {
+      other = borders[later]
+      if other.min_x() > border.max_x() + resolution { break }
+      check_apart(border, other, points, resolution)
+      check_apart(other, border, points, resolution)
+      layers_above[at] += other.winding_around(border.middle())
+      layers_above[later] += border.winding_around(other.middle())
+    }
+  }
+
+  for at, border in borders {
+    if border.spans(border.middle()) and layers_above[at] != Int(border.is_underside()) {
+      fail :overlapping_triangle(border.triangle)
+    }
+  }
+
+  // Nothing flows through a single point, but finite elements would let it.
+  var starts = Set<Int>()
+  for border in borders {
+    if starts.has(border.ends[0]) { fail :pinched_point(border.ends[0]) }
+    starts.add(border.ends[0])
+  }
+}
+
+// Borders that touch without sharing a point would act as a crack that nobody can see.
+fn check_apart(border: Border, other: Border, points: [Point], resolution: F64) fails MeshError {
+  for end in other.ends {
+    if border.ends.has(end) or border.line.distance_to(points[end]) > resolution { continue }
+    twin = border.ends.first_where(own => (points[own] - points[end]).length() <= resolution)
+    fail if twin is some(own) { :repeated_point(max(own, end)) } else { :hanging_point(end) }
+  }
+
+  if border.line.crosses(other.line, resolution) {
+    fail :overlapping_triangle(max(border.triangle, other.triangle))
+  }
+}
+
+// Returns 1 if a ray straight up from the point leaves the plate here, and -1 if it enters it.
+fn Border.winding_around(self, point: Point) -> Int {
+  if not @spans(point) { return 0 }
+  is_on_left = @line.offset_of(point) > 0.0
+  if @is_underside() { -Int(not is_on_left) } else { Int(is_on_left) }
+}
