@@ -1,0 +1,183 @@
+// Newest-vertex bisection.
+//
+// A triangle is only ever cut from its apex to the middle of its base, and that new vertex is the
+// apex of both halves. So all the pieces of a coarse triangle have one of four shapes, and they
+// don't get thinner as they get smaller.
+
+part of triangulation
+
+// Bisects the marked cells, and those that would otherwise have a vertex in the middle of a side.
+pub fn Triangulation.refined(self, marked: [Int]) -> Triangulation {
+  claim @gains_midpoints(result.points, result.middles)
+
+  // Every marked triangle is split.
+  claim every at in marked { result.middles.has(@cells[at].base()) }
+
+  // Each triangle and each named edge is a piece of an old one, and has that one's origin.
+  claim every child in result.cells {
+    any parent in @cells { child.is_piece_of(parent, result.middles) }
+  }
+
+  claim every child in result.segments {
+    any parent in @segments { child.is_piece_of(parent, result.middles) }
+  }
+
+  (points, middles) = @halve_edges(marked)
+  cells = split_cells(@cells, middles, proof_only(@points.size))
+  segments = split_segments(@segments, middles)
+  cells_at = cells_by_corner(cells, points.size)
+  Triangulation { points, cells, segments, cells_at, middles }
+}
+
+// Puts a vertex on each marked cell's base. A cell can only be cut at its base, so one that gets a
+// vertex on another side needs one there too.
+fn Triangulation.halve_edges(self, marked: [Int]) -> (List<Point>, Map<Edge, Int>) {
+  claim @gains_midpoints(result.0, result.1)
+  claim every at in marked { result.1.has(@cells[at].base()) }
+  claim every cell in @cells {
+    if cell.has_halved_side(result.1) { result.1.has(cell.base()) }
+  }
+
+  var points = @points, middles = @middles, pending = marked.map(at => @cells[at].base())
+  while pending.pop() is some(edge) {
+    invariant @gains_midpoints(points, middles)
+    invariant every at in marked {
+      middles.has(@cells[at].base()) or pending.has(@cells[at].base())
+    }
+
+    invariant every cell in @cells {
+      if cell.has_halved_side(middles) { middles.has(cell.base()) or pending.has(cell.base()) }
+    }
+
+    if middles.has(edge) { continue }
+    middles[edge] = points.size
+    points.push(geometry.midpoint(@points[edge.low], @points[edge.high]))
+    pending.append(@bases_beside(edge))
+  }
+
+  (points, middles)
+}
+
+fn Triangulation.bases_beside(self, edge: Edge) -> List<Edge> {
+  claim every cell in @cells {
+    if cell.has_side(edge) { result.has(cell.base()) }
+  }
+
+  @cells_at[edge.low].filter(at => @cells[at].has_side(edge)).map(at => @cells[at].base())
+}
+
+// Cuts each cell into one to four pieces. Each side that this makes ends at a new vertex, which is
+// numbered from `first_new`, so none of those can be halved already.
+fn split_cells(cells: [Cell], middles: Map<Edge, Int>, first_new: ProofOnly<Int>) -> List<Cell> {
+  proved require every edge, _ in middles { edge.high < first_new }
+  proved require every cell in cells { cell.is_ready_to_split(middles, first_new) }
+  claim every child in result { not child.has_halved_side(middles) }
+  claim every child in result {
+    any parent in cells { child.is_piece_of(parent, middles) }
+  }
+
+  var pieces = List<Cell>()
+  for cell in cells {
+    invariant every child in pieces { not child.has_halved_side(middles) }
+    invariant every child in pieces {
+      any parent in cells { child.is_piece_of(parent, middles) }
+    }
+
+    if middles.get(cell.base()) is some(middle) {
+      [first, second] = cell.halves(middle)
+      add_half(edit pieces, first, middles)
+      add_half(edit pieces, second, middles)
+    } else {
+      pieces.push(cell)
+    }
+  }
+
+  pieces
+}
+
+fn add_half(edit pieces: List<Cell>, half: Cell, middles: Map<Edge, Int>) {
+  if middles.get(half.base()) is some(middle) {
+    pieces.extend(half.halves(middle))
+  } else {
+    pieces.push(half)
+  }
+}
+
+fn Cell.halves(self, middle: Int) -> [Cell; 2] {
+  [
+    Cell { apex: middle, left: @apex, right: @left, origin: @origin },
+    Cell { apex: middle, left: @right, right: @apex, origin: @origin },
+  ]
+}
+
+fn split_segments(segments: [Segment], middles: Map<Edge, Int>) -> List<Segment> {
+  claim every child in result {
+    any parent in segments { child.is_piece_of(parent, middles) }
+  }
+
+  var pieces = List<Segment>()
+  for segment in segments {
+    if middles.get(segment.edge) is some(middle) {
+      pieces.push(Segment { ..segment, edge: Edge(segment.edge.low, middle) })
+      pieces.push(Segment { ..segment, edge: Edge(middle, segment.edge.high) })
+    } else {
+      pieces.push(segment)
+    }
+  }
+
+  pieces
+}
+
+// Whether these are the old points and middles, with one new point in the middle of each new
+// entry's edge.
+spec fn Triangulation.gains_midpoints(self, points: [Point], middles: Map<Edge, Int>) -> Bool {
+  points.size >= @points.size
+    and identical(points[..@points.size], @points)
+    and (every edge, middle in @middles { middles.get(edge) == middle })
+    and (every vertex in @points.size..points.size {
+      any _, middle in middles { middle == vertex }
+    })
+    and every edge, middle in middles {
+      @middles.has(edge)
+        or (0 <= edge.low < @points.size
+          and 0 <= edge.high < @points.size <= middle < points.size
+          and identical(points[middle], geometry.midpoint(@points[edge.low], @points[edge.high])))
+    }
+}
+
+spec fn Cell.has_halved_side(self, middles: Map<Edge, Int>) -> Bool {
+  middles.has(Edge(@left, @right))
+    or middles.has(Edge(@apex, @left))
+    or middles.has(Edge(@right, @apex))
+}
+
+spec fn Cell.is_ready_to_split(self, middles: Map<Edge, Int>, first_new: Int) -> Bool {
+  (middles.has(@base()) or not @has_halved_side(middles)) and every edge, middle in middles {
+    if @has_side(edge) { middle >= first_new }
+  }
+}
+
+spec fn Cell.is_piece_of(self, parent: Cell, middles: Map<Edge, Int>) -> Bool {
+  @origin == parent.origin
+    and parent.touches(@apex, middles)
+    and parent.touches(@left, middles)
+    and parent.touches(@right, middles)
+}
+
+spec fn Cell.touches(self, vertex: Int, middles: Map<Edge, Int>) -> Bool {
+  is_on(vertex, Edge(@left, @right), middles)
+    or is_on(vertex, Edge(@apex, @left), middles)
+    or is_on(vertex, Edge(@right, @apex), middles)
+}
+
+spec fn Segment.is_piece_of(self, parent: Segment, middles: Map<Edge, Int>) -> Bool {
+  @origin == parent.origin
+    and is_on(@edge.low, parent.edge, middles)
+    and is_on(@edge.high, parent.edge, middles)
+}
+
+spec fn is_on(vertex: Int, edge: Edge, middles: Map<Edge, Int>) -> Bool {
+  vertex == edge.low
+    or vertex == edge.high
+    or (middles.get(edge) is some(middle) and middle == vertex)
+}

@@ -1,0 +1,111 @@
+// The mesh that each round works on. Its triangles and named edges point back to the coarse mesh
+// for their materials and names.
+
+import ./geometry { Point }
+import ./mesh { Edge, Mesh, NamedEdge, Triangle }
+
+part bisection
+
+// A piece of the coarse mesh's triangle number `origin`. Its corners run counterclockwise.
+pub data Cell { apex: Int, left: Int, right: Int, origin: Int }
+
+// A piece of the coarse mesh's named edge number `origin`.
+pub data Segment { edge: Edge, origin: Int }
+
+pub fn Cell.corners(self) -> [Int; 3] { [@apex, @left, @right] }
+
+pub fn Cell.has_side(self, edge: Edge) -> Bool {
+  edge == @base() or edge == Edge(@apex, @left) or edge == Edge(@right, @apex)
+}
+
+fn Cell.base(self) -> Edge { Edge(@left, @right) }
+
+pub type Triangulation {
+  pub readonly points: List<Point>,
+  pub readonly cells: List<Cell>,
+  pub readonly segments: List<Segment>,
+  // For each vertex, the positions of the cells that have it as a corner.
+  pub readonly cells_at: List<List<Int>>,
+  // The vertex in the middle of each edge that any round so far has halved.
+  middles: Map<Edge, Int>,
+}
+  // No triangle has a side with a vertex in its middle.
+  claim every cell in @cells { not cell.has_halved_side(@middles) }
+  claim every edge, _ in @middles { edge.high < @points.size }
+  claim @cells_at.size == @points.size and lists_every_corner(@cells_at, @cells)
+
+pub fn Triangulation.new(coarse: Mesh) -> Triangulation {
+  mesh.check(coarse)
+  cells = List.filled_by(coarse.triangles.size, origin => coarse_cell(coarse, origin))
+  segments = List.filled_by(coarse.edges.size, origin => {
+    [a, b] = coarse.edges[origin].ends
+    Segment { edge: Edge(a, b), origin }
+  })
+
+  cells_at = cells_by_corner(cells, coarse.points.size)
+  Triangulation { points: coarse.points, cells, segments, cells_at, middles: Map() }
+}
+
+// The longest side is the first base, as that gives the best shapes.
+fn coarse_cell(coarse: Mesh, origin: Size) -> Cell {
+  points = coarse.points
+  [a, b, c] = mesh.counterclockwise(points, coarse.triangles[origin].corners)
+  turns = [(a, b, c), (b, c, a), (c, a, b)]
+  (apex, left, right) = turns.max_by(((_, from, to)) => (points[to] - points[from]).length())
+    else panic("there are three turns")
+  Cell { apex, left, right, origin }
+}
+
+fn cells_by_corner(cells: [Cell], point_count: Size) -> List<List<Int>> {
+  claim result.size == point_count and lists_every_corner(result, cells)
+
+  var cells_at = List.filled(point_count, List<Int>())
+  for at, cell in cells {
+    invariant cells_at.size == point_count and lists_every_corner(cells_at, cells[..at])
+
+    cells_at[cell.apex].push(at)
+    cells_at[cell.left].push(at)
+    cells_at[cell.right].push(at)
+  }
+
+  cells_at
+}
+
+spec fn lists_every_corner(cells_at: [List<Int>], cells: [Cell]) -> Bool {
+  every at, cell in cells {
+    is_listed(cells_at, cell.apex, at)
+      and is_listed(cells_at, cell.left, at)
+      and is_listed(cells_at, cell.right, at)
+  }
+}
+
+spec fn is_listed(cells_at: [List<Int>], vertex: Int, at: Int) -> Bool {
+  0 <= vertex < cells_at.size and cells_at[vertex].has(at)
+}
+
+// Gives each piece the material or the name of its origin in `coarse`.
+pub fn Triangulation.to_mesh(self, coarse: Mesh) -> Mesh {
+  claim identical(result.points, @points)
+  claim result.triangles.size == @cells.size and every at, cell in @cells {
+    result.triangles[at].corners == cell.corners()
+      and result.triangles[at].material == coarse.triangles[cell.origin].material
+  }
+
+  claim result.edges.size == @segments.size and every at, segment in @segments {
+    result.edges[at].ends == [segment.edge.low, segment.edge.high]
+      and result.edges[at].name == coarse.edges[segment.origin].name
+  }
+
+  triangles = @cells.map(cell => {
+    Triangle { corners: cell.corners(), material: coarse.triangles[cell.origin].material }
+  })
+
+  edges = @segments.map(segment => {
+    NamedEdge {
+      ends: [segment.edge.low, segment.edge.high],
+      name: coarse.edges[segment.origin].name,
+    }
+  })
+
+  Mesh { points: @points, triangles, edges }
+}

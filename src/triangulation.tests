@@ -1,0 +1,54 @@
+import random
+
+import ./samples { expect_refinement, plain, tiles }
+
+test "splitting a triangle splits the neighbor across its longest side" {
+  refined = Triangulation(tiles(["ab"])).refined([0])
+  expect refined.points[6..] == [Point { x: 0.5, y: 0.5 }]
+  expect refined.cells.map(cell => cell.origin) == [0, 0, 1, 1, 2, 3]
+}
+
+test "marking nothing changes nothing" {
+  coarse = Triangulation(tiles(["ab"]))
+  expect coarse.refined([]) == coarse
+}
+
+test "a ring of triangles whose longest sides tie is split all the way round" {
+  rim: List<(F64, F64)> = [(5.0, 0.0), (3.0, 4.0), (0.0, 5.0), (-4.0, 3.0)]
+  places = [(0.0, 0.0)] + rim + rim.map(((x, y)) => (-x, -y))
+  coarse = plain(places, List.filled_by(8, at => [at + 1, (at + 1) % 8 + 1, 0]))
+  refined = Triangulation(coarse).refined([0])
+  expect refined.cells.size == 24
+  expect_refinement(coarse, refined.to_mesh(coarse))
+}
+
+test "any marks on a crooked plate give a sound refinement" (seed: u32) {
+  var rng = random.new(seed), coarse = tiles(["ab ", "cad"])
+  coarse.edges.push(NamedEdge { ends: [0, 2], name: "inside" })
+  for edit point in coarse.points { point += Point { x: rng.float(), y: rng.float() }.scale(0.3) }
+
+  var current = Triangulation(coarse)
+  for _ in 0..4 {
+    marked = List.filled_by(rng.between(1, 4), _ => rng.below(current.cells.size))
+    refined = current.refined(marked)
+    expect marked.all(at => not refined.cells.has(current.cells[at]))
+    expect_refinement(current.to_mesh(coarse), refined.to_mesh(coarse))
+    current = refined
+  }
+}
+
+test "triangles don't get thinner as they get smaller" {
+  var current = Triangulation(plain([(0.0, 0.0), (5.0, 0.0), (1.0, 2.0)], [[0, 1, 2]]))
+  var shapes = List<List<F64>>()
+  corner = each(0..3)
+  for _ in 0..30 {
+    current = current.refined(current.cells_at[corner])
+    for cell in current.cells {
+      [a, b, c] = cell.corners().map(at => current.points[at]) else panic("it has three corners")
+      sides = [b - a, c - b, a - c]
+      shapes.push_unique(sides.map(side => side.length_squared() / (b - a).cross(c - a)).sorted())
+    }
+  }
+
+  expect shapes.size <= 4
+}
