@@ -63,7 +63,7 @@ fn Triangulation.bases_beside(self, edge: Edge) -> List<Edge> {
     if cell.has_side(edge) { result.has(cell.base()) }
   }
 
-  @cells_at[edge.low].filter(at => @cells[at].has_side(edge)).map(at => @cells[at].base())
+  @cells_beside(edge).map(at => @cells[at].base())
 }
 
 // Cuts each cell into one to four pieces. Each side that this makes ends at a new vertex, which is

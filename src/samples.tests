@@ -2,6 +2,7 @@
 
 import ./geometry { Point }
 import ./mesh { Mesh, NamedEdge, Triangle }
+import ./problem { Condition, Material, Problem }
 
 // A mesh of the material "a", with no named edges.
 pub fn plain(places: [(F64, F64)], triangles: [[Int; 3]]) -> Mesh {
@@ -43,6 +44,33 @@ pub fn vertex_at(edit plate: Mesh, x: Int, y: Int) -> Int {
   point = Point { x: F64(x), y: F64(y) }
   plate.points.push_unique(point)
   plate.points.find(point) else panic("it was just added")
+}
+
+// A problem on a mesh of the materials "a" and "b".
+pub fn posed(
+  plate: Mesh,
+  conditions: List<(Text, Condition)>,
+  a: Material = Material { conductivity: 1.0 },
+  b: Material = Material { conductivity: 1.0 },
+) -> Problem {
+  Problem {
+    mesh: plate,
+    materials: Map.of_pairs([("a", a), ("b", b)]),
+    conditions: Map.of_pairs(conditions),
+  }
+}
+
+// A drawing of tiles, with a condition on each side of its frame.
+pub fn framed(
+  rows: [Str],
+  left: Condition = :insulated,
+  right: Condition = :insulated,
+  top: Condition = :insulated,
+  bottom: Condition = :insulated,
+  a: Material = Material { conductivity: 1.0 },
+  b: Material = Material { conductivity: 1.0 },
+) -> Problem {
+  posed(tiles(rows), [("left", left), ("right", right), ("top", top), ("bottom", bottom)], a, b)
 }
 
 // Checks the spec's rules for a refined mesh, by brute force and from the coordinates alone.

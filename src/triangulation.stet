@@ -83,6 +83,11 @@ spec fn is_listed(cells_at: [List<Int>], vertex: Int, at: Int) -> Bool {
   0 <= vertex < cells_at.size and cells_at[vertex].has(at)
 }
 
+// Returns the positions of the cells that have this side.
+pub fn Triangulation.cells_beside(self, edge: Edge) -> List<Int> {
+  @cells_at[edge.low].filter(at => @cells[at].has_side(edge))
+}
+
 // Gives each piece the material or the name of its origin in `coarse`.
 pub fn Triangulation.to_mesh(self, coarse: Mesh) -> Mesh {
   claim identical(result.points, @points)
