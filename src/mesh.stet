@@ -50,6 +50,8 @@ pub data Edge { low: Int, high: Int }
 
 pub fn Edge.new(a: Int, b: Int) -> Edge { Edge { low: min(a, b), high: max(a, b) } }
 
+pub fn Edge.ends(self) -> [Int; 2] { [@low, @high] }
+
 // Fails unless the triangles cover their plate once, and meet only along whole sides.
 pub fn check(mesh: Mesh) fails MeshError {
   if mesh.triangles.is_empty() { fail :no_triangles }

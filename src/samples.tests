@@ -1,8 +1,11 @@
 // Meshes and checks that several modules' tests use.
 
+import random
+
 import ./geometry { Point }
 import ./mesh { Mesh, NamedEdge, Triangle }
 import ./problem { Condition, Material, Problem }
+import ./triangulation { Triangulation }
 
 // A mesh of the material "a", with no named edges.
 pub fn plain(places: [(F64, F64)], triangles: [[Int; 3]]) -> Mesh {
@@ -71,6 +74,17 @@ pub fn framed(
   b: Material = Material { conductivity: 1.0 },
 ) -> Problem {
   posed(tiles(rows), [("left", left), ("right", right), ("top", top), ("bottom", bottom)], a, b)
+}
+
+// Refines a mesh unevenly, by marking a third of its triangles at random in each round.
+pub fn scattered(coarse: Mesh, rounds: Int, seed: Int = 0) -> Triangulation {
+  var rng = random.new(seed), current = Triangulation(coarse)
+  for _ in 0..rounds {
+    count = current.cells.size
+    current = current.refined(List.filled_by(count / 3 + 1, _ => rng.below(count)))
+  }
+
+  current
 }
 
 // Checks the spec's rules for a refined mesh, by brute force and from the coordinates alone.

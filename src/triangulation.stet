@@ -14,6 +14,11 @@ pub data Segment { edge: Edge, origin: Int }
 
 pub fn Cell.corners(self) -> [Int; 3] { [@apex, @left, @right] }
 
+// Each corner, followed by the ends of the side across from it.
+pub fn Cell.turns(self) -> [(Int, Int, Int); 3] {
+  [(@apex, @left, @right), (@left, @right, @apex), (@right, @apex, @left)]
+}
+
 pub fn Cell.has_side(self, edge: Edge) -> Bool {
   edge == @base() or edge == Edge(@apex, @left) or edge == Edge(@right, @apex)
 }
@@ -50,7 +55,7 @@ pub fn Triangulation.new(coarse: Mesh) -> Triangulation {
 fn coarse_cell(coarse: Mesh, origin: Size) -> Cell {
   points = coarse.points
   [a, b, c] = mesh.counterclockwise(points, coarse.triangles[origin].corners)
-  turns = [(a, b, c), (b, c, a), (c, a, b)]
+  turns = Cell { apex: a, left: b, right: c, origin }.turns()
   (apex, left, right) = turns.max_by(((_, from, to)) => (points[to] - points[from]).length())
     else panic("there are three turns")
   Cell { apex, left, right, origin }
@@ -83,6 +88,14 @@ spec fn is_listed(cells_at: [List<Int>], vertex: Int, at: Int) -> Bool {
   0 <= vertex < cells_at.size and cells_at[vertex].has(at)
 }
 
+pub fn Triangulation.area(self, cell: Cell) -> F64 {
+  geometry.signed_area(@points[cell.apex], @points[cell.left], @points[cell.right])
+}
+
+pub fn Triangulation.length(self, edge: Edge) -> F64 {
+  (@points[edge.high] - @points[edge.low]).length()
+}
+
 // Returns the positions of the cells that have this side.
 pub fn Triangulation.cells_beside(self, edge: Edge) -> List<Int> {
   @cells_at[edge.low].filter(at => @cells[at].has_side(edge))
@@ -106,10 +119,7 @@ pub fn Triangulation.to_mesh(self, coarse: Mesh) -> Mesh {
   })
 
   edges = @segments.map(segment => {
-    NamedEdge {
-      ends: [segment.edge.low, segment.edge.high],
-      name: coarse.edges[segment.origin].name,
-    }
+    NamedEdge { ends: segment.edge.ends(), name: coarse.edges[segment.origin].name }
   })
 
   Mesh { points: @points, triangles, edges }

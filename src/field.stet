@@ -1,0 +1,155 @@
+// Solves a problem on one mesh, by linear finite elements.
+
+import arrays
+import vectors { Vec2 }
+
+import ./network { Link, Node }
+import ./problem { Condition, Physics }
+import ./triangulation { Cell, Triangulation }
+
+// The problem's numbers are too large, too small or too far apart for an F64.
+pub data OutOfRange {}
+
+pub OutOfRange is Shown {
+  fn text(self) -> Text {
+    "the problem's numbers are too extreme to solve with 64-bit floats"
+  }
+}
+
+// A value at each vertex, as the sum of two parts. In a very good conductor, the differences that
+// carry the flow can be smaller than one float's last bit.
+pub type Field { rough: List<F64>, fine: List<F64> }
+
+pub fn Field.values(self) -> List<F64> { List.filled_by(@rough.size, at => @rough[at] + @fine[at]) }
+
+pub fn Field.above(self, vertex: Int, level: F64) -> F64 {
+  (@rough[vertex] - level) + @fine[vertex]
+}
+
+fn Field.rise(self, from: Int, to: Int) -> F64 {
+  (@rough[to] - @rough[from]) + (@fine[to] - @fine[from])
+}
+
+pub fn solve(mesh: Triangulation, physics: Physics) -> Field fails OutOfRange {
+  size = mesh.points.size
+  var field = Field { rough: List.filled(size, 0.0), fine: List.filled(size, 0.0) }
+
+  // Starting from its base level, a part that nothing flows through comes out exactly uniform.
+  for cell in mesh.cells {
+    for corner in cell.corners() { field.rough[corner] = physics.base_levels[cell.origin] }
+  }
+
+  var is_fixed = List.filled(size, false)
+  for segment in mesh.segments {
+    :fixed(value) = physics.conditions[segment.origin] else continue
+    for end in segment.edge.ends() { (field.rough[end], is_fixed[end]) = (value, true) }
+  }
+
+  factors = network.factor(assemble(mesh, physics, is_fixed)) else fail OutOfRange {}
+  for at, change in factors.solve(field.surpluses(mesh, physics)) {
+    if not is_fixed[at] { field.rough[at] += change }
+  }
+
+  // What's still out of balance is what rounding took from the rough values.
+  for at, change in factors.solve(field.surpluses(mesh, physics)) {
+    if not is_fixed[at] { field.fine[at] = change }
+  }
+
+  if not field.values().all(value => value.is_finite()) { fail OutOfRange {} }
+  field
+}
+
+// One entry of the stiffness matrix, negated. It's negative across from an obtuse angle.
+data Coupling { from: Int, to: Int, conductance: F64 }
+
+fn couplings(mesh: Triangulation, physics: Physics, cell: Cell) -> [Coupling; 3] {
+  area = mesh.area(cell)
+  arrays.map(cell.turns(), ((corner, from, to)) => {
+    spread = (mesh.points[from] - mesh.points[corner]).dot(mesh.points[to] - mesh.points[corner])
+    conductance = physics.materials[cell.origin].conductivity * (spread / (4.0 * area))
+    Coupling { from, to, conductance }
+  })
+}
+
+// Builds the network that turns each vertex's surplus into the change that would balance it. A
+// fixed vertex can't change, so it's cut off, and a link to it becomes a leak.
+fn assemble(mesh: Triangulation, physics: Physics, is_fixed: [Bool]) -> List<Node> {
+  var nodes = mesh.points.map(place => Node { place })
+  for cell in mesh.cells {
+    for coupling in couplings(mesh, physics, cell) { connect(edit nodes, coupling, is_fixed) }
+  }
+
+  for segment in mesh.segments {
+    :exchange(coefficient, _) = physics.conditions[segment.origin] else continue
+    whole = coefficient * mesh.length(segment.edge)
+    [from, to] = segment.edge.ends()
+    for end in [from, to] { nodes[end].leak += whole / 2.0 }
+    connect(edit nodes, Coupling { from, to, conductance: -whole / 6.0 }, is_fixed)
+  }
+
+  for at in 0..nodes.size {
+    if is_fixed[at] { nodes[at] = Node { place: mesh.points[at], leak: 1.0 } }
+  }
+
+  nodes
+}
+
+fn connect(edit nodes: [Node], coupling: Coupling, is_fixed: [Bool]) {
+  for (from, to) in [(coupling.from, coupling.to), (coupling.to, coupling.from)] {
+    edit node = nodes[from]
+    if is_fixed[to] {
+      node.leak += coupling.conductance
+    } else if edit node.links.first_where(link => link.to == to) is some(link) {
+      link.conductance += coupling.conductance
+    } else {
+      node.links.push(Link { to, conductance: coupling.conductance })
+    }
+  }
+}
+
+// Returns how much more flows into each vertex than out of it. In a solved field that's 0, except
+// where a fixed edge takes it away.
+pub fn Field.surpluses(self, mesh: Triangulation, physics: Physics) -> List<F64> {
+  var surpluses = List.filled(mesh.points.size, 0.0)
+  for cell in mesh.cells {
+    produced = physics.materials[cell.origin].source * mesh.area(cell)
+    for corner in cell.corners() { surpluses[corner] += produced / 3.0 }
+    for coupling in couplings(mesh, physics, cell) {
+      backflow = coupling.conductance * @rise(coupling.from, coupling.to)
+      surpluses[coupling.from] += backflow
+      surpluses[coupling.to] -= backflow
+    }
+  }
+
+  for segment in mesh.segments {
+    (edge, condition) = (segment.edge, physics.conditions[segment.origin])
+    at_low = @given_inflow(condition, edge.low) else continue
+    at_high = @given_inflow(condition, edge.high) else continue
+    surpluses[edge.low] += mesh.length(edge) * (2.0 * at_low + at_high) / 6.0
+    surpluses[edge.high] += mesh.length(edge) * (at_low + 2.0 * at_high) / 6.0
+  }
+
+  surpluses
+}
+
+// Returns what a condition lets in at a vertex, for each unit of length. A fixed edge doesn't say.
+pub fn Field.given_inflow(self, condition: Condition, vertex: Int) -> F64? {
+  match condition {
+    :fixed(_) => none
+    :inflow(amount) => amount
+    :exchange(coefficient, ambient) => -coefficient * @above(vertex, ambient)
+    :insulated => 0.0
+  }
+}
+
+// Returns the flow in each cell for each unit of width, which is -conductivity * gradient.
+pub fn Field.fluxes(self, mesh: Triangulation, physics: Physics) -> List<Vec2<F64>> {
+  mesh.cells.map(cell => {
+    to_left = mesh.points[cell.left] - mesh.points[cell.apex]
+    to_right = mesh.points[cell.right] - mesh.points[cell.apex]
+    contour =
+      to_right.scale(@rise(cell.apex, cell.left)) - to_left.scale(@rise(cell.apex, cell.right))
+    downhill = contour.perpendicular().scale(0.5 / mesh.area(cell))
+    downhill.scale(physics.materials[cell.origin].conductivity)
+  })
+}
