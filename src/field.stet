@@ -3,6 +3,7 @@
 import arrays
 import vectors { Vec2 }
 
+import ./mesh { Edge }
 import ./network { Link, Node }
 import ./problem { Condition, Physics }
 import ./triangulation { Cell, Triangulation }
@@ -22,9 +23,7 @@ pub type Field { rough: List<F64>, fine: List<F64> }
 
 pub fn Field.values(self) -> List<F64> { List.filled_by(@rough.size, at => @rough[at] + @fine[at]) }
 
-pub fn Field.above(self, vertex: Int, level: F64) -> F64 {
-  (@rough[vertex] - level) + @fine[vertex]
-}
+fn Field.below(self, vertex: Int, level: F64) -> F64 { (level - @rough[vertex]) - @fine[vertex] }
 
 fn Field.rise(self, from: Int, to: Int) -> F64 {
   (@rough[to] - @rough[from]) + (@fine[to] - @fine[from])
@@ -122,9 +121,8 @@ pub fn Field.surpluses(self, mesh: Triangulation, physics: Physics) -> List<F64>
   }
 
   for segment in mesh.segments {
-    (edge, condition) = (segment.edge, physics.conditions[segment.origin])
-    at_low = @given_inflow(condition, edge.low) else continue
-    at_high = @given_inflow(condition, edge.high) else continue
+    edge = segment.edge
+    (at_low, at_high) = @given_inflows(physics.conditions[segment.origin], edge) else continue
     surpluses[edge.low] += mesh.length(edge) * (2.0 * at_low + at_high) / 6.0
     surpluses[edge.high] += mesh.length(edge) * (at_low + 2.0 * at_high) / 6.0
   }
@@ -132,13 +130,16 @@ pub fn Field.surpluses(self, mesh: Triangulation, physics: Physics) -> List<F64>
   surpluses
 }
 
-// Returns what a condition lets in at a vertex, for each unit of length. A fixed edge doesn't say.
-pub fn Field.given_inflow(self, condition: Condition, vertex: Int) -> F64? {
+// Returns what a condition lets in at each end of an edge, for each unit of length. A fixed value
+// doesn't say.
+pub fn Field.given_inflows(self, condition: Condition, edge: Edge) -> (F64, F64)? {
   match condition {
     :fixed(_) => none
-    :inflow(amount) => amount
-    :exchange(coefficient, ambient) => -coefficient * @above(vertex, ambient)
-    :insulated => 0.0
+    :inflow(amount) => (amount, amount)
+    :exchange(coefficient, ambient) => {
+      (coefficient * @below(edge.low, ambient), coefficient * @below(edge.high, ambient))
+    }
+    :insulated => (0.0, 0.0)
   }
 }
 

@@ -76,6 +76,29 @@ pub fn framed(
   posed(tiles(rows), [("left", left), ("right", right), ("top", top), ("bottom", bottom)], a, b)
 }
 
+// A crooked plate with two materials, sources, every kind of condition and an edge inside it.
+pub fn random_problem(seed: Int) -> Problem {
+  var rng = random.new(seed)
+  level = rng.normal()
+  var problem = framed(
+    ["ab ", "bab"],
+    left: :fixed(level),
+    right: :inflow(rng.normal()),
+    top: :exchange(coefficient: (3.0 * rng.normal()).exp(), ambient: rng.normal()),
+    bottom: if rng.chance(0.5) { :fixed(level) } else { :insulated },
+    a: Material { conductivity: (3.0 * rng.normal()).exp(), source: rng.normal() },
+    b: Material { conductivity: (3.0 * rng.normal()).exp(), source: rng.normal() },
+  )
+
+  problem.mesh.edges.push(NamedEdge { ends: [0, 2], name: "wire" })
+  problem.conditions["wire"] = if rng.chance(0.5) { :fixed(level) } else { :inflow(rng.normal()) }
+  for edit point in problem.mesh.points {
+    point += Point { x: rng.float(), y: rng.float() }.scale(0.3)
+  }
+
+  problem
+}
+
 // Refines a mesh unevenly, by marking a third of its triangles at random in each round.
 pub fn scattered(coarse: Mesh, rounds: Int, seed: Int = 0) -> Triangulation {
   var rng = random.new(seed), current = Triangulation(coarse)

@@ -96,6 +96,13 @@ pub fn Triangulation.length(self, edge: Edge) -> F64 {
   (@points[edge.high] - @points[edge.low]).length()
 }
 
+// Returns the unit vector that points into a cell from one of its sides.
+pub fn Triangulation.inward(self, cell: Cell, side: Edge) -> Point {
+  (_, from, to) = cell.turns().first_where(((_, a, b)) => Edge(a, b) == side)
+    else panic("that isn't one of the cell's sides")
+  (@points[to] - @points[from]).perpendicular().scale(1.0 / @length(side))
+}
+
 // Returns the positions of the cells that have this side.
 pub fn Triangulation.cells_beside(self, edge: Edge) -> List<Int> {
   @cells_at[edge.low].filter(at => @cells[at].has_side(edge))
