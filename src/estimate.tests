@@ -1,0 +1,54 @@
+import ./problem { Material, Problem }
+import ./samples { framed, scattered }
+
+fn estimate_of(problem: Problem, rounds: Int) -> Estimate {
+  physics = Physics(problem, Triangulation(problem.mesh))
+  refined = scattered(problem.mesh, rounds)
+  Estimate(refined, physics, field.solve(refined, physics))
+}
+
+test "an exact field has no error, though its gradient jumps between materials" {
+  left = each(Condition.fixed(1.0), Condition.inflow(1.0), Condition.exchange(2.0, 1.0))
+  wall = framed(["ab"], left: left, right: :fixed(0.0), b: Material { conductivity: 50.0 })
+  expect estimate_of(wall, 3).relative_error < 1e-14
+}
+
+expect estimate_of(framed(["a"], left: :fixed(0.7)), 3).relative_error == 0.0
+
+// Every vertex is fixed at 0, so the inflow of 6 along the top is all jump.
+test "an inflow that the field doesn't carry counts against the triangle beside it" {
+  found = estimate_of(framed(["a"], left: :fixed(0.0), right: :fixed(0.0), top: :inflow(6.0)), 0)
+  expect found.squared_errors == [0.0, 6.0]
+  expect found.relative_error == 1.0
+}
+
+test "a source counts even where there's no jump" {
+  heater = Material { conductivity: 2.0, source: 12.0 }
+  found = estimate_of(framed(["a"], left: :fixed(0.0), right: :fixed(0.0), a: heater), 0)
+  expect found.squared_errors.all(squared => squared.is_near(3.0, 1e-12))
+}
+
+// The slab's true flux is source * (x - 1, 0). The middles of a triangle's sides integrate the
+// squared difference exactly.
+test "the estimate is between the true error and twice that" {
+  heater = Material { conductivity: each(1e-9, 40.0), source: 3.0 }
+  slab = framed(["aa"], left: :fixed(0.0), right: :fixed(0.0), a: heater)
+  physics = Physics(slab, Triangulation(slab.mesh))
+  refined = scattered(slab.mesh, each(0, 4, 8))
+  solved = field.solve(refined, physics)
+  var squared_error = 0.0
+  for at, flux in solved.fluxes(refined, physics) {
+    for (_, from, to) in refined.cells[at].turns() {
+      x = (refined.points[from].x + refined.points[to].x) / 2.0
+      miss = (flux.x - 3.0 * (x - 1.0)).hypot(flux.y)
+      squared_error += miss * miss / heater.conductivity * refined.area(refined.cells[at]) / 3.0
+    }
+  }
+
+  expect 1.0 <= Estimate(refined, physics, solved).error / squared_error.sqrt() <= 2.0
+}
+
+test "errors whose squares don't fit a float are refused" {
+  extreme = framed(["a"], left: :fixed(0.0), top: :inflow(each(1e-200, 1e200)))
+  expect estimate_of(extreme, 2) fails OutOfRange {}
+}
