@@ -96,6 +96,18 @@ pub fn Triangulation.length(self, edge: Edge) -> F64 {
   (@points[edge.high] - @points[edge.low]).length()
 }
 
+pub fn Triangulation.has_flat_cell(self) -> Bool {
+  resolution = geometry.resolution(@points)
+  @cells.any(
+    cell => geometry.is_flat(
+      @points[cell.apex],
+      @points[cell.left],
+      @points[cell.right],
+      resolution,
+    )
+  )
+}
+
 // Returns the unit vector that points into a cell from one of its sides.
 pub fn Triangulation.inward(self, cell: Cell, side: Edge) -> Point {
   (_, from, to) = cell.turns().first_where(((_, a, b)) => Edge(a, b) == side)

@@ -1,0 +1,99 @@
+import math
+
+import ./src/samples { expect_refinement, framed, random_problem }
+
+// Three squares in an L, with the flow going round the bend.
+fn elbow() -> Problem { framed(["a ", "aa"], right: :fixed(0.0), top: :fixed(1.0)) }
+
+test "a field that the coarse mesh gets right isn't refined" {
+  wall = framed(["ab"], left: :fixed(8.0), right: :fixed(0.0), b: Material { conductivity: 3.0 })
+  solution = solve(wall)
+  expect solution.stop == :tolerance_met and solution.history.size == 1
+  expect solution.mesh.points == wall.mesh.points
+  expect solution.values == [8.0, 2.0, 2.0, 8.0, 0.0, 0.0]
+  expect solution.fluxes.all(flux => flux.x.is_near(6.0, 1e-12))
+  expect solution.inflows["left"].is_near(6.0, 1e-12) and solution.inflows["top"] == 0.0
+}
+
+test "it stops at the first round that meets the tolerance" {
+  solution = solve(elbow(), Options { tolerance: 0.1 })
+  expect solution.stop == :tolerance_met
+  expect solution.history.find_where(round => round.relative_error <= 0.1)
+    == solution.history.size - 1
+}
+
+test "a budget of triangles is used to the last one, and not beyond" {
+  full = solve(elbow(), Options { max_rounds: 6 })
+  expect full.stop == :round_budget and full.history.size == 6
+
+  exact = solve(elbow(), Options { max_triangles: full.mesh.triangles.size })
+  expect exact == Solution { ..full, stop: :triangle_budget }
+
+  short = solve(elbow(), Options { max_triangles: full.mesh.triangles.size - 1 })
+  expect short.stop == :triangle_budget and short.history.size == 5
+}
+
+test "a coarse mesh that's over the budget is solved as it is" {
+  solution = solve(elbow(), Options { max_triangles: 1 })
+  expect solution.stop == :triangle_budget and solution.mesh.triangles.size == 6
+}
+
+test "refining stops while the coordinates still tell the corners apart" {
+  var distant = elbow()
+  for edit point in distant.mesh.points { point.x += 1e12 }
+  solution = solve(distant)
+  expect solution.stop == :precision_limit
+  expect meshes.check(solution.mesh) succeeds
+}
+
+test "each round splits the fewest triangles that hold the share" {
+  (share, fraction) = each((Share.units(200_000), 0.2), (Share.units(700_000), 0.7))
+  rounds = each(1..5)
+  problem = random_problem(1)
+  before = solve(problem, Options { share, max_rounds: rounds })
+  after = solve(problem, Options { share, max_rounds: rounds + 1 })
+
+  errors = before.squared_errors.sorted_by(error => -error)
+  count = after.history[rounds - 1].marked_count
+  expect math.sum(errors[..count - 1]) < fraction * math.sum(errors) <= math.sum(errors[..count])
+  for at, triangle in before.mesh.triangles {
+    if before.squared_errors[at] >= errors[count - 1] {
+      expect not after.mesh.triangles.has(triangle)
+    }
+  }
+}
+
+test "a solution's mesh refines the given one, and keeps its fixed values" (seed: u32) {
+  problem = random_problem(seed)
+  solution = solve(problem, Options { max_triangles: 50 })
+  expect_refinement(problem.mesh, solution.mesh)
+  for edge in solution.mesh.edges {
+    :fixed(value) = problem.conditions[edge.name] else continue
+    expect edge.ends.all(end => solution.values[end] == value)
+  }
+}
+
+test "a refined mesh can be given back as a problem's mesh" {
+  first = solve(elbow(), Options { tolerance: 0.1 })
+  again = solve(Problem { ..elbow(), mesh: first.mesh }, Options { tolerance: 0.1 })
+  expect again.history.size == 1
+  expect again.inflows["top"].is_near(first.inflows["top"], 1e-12)
+}
+
+test "any number anywhere gives a finite answer or a refusal" (seed: u8, place: u8, number: F64) {
+  var problem = random_problem(seed)
+  match place % 8 {
+    0 => problem.materials["a"].conductivity = number
+    1 => problem.materials["b"].source = number
+    2 => problem.conditions["right"] = :fixed(number)
+    3 => problem.conditions["right"] = :inflow(number)
+    4 => problem.conditions["top"] = :exchange(coefficient: number, ambient: 1.0)
+    5 => problem.conditions["top"] = :exchange(coefficient: 1.0, ambient: number)
+    6 => problem.mesh.points[3].y = number
+    else => for edit point in problem.mesh.points { point = point.scale(number) }
+  }
+
+  solution = solve(problem, Options { max_rounds: 3 }) catch _ { return }
+  numbers = solution.values + solution.squared_errors + solution.inflows.values()
+  expect numbers.all(found => found.is_finite())
+}
