@@ -4,6 +4,8 @@
 
 pub module
 
+import arrays
+import math
 import vectors { Vec2 }
 
 import ./src/estimate { Estimate }
@@ -74,6 +76,23 @@ pub data Solution {
   inflows: Map<Text, F64>,
   history: List<Round>,
   stop: Stop,
+}
+
+// Returns the field at any point of the plate, or none outside it. Each call searches the whole
+// mesh, so to draw the field, go through the triangles instead.
+pub fn Solution.value_at(self, point: Point) -> F64? {
+  resolution = geometry.resolution(@mesh.points)
+  for triangle in @mesh.triangles {
+    corners = arrays.map(triangle.corners, corner => @mesh.points[corner])
+    weights = geometry.corner_weights(corners, point, resolution) else continue
+    return math.sum_of_pairs(
+      weights,
+      triangle.corners,
+      (weight, corner) => weight * @values[corner],
+    )
+  }
+
+  none
 }
 
 // Solves the problem on its own mesh, and then on finer ones until `options` says to stop.

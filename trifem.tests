@@ -97,3 +97,15 @@ test "any number anywhere gives a finite answer or a refusal" (seed: u8, place: 
   numbers = solution.values + solution.squared_errors + solution.inflows.values()
   expect numbers.all(found => found.is_finite())
 }
+
+test "the field can be read anywhere on the plate, up to its very edge" {
+  solution = solve(framed(["aa"], left: :fixed(0.0), right: :fixed(6.0)))
+  point = Point { x: each(0.0, 0.3, 1.0, 2.0000000000000004), y: each(-1e-17, 0.3, 1.0) }
+  expect solution.value_at(point) is some(value) and value.is_near(3.0 * point.x, 1e-12)
+}
+
+test "there's no field off the plate" {
+  solution = solve(elbow(), Options { max_rounds: 2 })
+  expect solution.value_at(Point { x: each(1.5, -1e-9, 1e308, F64.infinity(), F64.nan()), y: 1.5 })
+    is none
+}

@@ -1,5 +1,6 @@
 // Points, lines and triangles in the plane.
 
+import arrays
 import vectors { Vec2 }
 
 pub type Point = Vec2<F64>
@@ -47,4 +48,14 @@ pub fn Line.crosses(self, other: Line, resolution: F64) -> Bool {
 fn Line.separates(self, other: Line, resolution: F64) -> Bool {
   (first, second) = (@offset_of(other.from), @offset_of(other.to))
   min(first, second) < -resolution and max(first, second) > resolution
+}
+
+// Returns the weights that make a point from a counterclockwise triangle's corners, or none if it's
+// more than `resolution` outside.
+pub fn corner_weights(corners: [Point; 3], point: Point, resolution: F64) -> [F64; 3]? {
+  [a, b, c] = corners
+  sides = [Line { from: b, to: c }, Line { from: c, to: a }, Line { from: a, to: b }]
+  weights = arrays.map(sides, side => signed_area(side.from, side.to, point) / signed_area(a, b, c))
+  is_inside = weights.all(weight => weight >= 0.0)
+  if is_inside or sides.any(side => side.distance_to(point) <= resolution) { weights } else { none }
 }
