@@ -13,7 +13,7 @@ import ./triangulation { Triangulation }
 
 // Theory gives the estimate only up to a constant. These bring it a little above the true error on
 // well-shaped triangles.
-const jump_weight = 1.0 / 6.0
+const jump_weight = 1.0 / 4.0
 const source_weight = 1.0 / 24.0
 
 // Below this, squares that matter may have underflowed to 0, and would pass for an exact answer.

@@ -18,7 +18,7 @@ expect estimate_of(framed(["a"], left: :fixed(0.7)), 3).relative_error == 0.0
 // Every vertex is fixed at 0, so the inflow of 6 along the top is all jump.
 test "an inflow that the field doesn't carry counts against the triangle beside it" {
   found = estimate_of(framed(["a"], left: :fixed(0.0), right: :fixed(0.0), top: :inflow(6.0)), 0)
-  expect found.squared_errors == [0.0, 6.0]
+  expect found.squared_errors == [0.0, 9.0]
   expect found.relative_error == 1.0
 }
 

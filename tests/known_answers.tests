@@ -1,0 +1,68 @@
+// Compares the package with answers that are known from outside it.
+
+import trifem { Material, Options, Point, Solution }
+
+import ../src/samples { framed }
+
+const options = Options { tolerance: 0.0, max_triangles: 6000 }
+
+fn value_at(solution: Solution, x: F64, y: F64) -> F64 {
+  solution.value_at(Point { x, y }) else panic("that point is on the plate")
+}
+
+// A conformal map gives this conductance. With a drop of 1, what a solution has above it is exactly
+// its squared error.
+const elbow_conductance = 0.390850
+
+test "an elbow's error falls at the best rate, despite its sharp corner" {
+  elbow = framed(["a ", "aa"], right: :fixed(0.0), top: :fixed(1.0))
+  solution = trifem.solve(elbow, Options { ..options, max_triangles: each(10, 100, 500, 3000) })
+  true_error = (solution.inflows["top"] - elbow_conductance).sqrt()
+  last = solution.history[solution.history.size - 1]
+
+  // If every triangle were split, the error would only fall with the cube root of their number.
+  expect true_error * F64(last.triangle_count).sqrt() < 0.75
+  expect true_error <= last.error <= 2.0 * true_error
+}
+
+test "a heated square's middle matches its Fourier series" {
+  cold = trifem.Condition.fixed(0.0)
+  square = framed(["a"], cold, cold, cold, cold, Material { conductivity: 1.0, source: 1.0 })
+  solution = trifem.solve(square, options)
+  expect value_at(solution, 0.5, 0.5).is_near(0.0736713, 2e-4)
+  expect solution.inflows.all((_, flow) => flow.is_near(-0.25, 1e-3))
+}
+
+test "a plate with convection matches the NAFEMS T4 benchmark" {
+  air = trifem.Condition.exchange(coefficient: 750.0, ambient: 0.0)
+  var plate =
+    framed(["a"], right: air, top: air, bottom: :fixed(100.0), a: Material { conductivity: 52.0 })
+  for edit point in plate.mesh.points { point.x *= 0.6 }
+  expect value_at(trifem.solve(plate, options), 0.6, 0.2).is_near(18.25, 0.05)
+}
+
+test "a checkerboard conducts as the geometric mean of its materials" {
+  board =
+    framed(["ab", "ba"], left: :fixed(1.0), right: :fixed(0.0), b: Material { conductivity: 9.0 })
+  expect trifem.solve(board, options).inflows["left"].is_near(3.0, 0.01)
+}
+
+test "a very strong exchange acts as a fixed value" {
+  bath = trifem.Condition.exchange(coefficient: 1e20, ambient: 1.0)
+  solution = trifem.solve(framed(["a ", "aa"], right: :fixed(0.0), top: bath), options)
+  expect solution.inflows["top"].is_near(elbow_conductance, 1e-3)
+}
+
+// Powers of two scale floats exactly, so even the ties fall the same way.
+test "other units give the same refinement" {
+  elbow = framed(["a ", "aa"], right: :fixed(0.0), top: :fixed(1.0))
+  var rescaled = copy elbow
+  rescaled.materials["a"].conductivity = 1.0 / 65_536.0
+  rescaled.conditions["top"] = :fixed(1024.0)
+  for edit point in rescaled.mesh.points { point = point.scale(1.0 / 4096.0) }
+
+  (first, second) = (trifem.solve(elbow, options), trifem.solve(rescaled, options))
+  expect first.mesh.triangles == second.mesh.triangles
+  expect first.history.last()?.relative_error == second.history.last()?.relative_error
+  expect first.inflows["top"] == 64.0 * second.inflows["top"]
+}
