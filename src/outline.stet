@@ -4,6 +4,10 @@
 
 part of mesh
 
+// A straight run of borders that's square to the sweep would all be compared with each other. So
+// the plate is first turned by an angle that no drawing favors, which is 1 radian.
+const odd_turn = Point { x: 0.5403023058681398, y: 0.8414709848078965 }
+
 // A side of the outline, with its triangle on the left.
 data Border { ends: [Int; 2], line: Line, triangle: Int }
 
@@ -13,7 +17,8 @@ fn Border.middle(self) -> Point { geometry.midpoint(@line.from, @line.to) }
 fn Border.spans(self, point: Point) -> Bool { @min_x() <= point.x < @max_x() }
 fn Border.is_underside(self) -> Bool { @line.from.x < @line.to.x }
 
-fn check_outline(points: [Point], sides: Map<(Int, Int), Int>, resolution: F64) fails MeshError {
+fn check_outline(drawn: [Point], sides: Map<(Int, Int), Int>, resolution: F64) fails MeshError {
+  points = drawn.map(point => point.rotate(odd_turn))
   var borders = List<Border>()
   for (from, to), triangle in sides {
     if sides.has((to, from)) { continue }
