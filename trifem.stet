@@ -4,7 +4,6 @@
 
 pub module
 
-import arrays
 import math
 import vectors { Vec2 }
 
@@ -83,13 +82,10 @@ pub data Solution {
 pub fn Solution.value_at(self, point: Point) -> F64? {
   resolution = geometry.resolution(@mesh.points)
   for triangle in @mesh.triangles {
-    corners = arrays.map(triangle.corners, corner => @mesh.points[corner])
+    [a, b, c] = triangle.corners
+    corners = [@mesh.points[a], @mesh.points[b], @mesh.points[c]]
     weights = geometry.corner_weights(corners, point, resolution) else continue
-    return math.sum_of_pairs(
-      weights,
-      triangle.corners,
-      (weight, corner) => weight * @values[corner],
-    )
+    return math.dot(weights, [@values[a], @values[b], @values[c]])
   }
 
   none

@@ -1,6 +1,5 @@
 // Solves a problem on one mesh, by linear finite elements.
 
-import arrays
 import vectors { Vec2 }
 
 import ./mesh { Edge }
@@ -61,13 +60,17 @@ pub fn solve(mesh: Triangulation, physics: Physics) -> Field fails OutOfRange {
 // One entry of the stiffness matrix, negated. It's negative across from an obtuse angle.
 data Coupling { from: Int, to: Int, conductance: F64 }
 
-fn couplings(mesh: Triangulation, physics: Physics, cell: Cell) -> [Coupling; 3] {
-  area = mesh.area(cell)
-  arrays.map(cell.turns(), ((corner, from, to)) => {
-    spread = (mesh.points[from] - mesh.points[corner]).dot(mesh.points[to] - mesh.points[corner])
-    conductance = physics.materials[cell.origin].conductivity * (spread / (4.0 * area))
-    Coupling { from, to, conductance }
-  })
+// Returns what a cell conducts along the side across from one of its corners.
+fn coupling_of(
+  mesh: Triangulation,
+  physics: Physics,
+  cell: Cell,
+  turn: (Int, Int, Int),
+) -> Coupling {
+  (corner, from, to) = turn
+  spread = (mesh.points[from] - mesh.points[corner]).dot(mesh.points[to] - mesh.points[corner])
+  conductance = physics.materials[cell.origin].conductivity * (spread / (4.0 * mesh.area(cell)))
+  Coupling { from, to, conductance }
 }
 
 // Builds the network that turns each vertex's surplus into the change that would balance it. A
@@ -75,7 +78,9 @@ fn couplings(mesh: Triangulation, physics: Physics, cell: Cell) -> [Coupling; 3]
 fn assemble(mesh: Triangulation, physics: Physics, is_fixed: [Bool]) -> List<Node> {
   var nodes = mesh.points.map(place => Node { place })
   for cell in mesh.cells {
-    for coupling in couplings(mesh, physics, cell) { connect(edit nodes, coupling, is_fixed) }
+    for turn in cell.turns() {
+      connect(edit nodes, coupling_of(mesh, physics, cell, turn), is_fixed)
+    }
   }
 
   for segment in mesh.segments {
@@ -113,7 +118,8 @@ pub fn Field.surpluses(self, mesh: Triangulation, physics: Physics) -> List<F64>
   for cell in mesh.cells {
     produced = physics.materials[cell.origin].source * mesh.area(cell)
     for corner in cell.corners() { surpluses[corner] += produced / 3.0 }
-    for coupling in couplings(mesh, physics, cell) {
+    for turn in cell.turns() {
+      coupling = coupling_of(mesh, physics, cell, turn)
       backflow = coupling.conductance * @rise(coupling.from, coupling.to)
       surpluses[coupling.from] += backflow
       surpluses[coupling.to] -= backflow

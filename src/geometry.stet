@@ -1,6 +1,5 @@
 // Points, lines and triangles in the plane.
 
-import arrays
 import vectors { Vec2 }
 
 pub type Point = Vec2<F64>
@@ -55,7 +54,12 @@ fn Line.separates(self, other: Line, resolution: F64) -> Bool {
 pub fn corner_weights(corners: [Point; 3], point: Point, resolution: F64) -> [F64; 3]? {
   [a, b, c] = corners
   sides = [Line { from: b, to: c }, Line { from: c, to: a }, Line { from: a, to: b }]
-  weights = arrays.map(sides, side => signed_area(side.from, side.to, point) / signed_area(a, b, c))
+  whole = signed_area(a, b, c)
+  weights = [
+    signed_area(b, c, point) / whole,
+    signed_area(c, a, point) / whole,
+    signed_area(a, b, point) / whole,
+  ]
   is_inside = weights.all(weight => weight >= 0.0)
   if is_inside or sides.any(side => side.distance_to(point) <= resolution) { weights } else { none }
 }
