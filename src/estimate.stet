@@ -26,7 +26,7 @@ pub fn Estimate.new(mesh: Triangulation, physics: Physics, solved: Field) -> Est
     fails OutOfRange {
   fluxes = solved.fluxes(mesh, physics)
   conditions = Map.of(mesh.segments, segment => (segment.edge, physics.conditions[segment.origin]))
-  var squared_errors = List<F64>(), energy = 0.0, has_flow = false
+  var squared_errors = List<F64>(), energy = 0.0
   for at, cell in mesh.cells {
     var from_jumps = 0.0, longest = 0.0
     for (_, from, to) in cell.turns() {
@@ -41,12 +41,12 @@ pub fn Estimate.new(mesh: Triangulation, physics: Physics, solved: Field) -> Est
     per_flux = (mesh.area(cell) / material.conductivity).sqrt()
     squared_errors.push(from_jumps + source_weight * (material.source * longest * per_flux).powi(2))
     energy += fluxes[at].scale(per_flux).length_squared()
-    has_flow = has_flow or fluxes[at].max_abs_component() > 0.0 or material.source != 0.0
   }
 
   squared_error = math.sum(squared_errors)
   whole = energy + squared_error
-  if not whole.is_finite() or (has_flow and whole < min_energy) { fail OutOfRange {} }
+  has_underflowed = whole < min_energy and not solved.is_at_rest(mesh, physics)
+  if has_underflowed or not whole.is_finite() { fail OutOfRange {} }
   relative_error = if whole == 0.0 { 0.0 } else { (squared_error / whole).sqrt() }
   Estimate { squared_errors, error: squared_error.sqrt(), relative_error }
 }

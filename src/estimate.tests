@@ -52,3 +52,8 @@ test "errors whose squares don't fit a float are refused" {
   extreme = framed(["a"], left: :fixed(0.0), top: :inflow(each(1e-200, 1e200)))
   expect estimate_of(extreme, 2) fails OutOfRange {}
 }
+
+test "an inflow too faint to square doesn't pass for an exact answer" {
+  faint = framed(["a"], left: :fixed(0.0), right: :fixed(0.0), top: :inflow(1e-200))
+  expect estimate_of(faint, 0) fails OutOfRange {}
+}

@@ -160,3 +160,14 @@ pub fn Field.fluxes(self, mesh: Triangulation, physics: Physics) -> List<Vec2<F6
     downhill.scale(physics.materials[cell.origin].conductivity)
   })
 }
+
+// Whether nothing at all is produced, let in or carried.
+pub fn Field.is_at_rest(self, mesh: Triangulation, physics: Physics) -> Bool {
+  for segment in mesh.segments {
+    inflows = @given_inflows(physics.conditions[segment.origin], segment.edge) else continue
+    if inflows != (0.0, 0.0) { return false }
+  }
+
+  physics.materials.all(material => material.source == 0.0)
+    and mesh.cells.all(cell => cell.corners().all(corner => @rise(cell.apex, corner) == 0.0))
+}
