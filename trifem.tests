@@ -109,3 +109,12 @@ test "there's no field off the plate" {
   expect solution.value_at(Point { x: each(1.5, -1e-9, 1e308, F64.infinity(), F64.nan()), y: 1.5 })
     is none
 }
+
+test "thin triangles are solved until rounding takes over, and then refused" {
+  var rod = framed(["a"], left: :fixed(0.0), a: Material { conductivity: 1.0, source: 1.0 })
+  for edit point in rod.mesh.points { point.x *= 1000.0 }
+  expect solve(rod).values[1].is_near(500_000.0, 1.0)
+
+  for edit point in rod.mesh.points { point.x *= 10_000.0 }
+  expect solve(rod, Options { max_triangles: 1000 }) fails OutOfRange {}
+}

@@ -7,12 +7,13 @@ import ./network { Link, Node }
 import ./problem { Condition, Physics }
 import ./triangulation { Cell, Triangulation }
 
-// The problem's numbers are too large, too small or too far apart for an F64.
+// The problem's numbers are too large, too small or too far apart for an F64. Very thin triangles
+// cause this too, as their conductances along and across are far apart.
 pub data OutOfRange {}
 
 pub OutOfRange is Shown {
   fn text(self) -> Text {
-    "the problem's numbers are too extreme to solve with 64-bit floats"
+    "the numbers are too extreme, or the triangles too thin, for 64-bit floats"
   }
 }
 
