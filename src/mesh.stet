@@ -48,7 +48,11 @@ pub MeshError is Shown {
 // Two vertices, as a key that's the same from either end.
 pub data Edge { low: Int, high: Int }
 
-pub fn Edge.new(a: Int, b: Int) -> Edge { Edge { low: min(a, b), high: max(a, b) } }
+pub fn Edge.new(a: Int, b: Int) -> Edge {
+  claim result.low <= result.high and (result.ends() == [a, b] or result.ends() == [b, a])
+
+  Edge { low: min(a, b), high: max(a, b) }
+}
 
 pub fn Edge.ends(self) -> [Int; 2] { [@low, @high] }
 
