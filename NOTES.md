@@ -14,3 +14,13 @@
 5. What flows in through the edges and the sources flows out again.
 6. The field keeps my fixed values, and approaches the true field as the estimate falls.
 7. A mesh or a problem that has no single answer is refused, with the reason.
+
+## Other rules
+- Of triangles with equal errors, the earlier in the mesh is marked first.
+- More triangles may be split than were marked, as rule 1 needs. `marked_count` leaves those out.
+- A round that would go over `max_triangles` isn't made in part. A coarse mesh that's already over it is solved once.
+- The coarse mesh's points keep their positions in the list. Refined triangles run counterclockwise, and an edge's lower end comes first.
+- Lengths under about 1.4e-14 of the largest coordinate count as 0, both in checking a mesh and for `:precision_limit`. A wider gap between triangles is an insulated slit.
+- A slit needs some width, as two points can't be in one place, and parts of a plate can't touch at just a point.
+- Every point has to be a corner, every edge name needs a condition, and every condition needs an edge. Spare materials are ignored.
+- An edge inside the plate can't be `:insulated`. Its flow is the total for both of its sides.
