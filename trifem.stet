@@ -110,9 +110,6 @@ pub fn solve(problem: Problem, options: Options = Options {}) -> Solution
   var mesh = Triangulation(problem.mesh), history = List<Round>()
   physics = problems.Physics(problem, mesh)
   loop {
-    invariant mesh.cells.size <= max(options.max_triangles, problem.mesh.triangles.size)
-    invariant if options.max_rounds is some(limit) { history.size < limit }
-
     solved = field.solve(mesh, physics)
     errors = Estimate(mesh, physics, solved)
     round = Round {

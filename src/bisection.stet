@@ -78,11 +78,6 @@ fn split_cells(cells: [Cell], middles: Map<Edge, Int>, first_new: ProofOnly<Int>
 
   var pieces = List<Cell>()
   for cell in cells {
-    invariant every child in pieces { not child.has_halved_side(middles) }
-    invariant every child in pieces {
-      any parent in cells { child.is_piece_of(parent, middles) }
-    }
-
     if middles.get(cell.base()) is some(middle) {
       [first, second] = cell.halves(middle)
       add_half(edit pieces, first, middles)

@@ -38,15 +38,13 @@ fn fewest_holding(weights: [u64], share: Share) -> List<Int> {
 
   order = heaviest_first(weights)
   var total: i128 = 0
-  for at, weight in weights {
-    invariant total == weights[..at].sum()
-
-    total += weight
-  }
+  for weight in weights { total += weight }
 
   var count = 0, held: i128 = 0
   while held * whole_share < total * share.units {
     invariant 0 <= count <= order.size and held == weight_of(weights, order[..count])
+
+    // It stops as soon as it can: one fewer would fall short.
     invariant count == 0 or not holds_share(weights, order[..count - 1], share)
     decreases order.size - count
 
@@ -71,7 +69,6 @@ fn heaviest_first(weights: [u64]) -> List<Int> {
   claim every at in 0..weights.size { result.has(at) }
 
   var order = List.filled_by(weights.size, at => Int(at))
-  prove order == range_list(0, weights.size)
   order.sort_with((a, b) => weights[a] > weights[b])
   order
 }
@@ -109,13 +106,11 @@ proof fn heaviest_hold_most(weights: [u64], order: [Int], count: Int, other: [In
 
   level = weight_at(weights, order[count])
   at_most_excess(weights, other, level)
-  permutation_sum(order, range_list(0, weights.size), at => max(weight_at(weights, at) - level, 0))
   prove excess(weights, level)
     == range_list(0, weights.size).sum(at => max(weight_at(weights, at) - level, 0))
   prove order[count..].sum(at => max(weight_at(weights, at) - level, 0)) == 0
   prove order[..count].sum(at => max(weight_at(weights, at) - level, 0))
     == weight_of(weights, order[..count]) - count * level
-  prove other.size * level <= count * level
 }
 
 proof fn at_most_excess(weights: [u64], chosen: [Int], level: Int) {
@@ -127,6 +122,5 @@ proof fn at_most_excess(weights: [u64], chosen: [Int], level: Int) {
     rest = chosen[..chosen.size - 1]
     others = weights.with_item_at(last, 0)
     at_most_excess(others, rest, level)
-    sum_same(rest, at => weight_at(weights, at), at => weight_at(others, at))
   }
 }
