@@ -16,6 +16,7 @@
 7. A mesh or a problem that has no single answer is refused, with the reason.
 
 ## Other rules
+- `relative_error` is `error` over the root of `error` squared plus the computed field's energy, so it's never over 1.
 - Of triangles with equal errors, the earlier in the mesh is marked first.
 - More triangles may be split than were marked, as rule 1 needs. `marked_count` leaves those out.
 - A round that would go over `max_triangles` isn't made in part. A coarse mesh that's already over it is solved once.

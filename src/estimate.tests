@@ -57,3 +57,21 @@ test "an inflow too faint to square doesn't pass for an exact answer" {
   faint = framed(["a"], left: :fixed(0.0), right: :fixed(0.0), top: :inflow(1e-200))
   expect estimate_of(faint, 0) fails OutOfRange {}
 }
+
+// The corners' values are 0, 1/2, 1 and 0, so the lower triangle's flux is (-1/2, -1/2) and the
+// upper one's is (-1, 0). Each side adds length^2 * jump^2 / conductance / 4.
+test "one square with a source and an exchange matches an estimate by hand" {
+  heater = Material { conductivity: 1.0, source: 6.0 }
+  found = estimate_of(framed(["a"], left: :fixed(0.0), right: :exchange(3.0, 0.0), a: heater), 0)
+
+  diagonal = 2.0 * 0.5 / (1.0 + 1.0) / 4.0
+  bottom = 0.25 / 4.0
+  right = 7.75 / (1.0 + 3.0) / 4.0  // The jump grows from 2 to 3.5, so its mean square is 7.75.
+  source = 36.0 * 2.0 * 0.5 / 24.0
+  expect found.squared_errors[0].is_near(diagonal / 2.0 + bottom + right + source, 1e-14)
+  expect found.squared_errors[1].is_near(diagonal / 2.0 + source, 1e-14)
+
+  (squared_error, energy) = (diagonal + bottom + right + 2.0 * source, 0.25 + 0.5)
+  expect found.error.is_near(squared_error.sqrt(), 1e-14)
+  expect found.relative_error.is_near((squared_error / (energy + squared_error)).sqrt(), 1e-14)
+}

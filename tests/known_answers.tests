@@ -25,6 +25,16 @@ test "an elbow's error falls at the best rate, despite its sharp corner" {
   expect true_error <= last.error <= 2.0 * true_error
 }
 
+// With a drop of 1, a solution's own energy is its inflow.
+test "a tolerance that's said to be met is met by the true error, and not by far" {
+  elbow = framed(["a ", "aa"], right: :fixed(0.0), top: :fixed(1.0))
+  tolerance = each(0.3, 0.2, 0.1, 0.05, 0.03)
+  solution = trifem.solve(elbow, Options { tolerance })
+  true_error = (1.0 - elbow_conductance / solution.inflows["top"]).sqrt()
+  expect solution.stop == :tolerance_met
+  expect tolerance / 2.0 <= true_error <= tolerance
+}
+
 test "a heated square's middle matches its Fourier series" {
   cold = trifem.Condition.fixed(0.0)
   square = framed(["a"], cold, cold, cold, cold, Material { conductivity: 1.0, source: 1.0 })

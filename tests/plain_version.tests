@@ -1,0 +1,141 @@
+// Works out what a solution should hold from its own mesh and values, the slow and obvious way. It
+// shares no code with the package, so keep it that way.
+
+import math
+import trifem { Condition, Material, Options, Point, Problem, Solution }
+
+import ../src/samples { random_problem }
+
+// A solution's triangle, with all that's known about it.
+data Element { corners: [Int; 3], places: List<Point>, material: Material }
+
+fn elements_of(problem: Problem, solution: Solution) -> List<Element> {
+  solution.mesh.triangles.map(triangle => Element {
+    corners: triangle.corners,
+    places: triangle.corners.map(corner => solution.mesh.points[corner]),
+    material: problem.materials[triangle.material],
+  })
+}
+
+fn Element.area(self) -> F64 { samples.area(@places[0], @places[1], @places[2]) }
+
+// The side across from a corner.
+fn Element.side(self, at: Int) -> [Int; 2] { [@corners[(at + 1) % 3], @corners[(at + 2) % 3]] }
+
+fn Element.side_length(self, at: Int) -> F64 {
+  (@places[(at + 1) % 3] - @places[(at + 2) % 3]).length()
+}
+
+// The shortest way to a corner from the line of the side across from it.
+fn Element.height(self, at: Int) -> Point {
+  from = @places[(at + 1) % 3]
+  (along, up) = (@places[(at + 2) % 3] - from, @places[at] - from)
+  up - along.scale(up.dot(along) / along.length_squared())
+}
+
+// The gradient of the field that's 1 at this corner and 0 at the others.
+fn Element.slope(self, at: Int) -> Point { @height(at).scale(1.0 / @height(at).length_squared()) }
+
+fn Element.flux(self, values: [F64]) -> Point {
+  var gradient = Point.zero()
+  for at, corner in @corners { gradient += @slope(at).scale(values[corner]) }
+  gradient.scale(-@material.conductivity)
+}
+
+// Totals over the triangles that have a side. `carried` is the flow away from each unit of it.
+data Sides { carried: F64 = 0.0, conductivity: F64 = 0.0, count: F64 = 0.0 }
+
+fn sides_of(elements: [Element], fluxes: [Point], ends: [Int; 2]) -> Sides {
+  var sides = Sides {}
+  for index, element in elements {
+    at = [0, 1, 2].first_where(at => element.side(at).all(end => ends.has(end))) else continue
+    sides.carried += fluxes[index].dot(element.height(at)) / element.height(at).length()
+    sides.conductivity += element.material.conductivity
+    sides.count += 1.0
+  }
+
+  sides
+}
+
+fn condition_on(problem: Problem, solution: Solution, ends: [Int; 2]) -> Condition {
+  edge = solution.mesh.edges.first_where(edge => edge.ends.all(end => ends.has(end)))
+    else return :insulated
+  problem.conditions[edge.name]
+}
+
+// Simpson's rule, which is exact for all that's averaged here. `f` gets the fraction of the way
+// along an edge, and what the edge's condition lets in there.
+fn mean_along(ends: [Int; 2], condition: Condition, values: [F64], f: fn(F64, F64) -> F64) -> F64 {
+  math.sum_of([(0.0, 1.0), (0.5, 4.0), (1.0, 1.0)], ((fraction, weight)) => {
+    value = (1.0 - fraction) * values[ends[0]] + fraction * values[ends[1]]
+    inflow = match condition {
+      :inflow(amount) => amount
+      :exchange(coefficient, ambient) => coefficient * (ambient - value)
+      :fixed(_) | :insulated => 0.0
+    }
+
+    weight / 6.0 * f(fraction, inflow)
+  })
+}
+
+fn plain_squared_errors(problem: Problem, solution: Solution) -> List<F64> {
+  elements = elements_of(problem, solution)
+  elements.map(element => {
+    longest = max(element.side_length(0), max(element.side_length(1), element.side_length(2)))
+    Material { conductivity, source } = element.material
+    var error = (longest * source).powi(2) * element.area() / conductivity / 24.0
+    for at in 0..3 {
+      (ends, length) = (element.side(at), element.side_length(at))
+      condition = condition_on(problem, solution, ends)
+      if condition is :fixed(_) { continue }
+
+      sides = sides_of(elements, solution.fluxes, ends)
+      var conductance = sides.conductivity
+      if condition is :exchange(coefficient, _) { conductance += coefficient * length }
+      squared_jump = mean_along(
+        ends,
+        condition,
+        solution.values,
+        (_, inflow) => (inflow - sides.carried).powi(2),
+      )
+      error += length * length * squared_jump / conductance / 4.0 / sides.count
+    }
+
+    error
+  })
+}
+
+type RoundCount = Int where 1 <= it <= 4
+
+fn solved(problem: Problem, rounds: RoundCount) -> Solution {
+  trifem.solve(problem, Options { tolerance: 0.0, max_rounds: rounds })
+}
+
+test "each flux runs down the slope of the field" (seed: u32, rounds: RoundCount) {
+  problem = random_problem(seed)
+  solution = solved(problem, rounds)
+  for at, element in elements_of(problem, solution) {
+    // The values that a caller sees are rounded, which this has to allow for.
+    largest = math.sum_of(element.corners, corner => solution.values[corner].abs())
+    rounding = 1e-13 * largest * element.material.conductivity
+    expect (solution.fluxes[at] - element.flux(solution.values)).length() <= rounding
+  }
+}
+
+test "the estimate agrees with its formula in each triangle" (seed: u32, rounds: RoundCount) {
+  problem = random_problem(seed)
+  solution = solved(problem, rounds)
+  squared_errors = plain_squared_errors(problem, solution)
+  for at, expected in squared_errors {
+    expect solution.squared_errors[at].is_near(expected, 1e-7 * expected)
+  }
+
+  var energy = 0.0
+  for at, element in elements_of(problem, solution) {
+    energy += solution.fluxes[at].length_squared() * element.area() / element.material.conductivity
+  }
+
+  (last, squared_error) = (solution.history[rounds - 1], math.sum(squared_errors))
+  expect (last.error / squared_error.sqrt()).is_near(1.0, 1e-7)
+  expect last.relative_error.is_near((squared_error / (energy + squared_error)).sqrt(), 1e-7)
+}
