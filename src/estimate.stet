@@ -4,6 +4,7 @@
 // Errors are in the energy norm, whose square is the integral of flux^2 / conductivity.
 
 import math
+import vectors { Vec2 }
 
 import ./field { Field, OutOfRange }
 import ./flows { Crossing }
@@ -38,7 +39,7 @@ pub fn Estimate.new(mesh: Triangulation, physics: Physics, solved: Field) -> Est
     }
 
     material = physics.materials[cell.origin]
-    per_flux = (mesh.area(cell) / material.conductivity).sqrt()
+    per_flux = mesh.area(cell).sqrt() / material.conductivity.sqrt()  // Their ratio may underflow.
     squared_errors.push(from_jumps + source_weight * (material.source * longest * per_flux).powi(2))
     energy += fluxes[at].scale(per_flux).length_squared()
   }
@@ -46,9 +47,16 @@ pub fn Estimate.new(mesh: Triangulation, physics: Physics, solved: Field) -> Est
   squared_error = math.sum(squared_errors)
   whole = energy + squared_error
   has_underflowed = whole < min_energy and not solved.is_at_rest(mesh, physics)
-  if has_underflowed or not whole.is_finite() { fail OutOfRange {} }
+  if has_underflowed or are_too_faint(fluxes) or not whole.is_finite() { fail OutOfRange {} }
   relative_error = if whole == 0.0 { 0.0 } else { (squared_error / whole).sqrt() }
   Estimate { squared_errors, error: squared_error.sqrt(), relative_error }
+}
+
+// Whether even the strongest flux has lost some of its bits to underflow, as the jumps would then
+// be wrong.
+fn are_too_faint(fluxes: [Vec2<F64>]) -> Bool {
+  fluxes.all(flux => flux.max_abs_component() < F64.smallest_normal())
+    and fluxes.any(flux => flux != Vec2.zero())
 }
 
 // Returns one cell's part of the squared error at an edge, where the flow that the cells carry away
@@ -59,12 +67,15 @@ fn jump_error(
   length: F64,
   crossing: Crossing,
   condition: Condition,
-) -> F64 {
+) -> F64 fails OutOfRange {
   (at_low, at_high) = solved.given_inflows(condition, edge) else return 0.0
 
   // An exchange takes up unbalanced flow as the cells do, and a strong one acts as a fixed value.
   exchange = if condition is :exchange(coefficient, _) { coefficient * length } else { 0.0 }
-  per_flux = length / (crossing.conductivity + exchange).sqrt()
+  conductance = crossing.conductivity + exchange
+  if not conductance.is_finite() { fail OutOfRange {} }  // It would hide any jump.
+
+  per_flux = length / conductance.sqrt()
   (first, second) = ((at_low - crossing.inflow) * per_flux, (at_high - crossing.inflow) * per_flux)
   mean_square = (first * first + first * second + second * second) / 3.0
   jump_weight * mean_square / F64(crossing.cell_count)

@@ -30,6 +30,11 @@ fn Field.rise(self, from: Int, to: Int) -> F64 {
 }
 
 pub fn solve(mesh: Triangulation, physics: Physics) -> Field fails OutOfRange {
+  // The conductances would lose their last bits to underflow.
+  if physics.materials.any(material => material.conductivity < F64.smallest_normal()) {
+    fail OutOfRange {}
+  }
+
   size = mesh.points.size
   var field = Field { rough: List.filled(size, 0.0), fine: List.filled(size, 0.0) }
 
@@ -153,12 +158,14 @@ pub fn Field.given_inflows(self, condition: Condition, edge: Edge) -> (F64, F64)
 // Returns the flow in each cell for each unit of width, which is -conductivity * gradient.
 pub fn Field.fluxes(self, mesh: Triangulation, physics: Physics) -> List<Vec2<F64>> {
   mesh.cells.map(cell => {
-    to_left = mesh.points[cell.left] - mesh.points[cell.apex]
-    to_right = mesh.points[cell.right] - mesh.points[cell.apex]
-    contour =
-      to_right.scale(@rise(cell.apex, cell.left)) - to_left.scale(@rise(cell.apex, cell.right))
-    downhill = contour.perpendicular().scale(0.5 / mesh.area(cell))
-    downhill.scale(physics.materials[cell.origin].conductivity)
+    // The gradient is never worked out alone, as it can underflow where the flux doesn't.
+    conductivity = physics.materials[cell.origin].conductivity
+    per_area = 0.5 / mesh.area(cell)
+    to_left = (mesh.points[cell.left] - mesh.points[cell.apex]).scale(per_area)
+    to_right = (mesh.points[cell.right] - mesh.points[cell.apex]).scale(per_area)
+    contour = to_right.scale(conductivity * @rise(cell.apex, cell.left))
+      - to_left.scale(conductivity * @rise(cell.apex, cell.right))
+    contour.perpendicular()
   })
 }
 

@@ -1,0 +1,117 @@
+// A problem in other units is the same problem. Powers of two scale floats exactly, so any
+// difference that's left comes from an overflow or an underflow, which has to be refused.
+
+import trifem { Options, OutOfRange, Problem }
+
+import ../src/samples { framed, random_problem }
+
+// How many times each of these is doubled.
+data Units { length: Int, conductivity: Int, value: Int }
+
+fn Units.flow(self) -> Int { @conductivity + @value }
+fn Units.flux(self) -> Int { @flow() - @length }
+
+fn converted(original: Problem, units: Units) -> Problem {
+  var problem = original
+  for edit point in problem.mesh.points { point = point.scale(1.0.ldexp(units.length)) }
+  for name, material in original.materials {
+    problem.materials[name].conductivity = material.conductivity.ldexp(units.conductivity)
+    problem.materials[name].source = material.source.ldexp(units.flux() - units.length)
+  }
+
+  for name, condition in original.conditions {
+    problem.conditions[name] = match condition {
+      :fixed(value) => :fixed(value.ldexp(units.value))
+      :inflow(amount) => :inflow(amount.ldexp(units.flux()))
+      :exchange(coefficient, ambient) => {
+        :exchange(coefficient.ldexp(units.conductivity - units.length), ambient.ldexp(units.value))
+      }
+      :insulated => :insulated
+    }
+  }
+
+  problem
+}
+
+// Returns false if the problem is refused, or can't be written exactly in those units. A different
+// answer fails the test.
+fn is_answered_alike(original: Problem, units: Units) -> Bool {
+  problem = converted(original, units)
+  back = Units { length: -units.length, conductivity: -units.conductivity, value: -units.value }
+  if converted(problem, back) != original { return false }
+
+  options = Options { max_rounds: 1 }
+  found = trifem.solve(problem, options) catch OutOfRange(_) { return false }
+  expected = trifem.solve(original, options)
+  expect found.history[0].relative_error.is_near(expected.history[0].relative_error, 1e-9)
+  for at, value in expected.values {
+    expect found.values[at].ldexp(-units.value).is_near(value, 1e-9)
+  }
+
+  for at, flux in expected.fluxes {
+    expect found.fluxes[at].x.ldexp(-units.flux()).is_near(flux.x, 1e-9)
+    expect found.fluxes[at].y.ldexp(-units.flux()).is_near(flux.y, 1e-9)
+  }
+
+  for name, flow in expected.inflows {
+    expect found.inflows[name].ldexp(-units.flow()).is_near(flow, 1e-9)
+  }
+
+  true
+}
+
+fn elbow() -> Problem { framed(["a ", "aa"], right: :fixed(0.0), top: :fixed(1.0)) }
+
+test "units from far beyond everyday ones give the same answer" {
+  units = Units { length: each(-120, 120), conductivity: each(-200, 200), value: each(-200, 200) }
+  expect is_answered_alike(each(elbow(), random_problem(1)), units)
+}
+
+test "any units give the same answer, or a refusal" {
+  original = each(elbow(), random_problem(1))
+  for length in -480..=480 by 80 {
+    for conductivity in -1060..=1020 by 80 {
+      for value in -1000..=1000 by 100 {
+        _ = is_answered_alike(original, Units { length, conductivity, value })
+      }
+    }
+  }
+}
+
+type LengthDoublings = Int where -490 <= it <= 490
+type Doublings = Int where -1074 <= it <= 1023
+
+test "so do units between those" (
+  length: LengthDoublings,
+  conductivity: Doublings,
+  value: Doublings,
+) {
+  for original in [elbow(), random_problem(1)] {
+    _ = is_answered_alike(original, Units { length, conductivity, value })
+  }
+}
+
+test "a tiny plate that conducts very well has its energy counted" {
+  units = Units { length: -480, conductivity: 200, value: -200 }
+  expect is_answered_alike(random_problem(1), units)
+}
+
+test "a slope that's too small for a float still carries its flux" {
+  units = Units { length: 400, conductivity: 600, value: -700 }
+  expect is_answered_alike(random_problem(1), units)
+}
+
+test "fluxes that are too faint to tell their jumps are refused" {
+  faint = converted(elbow(), Units { length: 480, conductivity: -590, value: 0 })
+  expect trifem.solve(faint, Options { max_rounds: 4 }) fails OutOfRange {}
+}
+
+test "conductivities whose sum overflows don't hide the jump between them" {
+  perfect = converted(elbow(), Units { length: 0, conductivity: 1023, value: 0 })
+  expect trifem.solve(perfect, Options { max_rounds: 1 }) fails OutOfRange {}
+}
+
+test "a conductivity that has only a few bits left is refused" {
+  faint = converted(elbow(), Units { length: 0, conductivity: -1064, value: 74 })
+  expect trifem.solve(faint, Options { max_rounds: 1 }) fails OutOfRange {}
+}
