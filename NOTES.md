@@ -25,3 +25,4 @@
 - A slit needs some width, as two points can't be in one place, and parts of a plate can't touch at just a point.
 - Every point has to be a corner, every edge name needs a condition, and every condition needs an edge. Spare materials are ignored.
 - An edge inside the plate can't be `:insulated`. Its flow is the total for both of its sides.
+- Where fixed edges meet, each gets the flow that's seen beside it, and they divide the rest of that point's flow by length times conductivity.

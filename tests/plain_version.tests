@@ -2,7 +2,7 @@
 // shares no code with the package, so keep it that way.
 
 import math
-import trifem { Condition, Material, Options, Point, Problem, Solution }
+import trifem { Condition, Material, NamedEdge, Options, Point, Problem, Solution }
 
 import ../src/samples { random_problem }
 
@@ -105,6 +105,69 @@ fn plain_squared_errors(problem: Problem, solution: Solution) -> List<F64> {
   })
 }
 
+fn length_of(solution: Solution, edge: NamedEdge) -> F64 {
+  (solution.mesh.points[edge.ends[0]] - solution.mesh.points[edge.ends[1]]).length()
+}
+
+// What the sources, the fluxes and the edges that aren't fixed bring to a point.
+fn gains_at(problem: Problem, solution: Solution, point: Int) -> List<F64> {
+  var gains = List<F64>()
+  for index, element in elements_of(problem, solution) {
+    at = element.corners.find(point) else continue
+    gains.push(element.material.source * element.area() / 3.0)
+    gains.push(solution.fluxes[index].dot(element.slope(at)) * element.area())
+  }
+
+  for edge in solution.mesh.edges {
+    at = edge.ends.find(point) else continue
+    mean = mean_along(
+      edge.ends,
+      problem.conditions[edge.name],
+      solution.values,
+      (fraction, inflow) => {
+        inflow * if at == 1 { fraction } else { 1.0 - fraction }
+      },
+    )
+
+    gains.push(mean * length_of(solution, edge))
+  }
+
+  gains
+}
+
+fn fixed_edges_at(problem: Problem, solution: Solution, point: Int) -> List<NamedEdge> {
+  solution.mesh.edges.filter(
+    edge => edge.ends.has(point) and problem.conditions[edge.name] is :fixed(_)
+  )
+}
+
+// At each of its ends, a fixed edge gets half of the flow that's seen beside it, and a part of what
+// all those halves fail to explain.
+fn plain_inflow(problem: Problem, solution: Solution, edge: NamedEdge) -> F64 {
+  condition = problem.conditions[edge.name]
+  if condition is not :fixed(_) {
+    mean = mean_along(edge.ends, condition, solution.values, (_, inflow) => inflow)
+    return mean * length_of(solution, edge)
+  }
+
+  math.sum_of(edge.ends, end => {
+    meeting =
+      fixed_edges_at(problem, solution, end).map(other => whole_side(problem, solution, other))
+    own = whole_side(problem, solution, edge)
+    unexplained = -math.sum(gains_at(problem, solution, end))
+      - math.sum_of(meeting, other => other.carried / 2.0)
+    own.carried / 2.0
+      + unexplained * own.conductivity / math.sum_of(meeting, other => other.conductivity)
+  })
+}
+
+// The same totals, over an edge's whole length.
+fn whole_side(problem: Problem, solution: Solution, edge: NamedEdge) -> Sides {
+  sides = sides_of(elements_of(problem, solution), solution.fluxes, edge.ends)
+  length = length_of(solution, edge)
+  Sides { ..sides, carried: sides.carried * length, conductivity: sides.conductivity * length }
+}
+
 type RoundCount = Int where 1 <= it <= 4
 
 fn solved(problem: Problem, rounds: RoundCount) -> Solution {
@@ -138,4 +201,37 @@ test "the estimate agrees with its formula in each triangle" (seed: u32, rounds:
   (last, squared_error) = (solution.history[rounds - 1], math.sum(squared_errors))
   expect (last.error / squared_error.sqrt()).is_near(1.0, 1e-7)
   expect last.relative_error.is_near((squared_error / (energy + squared_error)).sqrt(), 1e-7)
+}
+
+// These are the finite element equations, which have only one solution.
+test "what reaches a point that isn't fixed leaves it again" (seed: u32, rounds: RoundCount) {
+  problem = random_problem(seed)
+  solution = solved(problem, rounds)
+  for point in 0..solution.mesh.points.size {
+    if not fixed_edges_at(problem, solution, point).is_empty() { continue }
+    gains = gains_at(problem, solution, point)
+    expect math.sum(gains).abs() <= 1e-7 * math.sum_of(gains, gain => gain.abs())
+  }
+}
+
+test "each name gets the flow through its own edges" (seed: u32, rounds: RoundCount) {
+  problem = random_problem(seed)
+  solution = solved(problem, rounds)
+  whole = math.sum_of(solution.inflows.values(), flow => flow.abs())
+  expect solution.inflows.keys().sorted() == problem.conditions.keys().sorted()
+  for name, flow in solution.inflows {
+    edges = solution.mesh.edges.filter(edge => edge.name == name)
+    expect flow.is_near(
+      math.sum_of(edges, edge => plain_inflow(problem, solution, edge)),
+      1e-7 * whole,
+    )
+  }
+}
+
+test "the flows that a caller gets balance the sources" (seed: u32, rounds: RoundCount) {
+  problem = random_problem(seed)
+  solution = solved(problem, rounds)
+  produced = elements_of(problem, solution).map(element => element.material.source * element.area())
+  gains = solution.inflows.values() + produced
+  expect math.sum(gains).abs() <= 1e-12 * math.sum_of(gains, gain => gain.abs())
 }
