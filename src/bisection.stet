@@ -13,6 +13,9 @@ pub fn Triangulation.refined(self, marked: [Int]) -> Triangulation {
   // Every marked triangle is split.
   claim every at in marked { result.middles.has(@cells[at].base()) }
 
+  // No side is halved that could have been left whole.
+  claim @halves_no_more_than_needed(marked, result.middles)
+
   // Each triangle and each named edge is a piece of an old one, and has that one's origin.
   claim every child in result.cells {
     any parent in @cells { child.is_piece_of(parent, result.middles) }
@@ -34,6 +37,7 @@ pub fn Triangulation.refined(self, marked: [Int]) -> Triangulation {
 fn Triangulation.halve_edges(self, marked: [Int]) -> (List<Point>, Map<Edge, Int>) {
   claim @gains_midpoints(result.0, result.1)
   claim every at in marked { result.1.has(@cells[at].base()) }
+  claim @halves_no_more_than_needed(marked, result.1)
   claim every cell in @cells {
     if cell.has_halved_side(result.1) { result.1.has(cell.base()) }
   }
@@ -49,6 +53,13 @@ fn Triangulation.halve_edges(self, marked: [Int]) -> (List<Point>, Map<Edge, Int
       if cell.has_halved_side(middles) { middles.has(cell.base()) or pending.has(cell.base()) }
     }
 
+    invariant @halves_no_more_than_needed(marked, middles)
+    invariant every enough: List<Edge> {
+      if @is_enough(marked, enough) {
+        every waiting in pending { enough.has(waiting) }
+      }
+    }
+
     if middles.has(edge) { continue }
     middles[edge] = points.size
     points.push(geometry.midpoint(@points[edge.low], @points[edge.high]))
@@ -61,6 +72,10 @@ fn Triangulation.halve_edges(self, marked: [Int]) -> (List<Point>, Map<Edge, Int
 fn Triangulation.bases_beside(self, edge: Edge) -> List<Edge> {
   claim every cell in @cells {
     if cell.has_side(edge) { result.has(cell.base()) }
+  }
+
+  claim every base in result {
+    any cell in @cells { cell.has_side(edge) and base == cell.base() }
   }
 
   @cells_beside(edge).map(at => @cells[at].base())
@@ -138,6 +153,32 @@ spec fn Triangulation.gains_midpoints(self, points: [Point], middles: Map<Edge, 
           and 0 <= edge.high < @points.size <= middle < points.size
           and identical(points[middle], geometry.midpoint(@points[edge.low], @points[edge.high])))
     }
+}
+
+// Whether these edges have the base of each marked cell, and of each cell that they touch
+// elsewhere.
+spec fn Triangulation.is_enough(self, marked: [Int], edges: [Edge]) -> Bool {
+  (every at in marked {
+    0 <= at < @cells.size and edges.has(Edge(@cells[at].left, @cells[at].right))
+  })
+    and every cell in @cells {
+      if edges.has(Edge(cell.apex, cell.left)) or edges.has(Edge(cell.right, cell.apex)) {
+        edges.has(Edge(cell.left, cell.right))
+      }
+    }
+}
+
+// Whether each newly halved edge is in every list of edges that's enough.
+spec fn Triangulation.halves_no_more_than_needed(
+  self,
+  marked: [Int],
+  middles: Map<Edge, Int>,
+) -> Bool {
+  every enough: List<Edge> {
+    if @is_enough(marked, enough) {
+      every edge, _ in middles { @middles.has(edge) or enough.has(edge) }
+    }
+  }
 }
 
 spec fn Cell.has_halved_side(self, middles: Map<Edge, Int>) -> Bool {
