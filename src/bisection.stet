@@ -16,6 +16,10 @@ pub fn Triangulation.refined(self, marked: [Int]) -> Triangulation {
   // No side is halved that could have been left whole.
   claim @halves_no_more_than_needed(marked, result.middles)
 
+  // No piece is lost or repeated, and what has no halved side stays as it is.
+  claim result.cells == @cells.flat_map(cell => cell.pieces(result.middles))
+  claim result.segments == @segments.flat_map(segment => segment.pieces(result.middles))
+
   // Each triangle and each named edge is a piece of an old one, and has that one's origin.
   claim every child in result.cells {
     any parent in @cells { child.is_piece_of(parent, result.middles) }
@@ -86,13 +90,16 @@ fn Triangulation.bases_beside(self, edge: Edge) -> List<Edge> {
 fn split_cells(cells: [Cell], middles: Map<Edge, Int>, first_new: ProofOnly<Int>) -> List<Cell> {
   proved require every edge, _ in middles { edge.high < first_new }
   proved require every cell in cells { cell.is_ready_to_split(middles, first_new) }
+  claim result == cells.flat_map(cell => cell.pieces(middles))
   claim every child in result { not child.has_halved_side(middles) }
   claim every child in result {
     any parent in cells { child.is_piece_of(parent, middles) }
   }
 
   var pieces = List<Cell>()
-  for cell in cells {
+  for at, cell in cells {
+    invariant pieces == cells[..at].flat_map(done => done.pieces(middles))
+
     if middles.get(cell.base()) is some(middle) {
       [first, second] = cell.halves(middle)
       add_half(edit pieces, first, middles)
@@ -121,12 +128,15 @@ fn Cell.halves(self, middle: Int) -> [Cell; 2] {
 }
 
 fn split_segments(segments: [Segment], middles: Map<Edge, Int>) -> List<Segment> {
+  claim result == segments.flat_map(segment => segment.pieces(middles))
   claim every child in result {
     any parent in segments { child.is_piece_of(parent, middles) }
   }
 
   var pieces = List<Segment>()
-  for segment in segments {
+  for at, segment in segments {
+    invariant pieces == segments[..at].flat_map(done => done.pieces(middles))
+
     if middles.get(segment.edge) is some(middle) {
       pieces.push(Segment { ..segment, edge: Edge(segment.edge.low, middle) })
       pieces.push(Segment { ..segment, edge: Edge(middle, segment.edge.high) })

@@ -4,7 +4,7 @@
 import ./geometry { Point }
 import ./mesh { Edge, Mesh, NamedEdge, Triangle }
 
-part bisection
+part bisection, pieces
 
 // A piece of the coarse mesh's triangle number `origin`. Its corners run counterclockwise.
 pub data Cell { apex: Int, left: Int, right: Int, origin: Int }
