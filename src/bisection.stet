@@ -32,6 +32,7 @@ pub fn Triangulation.refined(self, marked: [Int]) -> Triangulation {
   (points, middles) = @halve_edges(marked)
   cells = split_cells(@cells, middles, proof_only(@points.size))
   segments = split_segments(@segments, middles)
+  proof pieces_of_sides_are_sides(@segments, @cells, middles)
   cells_at = cells_by_corner(cells, points.size)
   Triangulation { points, cells, segments, cells_at, middles }
 }

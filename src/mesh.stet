@@ -56,8 +56,19 @@ pub fn Edge.new(a: Int, b: Int) -> Edge {
 
 pub fn Edge.ends(self) -> [Int; 2] { [@low, @high] }
 
+pub spec fn is_side_of(triangle: Triangle, edge: Edge) -> Bool {
+  [a, b, c] = triangle.corners
+  edge == Edge(a, b) or edge == Edge(b, c) or edge == Edge(c, a)
+}
+
 // Fails unless the triangles cover their plate once, and meet only along whole sides.
 pub fn check(mesh: Mesh) fails MeshError {
+  claim if succeeds {
+    every edge in mesh.edges {
+      any triangle in mesh.triangles { is_side_of(triangle, Edge(edge.ends[0], edge.ends[1])) }
+    }
+  }
+
   if mesh.triangles.is_empty() { fail :no_triangles }
   for at, point in mesh.points {
     is_in_range = point.is_finite() and point.max_abs_component() <= geometry.max_coordinate
@@ -102,6 +113,12 @@ pub fn counterclockwise(points: [Point], corners: [Int; 3]) -> [Int; 3] {
 
 // Maps each side, from one point to another, to the triangle on its left.
 fn directed_sides(mesh: Mesh) -> Map<(Int, Int), Int> fails MeshError {
+  claim if succeeds {
+    every side, at in result {
+      0 <= at < mesh.triangles.size and is_side_of(mesh.triangles[at], Edge(side.0, side.1))
+    }
+  }
+
   var sides = Map<(Int, Int), Int>()
   for at, triangle in mesh.triangles {
     [a, b, c] = counterclockwise(mesh.points, triangle.corners)

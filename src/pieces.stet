@@ -31,6 +31,35 @@ spec fn Segment.pieces(self, middles: Map<Edge, Int>) -> [Segment] {
   ]
 }
 
+proof fn pieces_of_sides_are_sides(segments: [Segment], cells: [Cell], middles: Map<Edge, Int>) {
+  require are_sides(segments, cells)
+  require every cell in cells {
+    if cell.has_halved_side(middles) { middles.has(cell.base()) }
+  }
+
+  claim are_sides(
+    segments.flat_map(segment => segment.pieces(middles)),
+    cells.flat_map(cell => cell.pieces(middles)),
+  )
+
+  decreases segments.size
+
+  last = segments.last() else return
+  pieces_of_sides_are_sides(segments[..segments.size - 1], cells, middles)
+  beside = cells.first_where(cell => cell.has_side(last.edge)) else return
+  pieces_of_a_side_are_sides(last, beside, middles)
+  prove every piece in beside.pieces(middles) {
+    cells.flat_map(cell => cell.pieces(middles)).has(piece)
+  }
+
+  prove are_sides(last.pieces(middles), cells.flat_map(cell => cell.pieces(middles)))
+}
+
+proof fn pieces_of_a_side_are_sides(segment: Segment, cell: Cell, middles: Map<Edge, Int>) {
+  require cell.has_side(segment.edge), middles.has(cell.base()) or not cell.has_halved_side(middles)
+  claim are_sides(segment.pieces(middles), cell.pieces(middles))
+}
+
 // A place with no rounding. Its units can be as small as you like, so it stands for any fraction.
 spec data Place { x: Int, y: Int }
 

@@ -39,7 +39,26 @@ pub type Triangulation {
   claim every edge, _ in @middles { edge.high < @points.size }
   claim @cells_at.size == @points.size and lists_every_corner(@cells_at, @cells)
 
+  // Each named edge is a whole side of a triangle, so it has no vertex in its middle either.
+  claim are_sides(@segments, @cells)
+
 pub fn Triangulation.new(coarse: Mesh) -> Triangulation {
+  claim succeeds == mesh.check(coarse) returns _
+
+  // It's the same mesh, and each triangle and edge is its own origin.
+  claim if succeeds {
+    identical(result.points, coarse.points)
+      and result.cells.size == coarse.triangles.size
+      and (every at, cell in result.cells {
+        cell.origin == at and cell.has_corners(coarse.triangles[at].corners)
+      })
+      and result.segments.size == coarse.edges.size
+      and every at, segment in result.segments {
+        segment.origin == at
+          and segment.edge == Edge(coarse.edges[at].ends[0], coarse.edges[at].ends[1])
+      }
+  }
+
   mesh.check(coarse)
   cells = List.filled_by(coarse.triangles.size, origin => coarse_cell(coarse, origin))
   segments = List.filled_by(coarse.edges.size, origin => {
@@ -53,6 +72,8 @@ pub fn Triangulation.new(coarse: Mesh) -> Triangulation {
 
 // The longest side is the first base, as that gives the best shapes.
 fn coarse_cell(coarse: Mesh, origin: Size) -> Cell {
+  claim result.origin == origin and result.has_corners(coarse.triangles[origin].corners)
+
   points = coarse.points
   [a, b, c] = mesh.counterclockwise(points, coarse.triangles[origin].corners)
   turns = Cell { apex: a, left: b, right: c, origin }.turns()
@@ -74,6 +95,19 @@ fn cells_by_corner(cells: [Cell], point_count: Size) -> List<List<Int>> {
   }
 
   cells_at
+}
+
+spec fn Cell.has_corners(self, corners: [Int; 3]) -> Bool {
+  [a, b, c] = corners
+  (@apex == a and Edge(@left, @right) == Edge(b, c))
+    or (@apex == b and Edge(@left, @right) == Edge(a, c))
+    or (@apex == c and Edge(@left, @right) == Edge(a, b))
+}
+
+spec fn are_sides(segments: [Segment], cells: [Cell]) -> Bool {
+  every segment in segments {
+    any cell in cells { cell.has_side(segment.edge) }
+  }
 }
 
 spec fn lists_every_corner(cells_at: [List<Int>], cells: [Cell]) -> Bool {
