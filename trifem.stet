@@ -16,6 +16,8 @@ import ./src/mesh as meshes
 import ./src/problem as problems
 import ./src/triangulation { Triangulation }
 
+part src/runs
+
 pub type Point = geometry.Point
 pub type Mesh = meshes.Mesh
 pub type Triangle = meshes.Triangle
@@ -107,9 +109,19 @@ pub fn solve(problem: Problem, options: Options = Options {}) -> Solution
       and (result.stop == :tolerance_met) == (last.relative_error <= options.tolerance)
   }
 
+  // Each round refines by its own errors, and all that's returned comes from the last one.
+  claim if succeeds {
+    any stages: List<Triangulation> { is_run(problem, options, stages, result) }
+  }
+
   var mesh = Triangulation(problem.mesh), history = List<Round>()
   physics = problems.Physics(problem, mesh)
+  spec first = mesh
+  spec var earlier = List<Triangulation>()
   loop {
+    invariant identical((earlier + [mesh])[0], first)
+    invariant are_rounds(physics, options, earlier + [mesh], history)
+
     solved = field.solve(mesh, physics)
     errors = Estimate(mesh, physics, solved)
     round = Round {
@@ -121,16 +133,22 @@ pub fn solve(problem: Problem, options: Options = Options {}) -> Solution
     match next_step(mesh, errors, history.size + 1, options) {
       :refine(finer, marked_count) => {
         history.push(Round { ..round, marked_count })
+        spec earlier += [mesh]
         mesh = finer
       }
-      :stop(stop) => return Solution {
-        mesh: mesh.to_mesh(problem.mesh),
-        values: solved.values(),
-        fluxes: solved.fluxes(mesh, physics),
-        squared_errors: errors.squared_errors,
-        inflows: total_by_name(flows.inflows(mesh, physics, solved), mesh, problem.mesh),
-        history: history + [round],
-        stop,
+      :stop(stop) => {
+        solution = Solution {
+          mesh: mesh.to_mesh(problem.mesh),
+          values: solved.values(),
+          fluxes: solved.fluxes(mesh, physics),
+          squared_errors: errors.squared_errors,
+          inflows: total_by_name(flows.inflows(mesh, physics, solved), mesh, problem.mesh),
+          history: history + [round],
+          stop,
+        }
+
+        prove is_run(problem, options, earlier + [mesh], solution)
+        return solution
       }
     }
   }
@@ -143,6 +161,28 @@ fn next_step(mesh: Triangulation, errors: Estimate, rounds_done: Int, options: O
   claim if result is :refine(finer, _) {
     finer.cells.size <= options.max_triangles
       and if options.max_rounds is some(limit) { rounds_done < limit }
+  }
+
+  // The next mesh is this one, refined by the marks of these errors and no others.
+  claim if result is :refine(finer, marked_count) {
+    marks = marking.mark(errors.squared_errors, options.share)
+    identical(finer, mesh.refined(marks))
+      and marked_count == marks.size
+      and not finer.has_flat_cell()
+  }
+
+  // It gives up only for a reason that's true.
+  claim if result is :stop(:round_budget) {
+    options.max_rounds is some(limit) and rounds_done >= limit
+  }
+
+  claim if result is :stop(:triangle_budget) {
+    mesh.refined(marking.mark(errors.squared_errors, options.share)).cells.size
+      > options.max_triangles
+  }
+
+  claim if result is :stop(:precision_limit) {
+    mesh.refined(marking.mark(errors.squared_errors, options.share)).has_flat_cell()
   }
 
   if errors.relative_error <= options.tolerance { return :stop(:tolerance_met) }

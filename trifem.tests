@@ -63,6 +63,42 @@ test "each round splits the fewest triangles that hold the share" {
   }
 }
 
+// A solution lists a triangle's apex first, so the other two corners are where it will be cut.
+fn base_of(triangle: Triangle) -> meshes.Edge {
+  meshes.Edge(triangle.corners[1], triangle.corners[2])
+}
+
+type RoundCount = Int where 1 <= it <= 4
+
+test "a round splits just its worst triangles, and the neighbors that those need" (
+  seed: u32,
+  rounds: RoundCount,
+) {
+  problem = random_problem(seed)
+  before = solve(problem, Options { tolerance: 0.0, max_rounds: rounds })
+  after = solve(problem, Options { tolerance: 0.0, max_rounds: rounds + 1 })
+
+  triangles = before.mesh.triangles
+  worst_first = List.filled_by(triangles.size, at => at).sorted_by(at => -before.squared_errors[at])
+  var halved =
+    Set.of(worst_first[..after.history[rounds - 1].marked_count].map(at => base_of(triangles[at])))
+  for _ in triangles {
+    for triangle in triangles {
+      [a, b, c] = triangle.corners
+      if halved.has(meshes.Edge(a, b)) or halved.has(meshes.Edge(a, c)) {
+        halved.add(base_of(triangle))
+      }
+    }
+  }
+
+  expect after.mesh.points.size == before.mesh.points.size + halved.size
+  for triangle in triangles {
+    expect after.mesh.triangles.has(triangle) != halved.has(base_of(triangle))
+  }
+
+  expect Round { ..after.history[rounds - 1], marked_count: 0 } == before.history[rounds - 1]
+}
+
 test "a solution's mesh refines the given one, and keeps its fixed values" (seed: u32) {
   problem = random_problem(seed)
   solution = solve(problem, Options { max_triangles: 50 })
