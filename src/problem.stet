@@ -3,7 +3,7 @@
 
 import graph { UnionFind }
 
-import ./mesh { Mesh }
+import ./mesh { Mesh, NamedEdge }
 import ./triangulation { Triangulation }
 
 // Materials and conditions are looked up by the names in the mesh. A side of the outline that has
@@ -57,6 +57,31 @@ pub type Physics {
 }
 
 pub fn Physics.new(problem: Problem, coarse: Triangulation) -> Physics fails ProblemError {
+  // Each triangle and each edge gets what its name stands for, and that makes physical sense.
+  claim if succeeds {
+    result.materials.size == problem.mesh.triangles.size
+      and every at, material in result.materials {
+        problem.materials.get(problem.mesh.triangles[at].material) is some(named)
+          and identical(material, named)
+          and is_physical(material)
+      }
+  }
+
+  claim if succeeds {
+    result.conditions.size == problem.mesh.edges.size and every at, condition in result.conditions {
+      problem.conditions.get(problem.mesh.edges[at].name) is some(named)
+        and identical(condition, named)
+        and is_meaningful(condition)
+    }
+  }
+
+  // No condition is ignored, and none contradicts another.
+  claim if succeeds {
+    (every name, _ in problem.conditions {
+      any edge in problem.mesh.edges { edge.name == name }
+    }) and fixed_values_agree(problem.mesh.edges, result.conditions)
+  }
+
   materials = problem.mesh.triangles.map(triangle => problem.material_named(triangle.material))
   conditions = problem.mesh.edges.map(edge => problem.condition_named(edge.name))
 
@@ -77,6 +102,8 @@ pub fn Physics.new(problem: Problem, coarse: Triangulation) -> Physics fails Pro
 }
 
 fn Problem.material_named(self, name: Str) -> Material fails ProblemError {
+  claim succeeds == (@materials.get(name) is some(named) and is_physical(named))
+
   material = @materials.get(name) else fail :missing_material(name)
   is_valid = 0.0 < material.conductivity < F64.infinity() and material.source.is_finite()
   if not is_valid { fail :invalid_material(name) }
@@ -84,6 +111,8 @@ fn Problem.material_named(self, name: Str) -> Material fails ProblemError {
 }
 
 fn Problem.condition_named(self, name: Str) -> Condition fails ProblemError {
+  claim succeeds == (@conditions.get(name) is some(named) and is_meaningful(named))
+
   condition = @conditions.get(name) else fail :missing_condition(name)
   is_valid = match condition {
     :fixed(amount) | :inflow(amount) => amount.is_finite()
@@ -105,8 +134,23 @@ fn Condition.level(self) -> F64? {
 }
 
 fn check_fixed_values(plate: Mesh, conditions: [Condition]) fails ProblemError {
+  proved require conditions.size == plate.edges.size
+  claim succeeds == fixed_values_agree(plate.edges, conditions)
+
   var values = Map<Int, F64>()
   for at, edge in plate.edges {
+    invariant every done in 0..at {
+      if conditions[done] is :fixed(value) {
+        every end in plate.edges[done].ends { values.get(end) is some(kept) and kept == value }
+      }
+    }
+
+    invariant every end, kept in values {
+      any done in 0..at {
+        plate.edges[done].ends.has(end) and conditions[done] is :fixed(value) and kept == value
+      }
+    }
+
     :fixed(value) = conditions[at] else continue
     for end in edge.ends {
       if values.get_or_insert(end, value) != value { fail :conflicting_values(end) }
@@ -130,4 +174,35 @@ fn base_levels(plate: Mesh, conditions: [Condition]) -> List<F64> fails ProblemE
     corner = triangle.corners[0]
     levels.get(part_of[corner]) else fail ProblemError.floating_part(corner)
   })
+}
+
+spec fn is_physical(material: Material) -> Bool {
+  material.conductivity.is_finite() and material.conductivity > 0.0 and material.source.is_finite()
+}
+
+spec fn is_meaningful(condition: Condition) -> Bool {
+  match condition {
+    :fixed(value) => value.is_finite()
+    :inflow(amount) => amount.is_finite()
+    :exchange(coefficient, ambient) =>
+      coefficient.is_finite() and coefficient >= 0.0 and ambient.is_finite()
+    :insulated => true
+  }
+}
+
+spec fn fixed_values_agree(edges: [NamedEdge], conditions: [Condition]) -> Bool {
+  every first, edge in edges {
+    every second, other in edges {
+      if other.ends.has(edge.ends[0]) or other.ends.has(edge.ends[1]) {
+        not conflict(conditions, first, second)
+      }
+    }
+  }
+}
+
+// Whether these two coarse edges are held at different values.
+pub spec fn conflict(conditions: [Condition], first: Int, second: Int) -> Bool {
+  conditions.get(first) is some(:fixed(value))
+    and conditions.get(second) is some(:fixed(other))
+    and value != other
 }
