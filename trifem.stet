@@ -109,6 +109,15 @@ pub fn solve(problem: Problem, options: Options = Options {}) -> Solution
       and (result.stop == :tolerance_met) == (last.relative_error <= options.tolerance)
   }
 
+  // The field has its given value at both ends of each fixed edge.
+  claim if succeeds {
+    every edge in result.mesh.edges {
+      if problem.conditions.get(edge.name) is some(:fixed(value)) {
+        result.values.get(edge.ends[0]) == value and result.values.get(edge.ends[1]) == value
+      }
+    }
+  }
+
   // Each round refines by its own errors, and all that's returned comes from the last one.
   claim if succeeds {
     any stages: List<Triangulation> { is_run(problem, options, stages, result) }
@@ -120,6 +129,7 @@ pub fn solve(problem: Problem, options: Options = Options {}) -> Solution
   spec var earlier = List<Triangulation>()
   loop {
     invariant identical((earlier + [mesh])[0], first)
+    invariant problems.agree_on(physics.conditions, mesh.segments)
     invariant are_rounds(physics, options, earlier + [mesh], history)
 
     solved = field.solve(mesh, physics)

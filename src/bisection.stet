@@ -29,10 +29,31 @@ pub fn Triangulation.refined(self, marked: [Int]) -> Triangulation {
     any parent in @segments { child.is_piece_of(parent, result.middles) }
   }
 
+  // Named edges meet only where they met before.
+  claim every first in result.segments {
+    every second in result.segments {
+      if first.meets(second) { origins_meet(first, second, @segments) }
+    }
+  }
+
   (points, middles) = @halve_edges(marked)
   cells = split_cells(@cells, middles, proof_only(@points.size))
   segments = split_segments(@segments, middles)
   proof pieces_of_sides_are_sides(@segments, @cells, middles)
+  prove every segment in @segments {
+    segment.edge.low < @points.size
+      and segment.edge.high < @points.size
+      and not @middles.has(segment.edge)
+  }
+
+  prove every first in segments {
+    every second in segments {
+      if first.meets(second) { origins_meet(first, second, @segments) }
+    }
+  } by {
+    @pieces_meet_as_their_parents_do(first, second, middles)
+  }
+
   cells_at = cells_by_corner(cells, points.size)
   Triangulation { points, cells, segments, cells_at, middles }
 }
@@ -41,15 +62,16 @@ pub fn Triangulation.refined(self, marked: [Int]) -> Triangulation {
 // vertex on another side needs one there too.
 fn Triangulation.halve_edges(self, marked: [Int]) -> (List<Point>, Map<Edge, Int>) {
   claim @gains_midpoints(result.0, result.1)
-  claim every at in marked { result.1.has(@cells[at].base()) }
+  claim every at in marked { 0 <= at < @cells.size and result.1.has(@cells[at].base()) }
   claim @halves_no_more_than_needed(marked, result.1)
+  claim @has_own_middles(result.1)
   claim every cell in @cells {
     if cell.has_halved_side(result.1) { result.1.has(cell.base()) }
   }
 
   var points = @points, middles = @middles, pending = marked.map(at => @cells[at].base())
   while pending.pop() is some(edge) {
-    invariant @gains_midpoints(points, middles)
+    invariant @gains_midpoints(points, middles) and @has_own_middles(middles)
     invariant every at in marked {
       middles.has(@cells[at].base()) or pending.has(@cells[at].base())
     }
@@ -189,6 +211,22 @@ spec fn Triangulation.halves_no_more_than_needed(
     if @is_enough(marked, enough) {
       every edge, _ in middles { @middles.has(edge) or enough.has(edge) }
     }
+  }
+}
+
+// Whether no two newly halved edges share a middle.
+spec fn Triangulation.has_own_middles(self, middles: Map<Edge, Int>) -> Bool {
+  every edge, middle in middles {
+    every other, other_middle in middles {
+      @middles.has(edge) or @middles.has(other) or edge == other or middle != other_middle
+    }
+  }
+}
+
+pub spec fn origins_meet(first: Segment, second: Segment, parents: [Segment]) -> Bool {
+  any own in parents {
+    own.origin == first.origin
+      and any other in parents { other.origin == second.origin and own.meets(other) }
   }
 }
 

@@ -5,7 +5,7 @@ import vectors { Vec2 }
 import ./mesh { Edge }
 import ./network { Link, Node }
 import ./problem { Condition, Physics }
-import ./triangulation { Cell, Triangulation }
+import ./triangulation { Cell, Segment, Triangulation }
 
 // The problem's numbers are too large, too small or too far apart for an F64. Very thin triangles
 // cause this too, as their conductances along and across are far apart.
@@ -30,6 +30,14 @@ fn Field.rise(self, from: Int, to: Int) -> F64 {
 }
 
 pub fn solve(mesh: Triangulation, physics: Physics) -> Field fails OutOfRange {
+  claim if succeeds and problem.agree_on(physics.conditions, mesh.segments) {
+    every segment in mesh.segments {
+      if physics.conditions.get(segment.origin) is some(:fixed(value)) {
+        result.is_at(segment.edge.low, value) and result.is_at(segment.edge.high, value)
+      }
+    }
+  }
+
   // The conductances would lose their last bits to underflow.
   if physics.materials.any(material => material.conductivity < F64.smallest_normal()) {
     fail OutOfRange {}
@@ -43,24 +51,78 @@ pub fn solve(mesh: Triangulation, physics: Physics) -> Field fails OutOfRange {
     for corner in cell.corners() { field.rough[corner] = physics.base_levels[cell.origin] }
   }
 
-  var is_fixed = List.filled(size, false)
-  for segment in mesh.segments {
-    :fixed(value) = physics.conditions[segment.origin] else continue
-    for end in segment.edge.ends() { (field.rough[end], is_fixed[end]) = (value, true) }
-  }
-
+  is_fixed = hold_fixed_values(edit field.rough, mesh.segments, physics.conditions)
+  spec held = field.rough
   factors = network.factor(assemble(mesh, physics, is_fixed)) else fail OutOfRange {}
   for at, change in factors.solve(field.surpluses(mesh, physics)) {
+    invariant field.rough.size == size and every vertex in 0..size {
+      if is_fixed[vertex] { identical(field.rough[vertex], held[vertex]) }
+    }
+
     if not is_fixed[at] { field.rough[at] += change }
   }
 
   // What's still out of balance is what rounding took from the rough values.
   for at, change in factors.solve(field.surpluses(mesh, physics)) {
+    invariant field.fine.size == size and every vertex in 0..size {
+      if is_fixed[vertex] { field.fine[vertex] == 0.0 }
+    }
+
     if not is_fixed[at] { field.fine[at] = change }
   }
 
   if not field.values().all(value => value.is_finite()) { fail OutOfRange {} }
   field
+}
+
+pub spec fn Field.is_at(self, vertex: Int, value: F64) -> Bool {
+  0 <= vertex < @rough.size
+    and @fine.size == @rough.size
+    and @rough[vertex] + @fine[vertex] == value
+}
+
+// Gives the ends of each fixed segment its value, and returns which vertices those are.
+fn hold_fixed_values(
+  edit values: [F64],
+  segments: [Segment],
+  conditions: [Condition],
+) -> List<Bool> {
+  claim result.size == values.size
+  claim if problem.agree_on(conditions, segments) { are_held(segments, conditions, values, result) }
+
+  var is_fixed = List.filled(values.size, false)
+  for at, segment in segments {
+    invariant is_fixed.size == values.size
+    invariant if problem.agree_on(conditions, segments) {
+      are_held(segments[..at], conditions, values, is_fixed)
+    }
+
+    :fixed(value) = conditions[segment.origin] else continue
+    for end in segment.edge.ends() { (values[end], is_fixed[end]) = (value, true) }
+  }
+
+  is_fixed
+}
+
+spec fn are_held(
+  segments: [Segment],
+  conditions: [Condition],
+  values: [F64],
+  is_fixed: [Bool],
+) -> Bool {
+  every segment in segments {
+    if conditions.get(segment.origin) is some(:fixed(value)) {
+      is_held(segment.edge.low, value, values, is_fixed)
+        and is_held(segment.edge.high, value, values, is_fixed)
+    }
+  }
+}
+
+spec fn is_held(vertex: Int, value: F64, values: [F64], is_fixed: [Bool]) -> Bool {
+  0 <= vertex < values.size
+    and values.size == is_fixed.size
+    and is_fixed[vertex]
+    and values[vertex] == value
 }
 
 // One entry of the stiffness matrix, negated. It's negative across from an obtuse angle.

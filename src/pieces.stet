@@ -60,6 +60,27 @@ proof fn pieces_of_a_side_are_sides(segment: Segment, cell: Cell, middles: Map<E
   claim are_sides(segment.pieces(middles), cell.pieces(middles))
 }
 
+proof fn Triangulation.pieces_meet_as_their_parents_do(
+  self,
+  first: Segment,
+  second: Segment,
+  middles: Map<Edge, Int>,
+) {
+  require first.meets(second), @has_own_middles(middles)
+  require every edge, middle in middles { @middles.has(edge) or middle >= @points.size }
+  require any parent in @segments { first.is_piece_of(parent, middles) }
+  require any parent in @segments { second.is_piece_of(parent, middles) }
+  claim origins_meet(first, second, @segments)
+
+  own = @segments.first_where(parent => first.is_piece_of(parent, middles)) else return
+  other = @segments.first_where(parent => second.is_piece_of(parent, middles)) else return
+  prove own.edge.low < @points.size and own.edge.high < @points.size and not @middles.has(own.edge)
+  prove other.edge.low < @points.size
+    and other.edge.high < @points.size
+    and not @middles.has(other.edge)
+  prove own.meets(other)
+}
+
 // A place with no rounding. Its units can be as small as you like, so it stands for any fraction.
 spec data Place { x: Int, y: Int }
 

@@ -4,7 +4,7 @@
 import graph { UnionFind }
 
 import ./mesh { Mesh, NamedEdge }
-import ./triangulation { Triangulation }
+import ./triangulation { Segment, Triangulation }
 
 // Materials and conditions are looked up by the names in the mesh. A side of the outline that has
 // no name is insulated.
@@ -190,7 +190,7 @@ spec fn is_meaningful(condition: Condition) -> Bool {
   }
 }
 
-spec fn fixed_values_agree(edges: [NamedEdge], conditions: [Condition]) -> Bool {
+pub spec fn fixed_values_agree(edges: [NamedEdge], conditions: [Condition]) -> Bool {
   every first, edge in edges {
     every second, other in edges {
       if other.ends.has(edge.ends[0]) or other.ends.has(edge.ends[1]) {
@@ -200,8 +200,17 @@ spec fn fixed_values_agree(edges: [NamedEdge], conditions: [Condition]) -> Bool 
   }
 }
 
+// The same, for the pieces of those edges.
+pub spec fn agree_on(conditions: [Condition], segments: [Segment]) -> Bool {
+  every first in segments {
+    every second in segments {
+      if first.meets(second) { not conflict(conditions, first.origin, second.origin) }
+    }
+  }
+}
+
 // Whether these two coarse edges are held at different values.
-pub spec fn conflict(conditions: [Condition], first: Int, second: Int) -> Bool {
+spec fn conflict(conditions: [Condition], first: Int, second: Int) -> Bool {
   conditions.get(first) is some(:fixed(value))
     and conditions.get(second) is some(:fixed(other))
     and value != other

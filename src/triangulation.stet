@@ -12,6 +12,13 @@ pub data Cell { apex: Int, left: Int, right: Int, origin: Int }
 // A piece of the coarse mesh's named edge number `origin`.
 pub data Segment { edge: Edge, origin: Int }
 
+pub spec fn Segment.meets(self, other: Segment) -> Bool {
+  @edge.low == other.edge.low
+    or @edge.low == other.edge.high
+    or @edge.high == other.edge.low
+    or @edge.high == other.edge.high
+}
+
 pub fn Cell.corners(self) -> [Int; 3] { [@apex, @left, @right] }
 
 // Each corner, followed by the ends of the side across from it.
