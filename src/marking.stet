@@ -8,6 +8,9 @@ const weight_bits = 62
 
 // Returns the fewest triangles that together hold `share` of the squared error, worst first.
 pub fn mark(squared_errors: [F64], share: Share) -> List<Int> {
+  // This passes the claims of `fewest_holding` on to callers.
+  claim result == fewest_holding(whole_weights(squared_errors), share)
+
   fewest_holding(whole_weights(squared_errors), share)
 }
 
@@ -34,6 +37,11 @@ fn fewest_holding(weights: [u64], share: Share) -> List<Int> {
   // No triangle is passed over for one with less error.
   claim every chosen in result {
     every at, weight in weights { weight <= weights[chosen] or result.has(at) }
+  }
+
+  // Nor is one passed over for a later one with the same error.
+  claim every chosen in result {
+    every at in 0..chosen { weights[at] != weights[chosen] or result.has(at) }
   }
 
   order = heaviest_first(weights)
@@ -67,6 +75,11 @@ fn heaviest_first(weights: [u64]) -> List<Int> {
   claim is_ranking(weights, result)
   claim is_selection(weights, result)
   claim every at in 0..weights.size { result.has(at) }
+  claim every later in 0..result.size {
+    every earlier in 0..later {
+      weights[result[earlier]] != weights[result[later]] or result[earlier] < result[later]
+    }
+  }
 
   var order = List.filled_by(weights.size, at => Int(at))
   order.sort_with((a, b) => weights[a] > weights[b])
