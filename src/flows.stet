@@ -34,6 +34,11 @@ pub fn Crossing.at(
 
 // Returns the flow into the plate through each of the mesh's segments.
 pub fn inflows(mesh: Triangulation, physics: Physics, solved: Field) -> List<F64> fails OutOfRange {
+  // Flows that don't balance the sources are never returned.
+  claim if succeeds {
+    result.size == mesh.segments.size and is_balanced(result + production(mesh, physics))
+  }
+
   var flows = fixed_inflows(mesh, physics, solved)
   for at, segment in mesh.segments {
     (at_low, at_high) =
@@ -41,9 +46,12 @@ pub fn inflows(mesh: Triangulation, physics: Physics, solved: Field) -> List<F64
     flows[at] = mesh.length(segment.edge) * (at_low + at_high) / 2.0
   }
 
-  produced = mesh.cells.map(cell => physics.materials[cell.origin].source * mesh.area(cell))
-  if not is_balanced(flows + produced) { fail OutOfRange {} }
+  if not is_balanced(flows + production(mesh, physics)) { fail OutOfRange {} }
   flows
+}
+
+fn production(mesh: Triangulation, physics: Physics) -> List<F64> {
+  mesh.cells.map(cell => physics.materials[cell.origin].source * mesh.area(cell))
 }
 
 fn is_balanced(gains: [F64]) -> Bool {
