@@ -140,6 +140,20 @@ test "the field can be read anywhere on the plate, up to its very edge" {
   expect solution.value_at(point) is some(value) and value.is_near(3.0 * point.x, 1e-12)
 }
 
+test "a bent field is read from the triangle that holds the point" (seed: u32) {
+  solution = solve(random_problem(seed), Options { max_rounds: 3 })
+  largest = solution.values.map(value => value.abs()).max() else panic("there are points")
+  for triangle in solution.mesh.triangles {
+    var point = Point.zero(), expected = 0.0
+    for at, weight in [0.001, 0.3, 0.699] {
+      point += solution.mesh.points[triangle.corners[at]].scale(weight)
+      expected += solution.values[triangle.corners[at]] * weight
+    }
+
+    expect solution.value_at(point) is some(value) and value.is_near(expected, 1e-12 * largest)
+  }
+}
+
 test "there's no field off the plate" {
   solution = solve(elbow(), Options { max_rounds: 2 })
   expect solution.value_at(Point { x: each(1.5, -1e-9, 1e308, F64.infinity(), F64.nan()), y: 1.5 })
