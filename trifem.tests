@@ -15,6 +15,30 @@ test "a field that the coarse mesh gets right isn't refined" {
   expect solution.inflows["left"].is_near(6.0, 1e-12) and solution.inflows["top"] == 0.0
 }
 
+test "a plate that nothing flows through meets even a tolerance of 0" {
+  solution = solve(framed(["ab"], left: :fixed(0.7)), Options { tolerance: 0.0 })
+  expect solution.stop == :tolerance_met and solution.history.size == 1
+  expect solution.inflows.all((_, flow) => flow == 0.0)
+}
+
+test "the options have the defaults and the ranges that the README gives" {
+  expect Options {}
+    == Options { tolerance: 0.01, share: 0.5, max_triangles: 200_000, max_rounds: none }
+  expect Tolerance.of(each(-1e-300, F64.nan())) is none and Budget.of(0) is none
+}
+
+test "a bad mesh or problem is refused with a reason that can be shown" {
+  var problem = framed(["a a"], left: :fixed(0.0))
+  expect refusal_of(problem) == "no fixed value or exchange sets the level of the part with point 4"
+  problem.mesh.triangles.push(problem.mesh.triangles[0])
+  expect refusal_of(problem) == "triangle 4 overlaps another"
+}
+
+fn refusal_of(problem: Problem) -> Text? {
+  _ = solve(problem) catch reason { return "{reason}" }
+  none
+}
+
 test "it stops at the first round that meets the tolerance" {
   solution = solve(elbow(), Options { tolerance: 0.1 })
   expect solution.stop == :tolerance_met

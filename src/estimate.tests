@@ -75,3 +75,18 @@ test "one square with a source and an exchange matches an estimate by hand" {
   expect found.error.is_near(squared_error.sqrt(), 1e-14)
   expect found.relative_error.is_near((squared_error / (energy + squared_error)).sqrt(), 1e-14)
 }
+
+test "a source too faint to square doesn't either, beside a material that has none" {
+  glow = Material { conductivity: 1.0, source: 1e-200 }
+  faint = framed(["a", "b"], left: :fixed(0.0), right: :fixed(0.0), b: glow)
+  expect estimate_of(faint, 0) fails OutOfRange {}
+}
+
+// The field's energy is 1e-300, which fits a float, but the square of an error of 1e-13 wouldn't.
+test "an energy that leaves no room for small errors is refused" {
+  faint = framed(["a ", "aa"], right: :fixed(0.0), top: :fixed(1e-150))
+  expect estimate_of(faint, 0) fails OutOfRange {}
+}
+
+expect are_too_faint([Vec2.zero(), Vec2 { x: 0.0, y: -1e-310 }])
+expect not are_too_faint([Vec2 { x: 1e-300, y: 0.0 }, Vec2 { x: 0.0, y: -1e-310 }])

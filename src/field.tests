@@ -54,3 +54,10 @@ test "a field that overflows is refused" {
   mesh = Triangulation(problem.mesh)
   expect solve(mesh, Physics(problem, mesh)) fails OutOfRange {}
 }
+
+test "one material whose conductivity has underflowed is enough for a refusal" {
+  problem =
+    framed(["ab"], left: :fixed(0.0), right: :fixed(1.0), b: Material { conductivity: 1e-320 })
+  mesh = Triangulation(problem.mesh)
+  expect solve(mesh, Physics(problem, mesh)) fails OutOfRange {}
+}

@@ -7,6 +7,11 @@ test "nothing is marked when there's no error" {
   expect mark([0.0, 0.0], 1).is_empty()
 }
 
+// A round that marked nothing would be repeated forever.
+test "any share of any error marks something" (share: Share) {
+  expect mark([0.0, each(5e-324, 1.0)], share) == [1]
+}
+
 test "a tie marks only as many as are needed, at any scale" {
   errors = List.filled(10, each(5e-324, 0.1, 1.0, F64.max_value()))
   expect mark(errors, 0.1) == [0]

@@ -19,13 +19,26 @@ test "bad points and corners are refused" {
   expect check(plain(square, [[0, 1, 2]])) fails :unused_point(3)
   expect check(plain([(0.1, 0.1), (0.2, 0.4), (0.3, 0.7)], [[0, 1, 2]])) fails :flat_triangle(0)
 
-  far = each(F64.nan(), F64.infinity(), -1e200)
+  far = each(F64.nan(), F64.infinity(), -1e200, 1.1e150)
   expect check(plain(square + [(0.0, far)], [[0, 1, 4]])) fails :point_out_of_range(4)
 }
 
 test "a point in the middle of a side is refused, even if rounding has moved it" {
   places = square + [(0.3, 0.3 + each(-1e-16, 0.0, 1e-16))]
   expect check(plain(places, [[0, 1, 2], [0, 4, 3], [4, 2, 3]])) fails :hanging_point(4)
+}
+
+test "a corner that touches another part's side is refused, from any direction" {
+  var plate = plain(
+    [(0.0, 0.0), (8.0, 0.0), (4.0, 4.0), (4.0, 0.0), (-9.0, -9.0), (17.0, -9.0)],
+    [[0, 1, 2], [3, 4, 5]],
+  )
+  angle = F64(each(0..12)) / 2.0
+  for edit point in plate.points {
+    point = point.rotate(Point { x: angle.cos(), y: angle.sin() })
+  }
+
+  expect check(plate) fails :hanging_point(3)
 }
 
 test "neighbors have to share their points" {
