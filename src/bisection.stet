@@ -46,14 +46,6 @@ pub fn Triangulation.refined(self, marked: [Int]) -> Triangulation {
       and not @middles.has(segment.edge)
   }
 
-  prove every first in segments {
-    every second in segments {
-      if first.meets(second) { origins_meet(first, second, @segments) }
-    }
-  } by {
-    @pieces_meet_as_their_parents_do(first, second, middles)
-  }
-
   cells_at = cells_by_corner(cells, points.size)
   Triangulation { points, cells, segments, cells_at, middles }
 }

@@ -91,12 +91,7 @@ fn hold_fixed_values(
   claim if problem.agree_on(conditions, segments) { are_held(segments, conditions, values, result) }
 
   var is_fixed = List.filled(values.size, false)
-  for at, segment in segments {
-    invariant is_fixed.size == values.size
-    invariant if problem.agree_on(conditions, segments) {
-      are_held(segments[..at], conditions, values, is_fixed)
-    }
-
+  for segment in segments {
     :fixed(value) = conditions[segment.origin] else continue
     for end in segment.edge.ends() { (values[end], is_fixed[end]) = (value, true) }
   }

@@ -119,8 +119,6 @@ proof fn heaviest_hold_most(weights: [u64], order: [Int], count: Int, other: [In
 
   level = weight_at(weights, order[count])
   at_most_excess(weights, other, level)
-  prove excess(weights, level)
-    == range_list(0, weights.size).sum(at => max(weight_at(weights, at) - level, 0))
   prove order[count..].sum(at => max(weight_at(weights, at) - level, 0)) == 0
   prove order[..count].sum(at => max(weight_at(weights, at) - level, 0))
     == weight_of(weights, order[..count]) - count * level

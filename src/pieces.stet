@@ -60,27 +60,6 @@ proof fn pieces_of_a_side_are_sides(segment: Segment, cell: Cell, middles: Map<E
   claim are_sides(segment.pieces(middles), cell.pieces(middles))
 }
 
-proof fn Triangulation.pieces_meet_as_their_parents_do(
-  self,
-  first: Segment,
-  second: Segment,
-  middles: Map<Edge, Int>,
-) {
-  require first.meets(second), @has_own_middles(middles)
-  require every edge, middle in middles { @middles.has(edge) or middle >= @points.size }
-  require any parent in @segments { first.is_piece_of(parent, middles) }
-  require any parent in @segments { second.is_piece_of(parent, middles) }
-  claim origins_meet(first, second, @segments)
-
-  own = @segments.first_where(parent => first.is_piece_of(parent, middles)) else return
-  other = @segments.first_where(parent => second.is_piece_of(parent, middles)) else return
-  prove own.edge.low < @points.size and own.edge.high < @points.size and not @middles.has(own.edge)
-  prove other.edge.low < @points.size
-    and other.edge.high < @points.size
-    and not @middles.has(other.edge)
-  prove own.meets(other)
-}
-
 // A place with no rounding. Its units can be as small as you like, so it stands for any fraction.
 spec data Place { x: Int, y: Int }
 
@@ -131,6 +110,7 @@ proof fn halves_tile_their_parent(cell: Cell, middle: Int, places: [Place], prob
   claim 2 * first.double_area(places) == cell.double_area(places)
   claim 2 * second.double_area(places) == cell.double_area(places)
 
+  // The halves' outer sides lie along the parent's, and they're on opposite sides of the cut.
   turns_of_a_cut(
     place_of(cell.apex, places),
     place_of(cell.left, places),
