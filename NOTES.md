@@ -3,6 +3,7 @@
 ## Open questions about the spec
 - **What is a "share of the estimated error"?** The triangles' errors add up in squares, so the share is taken of the squared estimate, as is usual (Dörfler marking).
 - **Is the tolerance absolute or relative?** It's taken as relative to the field's energy norm, so that it means the same in any units.
+- **Does meeting the tolerance speak of the estimate or of the true error?** Of the estimate, as the spec has no other measure. The true error can be larger, as README.md says.
 - **What if two edges with different fixed values meet?** The true flow between them is infinite, and no mesh would meet any tolerance, so the problem is refused. An insulated gap, or an exchange condition on one of them, makes it solvable.
 - **How general are materials, sources and conditions?** Each is constant over its material or its named edge, and a material conducts equally in all directions.
 
@@ -14,14 +15,17 @@
 5. What flows in through the edges and the sources flows out again.
 6. The field keeps my fixed values, and approaches the true field as the estimate falls.
 7. A mesh or a problem that has no single answer is refused, with the reason.
+8. A round splits only its marked triangles, and the neighbors that rule 1 needs. No piece is lost or repeated.
+9. The same problem in other units gets the same answer on the same mesh, or is refused.
 
 ## Other rules
 - `relative_error` is `error` over the root of `error` squared plus the computed field's energy, so it's never over 1.
 - Of triangles with equal errors, the earlier in the mesh is marked first.
-- More triangles may be split than were marked, as rule 1 needs. `marked_count` leaves those out.
+- `marked_count` leaves out the neighbors that are split only for rule 1.
 - A round that would go over `max_triangles` isn't made in part. A coarse mesh that's already over it is solved once.
 - The coarse mesh's points keep their positions in the list. Refined triangles run counterclockwise, and an edge's lower end comes first.
 - Lengths under about 1.4e-14 of the largest coordinate count as 0, both in checking a mesh and for `:precision_limit`. A wider gap between triangles is an insulated slit.
+- A conductivity under about 2.2e-308 is `OutOfRange`, and so is a field whose fluxes are all that small but not all 0.
 - A slit needs some width, as two points can't be in one place, and parts of a plate can't touch at just a point.
 - Every point has to be a corner, every edge name needs a condition, and every condition needs an edge. Spare materials are ignored.
 - An edge inside the plate can't be `:insulated`. Its flow is the total for both of its sides.

@@ -62,20 +62,32 @@ A `Solution` has the refined `mesh`, `values` at its points, `fluxes` and `squar
 
 `solve` fails with a `MeshError` or a `ProblemError` that names what's at fault, or with `OutOfRange` if the numbers are too extreme for 64-bit floats. Triangles 100,000 times as long as they're wide can cause that too.
 
-The error is an estimate, and not a bound. On the tests' elbow and heated slab, it's one to two times the true error. It runs low where two very different materials meet crosswise, as on a checkerboard: about four times too low at a contrast of 10,000.
+The error is an estimate, and not a bound. On the tests' elbow and heated slab, it's one to two times the true error. It runs low where two very different materials meet crosswise, as on a checkerboard: about four times too low at a contrast of 10,000. It's also an estimate for the whole plate. The flow through a very short fixed edge that meets a long one can be far less accurate: 13% off at 10,000 triangles, in a trial where it was a hundredth as long and lay on slivers.
 
 Bisection doesn't mend a coarse triangle's shape, so slivers need many more triangles, and more time, for the same tolerance. With well-shaped ones, refining to a million triangles takes about 10 seconds on one core, and under 700 MB of memory.
 
 ## How sure it is
 **Proved,** for calls that return:
-- Each vertex that refinement adds is the midpoint of two older ones, and no triangle of that mesh or a later one has those two as a side.
-- Each refined triangle or named edge has the material or name of one in the mesh before it, and uses only that one's corners and midpoints.
-- Marking picks triangles that hold the share, no fewer could, and none is passed over for one with less error. Each marked triangle is split. This is about the errors after they're scaled to 62-bit whole numbers, and that scaling is only tested.
-- Refining stays within both budgets, and `stop` is `:tolerance_met` exactly when the last round's estimate meets the tolerance.
+- **The rounds.** The first round is on your own mesh. Each round marks by its own errors, and the next mesh is refined by just those marks. The history reports those rounds, and all the rest of a `Solution` comes from the last one.
+- **The marks.** They hold the share, no fewer could, and no triangle is passed over for one with less error or a later one with the same. This is about the errors after they're scaled to 62-bit whole numbers.
+- **What's split.** Each marked triangle is split. A side is halved only if newest-vertex bisection couldn't leave it whole, and a triangle with no halved side stays as it is.
+- **No hanging vertex.** Each added vertex is the midpoint of two older ones, and no triangle of that mesh or a later one has those two as a side. Each named edge is always a whole side of a triangle.
+- **The pieces.** Each triangle and each named edge is replaced by all of its own pieces, once each, and they have its material or name. If midpoints weren't rounded, a triangle's pieces would cover it exactly, with no overlap.
+- **Fixed values.** The field has your value at both ends of each fixed edge of the refined mesh.
+- **Stopping.** Refining stays within both budgets, and names a budget only if the next round would go over it. `stop` is `:tolerance_met` exactly when the last round's estimate meets the tolerance.
+- **Your problem.** It's solved only if each name in the mesh has a material or a condition with valid numbers, each condition is used, and no two different fixed values meet.
 
-**Checked on every call,** by code that's only tested: that your mesh has no overlap or hanging vertex, that the problem has one answer, and that the flows and sources balance to a millionth.
+No proof says that a call returns, that a good problem is accepted, or that the estimate is near the true error.
+
+**Checked on every call,** by code that's only tested:
+- That your mesh has no overlap, hanging vertex or pinch, and that each part of the plate has something to set its level.
+- That no refined triangle is too small for its coordinates.
+- That the flows and sources balance to a millionth, over the whole plate. Adding them up by name comes after that check.
 
 **Only tested:**
-- The coordinates: that midpoints are worked out rightly, that no vertex lies on any other side, and that the pieces exactly cover their parents.
-- That each round hands its own errors to the marking, and those marks to the refinement.
-- The field, the flows and the estimate. They're compared with exact solutions and the NAFEMS T4 benchmark.
+- The coordinates: that midpoints are worked out rightly, and that after rounding the pieces still cover their parents, run counterclockwise and have no vertex on another's side.
+- The scaling of errors to whole numbers.
+- The field away from fixed edges, the fluxes, the flows and the estimate. They're compared with calculations by hand, exact solutions, the NAFEMS T4 benchmark, and a plain version on random problems.
+- That a problem in extreme units gets the same answer on a given mesh, or is refused.
+- That a mesh is refused just when it has a fault, and for one that it has. That's compared with a brute-force check on damaged meshes.
+- `value_at`.
