@@ -1,6 +1,6 @@
 // Compares the package with answers that are known from outside it.
 
-import trifem { Material, Options, Point, Solution }
+import trifem { Material, Options, Point, Problem, Solution, Tolerance }
 
 import ../src/samples { framed }
 
@@ -75,4 +75,35 @@ test "other units give the same refinement" {
   expect first.mesh.triangles == second.mesh.triangles
   expect first.history.last()?.relative_error == second.history.last()?.relative_error
   expect first.inflows["top"] == 64.0 * second.inflows["top"]
+}
+
+// With a drop of 1, what a solution conducts above the true `conductance` is its squared error.
+fn expect_honest(problem: Problem, conductance: F64, tolerance: Tolerance) {
+  solution = trifem.solve(problem, Options { ..options, tolerance })
+  last = solution.history[solution.history.size - 1]
+  expect (solution.inflows["left"] - conductance).sqrt() <= last.error
+}
+
+// It's a wedge of a ring, whose ends are too short to be told from arcs.
+test "a long tapered strip isn't taken for a straight one" {
+  length = each(300.0, 1e4, 1e5)
+  var taper = framed(["a"], left: :fixed(1.0), right: :fixed(0.0))
+  for edit point in taper.mesh.points {
+    point = Point { x: length * point.x, y: (point.y - 0.5) * (5.0 - 4.0 * point.x) }
+  }
+
+  expect_honest(taper, 2.0 * (2.0 / length).atan() / 5.0.ln(), each(0.1, 0.01))
+}
+
+// This is the textbook's formula, for a fin that's a thousand times as long as it's thick.
+test "a thin cooling fin's error isn't overlooked" {
+  var fin = framed(["a"], left: :fixed(1.0), top: :exchange(coefficient: 4e-6, ambient: 0.0))
+  for edit point in fin.mesh.points { point.x *= 1000.0 }
+  expect_honest(fin, 2e-3 * 2.0.tanh(), each(0.1, 0.01))
+}
+
+test "nor is the error where two very different materials meet crosswise" {
+  good = Material { conductivity: each(100.0, 1e4, 1e8) }
+  board = framed(["ab", "ba"], left: :fixed(1.0), right: :fixed(0.0), b: good)
+  expect_honest(board, good.conductivity.sqrt(), 0.3)
 }
