@@ -3,7 +3,7 @@
 ## Open questions about the spec
 - **What is a "share of the estimated error"?** The triangles' errors add up in squares, so the share is taken of the squared estimate, as is usual (Dörfler marking).
 - **Is the tolerance absolute or relative?** It's taken as relative to the field's energy norm, so that it means the same in any units.
-- **Does meeting the tolerance speak of the estimate or of the true error?** Of the estimate, as the spec has no other measure. The true error can be larger, as README.md says.
+- **How is the error got from the jumps?** As the energy of the least flow that mends them, which isn't under the true error. Weighing each jump by itself is the usual way, and takes less than half the time and memory, but on thin triangles it can be 100 times too low.
 - **What if two edges with different fixed values meet?** The true flow between them is infinite, and no mesh would meet any tolerance, so the problem is refused. An insulated gap, or an exchange condition on one of them, makes it solvable.
 - **How general are materials, sources and conditions?** Each is constant over its material or its named edge, and a material conducts equally in all directions.
 

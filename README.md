@@ -62,9 +62,9 @@ A `Solution` has the refined `mesh`, `values` at its points, `fluxes` and `squar
 
 `solve` fails with a `MeshError` or a `ProblemError` that names what's at fault, or with `OutOfRange` if the numbers are too extreme for 64-bit floats. Triangles 100,000 times as long as they're wide can cause that too.
 
-The error is an estimate, and not a bound. On the tests' elbow and heated slab, it's one to two times the true error. It runs low where two very different materials meet crosswise, as on a checkerboard: about four times too low at a contrast of 10,000. It's also an estimate for the whole plate. The flow through a very short fixed edge that meets a long one can be far less accurate: 13% off at 10,000 triangles, in a trial where it was a hundredth as long and lay on slivers.
+The estimate is the energy of the least extra flow that would mend the jumps. In theory the true error is never more, whatever the shapes and the materials. On the tests' elbow and heated slab, the estimate is one to two times the true error. It's an estimate for the whole plate. The flow through a very short fixed edge that meets a long one can be far less accurate: 13% off at 10,000 triangles, in a trial where it was a hundredth as long and lay on slivers.
 
-Bisection doesn't mend a coarse triangle's shape, so slivers need many more triangles, and more time, for the same tolerance. With well-shaped ones, refining to a million triangles takes about 10 seconds on one core, and under 700 MB of memory.
+Bisection doesn't mend a coarse triangle's shape, so slivers need many more triangles, and more time, for the same tolerance. With well-shaped ones, refining to a million triangles takes about 30 seconds on one core, and 1 GB of memory.
 
 ## How sure it is
 **Proved,** for calls that return:
@@ -88,6 +88,7 @@ No proof says that a call returns, that a good problem is accepted, or that the 
 - The coordinates: that midpoints are worked out rightly, and that after rounding the pieces still cover their parents, run counterclockwise and have no vertex on another's side.
 - The scaling of errors to whole numbers.
 - The field away from fixed edges, the fluxes, the flows and the estimate. They're compared with calculations by hand, exact solutions, the NAFEMS T4 benchmark, and a plain version on random problems.
+- That the estimate isn't under the true error. That's compared with exact solutions, and with finer meshes on random problems that have thin triangles and unlike materials.
 - That a problem in extreme units gets the same answer on a given mesh, or is refused.
 - That a mesh is refused just when it has a fault, and for one that it has. That's compared with a brute-force check on damaged meshes.
 - `value_at`.

@@ -1,4 +1,4 @@
-import ./problem { Material, Problem }
+import ./problem { Condition, Material, Problem }
 import ./samples { framed, scattered }
 
 fn estimate_of(problem: Problem, rounds: Int) -> Estimate {
@@ -15,17 +15,22 @@ test "an exact field has no error, though its gradient jumps between materials" 
 
 expect estimate_of(framed(["a"], left: :fixed(0.7)), 3).relative_error == 0.0
 
-// Every vertex is fixed at 0, so the inflow of 6 along the top is all jump.
-test "an inflow that the field doesn't carry counts against the triangle beside it" {
+// Every vertex is fixed at 0, so the inflow of 6 along the top is all jump. It has to go to the
+// diagonal, and from there half goes to each fixed side. Each of those steps has a conductance
+// of 2.
+test "an inflow that the field doesn't carry counts all the way to a fixed edge" {
   found = estimate_of(framed(["a"], left: :fixed(0.0), right: :fixed(0.0), top: :inflow(6.0)), 0)
-  expect found.squared_errors == [0.0, 9.0]
+  expect found.squared_errors[0].is_near(9.0 / 2.0, 1e-14)
+  expect found.squared_errors[1].is_near(36.0 / 2.0 + 9.0 / 2.0, 1e-14)
   expect found.relative_error == 1.0
 }
 
+// Each side gets 2 from each of its triangles, and each step now has a conductance of 4. Spreading
+// the source to the sides takes an energy of 1.
 test "a source counts even where there's no jump" {
   heater = Material { conductivity: 2.0, source: 12.0 }
   found = estimate_of(framed(["a"], left: :fixed(0.0), right: :fixed(0.0), a: heater), 0)
-  expect found.squared_errors.all(squared => squared.is_near(3.0, 1e-12))
+  expect found.squared_errors.all(squared => squared.is_near(4.0 / 4.0 + 16.0 / 4.0 + 1.0, 1e-12))
 }
 
 // The slab's true flux is source * (x - 1, 0). The middles of a triangle's sides integrate the
@@ -59,19 +64,19 @@ test "an inflow too faint to square doesn't pass for an exact answer" {
 }
 
 // The corners' values are 0, 1/2, 1 and 0, so the lower triangle's flux is (-1/2, -1/2) and the
-// upper one's is (-1, 0). Each side adds length^2 * jump^2 / conductance / 4.
+// upper one's is (-1, 0). With the source, that leaves 1.5 at the bottom, 1 at the top, 1 at the
+// diagonal and -1.75 at the right. So the diagonal passes on 1.75 to the right and to the left.
 test "one square with a source and an exchange matches an estimate by hand" {
   heater = Material { conductivity: 1.0, source: 6.0 }
   found = estimate_of(framed(["a"], left: :fixed(0.0), right: :exchange(3.0, 0.0), a: heater), 0)
 
-  diagonal = 2.0 * 0.5 / (1.0 + 1.0) / 4.0
-  bottom = 0.25 / 4.0
-  right = 7.75 / (1.0 + 3.0) / 4.0  // The jump grows from 2 to 3.5, so its mean square is 7.75.
-  source = 36.0 * 2.0 * 0.5 / 24.0
-  expect found.squared_errors[0].is_near(diagonal / 2.0 + bottom + right + source, 1e-14)
-  expect found.squared_errors[1].is_near(diagonal / 2.0 + source, 1e-14)
+  (source, uneven_exchange) = (36.0 * 4.0 * 0.5 / 144.0, 3.0 * 0.25 / 12.0)
+  lower = 1.5 * 1.5 / 2.0 + 1.75 * 1.75 / 2.0 + source + uneven_exchange
+  upper = 1.0 / 2.0 + 1.75 * 1.75 / 2.0 + source
+  expect found.squared_errors[0].is_near(lower, 1e-14)
+  expect found.squared_errors[1].is_near(upper, 1e-14)
 
-  (squared_error, energy) = (diagonal + bottom + right + 2.0 * source, 0.25 + 0.5)
+  (squared_error, energy) = (lower + upper, 0.25 + 0.5)
   expect found.error.is_near(squared_error.sqrt(), 1e-14)
   expect found.relative_error.is_near((squared_error / (energy + squared_error)).sqrt(), 1e-14)
 }

@@ -3,7 +3,7 @@
 import vectors { Vec2 }
 
 import ./mesh { Edge }
-import ./network { Link, Node }
+import ./network { Coupling, Node }
 import ./problem { Condition, Physics }
 import ./triangulation { Cell, Segment, Triangulation }
 
@@ -25,7 +25,7 @@ pub fn Field.values(self) -> List<F64> { List.filled_by(@rough.size, at => @roug
 
 fn Field.below(self, vertex: Int, level: F64) -> F64 { (level - @rough[vertex]) - @fine[vertex] }
 
-fn Field.rise(self, from: Int, to: Int) -> F64 {
+pub fn Field.rise(self, from: Int, to: Int) -> F64 {
   (@rough[to] - @rough[from]) + (@fine[to] - @fine[from])
 }
 
@@ -120,11 +120,9 @@ spec fn is_held(vertex: Int, value: F64, values: [F64], is_fixed: [Bool]) -> Boo
     and values[vertex] == value
 }
 
-// One entry of the stiffness matrix, negated. It's negative across from an obtuse angle.
-data Coupling { from: Int, to: Int, conductance: F64 }
-
-// Returns what a cell conducts along the side across from one of its corners.
-fn coupling_of(
+// Returns what a cell conducts along the side across from one of its corners. That's one entry of
+// the stiffness matrix, negated, and it's negative across from an obtuse angle.
+pub fn coupling_of(
   mesh: Triangulation,
   physics: Physics,
   cell: Cell,
@@ -136,13 +134,12 @@ fn coupling_of(
   Coupling { from, to, conductance }
 }
 
-// Builds the network that turns each vertex's surplus into the change that would balance it. A
-// fixed vertex can't change, so it's cut off, and a link to it becomes a leak.
+// Builds the network that turns each vertex's surplus into the change that would balance it.
 fn assemble(mesh: Triangulation, physics: Physics, is_fixed: [Bool]) -> List<Node> {
   var nodes = mesh.points.map(place => Node { place })
   for cell in mesh.cells {
     for turn in cell.turns() {
-      connect(edit nodes, coupling_of(mesh, physics, cell, turn), is_fixed)
+      network.connect(edit nodes, coupling_of(mesh, physics, cell, turn), is_fixed)
     }
   }
 
@@ -151,27 +148,11 @@ fn assemble(mesh: Triangulation, physics: Physics, is_fixed: [Bool]) -> List<Nod
     whole = coefficient * mesh.length(segment.edge)
     [from, to] = segment.edge.ends()
     for end in [from, to] { nodes[end].leak += whole / 2.0 }
-    connect(edit nodes, Coupling { from, to, conductance: -whole / 6.0 }, is_fixed)
+    network.connect(edit nodes, Coupling { from, to, conductance: -whole / 6.0 }, is_fixed)
   }
 
-  for at in 0..nodes.size {
-    if is_fixed[at] { nodes[at] = Node { place: mesh.points[at], leak: 1.0 } }
-  }
-
+  network.cut_off(edit nodes, is_fixed)
   nodes
-}
-
-fn connect(edit nodes: [Node], coupling: Coupling, is_fixed: [Bool]) {
-  for (from, to) in [(coupling.from, coupling.to), (coupling.to, coupling.from)] {
-    edit node = nodes[from]
-    if is_fixed[to] {
-      node.leak += coupling.conductance
-    } else if edit node.links.first_where(link => link.to == to) is some(link) {
-      link.conductance += coupling.conductance
-    } else {
-      node.links.push(Link { to, conductance: coupling.conductance })
-    }
-  }
 }
 
 // Returns how much more flows into each vertex than out of it. In a solved field that's 0, except

@@ -13,20 +13,14 @@ const max_imbalance = 1e-6
 
 // Totals over the one or two cells beside an edge. `inflow` is what their fluxes carry away from
 // each unit of its length, so between two cells it's the jump in flow.
-pub data Crossing { inflow: F64 = 0.0, conductivity: F64 = 0.0, cell_count: Int = 0 }
+data Crossing { inflow: F64 = 0.0, conductivity: F64 = 0.0 }
 
-pub fn Crossing.at(
-  edge: Edge,
-  mesh: Triangulation,
-  physics: Physics,
-  fluxes: [Vec2<F64>],
-) -> Crossing {
+fn Crossing.at(edge: Edge, mesh: Triangulation, physics: Physics, fluxes: [Vec2<F64>]) -> Crossing {
   var crossing = Crossing {}
   for at in mesh.cells_beside(edge) {
     cell = mesh.cells[at]
     crossing.inflow += fluxes[at].dot(mesh.inward(cell, edge))
     crossing.conductivity += physics.materials[cell.origin].conductivity
-    crossing.cell_count += 1
   }
 
   crossing

@@ -14,6 +14,29 @@ part dissection
 pub data Node { place: Point, leak: F64 = 0.0, links: List<Link> = [] }
 pub data Link { to: Int, conductance: F64 }
 
+pub data Coupling { from: Int, to: Int, conductance: F64 }
+
+// Links two nodes. A fixed node's level can't change, so a link to it becomes a leak.
+pub fn connect(edit nodes: [Node], coupling: Coupling, is_fixed: [Bool]) {
+  for (from, to) in [(coupling.from, coupling.to), (coupling.to, coupling.from)] {
+    edit node = nodes[from]
+    if is_fixed[to] {
+      node.leak += coupling.conductance
+    } else if edit node.links.first_where(link => link.to == to) is some(link) {
+      link.conductance += coupling.conductance
+    } else {
+      node.links.push(Link { to, conductance: coupling.conductance })
+    }
+  }
+}
+
+// Leaves each fixed node on its own, once all the links have been made.
+pub fn cut_off(edit nodes: [Node], is_fixed: [Bool]) {
+  for at in 0..nodes.size {
+    if is_fixed[at] { nodes[at] = Node { place: nodes[at].place, leak: 1.0 } }
+  }
+}
+
 // A network that's ready to be solved for any supplies.
 pub type Factors { fronts: List<Front> }
 

@@ -43,7 +43,7 @@ fn Element.flux(self, values: [F64]) -> Point {
 }
 
 // Totals over the triangles that have a side. `carried` is the flow away from each unit of it.
-data Sides { carried: F64 = 0.0, conductivity: F64 = 0.0, count: F64 = 0.0 }
+data Sides { carried: F64 = 0.0, conductivity: F64 = 0.0 }
 
 fn sides_of(elements: [Element], fluxes: [Point], ends: [Int; 2]) -> Sides {
   var sides = Sides {}
@@ -51,7 +51,6 @@ fn sides_of(elements: [Element], fluxes: [Point], ends: [Int; 2]) -> Sides {
     at = [0, 1, 2].first_where(at => element.side(at).all(end => ends.has(end))) else continue
     sides.carried += fluxes[index].dot(element.height(at)) / element.height(at).length()
     sides.conductivity += element.material.conductivity
-    sides.count += 1.0
   }
 
   sides
@@ -78,27 +77,92 @@ fn mean_along(ends: [Int; 2], condition: Condition, values: [F64], f: fn(F64, F6
   })
 }
 
-fn plain_squared_errors(problem: Problem, solution: Solution) -> List<F64> {
-  elements = elements_of(problem, solution)
-  elements.map(element => {
-    longest = max(element.side_length(0), max(element.side_length(1), element.side_length(2)))
-    Material { conductivity, source } = element.material
-    var error = (longest * source).powi(2) * element.area() / conductivity / 24.0
-    for at in 0..3 {
-      (ends, length) = (element.side(at), element.side_length(at))
-      condition = condition_on(problem, solution, ends)
-      if condition is :fixed(_) { continue }
+// Gaussian elimination, for a positive definite matrix. Each row ends with its right-hand side.
+fn eliminated(take rows: List<List<F64>>) -> List<F64> {
+  size = rows.size
+  for pivot in 0..size {
+    for row in 0..size {
+      if row == pivot or rows[row][pivot] == 0.0 { continue }
+      factor = rows[row][pivot] / rows[pivot][pivot]
+      for column in pivot..=size { rows[row][column] -= factor * rows[pivot][column] }
+    }
+  }
 
-      sides = sides_of(elements, solution.fluxes, ends)
-      var conductance = sides.conductivity
-      if condition is :exchange(coefficient, _) { conductance += coefficient * length }
-      squared_jump = mean_along(
-        ends,
+  List.filled_by(size, at => rows[at][size] / rows[at][at])
+}
+
+fn Element.side_key(self, at: Int) -> List<Int> { @side(at).sorted() }
+
+// Solves the problem afresh, for a value at the middle of each side (Crouzeix and Raviart).
+fn values_at_sides(problem: Problem, solution: Solution) -> Map<List<Int>, F64> {
+  elements = elements_of(problem, solution)
+  var numbers = Map<List<Int>, Int>()
+  for element in elements {
+    for at in 0..3 {
+      _ = numbers.get_or_insert(element.side_key(at), numbers.size)
+    }
+  }
+
+  size = numbers.size
+  var rows = List.filled(size, List.filled(size + 1, 0.0))
+  for element in elements {
+    for at in 0..3 {
+      edit row = rows[numbers[element.side_key(at)]]
+      row[size] += element.material.source * element.area() / 3.0
+      for other in 0..3 {
+        row[numbers[element.side_key(other)]] += 4.0 * element.material.conductivity
+          * element.area() * element.slope(at).dot(element.slope(other))
+      }
+    }
+  }
+
+  for edge in solution.mesh.edges {
+    (own, length) = (numbers[edge.ends.sorted()], length_of(solution, edge))
+    match problem.conditions[edge.name] {
+      :fixed(value) =>
+        rows[own] = List.filled_by(size, at => if at == own { 1.0 } else { 0.0 }) + [value]
+      :inflow(amount) => rows[own][size] += amount * length
+      :exchange(coefficient, ambient) => {
+        rows[own][own] += coefficient * length
+        rows[own][size] += coefficient * length * ambient
+      }
+      :insulated => {}
+    }
+  }
+
+  values = eliminated(rows)
+  Map.of_pairs(numbers.map((side, number) => (side, values[number])))
+}
+
+// That second field's flow has no jumps at all. So this never looks at a jump, and takes the error
+// as the energy of the difference between the two.
+fn plain_squared_errors(problem: Problem, solution: Solution) -> List<F64> {
+  (elements, second) = (elements_of(problem, solution), values_at_sides(problem, solution))
+  List.filled_by(elements.size, index => {
+    element = elements[index]
+    Material { conductivity, source } = element.material
+    var flux = Point.zero(), center = Point.zero(), error = 0.0
+    for at in 0..3 {
+      flux += element.slope(at).scale(2.0 * conductivity * second[element.side_key(at)])
+      center += element.places[at].scale(1.0 / 3.0)
+    }
+
+    for at in 0..3 {
+      middle = (element.places[(at + 1) % 3] + element.places[(at + 2) % 3]).scale(0.5)
+      difference = flux + (middle - center).scale(source / 2.0) - solution.fluxes[index]
+      error += difference.length_squared() * element.area() / 3.0 / conductivity
+
+      condition = condition_on(problem, solution, element.side(at))
+      :exchange(coefficient, ambient) = condition else continue
+      let_in = coefficient * (ambient - second[element.side_key(at)])
+      squared = mean_along(
+        element.side(at),
         condition,
         solution.values,
-        (_, inflow) => (inflow - sides.carried).powi(2),
+        (_, inflow) => (inflow - let_in).powi(2),
       )
-      error += length * length * squared_jump / conductance / 4.0 / sides.count
+      sharing = elements.count(other => element.side(at).all(end => other.corners.has(end)))
+      error += squared * element.side_length(at) / coefficient / F64(sharing)
     }
 
     error
@@ -186,7 +250,8 @@ test "each flux runs down the slope of the field" (seed: u32, rounds: RoundCount
 }
 
 test "the estimate agrees with its formula in each triangle" (seed: u32, rounds: RoundCount) {
-  problem = random_problem(seed)
+  var problem = random_problem(seed)
+  if each(false, true) { problem.conditions["wire"] = problem.conditions["top"] }
   solution = solved(problem, rounds)
   squared_errors = plain_squared_errors(problem, solution)
   for at, expected in squared_errors {
