@@ -107,3 +107,12 @@ test "nor is the error where two very different materials meet crosswise" {
   board = framed(["ab", "ba"], left: :fixed(1.0), right: :fixed(0.0), b: good)
   expect_honest(board, good.conductivity.sqrt(), 0.3)
 }
+
+// The plate is symmetric, so the loose piece of copper is halfway between the two voltages.
+test "copper that's set in PTFE takes its voltage, though a large current passes nearby" {
+  (copper, ptfe) = (Material { conductivity: 6e7 }, Material { conductivity: 1e-24 })
+  rows = ["aa aa", "aaaaa", "bbbbb", "bbabb", "bbbbb"]
+  board = framed(rows, left: :fixed(0.7), right: :fixed(0.1), a: copper, b: ptfe)
+  solution = trifem.solve(board, Options { share: 1, max_rounds: 5 })
+  expect value_at(solution, 2.5, 1.5).is_near(0.4, 1e-3)
+}
