@@ -60,7 +60,7 @@ Triangles have to meet along whole sides, and share their points. Holes and sepa
 ## What you get
 A `Solution` has the refined `mesh`, `values` at its points, `fluxes` and `squared_errors` in its triangles, `inflows` by edge name (a flow out is negative), and a `history` with each round's size and error. `stop` is `:tolerance_met`, `:triangle_budget`, `:round_budget` or `:precision_limit`.
 
-`solve` fails with a `MeshError` or a `ProblemError` that names what's at fault, or with `OutOfRange` if the numbers are too extreme for 64-bit floats. Triangles 100,000 times as long as they're wide can cause that too.
+`solve` fails with a `MeshError` or a `ProblemError` that names what's at fault, or with `OutOfRange` if the numbers are too extreme for 64-bit floats. Triangles 100,000 times as long as they're wide can cause that too, and so can a level that's set only through a far poorer conductor or a very weak exchange.
 
 The estimate is the energy of the least extra flow that would mend the jumps. In theory the true error is never more, whatever the shapes and the materials. On the tests' elbow and heated slab, the estimate is one to two times the true error. It's an estimate for the whole plate. The flow through a very short fixed edge that meets a long one can be far less accurate: 13% off at 10,000 triangles, in a trial where it was a hundredth as long and lay on slivers.
 
@@ -82,6 +82,7 @@ No proof says that a call returns, that a good problem is accepted, or that the 
 **Checked on every call,** by code that's only tested:
 - That your mesh has no overlap, hanging vertex or pinch, and that each part of the plate has something to set its level.
 - That no refined triangle is too small for its coordinates.
+- That rounding leaves no value in doubt by more than a millionth of the largest, as far as a last correction shows.
 - That the flows and sources balance to a millionth, over the whole plate. Adding them up by name comes after that check.
 
 **Only tested:**

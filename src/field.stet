@@ -3,9 +3,15 @@
 import vectors { Vec2 }
 
 import ./mesh { Edge }
-import ./network { Coupling, Node }
+import ./network { Coupling, Factors, Node }
 import ./problem { Condition, Physics }
 import ./triangulation { Cell, Segment, Triangulation }
+
+// Correcting a field stops once rounding leaves no value in doubt by `settled_doubt` of the
+// largest. If that's over `max_doubt` after the last correction, the answer is refused.
+const max_corrections = 4
+const settled_doubt = 1e-10
+const max_doubt = 1e-6
 
 // The problem's numbers are too large, too small or too far apart for an F64. Very thin triangles
 // cause this too, as their conductances along and across are far apart.
@@ -62,17 +68,45 @@ pub fn solve(mesh: Triangulation, physics: Physics) -> Field fails OutOfRange {
     if not is_fixed[at] { field.rough[at] += change }
   }
 
-  // What's still out of balance is what rounding took from the rough values.
-  for at, change in factors.solve(field.surpluses(mesh, physics)) {
-    invariant field.fine.size == size and every vertex in 0..size {
-      if is_fixed[vertex] { field.fine[vertex] == 0.0 }
-    }
+  field.settle(mesh, physics, factors, is_fixed)
+  field
+}
 
-    if not is_fixed[at] { field.fine[at] = change }
+// What's still out of balance is what rounding took from the rough values. In a very good conductor
+// the correction's own rounding can shift the level, so it's repeated until that's too small to.
+fn Field.settle(
+  edit self,
+  mesh: Triangulation,
+  physics: Physics,
+  factors: Factors,
+  is_fixed: [Bool],
+) fails OutOfRange {
+  claim identical(@rough, old @rough) and @fine.size == old @fine.size
+  claim every vertex in 0..@fine.size {
+    if is_fixed.get(vertex) == true { identical(@fine[vertex], (old @fine)[vertex]) }
   }
 
-  if not field.values().all(value => value.is_finite()) { fail OutOfRange {} }
-  field
+  for corrections in 1..=max_corrections {
+    surpluses = @surpluses(mesh, physics)
+
+    // A small change proves nothing by itself, as large surpluses may have drowned a trickle. So
+    // this adds what their last bits would do, if none of those canceled.
+    blurs = factors.solve(surpluses.map(surplus => F64.epsilon() * surplus.abs()))
+    var doubt = 0.0
+    for at, change in factors.solve(surpluses) {
+      if is_fixed[at] { continue }
+      @fine[at] += change
+      doubt = max(doubt, change.abs() + blurs[at].abs())
+    }
+
+    values = @values()
+    if not values.all(value => value.is_finite()) { break }
+    largest = values.map(value => value.abs()).max() else panic("a mesh has points")
+    allowed = if corrections < max_corrections { settled_doubt } else { max_doubt }
+    if doubt <= allowed * largest { return }
+  }
+
+  fail OutOfRange {}
 }
 
 pub spec fn Field.is_at(self, vertex: Int, value: F64) -> Bool {

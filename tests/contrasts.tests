@@ -32,7 +32,7 @@ test "a greater contrast gives the same values, or a refusal" (seed: u32, contra
   expected = trifem.solve(problem, Options { max_rounds: 1 })
   problem.materials["b"].conductivity = 10.0.powi(-contrast)
   found = trifem.solve(problem, Options { max_rounds: 1 }) catch OutOfRange(_) {
-    expect contrast > 32  // Real materials are never further apart than that.
+    expect contrast > 26  // That's about copper against quartz.
     return
   }
 

@@ -1,6 +1,6 @@
 // Compares the package with answers that are known from outside it.
 
-import trifem { Material, Options, Point, Problem, Solution, Tolerance }
+import trifem { Material, Options, OutOfRange, Point, Problem, Solution, Tolerance }
 
 import ../src/samples { framed }
 
@@ -109,10 +109,16 @@ test "nor is the error where two very different materials meet crosswise" {
 }
 
 // The plate is symmetric, so the loose piece of copper is halfway between the two voltages.
-test "copper that's set in PTFE takes its voltage, though a large current passes nearby" {
-  (copper, ptfe) = (Material { conductivity: 6e7 }, Material { conductivity: 1e-24 })
+test "copper in an insulator takes its voltage or is refused, beside a large current" {
+  (quartz, ptfe) = (1e-18, 1e-24)
+  copper = Material { conductivity: 6e7 }
+  insulator = Material { conductivity: each(quartz, ptfe) }
   rows = ["aa aa", "aaaaa", "bbbbb", "bbabb", "bbbbb"]
-  board = framed(rows, left: :fixed(0.7), right: :fixed(0.1), a: copper, b: ptfe)
-  solution = trifem.solve(board, Options { share: 1, max_rounds: 5 })
+  board = framed(rows, left: :fixed(0.7), right: :fixed(0.1), a: copper, b: insulator)
+  solution = trifem.solve(board, Options { share: 1, max_rounds: 5 }) catch OutOfRange(_) {
+    expect insulator.conductivity == ptfe
+    return
+  }
+
   expect value_at(solution, 2.5, 1.5).is_near(0.4, 1e-3)
 }
