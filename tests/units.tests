@@ -1,9 +1,9 @@
 // A problem in other units is the same problem. Powers of two scale floats exactly, so any
 // difference that's left comes from an overflow or an underflow, which has to be refused.
 
-import trifem { Options, OutOfRange, Problem }
+import trifem { Condition, Material, NamedEdge, Options, OutOfRange, Problem }
 
-import ../src/samples { framed, random_problem }
+import ../src/samples { framed, plain, posed, random_problem }
 
 // How many times each of these is doubled.
 data Units { length: Int, conductivity: Int, value: Int }
@@ -114,4 +114,16 @@ test "conductivities whose sum overflows don't hide the jump between them" {
 test "a conductivity that has only a few bits left is refused" {
   faint = converted(elbow(), Units { length: 0, conductivity: -1064, value: 74 })
   expect trifem.solve(faint, Options { max_rounds: 1 }) fails OutOfRange {}
+}
+
+// A heated triangle, whose three fixed edges have to divide the flow at each corner.
+fn cold_corners() -> Problem {
+  var plate = plain([(0.0, 0.0), (4.1, 0.0), (0.0, 3.3)], [[0, 1, 2]])
+  plate.edges = [[0, 1], [1, 2], [2, 0]].map(ends => NamedEdge { ends, name: "from {ends[0]}" })
+  cold = plate.edges.map(edge => (edge.name, Condition.fixed(0.0)))
+  posed(plate, cold, Material { conductivity: 1.0, source: 1.0 })
+}
+
+test "fixed edges that meet divide their flow alike on a tiny plate that conducts poorly" {
+  _ = is_answered_alike(cold_corners(), Units { length: -470, conductivity: -603, value: 0 })
 }
