@@ -127,3 +127,18 @@ fn cold_corners() -> Problem {
 test "fixed edges that meet divide their flow alike on a tiny plate that conducts poorly" {
   _ = is_answered_alike(cold_corners(), Units { length: -470, conductivity: -603, value: 0 })
 }
+
+// A product goes wrong silently only in a narrow band at either end of the floats, which a sweep
+// would miss. So this aims conductivity times each power of the other two units at those bands.
+test "so do units that bring any product to the end of the floats" {
+  original = each(cold_corners(), random_problem(each(1..5)))
+  (length, value) = (each(-470, -150, 150, 470), each(-300, 0, 300))
+  for length_power in -2..=2 {
+    for value_power in 0..=2 {
+      for product in [-1072, -1060, -1050, 1021, 1022, 1023] {
+        conductivity = product - length_power * length - value_power * value
+        _ = is_answered_alike(original, Units { length, conductivity, value })
+      }
+    }
+  }
+}
