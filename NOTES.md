@@ -25,7 +25,7 @@
 - A round that would go over `max_triangles` isn't made in part. A coarse mesh that's already over it is solved once.
 - The coarse mesh's points keep their positions in the list. Refined triangles run counterclockwise, and an edge's lower end comes first.
 - Lengths under about 1.4e-14 of the largest coordinate count as 0, both in checking a mesh and for `:precision_limit`. A wider gap between triangles is an insulated slit.
-- A conductivity under about 2.2e-308 is `OutOfRange`, and so is a field whose fluxes are all that small but not all 0.
+- A conductivity under about 2.2e-308 is `OutOfRange`. So is a fixed edge whose length times conductivity is that small, and a field whose fluxes are all that small but not all 0.
 - A level that rounding leaves uncertain by a millionth of the largest value is `OutOfRange`. That can happen to a conductor that's set in one about 1e26 times poorer, or where an exchange of about 1e-12 of the plate's conductance is all that sets the level.
 - A slit needs some width, as two points can't be in one place, and parts of a plate can't touch at just a point.
 - Every point has to be a corner, every edge name needs a condition, and every condition needs an edge. Spare materials are ignored.

@@ -56,7 +56,8 @@ fn is_balanced(gains: [F64]) -> Bool {
 // The fixed segments at a vertex take away exactly its surplus, which is far more accurate than the
 // flux beside them. To divide it, each gets what that flux shows, and a share of the rest by its
 // length and conductivity. The other segments are left at 0.
-fn fixed_inflows(mesh: Triangulation, physics: Physics, solved: Field) -> List<F64> {
+fn fixed_inflows(mesh: Triangulation, physics: Physics, solved: Field) -> List<F64>
+    fails OutOfRange {
   fluxes = solved.fluxes(mesh, physics)
   var flows = List.filled(mesh.segments.size, 0.0), weights = Map<Int, F64>()
   var surpluses = solved.surpluses(mesh, physics), weight_at = List.filled(mesh.points.size, 0.0)
@@ -73,6 +74,8 @@ fn fixed_inflows(mesh: Triangulation, physics: Physics, solved: Field) -> List<F
 
   for at, weight in weights {
     for end in mesh.segments[at].edge.ends() {
+      // Shares of a total that has underflowed would be wrong, and yet add up.
+      if not F64.smallest_normal() <= weight_at[end] < F64.infinity() { fail OutOfRange {} }
       flows[at] -= surpluses[end] * (weight / weight_at[end])
     }
   }
