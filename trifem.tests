@@ -1,6 +1,6 @@
 import math
 
-import ./src/samples { expect_refinement, framed, random_problem }
+import ./src/samples { expect_refinement, framed, plain, posed, random_problem }
 
 // Three squares in an L, with the flow going round the bend.
 fn elbow() -> Problem { framed(["a ", "aa"], right: :fixed(0.0), top: :fixed(1.0)) }
@@ -68,6 +68,28 @@ test "refining stops while the coordinates still tell the corners apart" {
   solution = solve(distant)
   expect solution.stop == :precision_limit
   expect meshes.check(solution.mesh) succeeds
+}
+
+// A square with a cut from its top to its center, which narrows from `width` to nothing.
+fn slit_square(width: F64) -> Problem {
+  var plate = plain(
+    [(0.0, 0.0), (2.0, 0.0), (2.0, 2.0), (1.0 + width, 2.0), (1.0, 1.0), (1.0, 2.0), (0.0, 2.0)],
+    [[0, 1, 4], [1, 2, 4], [2, 3, 4], [4, 5, 6], [0, 4, 6]],
+  )
+
+  plate.edges = [
+    NamedEdge { ends: [0, 6], name: "left" },
+    NamedEdge { ends: [1, 2], name: "right" },
+  ]
+  posed(plate, [("left", :fixed(1.0)), ("right", :fixed(0.0))])
+}
+
+test "refining stops before the two faces of a slit touch" {
+  var survey = slit_square(1e-6)
+  for edit point in survey.mesh.points { point += Point { x: 5e6, y: 5e6 } }
+  solution = solve(survey, Options { max_triangles: 2000 })
+  expect meshes.check(solution.mesh) succeeds
+  expect solution.stop == :precision_limit
 }
 
 test "each round splits the fewest triangles that hold the share" {
