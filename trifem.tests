@@ -1,4 +1,5 @@
 import math
+import random
 
 import ./src/samples { expect_refinement, framed, plain, posed, random_problem }
 
@@ -90,6 +91,35 @@ test "refining stops before the two faces of a slit touch" {
   solution = solve(survey, Options { max_triangles: 2000 })
   expect meshes.check(solution.mesh) succeeds
   expect solution.stop == :precision_limit
+}
+
+type Halvings = Int where 2 <= it <= 50
+
+test "any mesh that's accepted refines to one that would be accepted too" (
+  seed: u32,
+  narrowness: Halvings,
+  distance: Halvings,
+) {
+  var rng = random.new(seed)
+  var problem = if rng.chance(0.8) {
+    slit_square(1.0.ldexp(-narrowness))
+  } else {
+    random_problem(seed)
+  }
+
+  problem.mesh.points[5].y -= 0.2 * rng.float()
+  angle = 7.0 * rng.float()
+  for edit point in problem.mesh.points {
+    point = point.rotate(Point { x: angle.cos(), y: angle.sin() })
+    point.x += 1.0.ldexp(distance)
+  }
+
+  meshes.check(problem.mesh) catch _ { return }
+  solution = solve(problem, Options { max_triangles: 300 })
+  expect meshes.check(solution.mesh) succeeds
+
+  // With this many bits to spare, there's no reason to stop early.
+  if narrowness + distance <= 30 { expect solution.stop != :precision_limit }
 }
 
 test "each round splits the fewest triangles that hold the share" {
