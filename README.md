@@ -81,7 +81,7 @@ No proof says that a call returns, that a good problem is accepted, or that the 
 
 **Checked on every call,** by code that's only tested:
 - That your mesh has no overlap, hanging vertex or pinch, and that each part of the plate has something to set its level.
-- That no refined triangle is too small for its coordinates.
+- That no refined triangle, or gap at the tip of a slit, is too small for its coordinates.
 - That rounding leaves no value in doubt by more than a millionth of the largest, as far as a last correction shows.
 - That the flows and sources balance to a millionth, over the whole plate. Adding them up by name comes after that check.
 

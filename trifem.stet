@@ -61,7 +61,8 @@ pub type Stop =
   | round_budget
   // The next mesh would have had more than `max_triangles`.
   | triangle_budget
-  // The next mesh would have had a triangle too small for its coordinates to resolve.
+  // The next mesh would have had a triangle, or a gap in a slit, too small for its coordinates to
+  // resolve.
   | precision_limit
 
 // The last round's mesh and field. It may not meet the tolerance, so look at `stop`.
@@ -176,9 +177,7 @@ fn next_step(mesh: Triangulation, errors: Estimate, rounds_done: Int, options: O
   // The next mesh is this one, refined by the marks of these errors and no others.
   claim if result is :refine(finer, marked_count) {
     marks = marking.mark(errors.squared_errors, options.share)
-    identical(finer, mesh.refined(marks))
-      and marked_count == marks.size
-      and not finer.has_flat_cell()
+    identical(finer, mesh.refined(marks)) and marked_count == marks.size and not finer.is_too_fine()
   }
 
   // It gives up only for a reason that's true.
@@ -192,7 +191,7 @@ fn next_step(mesh: Triangulation, errors: Estimate, rounds_done: Int, options: O
   }
 
   claim if result is :stop(:precision_limit) {
-    mesh.refined(marking.mark(errors.squared_errors, options.share)).has_flat_cell()
+    mesh.refined(marking.mark(errors.squared_errors, options.share)).is_too_fine()
   }
 
   if errors.relative_error <= options.tolerance { return :stop(:tolerance_met) }
@@ -201,7 +200,7 @@ fn next_step(mesh: Triangulation, errors: Estimate, rounds_done: Int, options: O
   marked = marking.mark(errors.squared_errors, options.share)
   finer = mesh.refined(marked)
   if finer.cells.size > options.max_triangles { return :stop(:triangle_budget) }
-  if finer.has_flat_cell() { return :stop(:precision_limit) }
+  if finer.is_too_fine() { return :stop(:precision_limit) }
   :refine(finer, marked.size)
 }
 

@@ -1,7 +1,7 @@
 // The mesh that each round works on. Its triangles and named edges point back to the coarse mesh
 // for their materials and names.
 
-import ./geometry { Point }
+import ./geometry { Line, Point }
 import ./mesh { Edge, Mesh, NamedEdge, Triangle }
 
 part bisection, pieces
@@ -137,16 +137,32 @@ pub fn Triangulation.length(self, edge: Edge) -> F64 {
   (@points[edge.high] - @points[edge.low]).length()
 }
 
-pub fn Triangulation.has_flat_cell(self) -> Bool {
+// Whether a triangle, or the gap in a slit, is too small for the coordinates to resolve.
+pub fn Triangulation.is_too_fine(self) -> Bool {
   resolution = geometry.resolution(@points)
-  @cells.any(
-    cell => geometry.is_flat(
-      @points[cell.apex],
-      @points[cell.left],
-      @points[cell.right],
-      resolution,
-    )
-  )
+  for cell in @cells {
+    (apex, left, right) = (@points[cell.apex], @points[cell.left], @points[cell.right])
+    if geometry.is_flat(apex, left, right, resolution) { return true }
+  }
+
+  // The outline only turns at the coarse mesh's points. The margin allows for the mesh check's own
+  // rounding, so that this mesh could be given back.
+  for vertex in 0..@points.size - @middles.size {
+    if @gap_at(vertex) is some(gap) and gap <= 2.0 * resolution { return true }
+  }
+
+  false
+}
+
+// Returns how near the outline's two sides at a vertex come to each other's far ends, or none if
+// it's inside the plate. A slit is at its narrowest there.
+fn Triangulation.gap_at(self, vertex: Int) -> F64? {
+  ends = @cells_at[vertex]
+    .flat_map(at => @cells[at].corners().filter(corner => corner != vertex))
+    .filter(end => @cells_beside(Edge(vertex, end)).size == 1)
+  [first, second] = ends else return none
+  (tip, a, b) = (@points[vertex], @points[first], @points[second])
+  min(Line { from: tip, to: a }.distance_to(b), Line { from: tip, to: b }.distance_to(a))
 }
 
 // Returns the unit vector that points into a cell from one of its sides.
