@@ -1,0 +1,58 @@
+// A point that very many triangles share mustn't make a round much slower than a strip's.
+
+import math { tau }
+import trifem { Material, Mesh, NamedEdge, Options, Point, Problem, Triangle }
+
+data TooSlow { name: Text, took: Duration, strip_took: Duration }
+
+const triangle_count = 60_000
+
+// A cost that's quadratic in the triangles at a point takes over a hundred times as long.
+const max_slowdown = 15
+
+fn foil(corners: [Int; 3]) -> Triangle { Triangle { corners, material: "foil" } }
+
+fn strip() -> Mesh {
+  Mesh {
+    points: List.filled_by(triangle_count + 2, at => Point { x: F64(at / 2), y: F64(at % 2) }),
+    triangles: List.filled_by(triangle_count, at => foil([at, at + 1, at + 2])),
+    edges: [NamedEdge { ends: [0, 1], name: "cold" }],
+  }
+}
+
+// A disc, whose center is point 0.
+fn fan() -> Mesh {
+  rim = List.filled_by(triangle_count, at => {
+    angle = tau * F64(at) / F64(triangle_count)
+    Point { x: angle.cos(), y: angle.sin() }
+  })
+
+  Mesh {
+    points: [Point.zero()] + rim,
+    triangles: List.filled_by(rim.size, at => foil([0, at + 1, (at + 1) % rim.size + 1])),
+    edges: List.filled_by(rim.size, at => NamedEdge {
+      ends: [at + 1, (at + 1) % rim.size + 1],
+      name: "cold",
+    }),
+  }
+}
+
+fn time_of(name: Str, take mesh: Mesh) -> Duration {
+  problem = Problem {
+    mesh,
+    materials: Map.of_pairs([("foil", Material { conductivity: 1.0, source: 1.0 })]),
+    conditions: Map.of_pairs([("cold", :fixed(0.0))]),
+  }
+
+  start = Clock.monotonic()
+  _ = trifem.solve(problem, Options { tolerance: 0.0, max_rounds: 2 })
+  took = Clock.monotonic() - start
+  Console.print("{name}: {took}")
+  took
+}
+
+fn main() {
+  strip_took = time_of("strip", strip())
+  took = time_of("fan", fan())
+  if took > strip_took * max_slowdown { fail TooSlow { name: "fan", took, strip_took } }
+}
