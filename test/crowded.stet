@@ -1,6 +1,7 @@
 // A point that very many triangles share mustn't make a round much slower than a strip's.
 
 import math { tau }
+import random
 import trifem { Material, Mesh, NamedEdge, Options, Point, Problem, Triangle }
 
 data TooSlow { name: Text, took: Duration, strip_took: Duration }
@@ -37,6 +38,34 @@ fn fan() -> Mesh {
   }
 }
 
+// The same mesh, with its points and its triangles in a random order.
+fn shuffled(take mesh: Mesh) -> Mesh {
+  var rng = random.new(1), numbers = List.filled_by(mesh.points.size, at => Int(at))
+  rng.shuffle(edit numbers)
+  rng.shuffle(edit mesh.triangles)
+  for at, point in copy mesh.points { mesh.points[numbers[at]] = point }
+  for edit triangle in mesh.triangles {
+    for edit corner in triangle.corners { corner = numbers[corner] }
+  }
+
+  for edit edge in mesh.edges {
+    for edit end in edge.ends { end = numbers[end] }
+  }
+
+  mesh
+}
+
+// Points 0 and 1 are both joined to each point of a line between them, and are on the outline.
+fn kite() -> Mesh {
+  steps = triangle_count / 2
+  line = List.filled_by(steps + 1, at => Point { x: F64(at) / F64(steps) - 0.5, y: 0.0 })
+  Mesh {
+    points: [Point { x: 0.0, y: 1.0 }, Point { x: 0.0, y: -1.0 }] + line,
+    triangles: List.filled_by(2 * steps, at => foil([at % 2, at / 2 + 2, at / 2 + 3])),
+    edges: [NamedEdge { ends: [0, 2], name: "cold" }],
+  }
+}
+
 fn time_of(name: Str, take mesh: Mesh) -> Duration {
   problem = Problem {
     mesh,
@@ -53,6 +82,10 @@ fn time_of(name: Str, take mesh: Mesh) -> Duration {
 
 fn main() {
   strip_took = time_of("strip", strip())
-  took = time_of("fan", fan())
-  if took > strip_took * max_slowdown { fail TooSlow { name: "fan", took, strip_took } }
+  for (shape, mesh) in [("fan", fan()), ("kite", kite())] {
+    for (name, ordered) in [(copy shape, mesh), ("shuffled {shape}", shuffled(mesh))] {
+      took = time_of(name, ordered)
+      if took > strip_took * max_slowdown { fail TooSlow { name, took, strip_took } }
+    }
+  }
 }
