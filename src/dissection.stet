@@ -27,11 +27,7 @@ fn elimination_groups(network: [Node]) -> List<List<Int>> {
       continue
     }
 
-    across_x = separator(network, patch.by_x, edit halves)
-    across_y = separator(network, patch.by_y, edit halves)
-    is_x_better = across_x.size < across_y.size
-    assign_halves(if is_x_better { patch.by_x } else { patch.by_y }, edit halves)
-    between = if is_x_better { across_x } else { across_y }
+    between = cut(network, patch, edit halves)
     for node in between { halves[node] = :neither }
     groups.push(between)
 
@@ -47,6 +43,42 @@ fn elimination_groups(network: [Node]) -> List<List<Int>> {
 
   groups.reverse()
   groups
+}
+
+// Assigns the patch's halves by the best cut that's found, and returns the nodes between them.
+fn cut(network: [Node], patch: Patch, edit halves: [Half]) -> List<Int> {
+  across_x = separator(network, patch.by_x, edit halves).size
+  across_y = separator(network, patch.by_y, edit halves).size
+  fewest = min(across_x, across_y)
+
+  // A cut through well-shaped triangles passes about the root of the nodes. Through long, thin ones
+  // it may pass most of them, and then the links are a better guide than the places.
+  if fewest > 2 * patch.by_x.size.isqrt() {
+    by_links = outward(network, outward(network, patch.by_x).reversed())
+    between = separator(network, by_links, edit halves)
+    if between.size < fewest { return between }
+  }
+
+  separator(network, if across_x < across_y { patch.by_x } else { patch.by_y }, edit halves)
+}
+
+// Returns these nodes in order of how many links they are from the first. It takes no shortcut
+// through a crowded node, and goes on from the next one that's left if it comes to an end.
+fn outward(network: [Node], nodes: [Int]) -> List<Int> {
+  var order = List<Int>(), left = Set.of(nodes), done = 0
+  for start in nodes {
+    if left.swap_remove(start) { order.push(start) }
+    while done < order.size {
+      links = network[order[done]].links
+      done += 1
+      if links.size > crowded_size { continue }
+      for link in links {
+        if left.swap_remove(link.to) { order.push(link.to) }
+      }
+    }
+  }
+
+  order
 }
 
 fn assign_halves(nodes: [Int], edit halves: [Half]) {

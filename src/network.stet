@@ -16,14 +16,18 @@ pub data Link { to: Int, conductance: F64 }
 
 pub data Coupling { from: Int, to: Int, conductance: F64 }
 
-// Links two nodes. A fixed node's level can't change, so a link to it becomes a leak.
+// A node with more links than this is crowded, as the center of a fan of triangles is.
+const crowded_size = 16
+
+// Links two nodes. A fixed node's level can't change, so a link to it becomes a leak. Adding to an
+// earlier link only saves room, which isn't worth a search through all of a crowded node's.
 pub fn connect(edit nodes: [Node], coupling: Coupling, is_fixed: [Bool]) {
   for (from, to) in [(coupling.from, coupling.to), (coupling.to, coupling.from)] {
     edit node = nodes[from]
     if is_fixed[to] {
       node.leak += coupling.conductance
-    } else if edit node.links.first_where(link => link.to == to) is some(link) {
-      link.conductance += coupling.conductance
+    } else if node.links.first_items(crowded_size).find_where(link => link.to == to) is some(at) {
+      node.links[at].conductance += coupling.conductance
     } else {
       node.links.push(Link { to, conductance: coupling.conductance })
     }

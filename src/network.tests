@@ -55,3 +55,10 @@ test "a grid's fronts are about as large as one of its rows" {
   network[0].leak = 1.0
   expect factor(network) is some(factors) and factors.fronts.all(front => front.nodes.size <= 60)
 }
+
+test "they stay so when its places say nothing of its links" (seed: u32) {
+  var rng = random.new(seed), network = grid(30, 1.0)
+  for edit node in network { node.place = Point { x: rng.float(), y: rng.float() } }
+  network[0].leak = 1.0
+  expect factor(network) is some(factors) and factors.fronts.all(front => front.nodes.size <= 90)
+}

@@ -174,7 +174,12 @@ pub fn Triangulation.inward(self, cell: Cell, side: Edge) -> Point {
 
 // Returns the positions of the cells that have this side.
 pub fn Triangulation.cells_beside(self, edge: Edge) -> List<Int> {
-  @cells_at[edge.low].filter(at => @cells[at].has_side(edge))
+  @cells_at[@quiet_end(edge)].filter(at => @cells[at].has_side(edge))
+}
+
+// Returns the end that has fewer cells. The other may be the center of a fan of thousands.
+fn Triangulation.quiet_end(self, edge: Edge) -> Int {
+  if @cells_at[edge.low].size <= @cells_at[edge.high].size { edge.low } else { edge.high }
 }
 
 // Gives each piece the material or the name of its origin in `coarse`.
