@@ -186,7 +186,7 @@ fn Triangulation.quiet_end(self, edge: Edge) -> Int {
 pub fn Triangulation.to_mesh(self, coarse: Mesh) -> Mesh {
   claim identical(result.points, @points)
   claim result.triangles.size == @cells.size and every at, cell in @cells {
-    result.triangles[at].corners == cell.corners()
+    result.triangles[at].corners == [cell.apex, cell.left, cell.right]
       and result.triangles[at].material == coarse.triangles[cell.origin].material
   }
 
