@@ -27,7 +27,7 @@ fn scattered_pieces(seed: u32) -> Problem {
 
 type Tenfolds = Int where 13 <= it <= 60
 
-test "a greater contrast gives the same values, or a refusal" (seed: u32, contrast: Tenfolds) {
+fn expect_same_values(seed: u32, contrast: Tenfolds) {
   var problem = scattered_pieces(seed)
   expected = trifem.solve(problem, Options { max_rounds: 1 })
   problem.materials["b"].conductivity = 10.0.powi(-contrast)
@@ -38,3 +38,9 @@ test "a greater contrast gives the same values, or a refusal" (seed: u32, contra
 
   for at, value in expected.values { expect found.values[at].is_near(value, 1e-5) }
 }
+
+test "a greater contrast gives the same values, or a refusal" (seed: u32, contrast: Tenfolds) {
+  expect_same_values(seed, contrast)
+}
+
+test "so does one where the corrections stall at a wrong level" { expect_same_values(256, 31) }
