@@ -52,7 +52,7 @@ Triangles have to meet along whole sides, and share their points. Holes and sepa
 
 | Option | Default | Meaning |
 |-|-|-|
-| `tolerance` | 0.01 | The estimated error to reach, as a fraction of the field's energy norm. That's roughly the relative error of the fluxes. |
+| `tolerance` | 0.01 | The estimated error to reach, as a fraction of the field's energy norm. That's roughly the relative error of the fluxes, where most of the energy is. |
 | `share` | 0.5 | The share of the squared error that each round marks, as a decimal of up to six places. |
 | `max_triangles` | 200,000 | It stops before a round that would go over this. |
 | `max_rounds` | none | The most solves, counting the one on the coarse mesh. |
@@ -62,9 +62,11 @@ A `Solution` has the refined `mesh`, `values` at its points, `fluxes` and `squar
 
 `solve` fails with a `MeshError` or a `ProblemError` that names what's at fault, or with `OutOfRange` if the numbers are too extreme for 64-bit floats. Triangles 100,000 times as long as they're wide can cause that too, and so can a level that's set only through a far poorer conductor or a very weak exchange.
 
-The estimate is the energy of the least extra flow that would mend the jumps. In theory the true error is never more, whatever the shapes and the materials. On the tests' elbow and heated slab, the estimate is one to two times the true error. It's an estimate for the whole plate. The flow through a very short fixed edge that meets a long one can be far less accurate: 13% off at 10,000 triangles, in a trial where it was a hundredth as long and lay on slivers.
+The estimate is the energy of the least extra flow that would mend the jumps. In theory the true error is never more, whatever the shapes and the materials. On the tests' elbow and heated slab, the estimate is one to two times the true error. It can be far higher where the flow runs across thin triangles: about 80 times, on a heated wall that's 100 times as wide as it's thick.
 
-Bisection doesn't mend a coarse triangle's shape, so slivers need many more triangles, and more time, for the same tolerance. With well-shaped ones, refining to a million triangles takes about 30 seconds on one core, and 1 GB of memory.
+The tolerance is for the whole plate, and not for each edge or part. A part that carries little of the energy may not be refined at all: in a trial, one that conducted a thousandth as well had its flow 12% off. The flow through a very short fixed edge that meets a long one can be worse. On slivers, at the default tolerance, it was 4% off where the edge was a hundredth as long, and 40% off at a thousandth. Where two very different materials meet crosswise, as on a checkerboard, no mesh gets near the true field, and `stop` says so.
+
+Bisection doesn't mend a coarse triangle's shape, so slivers need many more triangles, and more time, for the same tolerance. With well-shaped ones, refining to a million triangles takes about 30 seconds on one core, and 1 GB of memory. Checking your mesh takes time with the square of the number of long sides of the outline that lie abreast: 3 seconds for a comb of 4,000 long teeth.
 
 ## How sure it is
 **Proved,** for calls that return:
@@ -90,6 +92,6 @@ No proof says that a call returns, that a good problem is accepted, or that the 
 - The scaling of errors to whole numbers.
 - The field away from fixed edges, the fluxes, the flows and the estimate. They're compared with calculations by hand, exact solutions, the NAFEMS T4 benchmark, and a plain version on random problems.
 - That the estimate isn't under the true error. That's compared with exact solutions, and with finer meshes on random problems that have thin triangles and unlike materials.
-- That a problem in extreme units gets the same answer on a given mesh, or is refused.
+- That a problem in extreme units, or with an extreme contrast, gets the same answer on a given mesh, or is refused.
 - That a mesh is refused just when it has a fault, and for one that it has. That's compared with a brute-force check on damaged meshes.
 - `value_at`.
