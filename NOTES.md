@@ -1,13 +1,7 @@
 # Notes
 
 ## Open questions about the spec
-- **What is a "share of the estimated error"?** The triangles' errors add up in squares, so the share is taken of the squared estimate, as is usual (Dörfler marking).
-- **Is the tolerance absolute or relative?** It's taken as relative to the field's energy norm, so that it means the same in any units.
-- **How is the error got from the jumps?** As the energy of the least flow that mends them, which isn't under the true error. Weighing each jump by itself is the usual way, and takes less than half the time and memory, but on thin triangles it can be 100 times too low.
-- **Is the tolerance for the whole plate, or for each flow?** For the whole plate, so a weak part or a very short edge can have its flow far off, as README.md says. Holding each named flow to it would take another solve for each name.
 - **Is a hairline gap a slit or a mistake?** It's taken as an insulated slit. So a point that was meant to lie on a neighbor's side, but was rounded 1e-7 away from it, makes a crack with no refusal. The alternative is an option for the narrowest gap that's meant.
-- **What if two edges with different fixed values meet?** The true flow between them is infinite, and no mesh would meet any tolerance, so the problem is refused. An insulated gap, or an exchange condition on one of them, makes it solvable.
-- **How general are materials, sources and conditions?** Each is constant over its material or its named edge, and a material conducts equally in all directions.
 
 ## Rules that must always hold
 1. No refined mesh has a vertex in the middle of a neighbor's edge.
@@ -21,6 +15,11 @@
 9. The same problem in other units gets the same answer on the same mesh, or is refused.
 
 ## Other rules
+- The share that a round marks is of the squared error.
+- The error is the energy of the least flow that mends the jumps.
+- The tolerance is relative to the field's energy norm. It's for the whole plate, and not for each flow.
+- Two different fixed values that meet are refused. An insulated gap between them, or an exchange condition on one, makes the problem solvable.
+- Materials, sources and conditions are constant over their material or named edge, and a material conducts equally in all directions.
 - `error` also counts what's wrong along exchange edges, as the integral of `coefficient` times the value's error squared.
 - `relative_error` is `error` over the root of `error` squared plus the computed field's energy, so it's never over 1.
 - Of triangles with equal errors, the earlier in the mesh is marked first.
