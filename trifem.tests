@@ -71,7 +71,8 @@ test "refining stops while the coordinates still tell the corners apart" {
   expect meshes.check(solution.mesh) succeeds
 }
 
-// A square with a cut from its top to its center, which narrows from `width` to nothing.
+// A square with a cut from its top to its center, which narrows from `width` to nothing. Points 3
+// and 5 are the tops of its faces.
 fn slit_square(width: F64) -> Problem {
   var plate = plain(
     [(0.0, 0.0), (2.0, 0.0), (2.0, 2.0), (1.0 + width, 2.0), (1.0, 1.0), (1.0, 2.0), (0.0, 2.0)],
@@ -81,8 +82,10 @@ fn slit_square(width: F64) -> Problem {
   plate.edges = [
     NamedEdge { ends: [0, 6], name: "left" },
     NamedEdge { ends: [1, 2], name: "right" },
+    NamedEdge { ends: [3, 4], name: "face" },
+    NamedEdge { ends: [4, 5], name: "face" },
   ]
-  posed(plate, [("left", :fixed(1.0)), ("right", :fixed(0.0))])
+  posed(plate, [("left", :fixed(1.0)), ("right", :fixed(0.0)), ("face", :insulated)])
 }
 
 test "refining stops before the two faces of a slit touch" {
@@ -90,6 +93,15 @@ test "refining stops before the two faces of a slit touch" {
   for edit point in survey.mesh.points { point += Point { x: 5e6, y: 5e6 } }
   solution = solve(survey, Options { max_triangles: 2000 })
   expect meshes.check(solution.mesh) succeeds
+  expect solution.stop == :precision_limit
+}
+
+test "refining stops in time whichever face of a slit is the shorter" {
+  var problem = slit_square(1e-12)
+  (top, height) = each((3, 1.5), (3, 1.75), (5, 1.5))
+  problem.mesh.points[top].y = height
+  solution = solve(problem, Options { max_triangles: 2000 })
+  expect solve(Problem { ..problem, mesh: solution.mesh }, Options { max_rounds: 1 }) succeeds
   expect solution.stop == :precision_limit
 }
 
@@ -101,10 +113,10 @@ test "any mesh that's accepted refines to one that would be accepted too" (
   distance: Halvings,
 ) {
   var rng = random.new(seed)
-  var problem = if rng.chance(0.8) {
-    slit_square(1.0.ldexp(-narrowness))
-  } else {
-    random_problem(seed)
+  is_slit = rng.chance(0.8)
+  var problem = if is_slit { slit_square(1.0.ldexp(-narrowness)) } else { random_problem(seed) }
+  if is_slit and rng.chance(0.7) {
+    problem.mesh.points[if rng.chance(0.5) { 3 } else { 5 }].y -= 0.7 * rng.float()
   }
 
   problem.mesh.points[5].y -= 0.2 * rng.float()

@@ -52,3 +52,18 @@ test "triangles don't get thinner as they get smaller" {
 
   expect shapes.size <= 4
 }
+
+test "a slit's gap is measured at the end of its shorter face, on either side" {
+  width = 1.0 / 1024.0
+  (left_length, right_length) = each((1.0, 4.0), (4.0, 1.0))
+  left_top = (0.0, left_length)
+  right_top = (width * right_length, right_length)
+  var plate = plain(
+    [(0.0, 0.0), left_top, right_top, (-9.0, 0.0), (9.0, 0.0), (0.0, -9.0)],
+    [[0, 1, 3], [0, 3, 5], [0, 5, 4], [0, 4, 2]],
+  )
+
+  plate.edges = [1, 2].map(top => NamedEdge { ends: [0, top], name: "face" })
+  if each(false, true) { plate.triangles.reverse() }
+  expect Triangulation(plate).gap_at(0) is some(gap) and gap.is_near(width, 1e-9)
+}
