@@ -13,7 +13,8 @@ pub data Triangle { corners: [Int; 3], material: Text }
 // A side of a triangle, on the outline or inside the plate. Many edges may share a name.
 pub data NamedEdge { ends: [Int; 2], name: Text }
 
-// Each number is a position in the mesh's list of points, triangles or edges.
+// Each number is a position in the mesh's list of points, triangles or edges. A side is given by
+// its two points.
 pub type MeshError =
   | no_triangles
   | point_out_of_range(Int)
@@ -26,6 +27,7 @@ pub type MeshError =
   | overlapping_triangle(Int)
   | unknown_edge(Int)
   | repeated_edge(Int)
+  | hairline_gap(first: [Int; 2], second: [Int; 2])
 
 pub MeshError is Shown {
   fn text(self) -> Text {
@@ -41,6 +43,9 @@ pub MeshError is Shown {
       :overlapping_triangle(at) => "triangle {at} overlaps another"
       :unknown_edge(at) => "edge {at} isn't a side of any triangle"
       :repeated_edge(at) => "edge {at} joins the same points as an earlier one"
+      :hairline_gap(first, second) => {
+        "sides {first} and {second} have a hairline gap: join them, or name both if a slit is meant"
+      }
     }
   }
 }
