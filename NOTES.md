@@ -1,7 +1,7 @@
 # Notes
 
 ## Open questions about the spec
-- **Is a hairline gap a slit or a mistake?** It's taken as an insulated slit. So a point that was meant to lie on a neighbor's side, but was rounded 1e-7 away from it, makes a crack with no refusal. The alternative is an option for the narrowest gap that's meant.
+- **Which comes first, a hairline gap or a fault in the problem?** A mesh's other faults come before its hairline gap, and keep their reasons. The gap comes before any `ProblemError` or `OutOfRange`, as every `MeshError` does. So a part that floats because of such a gap is now refused for the gap.
 
 ## Rules that must always hold
 1. No refined mesh has a vertex in the middle of a neighbor's edge.
@@ -13,6 +13,7 @@
 7. A mesh or a problem that has no single answer is refused, with the reason.
 8. A round splits only its marked triangles, and the neighbors that rule 1 needs. No piece is lost or repeated.
 9. The same problem in other units gets the same answer on the same mesh, or is refused.
+10. No hairline gap is solved as a crack unless I've named both of its faces.
 
 ## Other rules
 - The share that a round marks is of the squared error.
@@ -26,7 +27,9 @@
 - `marked_count` leaves out the neighbors that are split only for rule 1.
 - A round that would go over `max_triangles` isn't made in part. A coarse mesh that's already over it is solved once.
 - The coarse mesh's points keep their positions in the list. Refined triangles run counterclockwise, and an edge's lower end comes first.
-- Lengths under about 1.4e-14 of the largest coordinate count as 0, both in checking a mesh and for `:precision_limit`. A wider gap between triangles is an insulated slit.
+- Lengths under about 1.4e-14 of the largest coordinate count as 0, both in checking a mesh and for `:precision_limit`. So a gap is a hairline only if it's under the thousandth by more than that.
+- A gap's width is measured square to either of its sides. Where some of the plate lies between two sides they don't face each other, and each clear stretch is judged by its own length.
+- `:hairline_gap` gives each side's lower point first, and the lower side first. Of several gaps, it gives any one.
 - A conductivity under about 2.2e-308 is `OutOfRange`. So is a fixed edge whose length times conductivity is that small, and a field whose fluxes are all that small but not all 0.
 - A level that rounding leaves uncertain by a millionth of the largest value is `OutOfRange`. That can happen to a conductor that's set in one about 1e26 times poorer, or where an exchange of about 1e-12 of the plate's conductance is all that sets the level.
 - A slit needs some width, as two points can't be in one place, and parts of a plate can't touch at just a point. Refining stops with `:precision_limit` before the gap beside a slit's tip is down to twice the length that counts as 0.

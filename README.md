@@ -43,6 +43,10 @@ demo/ has a larger example, of seepage under a dam. `stet run demo/main.stet -- 
 ## What you give
 Triangles have to meet along whole sides, and share their points. Holes and separate parts are fine, if each part has a fixed or an exchange edge to set its level. A material's `source` is per unit of area. A named edge may also be inside the plate, as an electrode or a drain is.
 
+Rounded coordinates can leave a crack where you meant none. Two sides of the outline, a hole's included, make a **hairline gap** if they face each other across the outside of the plate for some length, and along all of that length they're less than a thousandth of it apart. They may share an end, as at a slit's tip. A mesh with such a gap is refused with `:hairline_gap`, which gives the two sides by their points. Join them, or name both if a slit is meant: any condition will do. Thin material isn't a gap, and nor is a small step in the outline.
+
+A wider gap is taken as meant. The rule looks at two sides at a time, so that includes a long, narrow gap whose faces are cut into sides of under a thousand times its width.
+
 | Condition | Along edges of that name |
 |-|-|
 | `:fixed(value)` | The field has this value. Two different values can't meet at a point, since the flow there would be infinite. |
@@ -66,7 +70,7 @@ The estimate is the energy of the least extra flow that would mend the jumps. In
 
 The tolerance is for the whole plate, and not for each edge or part. A part that carries little of the energy may not be refined at all: in a trial, one that conducted a thousandth as well had its flow 12% off. The flow through a very short fixed edge that meets a long one can be worse. On slivers, at the default tolerance, it was 4% off where the edge was a hundredth as long, and 40% off at a thousandth. Where two very different materials meet crosswise, as on a checkerboard, no mesh gets near the true field, and `stop` says so.
 
-Bisection doesn't mend a coarse triangle's shape, so slivers need many more triangles, and more time, for the same tolerance. With well-shaped ones, refining to a million triangles takes about 30 seconds on one core, and 1 GB of memory. Checking your mesh takes time with the square of the number of long sides of the outline that lie abreast: 3 seconds for a comb of 4,000 long teeth.
+Bisection doesn't mend a coarse triangle's shape, so slivers need many more triangles, and more time, for the same tolerance. With well-shaped ones, refining to a million triangles takes about 30 seconds on one core, and 1 GB of memory. Checking your mesh takes time with the square of the number of long sides of the outline that lie abreast: 1 to 3 seconds for a comb of 4,000 long teeth.
 
 ## How sure it is
 **Proved,** for calls that return:
@@ -82,7 +86,7 @@ Bisection doesn't mend a coarse triangle's shape, so slivers need many more tria
 No proof says that a call returns, that a good problem is accepted, or that the estimate is near the true error.
 
 **Checked on every call,** by code that's only tested:
-- That your mesh has no overlap, hanging vertex or pinch, and that each part of the plate has something to set its level.
+- That your mesh has no overlap, hanging vertex, pinch or unnamed hairline gap, and that each part of the plate has something to set its level.
 - That no refined triangle, or gap at the tip of a slit, is too small for its coordinates.
 - That rounding leaves no value in doubt by more than a millionth of the largest, as far as a last correction shows.
 - That the flows and sources balance to a millionth, over the whole plate. Adding them up by name comes after that check.
@@ -93,5 +97,5 @@ No proof says that a call returns, that a good problem is accepted, or that the 
 - The field away from fixed edges, the fluxes, the flows and the estimate. They're compared with calculations by hand, exact solutions, the NAFEMS T4 benchmark, and a plain version on random problems.
 - That the estimate isn't under the true error. That's compared with exact solutions, and with finer meshes on random problems that have thin triangles and unlike materials.
 - That a problem in extreme units, or with an extreme contrast, gets the same answer on a given mesh, or is refused.
-- That a mesh is refused just when it has a fault, and for one that it has. That's compared with a brute-force check on damaged meshes.
+- That a mesh is refused just when it has a fault, and for one that it has. That's compared with a brute-force check on damaged meshes, and for hairline gaps with drawn tapers, slits and rows of bars.
 - `value_at`.

@@ -2,7 +2,7 @@
 
 import ./geometry { Line, Point }
 
-part outline
+part outline, hairline
 
 // Triangles and edges refer to points by their positions in `points`.
 pub data Mesh { points: List<Point>, triangles: List<Triangle>, edges: List<NamedEdge> }
@@ -66,7 +66,8 @@ pub spec fn is_side_of(triangle: Triangle, edge: Edge) -> Bool {
   edge == Edge(a, b) or edge == Edge(b, c) or edge == Edge(c, a)
 }
 
-// Fails unless the triangles cover their plate once, and meet only along whole sides.
+// Fails unless the triangles cover their plate once, meet only along whole sides, and leave no
+// hairline gap but between named edges.
 pub fn check(mesh: Mesh) fails MeshError {
   claim if succeeds {
     every edge in mesh.edges {
@@ -83,7 +84,7 @@ pub fn check(mesh: Mesh) fails MeshError {
   resolution = geometry.resolution(mesh.points)
   check_corners(mesh, resolution)
   sides = directed_sides(mesh)
-  check_outline(mesh.points, sides, resolution)
+  borders = checked_outline(mesh.points, sides, resolution)
 
   var named = Set<Edge>()
   for at, edge in mesh.edges {
@@ -91,6 +92,12 @@ pub fn check(mesh: Mesh) fails MeshError {
     if not sides.has((a, b)) and not sides.has((b, a)) { fail :unknown_edge(at) }
     if named.has(Edge(a, b)) { fail :repeated_edge(at) }
     named.add(Edge(a, b))
+  }
+
+  // The margin keeps rounding from turning a gap of just a thousandth, or its pieces, into a
+  // hairline.
+  if find_hairline(borders, named, resolution) is some((first, second)) {
+    fail :hairline_gap(first.ends(), second.ends())
   }
 }
 

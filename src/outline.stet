@@ -8,22 +8,35 @@ part of mesh
 // the plate is first turned by an angle that no drawing favors, which is 1 radian.
 const odd_turn = Point { x: 0.5403023058681398, y: 0.8414709848078965 }
 
-// A side of the outline, with its triangle on the left.
-data Border { ends: [Int; 2], line: Line, triangle: Int }
+// A side of the outline, with its triangle on the left. `direction` is a unit vector.
+data Border { ends: [Int; 2], line: Line, direction: Point, length: F64, triangle: Int }
 
+fn Border.edge(self) -> Edge { Edge(@ends[0], @ends[1]) }
 fn Border.min_x(self) -> F64 { min(@line.from.x, @line.to.x) }
 fn Border.max_x(self) -> F64 { max(@line.from.x, @line.to.x) }
 fn Border.middle(self) -> Point { geometry.midpoint(@line.from, @line.to) }
 fn Border.spans(self, point: Point) -> Bool { @min_x() <= point.x < @max_x() }
 fn Border.is_underside(self) -> Bool { @line.from.x < @line.to.x }
 
-fn check_outline(drawn: [Point], sides: Map<(Int, Int), Int>, resolution: F64) fails MeshError {
+// Whether all of `other` is more than `distance` to one side of this border's line. That's quick to
+// tell, and spares most pairs a closer look.
+fn Border.is_clear_of(self, other: Border, distance: F64) -> Bool {
+  first = @direction.cross(other.line.from - @line.from)
+  second = @direction.cross(other.line.to - @line.from)
+  min(first, second) > distance or max(first, second) < -distance
+}
+
+// Returns the borders, in the order of their least x.
+fn checked_outline(drawn: [Point], sides: Map<(Int, Int), Int>, resolution: F64) -> List<Border>
+    fails MeshError {
   points = drawn.map(point => point.rotate(odd_turn))
   var borders = List<Border>()
   for (from, to), triangle in sides {
     if sides.has((to, from)) { continue }
     line = Line { from: points[from], to: points[to] }
-    borders.push(Border { ends: [from, to], line, triangle })
+    length = (line.to - line.from).length()
+    direction = (line.to - line.from).scale(1.0 / length)
+    borders.push(Border { ends: [from, to], line, direction, length, triangle })
   }
 
   // A sweep from left to right compares only the borders that share some x.
@@ -33,8 +46,11 @@ fn check_outline(drawn: [Point], sides: Map<(Int, Int), Int>, resolution: F64) f
     for later in at + 1..borders.size {
       other = borders[later]
       if other.min_x() > border.max_x() + resolution { break }
-      check_apart(border, other, points, resolution)
-      check_apart(other, border, points, resolution)
+      if not border.is_clear_of(other, 2.0 * resolution) {
+        check_apart(border, other, points, resolution)
+        check_apart(other, border, points, resolution)
+      }
+
       layers_above[at] += other.winding_around(border.middle())
       layers_above[later] += border.winding_around(other.middle())
     }
@@ -52,6 +68,8 @@ fn check_outline(drawn: [Point], sides: Map<(Int, Int), Int>, resolution: F64) f
     if starts.has(border.ends[0]) { fail :pinched_point(border.ends[0]) }
     starts.add(border.ends[0])
   }
+
+  borders
 }
 
 // Borders that touch without sharing a point would act as a crack that nobody can see.
