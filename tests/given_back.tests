@@ -1,6 +1,7 @@
 // A solution's mesh has to be accepted when it's given back. That's most at risk where the coarse
 // mesh is only just accepted.
 
+import random
 import trifem { Material, Mesh, NamedEdge, Options, Point, Problem }
 
 import ../src/mesh
@@ -51,4 +52,72 @@ test "a sliver that's barely thick enough is judged alike from each of its corne
   plate = placed(with_cold(sliver, [[0, 1], [1, 2]]), 0.6, 0.0)
   mesh.check(plate) catch :flat_triangle(_) { return }
   expect_given_back(plate, Options { max_rounds: 1 })
+}
+
+type Shape = named_slit | unnamed_gap | notch | corner_by_side | sliver | strip
+
+// Each shape is refused if it's too narrow. `low` is from 0.1 to 0.5, and `high` from 0.6 to 1.4.
+fn drawn(shape: Shape, width: F64, low: F64, high: F64) -> Mesh {
+  match shape {
+    :named_slit => with_cold(blocks(width, low, high), [[1, 2], [4, 7]])
+    :unnamed_gap => blocks(width, low, high)
+    :notch => {
+      places = [(0.0, 0.0), (0.0, 1.0), (width, high), (-1.0, 0.0), (1.0, 0.0), (0.0, -1.0)]
+      with_cold(plain(places, [[0, 1, 3], [0, 3, 5], [0, 5, 4], [0, 4, 2]]), [[1, 3]])
+    }
+    :corner_by_side => {
+      places = [(0.0, 0.0), (0.0, 1.0), (-1.0, 0.5), (width, low), (1.0, 0.0), (1.0, 1.0)]
+      with_cold(plain(places, [[0, 1, 2], [3, 4, 5]]), [[0, 2], [4, 5]])
+    }
+    :sliver =>
+      with_cold(plain([(0.0, 0.0), (1.0, 0.0), (low, width)], [[0, 1, 2]]), [[0, 1], [1, 2]])
+    :strip => {
+      places = [(0.0, 0.0), (1.0, 0.0), (1.0, width), (0.0, width)]
+      with_cold(plain(places, [[0, 1, 2], [0, 2, 3]]), [[0, 1]])
+    }
+  }
+}
+
+fn is_accepted(plate: Mesh) -> Bool {
+  mesh.check(plate) catch _ { return false }
+  true
+}
+
+type Doublings = Int where 0 <= it <= 36
+type RoundCount = Int where 1 <= it <= 10
+
+test "the narrowest plate that's accepted refines to one that's accepted too" (
+  seed: u32,
+  shape: Shape,
+  distance: Doublings,
+  rounds: RoundCount,
+) {
+  var rng = random.new(seed)
+  (low, high, angle) = (0.1 + 0.4 * rng.float(), 0.6 + 0.8 * rng.float(), 7.0 * rng.float())
+  offset = 1.0.ldexp(distance) - 1.0
+  var refused = 0.0, accepted = 0.01
+  for _ in 0..52 {
+    width = (refused + accepted) / 2.0
+    plate = placed(drawn(shape, width, low, high), angle, offset)
+    if is_accepted(plate) { accepted = width } else { refused = width }
+  }
+
+  narrowest = placed(drawn(shape, accepted, low, high), angle, offset)
+  expect_given_back(narrowest, Options { tolerance: 0.0, max_rounds: rounds })
+}
+
+test "a gap that's just wide enough is refined as far as a named one" (
+  seed: u32,
+  distance: Doublings,
+) {
+  var rng = random.new(seed)
+  width = 0.001 * (1.0 + 1.0.ldexp(distance - 40))
+  open = placed(drawn(:notch, width, 0.1, 1.0), 7.0 * rng.float(), 1.0.ldexp(distance))
+  var named = heated(open)
+  named.mesh.edges.append([1, 2].map(top => NamedEdge { ends: [0, top], name: "face" }))
+  named.conditions["face"] = :insulated
+
+  options = Options { max_triangles: 150 }
+  (found, expected) = (trifem.solve(heated(open), options), trifem.solve(named, options))
+  expect found.stop == expected.stop and found.mesh.triangles == expected.mesh.triangles
 }
