@@ -14,6 +14,7 @@
 8. A round splits only its marked triangles, and the neighbors that rule 1 needs. No piece is lost or repeated.
 9. The same problem in other units gets the same answer on the same mesh, or is refused.
 10. No hairline gap is solved as a crack unless I've named both of its faces.
+11. A solution's mesh is accepted when I give it back with the same materials and conditions.
 
 ## Other rules
 - The share that a round marks is of the squared error.
@@ -33,6 +34,7 @@
 - A conductivity under about 2.2e-308 is `OutOfRange`. So is a fixed edge whose length times conductivity is that small, and a field whose fluxes are all that small but not all 0.
 - A level that rounding leaves uncertain by a millionth of the largest value is `OutOfRange`. That can happen to a conductor that's set in one about 1e26 times poorer, or where an exchange of about 1e-12 of the plate's conductance is all that sets the level.
 - A slit needs some width, as two points can't be in one place, and parts of a plate can't touch at just a point. Refining stops with `:precision_limit` before the gap beside a slit's tip is down to twice the length that counts as 0.
+- Refining also stops with `:precision_limit` if rounding would get the next mesh refused. That only happens where a gap or a triangle is within rounding of being refused itself.
 - Every point has to be a corner, every edge name needs a condition, and every condition needs an edge. Spare materials are ignored.
 - An edge inside the plate can't be `:insulated`. Its flow is the total for both of its sides.
 - Where fixed edges meet, each gets the flow that's seen beside it, and they divide the rest of that point's flow by length times conductivity.

@@ -62,7 +62,7 @@ pub type Stop =
   // The next mesh would have had more than `max_triangles`.
   | triangle_budget
   // The next mesh would have had a triangle, or a gap in a slit, too small for its coordinates to
-  // resolve.
+  // resolve, or rounding would have made a hairline of a gap that was just wide enough.
   | precision_limit
 
 // The last round's mesh and field. It may not meet the tolerance, so look at `stop`.

@@ -47,7 +47,7 @@ pub fn Triangulation.refined(self, marked: [Int]) -> Triangulation {
   }
 
   cells_at = cells_by_corner(cells, points.size)
-  Triangulation { points, cells, segments, cells_at, middles }
+  Triangulation { points, cells, segments, cells_at, middles, coarse_verdict: @coarse_verdict }
 }
 
 // Puts a vertex on each marked cell's base. A cell can only be cut at its base, so one that gets a

@@ -20,10 +20,13 @@ pub fn midpoint(a: Point, b: Point) -> Point { (a + b).scale(0.5) }
 // It's positive if the corners run counterclockwise.
 pub fn signed_area(a: Point, b: Point, c: Point) -> F64 { (b - a).cross(c - a) / 2.0 }
 
-// Whether a triangle's least height is too small to resolve.
+// Whether a triangle's least height is too small to resolve. Its area rounds differently from each
+// corner, so the least is taken, and the corners' order doesn't matter.
 pub fn is_flat(a: Point, b: Point, c: Point, resolution: F64) -> Bool {
   longest = max((b - a).length_squared(), max((c - b).length_squared(), (a - c).length_squared()))
-  2.0 * signed_area(a, b, c).abs() <= resolution * longest.sqrt()
+  area =
+    min(signed_area(a, b, c).abs(), min(signed_area(b, c, a).abs(), signed_area(c, a, b).abs()))
+  2.0 * area <= resolution * longest.sqrt()
 }
 
 pub data Line { from: Point, to: Point }

@@ -66,9 +66,15 @@ pub spec fn is_side_of(triangle: Triangle, edge: Edge) -> Bool {
   edge == Edge(a, b) or edge == Edge(b, c) or edge == Edge(c, a)
 }
 
+// Rounding the midpoints, however many times, moves two sides by less than the resolution. A mesh
+// is borderline if that much could get its outline refused.
+pub type Verdict = sound | borderline
+
+pub fn check(mesh: Mesh) fails MeshError { _ = judge(mesh) }
+
 // Fails unless the triangles cover their plate once, meet only along whole sides, and leave no
 // hairline gap but between named edges.
-pub fn check(mesh: Mesh) fails MeshError {
+pub fn judge(mesh: Mesh) -> Verdict fails MeshError {
   claim if succeeds {
     every edge in mesh.edges {
       any triangle in mesh.triangles { is_side_of(triangle, Edge(edge.ends[0], edge.ends[1])) }
@@ -84,7 +90,7 @@ pub fn check(mesh: Mesh) fails MeshError {
   resolution = geometry.resolution(mesh.points)
   check_corners(mesh, resolution)
   sides = directed_sides(mesh)
-  borders = checked_outline(mesh.points, sides, resolution)
+  outline = checked_outline(mesh.points, sides, resolution)
 
   var named = Set<Edge>()
   for at, edge in mesh.edges {
@@ -94,11 +100,15 @@ pub fn check(mesh: Mesh) fails MeshError {
     named.add(Edge(a, b))
   }
 
-  // The margin keeps rounding from turning a gap of just a thousandth, or its pieces, into a
-  // hairline.
-  if find_hairline(borders, named, resolution) is some((first, second)) {
-    fail :hairline_gap(first.ends(), second.ends())
+  if find_hairline(outline.borders, named, margin: 0.0) is none {
+    return if outline.is_tight { :borderline } else { :sound }
   }
+
+  // The margin keeps rounding from making a hairline of a gap that's just a thousandth, or of its
+  // pieces.
+  (first, second) =
+    find_hairline(outline.borders, named, margin: resolution) else return :borderline
+  fail :hairline_gap(first.ends(), second.ends())
 }
 
 fn check_corners(mesh: Mesh, resolution: F64) fails MeshError {

@@ -26,8 +26,11 @@ fn Border.is_clear_of(self, other: Border, distance: F64) -> Bool {
   min(first, second) > distance or max(first, second) < -distance
 }
 
-// Returns the borders, in the order of their least x.
-fn checked_outline(drawn: [Point], sides: Map<(Int, Int), Int>, resolution: F64) -> List<Border>
+// The borders are in the order of their least x. It's tight if one ends within twice the resolution
+// of another that doesn't share that point.
+data Outline { borders: List<Border>, is_tight: Bool }
+
+fn checked_outline(drawn: [Point], sides: Map<(Int, Int), Int>, resolution: F64) -> Outline
     fails MeshError {
   points = drawn.map(point => point.rotate(odd_turn))
   var borders = List<Border>()
@@ -41,14 +44,15 @@ fn checked_outline(drawn: [Point], sides: Map<(Int, Int), Int>, resolution: F64)
 
   // A sweep from left to right compares only the borders that share some x.
   borders.sort_by(border => border.min_x())
-  var layers_above = List.filled(borders.size, 0)
+  tight = 2.0 * resolution
+  var layers_above = List.filled(borders.size, 0), clearance = F64.infinity()
   for at, border in borders {
     for later in at + 1..borders.size {
       other = borders[later]
-      if other.min_x() > border.max_x() + resolution { break }
-      if not border.is_clear_of(other, 2.0 * resolution) {
-        check_apart(border, other, points, resolution)
-        check_apart(other, border, points, resolution)
+      if other.min_x() > border.max_x() + tight { break }
+      if not border.is_clear_of(other, tight) {
+        clearance = min(clearance, check_apart(border, other, points, resolution))
+        clearance = min(clearance, check_apart(other, border, points, resolution))
       }
 
       layers_above[at] += other.winding_around(border.middle())
@@ -69,13 +73,18 @@ fn checked_outline(drawn: [Point], sides: Map<(Int, Int), Int>, resolution: F64)
     starts.add(border.ends[0])
   }
 
-  borders
+  Outline { borders, is_tight: clearance <= tight }
 }
 
-// Borders that touch without sharing a point would act as a crack that nobody can see.
-fn check_apart(border: Border, other: Border, points: [Point], resolution: F64) fails MeshError {
+// Borders that touch without sharing a point would act as a crack that nobody can see. Returns
+// how near the other's own ends come.
+fn check_apart(border: Border, other: Border, points: [Point], resolution: F64) -> F64
+    fails MeshError {
+  var clearance = F64.infinity()
   for end in other.ends {
-    if border.ends.has(end) or border.line.distance_to(points[end]) > resolution { continue }
+    if border.ends.has(end) { continue }
+    clearance = min(clearance, border.line.distance_to(points[end]))
+    if clearance > resolution { continue }
     twin = border.ends.first_where(own => (points[own] - points[end]).length() <= resolution)
     fail if twin is some(own) { :repeated_point(max(own, end)) } else { :hanging_point(end) }
   }
@@ -83,6 +92,8 @@ fn check_apart(border: Border, other: Border, points: [Point], resolution: F64) 
   if border.line.crosses(other.line, resolution) {
     fail :overlapping_triangle(max(border.triangle, other.triangle))
   }
+
+  clearance
 }
 
 // Returns 1 if a ray straight up from the point leaves the plate here, and -1 if it enters it.

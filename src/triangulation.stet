@@ -40,6 +40,7 @@ pub type Triangulation {
   pub readonly cells_at: List<List<Int>>,
   // The vertex in the middle of each edge that any round so far has halved.
   middles: Map<Edge, Int>,
+  coarse_verdict: mesh.Verdict,
 }
   // No triangle has a side with a vertex in its middle.
   claim every cell in @cells { not cell.has_halved_side(@middles) }
@@ -66,7 +67,7 @@ pub fn Triangulation.new(coarse: Mesh) -> Triangulation {
       }
   }
 
-  mesh.check(coarse)
+  coarse_verdict = mesh.judge(coarse)
   cells = List.filled_by(coarse.triangles.size, origin => coarse_cell(coarse, origin))
   segments = List.filled_by(coarse.edges.size, origin => {
     [a, b] = coarse.edges[origin].ends
@@ -74,7 +75,7 @@ pub fn Triangulation.new(coarse: Mesh) -> Triangulation {
   })
 
   cells_at = cells_by_corner(cells, coarse.points.size)
-  Triangulation { points: coarse.points, cells, segments, cells_at, middles: Map() }
+  Triangulation { points: coarse.points, cells, segments, cells_at, middles: Map(), coarse_verdict }
 }
 
 // The longest side is the first base, as that gives the best shapes.
@@ -140,9 +141,12 @@ pub fn Triangulation.length(self, edge: Edge) -> F64 {
 // Whether a triangle, or the gap in a slit, is too small for the coordinates to resolve.
 pub fn Triangulation.is_too_fine(self) -> Bool {
   resolution = geometry.resolution(@points)
+  var is_in_doubt = @coarse_verdict == :borderline
   for cell in @cells {
     (apex, left, right) = (@points[cell.apex], @points[cell.left], @points[cell.right])
+    if not geometry.is_flat(apex, left, right, 2.0 * resolution) { continue }
     if geometry.is_flat(apex, left, right, resolution) { return true }
+    is_in_doubt = true
   }
 
   // The outline only turns at the coarse mesh's points. The margin allows for the mesh check's own
@@ -151,6 +155,14 @@ pub fn Triangulation.is_too_fine(self) -> Bool {
     if @gap_at(vertex) is some(gap) and gap <= 2.0 * resolution { return true }
   }
 
+  // The whole check is too slow for every round, and only a mesh that's near a limit could fail it.
+  is_in_doubt and @would_be_refused()
+}
+
+fn Triangulation.would_be_refused(self) -> Bool {
+  triangles = @cells.map(cell => Triangle { corners: cell.corners(), material: "" })
+  edges = @segments.map(segment => NamedEdge { ends: segment.edge.ends(), name: "" })
+  mesh.check(Mesh { points: @points, triangles, edges }) catch _ { return true }
   false
 }
 

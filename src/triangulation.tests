@@ -67,3 +67,22 @@ test "a slit's gap is measured at the end of its shorter face, on either side" {
   if each(false, true) { plate.triangles.reverse() }
   expect Triangulation(plate).gap_at(0) is some(gap) and gap.is_near(width, 1e-9)
 }
+
+test "a mesh that's refined toward the middle of a short side is accepted until it's too fine" (
+  seed: u32,
+) {
+  var rng = random.new(seed)
+  var plate = plain([(0.0, 0.0), (1.0, 0.0), (0.5, 20.0)], [[0, 1, 2]])
+  (angle, distance) = (7.0 * rng.float(), 1.0.ldexp(42) * (1.0 - 0.005 * rng.float()))
+  for edit point in plate.points {
+    point = point.rotate(Point { x: angle.cos(), y: angle.sin() })
+    point.x += distance
+  }
+
+  middle = geometry.midpoint(plate.points[0], plate.points[1])
+  var current = Triangulation(plate)
+  while not current.is_too_fine() {
+    expect mesh.check(current.to_mesh(plate)) succeeds
+    current = current.refined(current.cells_at[current.points.find(middle) else 0])
+  }
+}

@@ -47,20 +47,25 @@ test "a named slit that's barely wide enough for its survey coordinates stays op
 }
 
 test "a sliver that's barely thick enough is judged alike from each of its corners" {
-  corners = each([0, 1, 2], [1, 2, 0], [2, 0, 1])
-  sliver = plain([(0.0, 0.0), (1.0, 0.0), (0.3, 1.174e-14)], [corners])
-  plate = placed(with_cold(sliver, [[0, 1], [1, 2]]), 0.6, 0.0)
-  mesh.check(plate) catch :flat_triangle(_) { return }
-  expect_given_back(plate, Options { max_rounds: 1 })
+  slivers = [[0, 1, 2], [1, 2, 0], [2, 0, 1]].map(corners => {
+    sliver = plain([(0.0, 0.0), (1.0, 0.0), (0.3, 1.174e-14)], [corners])
+    placed(with_cold(sliver, [[0, 1], [1, 2]]), 0.6, 0.0)
+  })
+
+  for sliver in slivers {
+    expect is_accepted(sliver) == is_accepted(slivers[0])
+    if is_accepted(sliver) { expect_given_back(sliver, Options { max_rounds: 1 }) }
+  }
 }
 
-type Shape = named_slit | unnamed_gap | notch | corner_by_side | sliver | strip
+type Shape = named_slit | unnamed_gap | short_gap | notch | corner_by_side | sliver | strip
 
 // Each shape is refused if it's too narrow. `low` is from 0.1 to 0.5, and `high` from 0.6 to 1.4.
 fn drawn(shape: Shape, width: F64, low: F64, high: F64) -> Mesh {
   match shape {
     :named_slit => with_cold(blocks(width, low, high), [[1, 2], [4, 7]])
     :unnamed_gap => blocks(width, low, high)
+    :short_gap => blocks(width, low / 2.0, low)
     :notch => {
       places = [(0.0, 0.0), (0.0, 1.0), (width, high), (-1.0, 0.0), (1.0, 0.0), (0.0, -1.0)]
       with_cold(plain(places, [[0, 1, 3], [0, 3, 5], [0, 5, 4], [0, 4, 2]]), [[1, 3]])
