@@ -73,7 +73,9 @@ test "blocks that nearly touch are refused, unless both faces are named" {
 
 test "a gap of a thousandth or more is taken as meant, in any units and at any angle" {
   start = each(1.0009, 1.001, 1.0011)
-  angle = each(0.0, 30.0).to_radians()
+
+  // The last puts the faces square to the check's sweep.
+  angle = each(0.0, 30.0.to_radians(), -1.0)
   turn = Point { x: angle.cos(), y: angle.sin() }.scale(each(1.0, 1000.0, 0.001))
   var problem = blocks(start)
   for edit point in problem.mesh.points { point = point.rotate(turn) }
@@ -307,4 +309,15 @@ test "bars are refused just when two unnamed faces have a hairline gap with noth
   var rng = random.new(seed)
   bars = random_bars(edit rng)
   expect_verdict(moved(plate_of(bars), edit rng), gaps_among(bars))
+}
+
+test "a gap is blocked all along the longer of two bars that are in it" {
+  bars = [(0, 0, 12), (7, 0, 5), (9, 1, 2), (11, 0, 12)].map(((left, bottom, top)) => {
+    Bar { left, right: left + 1, bottom, top, is_left_named: true, is_right_named: left > 0 }
+  })
+
+  // The outer bars are 10 apart. That would be a hairline if all above the shortest bar were clear.
+  var plate = plate_of(bars)
+  for edit point in plate.points { point.y *= 1.1 }
+  expect mesh.check(plate) succeeds
 }
