@@ -70,17 +70,19 @@ pub spec fn is_side_of(triangle: Triangle, edge: Edge) -> Bool {
 // is borderline if that much could get its outline refused.
 pub type Verdict = sound | borderline
 
-pub fn check(mesh: Mesh) fails MeshError { _ = judge(mesh) }
-
-// Fails unless the triangles cover their plate once, meet only along whole sides, and leave no
-// hairline gap but between named edges.
-pub fn judge(mesh: Mesh) -> Verdict fails MeshError {
+pub fn check(mesh: Mesh) fails MeshError {
   claim if succeeds {
     every edge in mesh.edges {
       any triangle in mesh.triangles { is_side_of(triangle, Edge(edge.ends[0], edge.ends[1])) }
     }
   }
 
+  _ = judge(mesh)
+}
+
+// Fails unless the triangles cover their plate once, meet only along whole sides, and leave no
+// hairline gap but between named edges.
+pub fn judge(mesh: Mesh) -> Verdict fails MeshError {
   if mesh.triangles.is_empty() { fail :no_triangles }
   for at, point in mesh.points {
     is_in_range = point.is_finite() and point.max_abs_component() <= geometry.max_coordinate
