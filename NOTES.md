@@ -1,7 +1,8 @@
 # Notes
 
 ## Open questions about the spec
-- **Which comes first, a hairline gap or a fault in the problem?** A mesh's other faults come before its hairline gap, and keep their reasons. The gap comes before any `ProblemError` or `OutOfRange`, as every `MeshError` does. So a part that floats because of such a gap is now refused for the gap.
+- **How near is "near that corner"?** Where sides meet at under 60 degrees, thin triangles are kept to those that start within a quarter of the shorter side from the corner. A wedge that's under a thousandth as wide as it's long may be thin all along, since good triangles there could take millions.
+- **Does a shape touch itself if a corner is given twice in a row?** It's taken as one corner, just as a last corner that repeats the first is. The same goes for a line's points.
 
 ## Rules that must always hold
 1. No refined mesh has a vertex in the middle of a neighbor's edge.
@@ -15,6 +16,8 @@
 9. The same problem in other units gets the same answer on the same mesh, or is refused.
 10. No hairline gap is solved as a crack unless I've named both of its faces.
 11. A solution's mesh is accepted when I give it back with the same materials and conditions.
+12. The mesh is what I drew, to within rounding: each spot has the material of the last shape over it, or is empty, and the named edges cover just my lines.
+13. A mesh that's made from a drawing is never refused for a fault in the mesh when I solve it.
 
 ## Other rules
 - The share that a round marks is of the squared error.
@@ -29,6 +32,7 @@
 - A round that would go over `max_triangles` isn't made in part. A coarse mesh that's already over it is solved once.
 - The coarse mesh's points keep their positions in the list. Refined triangles run counterclockwise, and an edge's lower end comes first.
 - Lengths under about 1.4e-14 of the largest coordinate count as 0, both in checking a mesh and for `:precision_limit`. So a gap is a hairline only if it's under the thousandth by more than that.
+- A hairline gap comes after a mesh's other faults, and before any `ProblemError` or `OutOfRange`.
 - A gap's width is measured square to either of its sides. Where some of the plate lies between two sides they don't face each other, and each clear stretch is judged by its own length.
 - `:hairline_gap` gives each side's lower point first, and the lower side first. Of several gaps, it gives any one.
 - A conductivity under about 2.2e-308 is `OutOfRange`. So is a fixed edge whose length times conductivity is that small, and a field whose fluxes are all that small but not all 0.
@@ -38,3 +42,10 @@
 - Every point has to be a corner, every edge name needs a condition, and every condition needs an edge. Spare materials are ignored.
 - An edge inside the plate can't be `:insulated`. Its flow is the total for both of its sides.
 - Where fixed edges meet, each gets the flow that's seen beside it, and they divide the rest of that point's flow by length times conductivity.
+- In a drawing too, lengths under about 1.4e-14 of the largest coordinate count as 0. That's the largest of a material's shape, so a huge hole costs the plate no detail.
+- A side between two shapes of one material doesn't show, so it gets no edges and no line's point moves to it.
+- The corners that show are where the sides that show turn or meet, and any uncovered corner of a shape that lies along one.
+- A line's point doesn't move to another line.
+- A hole that cuts nothing is accepted, unless later shapes cover it wholly.
+- A stretch of the outline is straight only to within the length that counts as 0. The lines that name a hairline gap may stop short of each end by a millionth of the plate's size, but not by over a quarter of the gap.
+- The limit on triangles only refuses a drawing, and never changes its mesh.
