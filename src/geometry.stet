@@ -1,5 +1,6 @@
 // Points, lines and triangles in the plane.
 
+import math
 import vectors { Vec2 }
 
 pub type Point = Vec2<F64>
@@ -20,6 +21,34 @@ pub fn midpoint(a: Point, b: Point) -> Point { (a + b).scale(0.5) }
 // It's positive if the corners run counterclockwise.
 pub fn signed_area(a: Point, b: Point, c: Point) -> F64 { (b - a).cross(c - a) / 2.0 }
 
+// Returns twice the signed area, with a sign that's exact however nearly the points line up.
+pub fn orientation(a: Point, b: Point, c: Point) -> F64 {
+  (left, right) = ((b.x - a.x) * (c.y - a.y), (b.y - a.y) * (c.x - a.x))
+  if (left - right).abs() >= 4.0 * F64.epsilon() * (left.abs() + right.abs()) {
+    return left - right
+  }
+
+  math.exact_dot([a.x, b.x, c.x, -a.y, -b.y, -c.y], [b.y, c.y, a.y, b.x, c.x, a.x])
+}
+
+// Whether a point is inside the circle through a counterclockwise triangle's corners. It's false
+// where rounding leaves any doubt.
+pub fn is_in_circle(corners: [Point; 3], point: Point) -> Bool {
+  (a, b, c) = (corners[0] - point, corners[1] - point, corners[2] - point)
+
+  // A product of four lengths could overflow.
+  unit = 1.0 / a.abs().max(b.abs()).max(c.abs()).max_abs_component()
+  (u, v, w) = (a.scale(unit), b.scale(unit), c.scale(unit))
+  var total = 0.0, doubt = F64.smallest_normal()
+  for (first, second, third) in [(u, v, w), (v, w, u), (w, u, v)] {
+    (left, right) = (second.x * third.y, second.y * third.x)
+    total += first.length_squared() * (left - right)
+    doubt += first.length_squared() * (left.abs() + right.abs()) * 16.0 * F64.epsilon()
+  }
+
+  total > doubt
+}
+
 // Whether a triangle's least height is too small to resolve. Its area rounds differently from each
 // corner, so the least is taken, and the corners' order doesn't matter.
 pub fn is_flat(a: Point, b: Point, c: Point, resolution: F64) -> Bool {
@@ -30,6 +59,8 @@ pub fn is_flat(a: Point, b: Point, c: Point, resolution: F64) -> Bool {
 }
 
 pub data Line { from: Point, to: Point }
+
+pub fn Line.middle(self) -> Point { midpoint(@from, @to) }
 
 // Returns how far a point is to the left of the line, if that went on in both directions.
 pub fn Line.offset_of(self, point: Point) -> F64 {
@@ -66,3 +97,20 @@ pub fn corner_weights(corners: [Point; 3], point: Point, resolution: F64) -> [F6
   is_inside = weights.all(weight => weight >= 0.0)
   if is_inside or sides.any(side => side.distance_to(point) <= resolution) { weights } else { none }
 }
+
+// A rectangle that's square to the axes.
+pub data Bounds { low: Point, high: Point }
+
+pub fn Bounds.of(points: [Point]) -> Bounds {
+  var bounds = Bounds { low: points[0], high: points[0] }
+  for point in points { bounds = bounds.joined(Bounds { low: point, high: point }) }
+  bounds
+}
+
+pub fn Line.bounds(self) -> Bounds { Bounds { low: @from.min(@to), high: @from.max(@to) } }
+
+pub fn Bounds.joined(self, other: Bounds) -> Bounds {
+  Bounds { low: @low.min(other.low), high: @high.max(other.high) }
+}
+
+pub fn Bounds.diagonal(self) -> Point { @high - @low }

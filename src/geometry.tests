@@ -16,3 +16,17 @@ test "a distance is to the nearest part of a line, which may be an end" {
   line = Line { from: at(1.0, 1.0), to: at(3.0, 1.0) }
   expect line.distance_to(each(at(-2.0, 5.0), at(2.0, -4.0), at(7.0, 4.0))) == 5.0
 }
+
+test "points that all but line up turn the way that they really do" {
+  (right, up) = (each(0..8), each(0..8))
+  near = at(0.5 + F64(right).ldexp(-53), 0.5 + F64(up).ldexp(-53))
+  turn = orientation(near, at(12.0, 12.0), at(24.0, 24.0))
+  expect (turn > 0.0) == (up > right) and (turn < 0.0) == (up < right)
+}
+
+test "a point is in a circle only if it's clearly inside, at any scale" {
+  unit = each(1e-140, 0.1, 1e149)
+  corners = [at(5.0 * unit, 0.0), at(0.0, 5.0 * unit), at(-5.0 * unit, 0.0)]
+  height = each(-3.999999, -4.0, -4.000001)
+  expect is_in_circle(corners, at(3.0, height).scale(unit)) == (height > -4.0)
+}
