@@ -1,6 +1,7 @@
 // A constrained Delaunay triangulation. Some of its edges are walls, and no triangle's circle holds
 // a vertex that can be seen from it without looking through one.
 
+import sorted { SortedSet }
 import splitmix
 
 import ./geometry { Line, Point }
@@ -86,6 +87,39 @@ fn Delaunay.add(edit self, side: Side, apex: Int, layer: Int) {
 fn Delaunay.remove(edit self, side: Side) {
   for other in @others(side) { @faces.swap_remove(other) }
   @faces.swap_remove(side)
+}
+
+type Crossing = enter(Side) | back(List<Int>)
+
+// `outlines` has the layers that each wall is an edge of. This gives each triangle the highest layer
+// that it's inside, and removes those that are in none.
+pub fn Delaunay.paint(edit self, outlines: Map<Edge, List<Int>>) {
+  var unpainted = replace(edit @faces, Map()), around = SortedSet<Int>()
+  var stack: List<Crossing> = [:enter(Side(@points.size - 4, @points.size - 3))]
+  while stack.pop() is some(crossing) {
+    match crossing {
+      :back(layers) => toggle(edit around, layers)
+      :enter(side) => {
+        face = unpainted.swap_remove(side) else continue
+        if outlines.get(side.edge()) is some(layers) {
+          toggle(edit around, layers)
+          stack.push(:back(layers))
+        }
+
+        if around.last() is some(top) { @add(side, face.apex, top) }
+        for other in [Side(side.to, face.apex), Side(face.apex, side.from)] {
+          unpainted.swap_remove(other)
+          stack.push(:enter(other.twin()))
+        }
+      }
+    }
+  }
+}
+
+fn toggle(edit around: SortedSet<Int>, layers: [Int]) {
+  for layer in layers {
+    if not around.remove(layer) { _ = around.add(layer) }
+  }
 }
 
 pub type Location = inside(Side) | behind_wall(Side)

@@ -73,6 +73,32 @@ pub fn Line.distance_to(self, point: Point) -> F64 {
   @offset_of(point).abs()
 }
 
+// Unlike `distance_to`, this stays accurate near the middle of a line whose ends are very far away.
+pub fn Line.touches(self, point: Point, resolution: F64) -> Bool {
+  if (point - @from).dot(@to - @from) <= 0.0 or (point - @to).dot(@from - @to) <= 0.0 {
+    return @distance_to(point) <= resolution
+  }
+
+  orientation(@from, @to, point).abs() <= resolution * (@to - @from).length()
+}
+
+// Returns where two lines cross, unless that's at an end. A line that's square to the axes gives
+// that point its own x or y exactly.
+pub fn Line.crossing(self, other: Line) -> Point? {
+  (share, other_share) = (try @share_before(other), try other.share_before(self))
+  is_shorter = (@to - @from).length_squared() <= (other.to - other.from).length_squared()
+  point = if is_shorter { @at(share) } else { other.at(other_share) }
+  other.bounds().nearest(@bounds().nearest(point))
+}
+
+fn Line.at(self, share: F64) -> Point { @from + (@to - @from).scale(share) }
+
+// Returns how much of this line comes before it crosses the other, if that went on for ever.
+fn Line.share_before(self, other: Line) -> F64? {
+  (start, end) = (orientation(other.from, other.to, @from), orientation(other.from, other.to, @to))
+  if min(start, end) < 0.0 < max(start, end) { start / (start - end) } else { none }
+}
+
 // Whether each line has the other's ends clearly on opposite sides of it.
 pub fn Line.crosses(self, other: Line, resolution: F64) -> Bool {
   @separates(other, resolution) and other.separates(self, resolution)
@@ -114,3 +140,4 @@ pub fn Bounds.joined(self, other: Bounds) -> Bounds {
 }
 
 pub fn Bounds.diagonal(self) -> Point { @high - @low }
+pub fn Bounds.nearest(self, point: Point) -> Point { point.max(@low).min(@high) }

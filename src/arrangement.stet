@@ -1,0 +1,135 @@
+// Cuts straight strokes wherever they cross or touch, so that their pieces meet only at their ends.
+
+import ./delaunay { Delaunay }
+import ./geometry { Line, Point }
+import ./line_tree { LineTree }
+import ./mesh { Edge }
+
+// A cut bends a stroke by rounding, which can call for another. That dies out in a few passes,
+// unless several points are barely far enough apart to tell from each other.
+const max_passes = 32
+
+pub data Stroke { line: Line, owner: Int }
+
+pub data Tangled { place: Point }
+
+pub type Arrangement {
+  pub readonly points: List<Point>,
+  // The owners of the strokes that run along each piece, in order.
+  pub readonly pieces: Map<Edge, List<Int>>,
+  resolution: F64,
+  // The points in each square of a grid.
+  squares: Map<(u64, u64), List<Int>>,
+}
+
+// Of points that are within the resolution of each other, the first stands for them all.
+pub fn Arrangement.new(strokes: [Stroke], resolution: F64) -> Arrangement fails Tangled {
+  var plan = Arrangement { points: [], pieces: Map(), resolution, squares: Map() }
+  for stroke in strokes {
+    if stroke.line.from == stroke.line.to { continue }
+    (from, to) = (plan.vertex_at(stroke.line.from), plan.vertex_at(stroke.line.to))
+    plan.add_piece(from, to, [stroke.owner])
+  }
+
+  var passes = 0
+  loop {
+    cuts = plan.find_cuts()
+    [first, ..] = cuts else return plan
+    passes += 1
+    if passes > max_passes { fail Tangled { place: plan.points[first.vertex] } }
+    plan.cut(cuts)
+  }
+}
+
+pub fn Arrangement.line(self, piece: Edge) -> Line {
+  Line { from: @points[piece.low], to: @points[piece.high] }
+}
+
+// Triangulates what's inside the owners under `layer_count`, whose strokes have to make closed
+// loops. A triangle's layer is the highest owner around it.
+pub fn Arrangement.painted(self, layer_count: Int) -> Delaunay {
+  var plane = Delaunay(@points, @pieces.keys())
+  plane.paint(Map.of_pairs(@pieces.map((piece, owners) => {
+    (piece, owners.filter(owner => owner < layer_count))
+  })))
+
+  plane
+}
+
+fn Arrangement.vertex_at(edit self, point: Point) -> Int {
+  for x in [-@resolution, @resolution] {
+    for y in [-@resolution, @resolution] {
+      square = @squares.get(@square_of(point + Point { x, y })) else continue
+      if square.first_where(at => (@points[at] - point).length() <= @resolution) is some(at) {
+        return at
+      }
+    }
+  }
+
+  @squares.get_or_insert(@square_of(point), []).push(@points.size)
+  @points.push(point)
+  @points.size - 1
+}
+
+fn Arrangement.square_of(self, point: Point) -> (u64, u64) {
+  // Adding 0 turns -0 into 0.
+  corner = point.map(coordinate => (coordinate / (4.0 * @resolution)).floor() + 0.0)
+  (corner.x.bits(), corner.y.bits())
+}
+
+fn Arrangement.add_piece(edit self, from: Int, to: Int, owners: [Int]) {
+  if from == to { return }
+  edit all = @pieces.get_or_insert(Edge(from, to), [])
+  all.extend(owners)
+  all.sort()
+}
+
+data Cut { piece: Edge, vertex: Int }
+
+fn Arrangement.find_cuts(edit self) -> List<Cut> {
+  pieces = @pieces.keys()
+  tree = LineTree(pieces.map(piece => @line(piece)))
+  var cuts = List<Cut>()
+  for at in tree.order {
+    for other in tree.near(tree.lines[at], @resolution) {
+      if other > at { @meet(pieces[at], pieces[other], edit cuts) }
+    }
+  }
+
+  cuts
+}
+
+// Ends are tried first, so that pieces that all but run together are joined, and don't cross.
+fn Arrangement.meet(edit self, one: Edge, other: Edge, edit cuts: List<Cut>) {
+  count = cuts.size
+  for (piece, visitor) in [(one, other), (other, one)] {
+    for vertex in visitor.ends() {
+      if not piece.ends().has(vertex) and @line(piece).touches(@points[vertex], @resolution) {
+        cuts.push(Cut { piece, vertex })
+      }
+    }
+  }
+
+  if cuts.size > count { return }
+  crossing = @line(one).crossing(@line(other)) else return
+  vertex = @vertex_at(crossing)
+  cuts.extend([one, other].map(piece => Cut { piece, vertex }))
+}
+
+fn Arrangement.cut(edit self, cuts: [Cut]) {
+  var stops = Map<Edge, List<Int>>()
+  for cut in cuts { stops.get_or_insert(cut.piece, []).push(cut.vertex) }
+  for piece, owners in replace(edit @pieces, Map()) {
+    direction = @points[piece.high] - @points[piece.low]
+    axis = direction.dominant_axis()
+    var from = piece.low, path = stops.swap_remove(piece) else []
+    path.retain(vertex => not piece.ends().has(vertex))
+    path.sort_by(
+      vertex => (@points[vertex].component(axis) * direction.component(axis).sign(), vertex)
+    )
+    for to in path + [piece.high] {
+      @add_piece(from, to, owners)
+      from = to
+    }
+  }
+}
