@@ -56,7 +56,8 @@ pub fn Arrangement.painted(self, layer_count: Int) -> Delaunay {
   plane
 }
 
-fn Arrangement.vertex_at(edit self, point: Point) -> Int {
+// Returns a vertex that's within the resolution of the point.
+pub fn Arrangement.vertex_near(self, point: Point) -> Int? {
   for x in [-@resolution, @resolution] {
     for y in [-@resolution, @resolution] {
       square = @squares.get(@square_of(point + Point { x, y })) else continue
@@ -66,6 +67,11 @@ fn Arrangement.vertex_at(edit self, point: Point) -> Int {
     }
   }
 
+  none
+}
+
+fn Arrangement.vertex_at(edit self, point: Point) -> Int {
+  if @vertex_near(point) is some(vertex) { return vertex }
   @squares.get_or_insert(@square_of(point), []).push(@points.size)
   @points.push(point)
   @points.size - 1

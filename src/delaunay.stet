@@ -91,8 +91,8 @@ fn Delaunay.remove(edit self, side: Side) {
 
 type Crossing = enter(Side) | back(List<Int>)
 
-// `outlines` has the layers that each wall is an edge of. This gives each triangle the highest layer
-// that it's inside, and removes those that are in none.
+// `outlines` has the layers that each wall is an edge of. This gives each triangle the highest
+// layer that it's inside, and removes those that are in none.
 pub fn Delaunay.paint(edit self, outlines: Map<Edge, List<Int>>) {
   var unpainted = replace(edit @faces, Map()), around = SortedSet<Int>()
   var stack: List<Crossing> = [:enter(Side(@points.size - 4, @points.size - 3))]

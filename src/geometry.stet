@@ -6,8 +6,12 @@ import vectors { Vec2 }
 pub type Point = Vec2<F64>
 
 // Areas are products of two lengths, and these keep them within an F64's range.
-pub const max_coordinate = 1e150
+const max_coordinate = 1e150
 const min_length = 1e-150
+
+pub fn is_in_range(point: Point) -> Bool {
+  point.is_finite() and point.max_abs_component() <= max_coordinate
+}
 
 // Returns the distance below which these points' rounding can't be told from their shape.
 pub fn resolution(points: [Point]) -> F64 {

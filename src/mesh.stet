@@ -85,8 +85,7 @@ pub fn check(mesh: Mesh) fails MeshError {
 pub fn judge(mesh: Mesh) -> Verdict fails MeshError {
   if mesh.triangles.is_empty() { fail :no_triangles }
   for at, point in mesh.points {
-    is_in_range = point.is_finite() and point.max_abs_component() <= geometry.max_coordinate
-    if not is_in_range { fail :point_out_of_range(at) }
+    if not geometry.is_in_range(point) { fail :point_out_of_range(at) }
   }
 
   resolution = geometry.resolution(mesh.points)

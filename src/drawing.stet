@@ -1,0 +1,102 @@
+// A drawing as callers give it, and the checks that look at one shape or line at a time.
+
+import ./geometry { Line, Point }
+import ./line_tree { LineTree }
+
+// A later shape covers the earlier ones.
+pub data Drawing { shapes: List<Shape>, lines: List<NamedLine> = [] }
+
+// A polygon, whose corners may be given in either direction.
+pub data Shape { corners: List<Point>, fill: Fill }
+
+pub type Fill = material(Text) | hole
+
+// A path along the outline or inside the plate. Many lines may share a name.
+pub data NamedLine { name: Text, path: List<Point> }
+
+// Each number is a position in the drawing's list of shapes or lines.
+pub type DrawingError =
+  | shape_out_of_range(Int)
+  | line_out_of_range(Int)
+  | no_plate
+  | too_few_corners(Int)
+  | flat_shape(Int)
+  | crossed_shape(Int)
+  | covered_shape(Int)
+  | too_fine(Point)
+
+pub DrawingError is Shown {
+  fn text(self) -> Text {
+    match self {
+      :shape_out_of_range(at) => "shape {at} has a corner that isn't finite and within 1e150 of 0"
+      :line_out_of_range(at) => "line {at} has a point that isn't finite and within 1e150 of 0"
+      :no_plate => "the drawing leaves no plate"
+      :too_few_corners(at) => "shape {at} has under three corners"
+      :flat_shape(at) => "shape {at} has no area"
+      :crossed_shape(at) => "shape {at} crosses or touches itself"
+      :covered_shape(at) => "shape {at} is wholly covered by later ones"
+      :too_fine(place) => "the detail at {pair(place)} is too fine for its coordinates"
+    }
+  }
+}
+
+fn pair(place: Point) -> Text { "({place.x}, {place.y})" }
+
+// Lengths under this count as 0. A hole may reach far beyond the plate, so holes have no say.
+pub fn Drawing.resolution(self) -> F64 {
+  geometry.resolution(@shapes.filter(shape => shape.fill != :hole).flat_map(shape => shape.corners))
+}
+
+pub fn Drawing.check(self) fails DrawingError {
+  for at, shape in @shapes {
+    if not shape.corners.all(geometry.is_in_range) { fail :shape_out_of_range(at) }
+  }
+
+  for at, line in @lines {
+    if not line.path.all(geometry.is_in_range) { fail :line_out_of_range(at) }
+  }
+
+  resolution = @resolution()
+  for at, shape in @shapes {
+    sides = shape.sides(resolution)
+    if shape.sides(0.0).size < 3 { fail :too_few_corners(at) }
+    if sides.size < 3 or is_straight(sides, resolution) { fail :flat_shape(at) }
+    if touches_itself(sides, resolution) { fail :crossed_shape(at) }
+  }
+}
+
+// A corner that repeats the one before it, to within the resolution, is left out.
+pub fn Shape.sides(self, resolution: F64) -> List<Line> {
+  var kept = List<Point>()
+  for corner in @corners {
+    if kept.last() is some(last) and (corner - last).length() <= resolution { continue }
+    kept.push(corner)
+  }
+
+  while kept.size > 1 and (kept[0] - kept[kept.size - 1]).length() <= resolution { _ = kept.pop() }
+  List.filled_by(kept.size, at => Line { from: kept[at], to: kept[(at + 1) % kept.size] })
+}
+
+fn is_straight(sides: [Line], resolution: F64) -> Bool {
+  from = farthest_corner(sides, sides[0].from)
+  span = Line { from, to: farthest_corner(sides, from) }
+  sides.all(side => span.touches(side.from, resolution))
+}
+
+fn farthest_corner(sides: [Line], from: Point) -> Point {
+  sides.max_by(side => (side.from - from).length())?.from else panic("a shape has sides")
+}
+
+fn touches_itself(sides: [Line], resolution: F64) -> Bool {
+  tree = LineTree(sides)
+  for at, side in sides {
+    for other in tree.near(side, resolution) {
+      if other == at { continue }
+      is_next = other == (at + 1) % sides.size
+      if not is_next and side.touches(sides[other].from, resolution) { return true }
+      if side.crossing(sides[other]) is not none { return true }
+    }
+  }
+
+  false
+}

@@ -1,0 +1,82 @@
+// What shows of a drawing's shapes, once the later ones have covered the earlier.
+
+import ./arrangement { Arrangement, Stroke }
+import ./delaunay { Delaunay, Side }
+import ./drawing { DrawingError, Fill, Shape }
+import ./geometry { Line, Point }
+import ./straight
+
+// `sides` has the outline of each material, whose position in `materials` is the stroke's owner.
+pub data Picture { materials: List<Text>, sides: List<Stroke>, corners: List<Point> }
+
+// The shapes have been checked.
+pub fn Picture.new(shapes: [Shape], resolution: F64) -> Picture fails DrawingError {
+  if shapes.all(shape => shape.fill == :hole) { fail :no_plate }
+
+  // Where two corners differ just by rounding, the later shape's is kept.
+  var strokes = List<Stroke>()
+  for owner, shape in reverse shapes {
+    strokes.append(shape.sides(resolution).map(line => Stroke { line, owner }))
+  }
+
+  plan = Arrangement(strokes, resolution) catch e { fail :too_fine(e.place) }
+  plane = plan.painted(shapes.size)
+  var shows = List.filled(shapes.size, false)
+  for _, face in plane.faces { shows[face.layer] = true }
+  if plane.faces.all((_, face) => shapes[face.layer].fill == :hole) { fail :no_plate }
+  if shows.find(false) is some(at) { fail :covered_shape(at) }
+
+  var names = Map<Text, Int>()
+  materials: List<Int?> = shapes.map(shape => match shape.fill {
+    :material(name) => some(names.get_or_insert(name, names.size))
+    :hole => none
+  })
+
+  edges = plan.pieces.keys().filter(piece => {
+    side = Side(piece.low, piece.high)
+    material_beside(side, plane, materials) != material_beside(side.twin(), plane, materials)
+  })
+
+  var sides = List<Stroke>(), corners = Set<Int>(), passed = Set<Int>()
+  for stretch in straight.stretches(plan.points, edges, resolution) {
+    (first, whole) = (Side(stretch[0], stretch[1]), Side(stretch[0], stretch[stretch.size - 1]))
+    for side in [first, first.twin()] {
+      if material_beside(side, plane, materials) is some(owner) {
+        sides.push(Stroke { line: plane.line(whole), owner })
+      }
+    }
+
+    corners.extend([whole.from, whole.to])
+    passed.extend(stretch[1..stretch.size - 1])
+  }
+
+  corners.extend(uncovered_corners(shapes, plan, plane, passed))
+  Picture { materials: names.keys(), sides, corners: corners.map(vertex => plan.points[vertex]) }
+}
+
+fn material_beside(side: Side, plane: Delaunay, materials: [Int?]) -> Int? {
+  materials[(try plane.faces.get(side)).layer]
+}
+
+// Returns those of the vertices that are a corner of a shape that shows there.
+fn uncovered_corners(
+  shapes: [Shape],
+  plan: Arrangement,
+  plane: Delaunay,
+  vertices: Set<Int>,
+) -> List<Int> {
+  var showing = Set<(Int, Int)>(), found = List<Int>()
+  for _, face in plane.faces {
+    if vertices.has(face.apex) { showing.add((face.apex, face.layer)) }
+  }
+
+  for at, shape in shapes {
+    for corner in shape.corners {
+      if plan.vertex_near(corner) is some(vertex) and showing.has((vertex, at)) {
+        found.push(vertex)
+      }
+    }
+  }
+
+  found
+}
