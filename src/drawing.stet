@@ -23,6 +23,11 @@ pub type DrawingError =
   | flat_shape(Int)
   | crossed_shape(Int)
   | covered_shape(Int)
+  | empty_line(Int)
+  | stray_line(Int)
+  // The two are the same if a line runs back over itself.
+  | shared_stretch(first: Int, second: Int)
+  | pinch(Point)
   | too_fine(Point)
 
 pub DrawingError is Shown {
@@ -35,6 +40,12 @@ pub DrawingError is Shown {
       :flat_shape(at) => "shape {at} has no area"
       :crossed_shape(at) => "shape {at} crosses or touches itself"
       :covered_shape(at) => "shape {at} is wholly covered by later ones"
+      :empty_line(at) => "line {at} has no length"
+      :stray_line(at) => "line {at} leaves the plate"
+      :shared_stretch(first, second) if first == second =>
+        "line {first} shares a stretch with itself"
+      :shared_stretch(first, second) => "lines {first} and {second} share a stretch"
+      :pinch(place) => "parts of the plate touch at just {pair(place)}"
       :too_fine(place) => "the detail at {pair(place)} is too fine for its coordinates"
     }
   }

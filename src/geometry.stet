@@ -77,6 +77,13 @@ pub fn Line.distance_to(self, point: Point) -> F64 {
   @offset_of(point).abs()
 }
 
+pub fn Line.nearest(self, point: Point) -> Point {
+  if (point - @from).dot(@to - @from) <= 0.0 { return @from }
+  if (point - @to).dot(@from - @to) <= 0.0 { return @to }
+  normal = (@to - @from).perpendicular().scale(1.0 / (@to - @from).length())
+  @bounds().nearest(point - normal.scale(@offset_of(point)))
+}
+
 // Unlike `distance_to`, this stays accurate near the middle of a line whose ends are very far away.
 pub fn Line.touches(self, point: Point, resolution: F64) -> Bool {
   if (point - @from).dot(@to - @from) <= 0.0 or (point - @to).dot(@from - @to) <= 0.0 {

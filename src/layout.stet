@@ -1,0 +1,110 @@
+// The plate that a drawing shows, with its lines in place. It's triangulated with no added points.
+
+import ./arrangement { Arrangement, Stroke }
+import ./delaunay { Delaunay, Side }
+import ./drawing { Drawing, DrawingError, NamedLine }
+import ./geometry { Bounds, Line, Point }
+import ./line_tree { LineTree }
+import ./mesh { Edge, Mesh, NamedEdge, Triangle }
+import ./picture { Picture }
+
+// A line's point moves by up to this fraction of the plate's size.
+const snap_ratio = 1e-6
+
+// A triangle's layer is its position in `materials`. `names` has the walls that lines run along.
+pub data Layout { plane: Delaunay, materials: List<Text>, names: Map<Edge, Text>, resolution: F64 }
+
+pub fn Layout.new(drawing: Drawing) -> Layout fails DrawingError {
+  drawing.check()
+  resolution = drawing.resolution()
+  picture = Picture(drawing.shapes, resolution)
+  snap_distance = snap_ratio * Bounds.of(picture.corners).diagonal().max_abs_component()
+
+  // The lines' owners come after the materials'.
+  first_line = picture.materials.size
+  var strokes = copy picture.sides
+  for at, path in snapped_paths(drawing.lines, picture, snap_distance) {
+    if path.all(point => (point - path[0]).length() <= resolution) { fail :empty_line(at) }
+    for end in 1..path.size {
+      strokes.push(Stroke {
+        line: Line { from: path[end - 1], to: path[end] },
+        owner: first_line + at,
+      })
+    }
+  }
+
+  plan = Arrangement(strokes, resolution) catch e { fail :too_fine(e.place) }
+  plane = plan.painted(first_line)
+  names = line_names(drawing.lines, first_line, plan, plane)
+  check_no_pinch(plane, outline_of(plane))
+  Layout { plane, materials: picture.materials, names, resolution }
+}
+
+fn snapped_paths(lines: [NamedLine], picture: Picture, distance: F64) -> List<List<Point>> {
+  corners = LineTree(picture.corners.map(corner => Line { from: corner, to: corner }))
+  sides = LineTree(picture.sides.map(side => side.line))
+  lines.map(line => line.path.map(point => {
+    nearest_within(corners, point, distance) else nearest_within(sides, point, distance) else point
+  }))
+}
+
+fn nearest_within(tree: LineTree, point: Point, distance: F64) -> Point? {
+  lines = tree.near(Line { from: point, to: point }, distance).map(at => tree.lines[at])
+  nearest = try lines.min_by(line => line.distance_to(point))
+  if nearest.distance_to(point) <= distance { nearest.nearest(point) } else { none }
+}
+
+fn line_names(
+  lines: [NamedLine],
+  first_line: Int,
+  plan: Arrangement,
+  plane: Delaunay,
+) -> Map<Edge, Text> fails DrawingError {
+  var names = Map<Edge, Text>(), has_length = List.filled(lines.size, false)
+  for piece, owners in plan.pieces {
+    along = owners.filter(owner => owner >= first_line).map(owner => owner - first_line)
+    [at, ..] = along else continue
+    side = Side(piece.low, piece.high)
+    if not plane.faces.has(side) and not plane.faces.has(side.twin()) { fail :stray_line(at) }
+    if along.get(1) is some(other) { fail :shared_stretch(at, other) }
+    names[piece] = lines[at].name
+    has_length[at] = true
+  }
+
+  // A line that's barely longer than the resolution can still end up at one vertex.
+  if has_length.find(false) is some(at) { fail :empty_line(at) }
+  names
+}
+
+// Returns the sides that have the plate on their left only.
+fn outline_of(plane: Delaunay) -> List<Side> {
+  plane.walls.keys()
+    .flat_map(wall => [Side(wall.low, wall.high), Side(wall.high, wall.low)].filter(side => {
+      plane.faces.has(side) and not plane.faces.has(side.twin())
+    }))
+}
+
+fn check_no_pinch(plane: Delaunay, outline: [Side]) fails DrawingError {
+  var starts = Set<Int>()
+  for side in outline {
+    if not starts.add(side.from) { fail :pinch(plane.points[side.from]) }
+  }
+}
+
+pub fn Layout.to_mesh(self) -> Mesh {
+  // The plane's frame isn't part of the plate.
+  var numbers = Map<Int, Int>(), triangles = List<Triangle>(), edges = List<NamedEdge>()
+  for side, face in @plane.faces {
+    if side.from > min(side.to, face.apex) { continue }
+    [a, b, c] = [side.from, side.to, face.apex].map(at => numbers.get_or_insert(at, numbers.size))
+      else panic("there are three corners")
+    triangles.push(Triangle { corners: [a, b, c], material: @materials[face.layer] })
+  }
+
+  for wall, whole in @plane.walls {
+    name = @names.get(whole) else continue
+    edges.push(NamedEdge { ends: Edge(numbers[wall.low], numbers[wall.high]).ends(), name })
+  }
+
+  Mesh { points: numbers.keys().map(vertex => @plane.points[vertex]), triangles, edges }
+}
