@@ -1,19 +1,22 @@
 // Solves steady field problems, such as heat, current and seepage, on a plate of any shape. It
-// starts from a coarse triangle mesh, and bisects the triangles that carry the most error until a
-// tolerance or a budget is reached.
+// starts from a coarse triangle mesh, which it can make from a drawing, and bisects the triangles
+// that carry the most error until a tolerance or a budget is reached.
 
 pub module
 
 import math
 import vectors { Vec2 }
 
+import ./src/drawing as drawings
 import ./src/estimate { Estimate }
 import ./src/field { Field }
 import ./src/flows
 import ./src/geometry
+import ./src/layout { Layout }
 import ./src/marking
 import ./src/mesh as meshes
 import ./src/problem as problems
+import ./src/shaping
 import ./src/triangulation { Triangulation }
 
 part src/runs
@@ -26,6 +29,12 @@ pub type Material = problems.Material
 pub type Condition = problems.Condition
 pub type Problem = problems.Problem
 
+pub type Drawing = drawings.Drawing
+pub type Shape = drawings.Shape
+pub type Fill = drawings.Fill
+pub type NamedLine = drawings.NamedLine
+
+pub type DrawingError = drawings.DrawingError
 pub type MeshError = meshes.MeshError
 pub type ProblemError = problems.ProblemError
 pub type OutOfRange = field.OutOfRange
@@ -92,6 +101,24 @@ pub fn Solution.value_at(self, point: Point) -> F64? {
   }
 
   none
+}
+
+// Cuts what shows of the drawing into well-shaped triangles, and makes its lines the named edges.
+pub fn make_mesh(drawing: Drawing, max_triangles: Budget = 200_000) -> Mesh fails DrawingError {
+  claim if succeeds { result.triangles.size <= max_triangles }
+
+  // `solve` finds no fault in it.
+  claim if succeeds { meshes.check(result) returns _ }
+
+  var layout = Layout(drawing)
+  shaping.mend_thin_triangles(edit layout.plane, layout.resolution, max_triangles)
+  mesh = layout.to_mesh()
+  if mesh.triangles.size > max_triangles {
+    fail :too_many_triangles(max_triangles, shaping.finest_place(layout.plane))
+  }
+
+  meshes.check(mesh) catch fault { fail drawings.blame(fault, mesh) }
+  mesh
 }
 
 // Solves the problem on its own mesh, and then on finer ones until `options` says to stop.

@@ -68,7 +68,7 @@ fn Delaunay.turn(self, side: Side, point: Point) -> F64 {
 }
 
 // Returns the other two sides of a side's triangle.
-fn Delaunay.others(self, side: Side) -> [Side; 2] {
+pub fn Delaunay.others(self, side: Side) -> [Side; 2] {
   apex = @faces[side].apex
   [Side(side.to, apex), Side(apex, side.from)]
 }
@@ -188,6 +188,21 @@ fn Delaunay.widened(
   }
 
   Cavity { triangles, rim }
+}
+
+// Returns the new vertex.
+pub fn Delaunay.insert(edit self, point: Point, cavity: Cavity) -> Int {
+  @points.push(point)
+  @fill(cavity, @points.size - 1)
+  @points.size - 1
+}
+
+// The cavity is the one across that wall.
+pub fn Delaunay.insert_on(edit self, wall: Edge, point: Point, cavity: Cavity) -> Int {
+  vertex = @insert(point, cavity)
+  whole = @walls.swap_remove(wall) else panic("that edge isn't a wall")
+  for end in wall.ends() { @walls[Edge(end, vertex)] = whole }
+  vertex
 }
 
 fn Delaunay.fill(edit self, cavity: Cavity, vertex: Int) {

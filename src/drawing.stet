@@ -2,6 +2,7 @@
 
 import ./geometry { Line, Point }
 import ./line_tree { LineTree }
+import ./mesh { Mesh, MeshError }
 
 // A later shape covers the earlier ones.
 pub data Drawing { shapes: List<Shape>, lines: List<NamedLine> = [] }
@@ -28,6 +29,8 @@ pub type DrawingError =
   // The two are the same if a line runs back over itself.
   | shared_stretch(first: Int, second: Int)
   | pinch(Point)
+  // `finest` is where the drawing needs its smallest triangles.
+  | too_many_triangles(limit: Int, finest: Point)
   | too_fine(Point)
 
 pub DrawingError is Shown {
@@ -46,6 +49,9 @@ pub DrawingError is Shown {
         "line {first} shares a stretch with itself"
       :shared_stretch(first, second) => "lines {first} and {second} share a stretch"
       :pinch(place) => "parts of the plate touch at just {pair(place)}"
+      :too_many_triangles(limit, finest) => {
+        "the drawing needs over {limit} triangles, and is finest at {pair(finest)}"
+      }
       :too_fine(place) => "the detail at {pair(place)} is too fine for its coordinates"
     }
   }
@@ -53,33 +59,54 @@ pub DrawingError is Shown {
 
 fn pair(place: Point) -> Text { "({place.x}, {place.y})" }
 
-// Lengths under this count as 0. A hole may reach far beyond the plate, so holes have no say.
-pub fn Drawing.resolution(self) -> F64 {
-  geometry.resolution(@shapes.filter(shape => shape.fill != :hole).flat_map(shape => shape.corners))
+// A mesh that's made from a drawing only has a fault where rounding has spoiled some detail.
+pub fn blame(fault: MeshError, made: Mesh) -> DrawingError {
+  match fault {
+    :repeated_point(at) | :hanging_point(at) | :pinched_point(at) => :too_fine(made.points[at])
+    :flat_triangle(at) | :overlapping_triangle(at) => {
+      :too_fine(made.points[made.triangles[at].corners[0]])
+    }
+    :hairline_gap(first, _) => :too_fine(made.points[first[0]])
+    :no_triangles
+        | :point_out_of_range(_)
+        | :unused_point(_)
+        | :unknown_corner(_)
+        | :unknown_edge(_)
+        | :repeated_edge(_) => {
+      panic("a made mesh can't have that fault")
+    }
+  }
 }
 
-pub fn Drawing.check(self) fails DrawingError {
-  for at, shape in @shapes {
+// Lengths under this count as 0. A hole may reach far beyond the plate, so holes have no say.
+pub fn resolution_of(drawing: Drawing) -> F64 {
+  geometry.resolution(
+    drawing.shapes.filter(shape => shape.fill != :hole).flat_map(shape => shape.corners)
+  )
+}
+
+pub fn check(drawing: Drawing) fails DrawingError {
+  for at, shape in drawing.shapes {
     if not shape.corners.all(geometry.is_in_range) { fail :shape_out_of_range(at) }
   }
 
-  for at, line in @lines {
+  for at, line in drawing.lines {
     if not line.path.all(geometry.is_in_range) { fail :line_out_of_range(at) }
   }
 
-  resolution = @resolution()
-  for at, shape in @shapes {
-    sides = shape.sides(resolution)
-    if shape.sides(0.0).size < 3 { fail :too_few_corners(at) }
+  resolution = resolution_of(drawing)
+  for at, shape in drawing.shapes {
+    sides = sides_of(shape, resolution)
+    if sides_of(shape, 0.0).size < 3 { fail :too_few_corners(at) }
     if sides.size < 3 or is_straight(sides, resolution) { fail :flat_shape(at) }
     if touches_itself(sides, resolution) { fail :crossed_shape(at) }
   }
 }
 
 // A corner that repeats the one before it, to within the resolution, is left out.
-pub fn Shape.sides(self, resolution: F64) -> List<Line> {
+pub fn sides_of(shape: Shape, resolution: F64) -> List<Line> {
   var kept = List<Point>()
-  for corner in @corners {
+  for corner in shape.corners {
     if kept.last() is some(last) and (corner - last).length() <= resolution { continue }
     kept.push(corner)
   }

@@ -1,16 +1,14 @@
 import ./sketches { box, line, polygon }
 
 fn check_second(places: [(F64, F64)]) {
-  Drawing { shapes: [box("a", 0.0, 0.0, 1.0, 1.0), polygon("b", places)] }.check()
+  check(Drawing { shapes: [box("a", 0.0, 0.0, 1.0, 1.0), polygon("b", places)] })
 }
 
 test "a coordinate has to be one that a mesh could have" {
   far = each(F64.nan(), F64.infinity(), -1.1e150)
   expect check_second([(0.0, 0.0), (1.0, 0.0), (0.0, far)]) fails :shape_out_of_range(1)
-  expect Drawing {
-    shapes: [],
-    lines: [line("x", [(0.0, 0.0), (far, 0.0)])],
-  }.check() fails :line_out_of_range(0)
+  lines = [line("x", [(0.0, 0.0), (far, 0.0)])]
+  expect check(Drawing { shapes: [], lines }) fails :line_out_of_range(0)
 }
 
 test "a shape needs three corners, and a repeat doesn't count" {

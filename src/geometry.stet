@@ -65,6 +65,7 @@ pub fn is_flat(a: Point, b: Point, c: Point, resolution: F64) -> Bool {
 pub data Line { from: Point, to: Point }
 
 pub fn Line.middle(self) -> Point { midpoint(@from, @to) }
+pub fn Line.length(self) -> F64 { (@to - @from).length() }
 
 // Returns how far a point is to the left of the line, if that went on in both directions.
 pub fn Line.offset_of(self, point: Point) -> F64 {

@@ -2,7 +2,7 @@
 
 import ./arrangement { Arrangement, Stroke }
 import ./delaunay { Delaunay, Side }
-import ./drawing { Drawing, DrawingError, NamedLine }
+import ./drawing as drawings { Drawing, DrawingError, NamedLine }
 import ./geometry { Bounds, Line, Point }
 import ./line_tree { LineTree }
 import ./mesh { Edge, Mesh, NamedEdge, Triangle }
@@ -15,8 +15,8 @@ const snap_ratio = 1e-6
 pub data Layout { plane: Delaunay, materials: List<Text>, names: Map<Edge, Text>, resolution: F64 }
 
 pub fn Layout.new(drawing: Drawing) -> Layout fails DrawingError {
-  drawing.check()
-  resolution = drawing.resolution()
+  drawings.check(drawing)
+  resolution = drawings.resolution_of(drawing)
   picture = Picture(drawing.shapes, resolution)
   snap_distance = snap_ratio * Bounds.of(picture.corners).diagonal().max_abs_component()
 

@@ -16,7 +16,7 @@ pub fn Picture.new(shapes: [Shape], resolution: F64) -> Picture fails DrawingErr
   // Where two corners differ just by rounding, the later shape's is kept.
   var strokes = List<Stroke>()
   for owner, shape in reverse shapes {
-    strokes.append(shape.sides(resolution).map(line => Stroke { line, owner }))
+    strokes.append(drawing.sides_of(shape, resolution).map(line => Stroke { line, owner }))
   }
 
   plan = Arrangement(strokes, resolution) catch e { fail :too_fine(e.place) }

@@ -2,6 +2,7 @@
 
 import ./drawing { Fill, NamedLine, Shape }
 import ./geometry { Point }
+import ./mesh { Mesh, Triangle }
 
 pub fn at(x: F64, y: F64) -> Point { Point { x, y } }
 
@@ -17,4 +18,43 @@ pub fn box(material: Str, left: F64, bottom: F64, right: F64, top: F64) -> Shape
 
 pub fn line(name: Str, places: [(F64, F64)]) -> NamedLine {
   NamedLine { name, path: places.map(((x, y)) => at(x, y)) }
+}
+
+// In degrees.
+pub fn least_angle(plate: Mesh, triangle: Triangle) -> F64 {
+  corners = triangle.corners.map(corner => plate.points[corner])
+  var least = 180.0
+  for first in 0..3 {
+    (one, other) =
+      (corners[(first + 1) % 3] - corners[first], corners[(first + 2) % 3] - corners[first])
+    least = min(least, one.cross(other).abs().atan2(one.dot(other)).to_degrees())
+  }
+
+  least
+}
+
+pub fn is_well_shaped(plate: Mesh) -> Bool {
+  plate.triangles.all(triangle => least_angle(plate, triangle) >= 20.0)
+}
+
+pub fn area_of(plate: Mesh, material: Str) -> F64 {
+  var total = 0.0
+  for triangle in plate.triangles {
+    [a, b, c] = triangle.corners
+    (one, other) = (plate.points[b] - plate.points[a], plate.points[c] - plate.points[a])
+    if triangle.material == material { total += one.cross(other).abs() / 2.0 }
+  }
+
+  total
+}
+
+pub fn length_of(plate: Mesh, name: Str) -> F64 {
+  var total = 0.0
+  for edge in plate.edges {
+    if edge.name == name {
+      total += (plate.points[edge.ends[0]] - plate.points[edge.ends[1]]).length()
+    }
+  }
+
+  total
 }

@@ -1,0 +1,102 @@
+// Adds vertices to a triangulation until no triangle is thin. This is Ruppert's method with Üngör's
+// off-centers, except that a wall is only split when it's in the way of mending a triangle.
+
+import splitmix
+
+import ./delaunay { Cavity, Delaunay, Side }
+import ./drawing { DrawingError }
+import ./geometry { Point }
+
+// The promise is 20 degrees, and the method is sure to end for anything up to 20.7.
+const thin_cotangent = 1.0 / 20.01.to_radians().tan()
+
+// A new vertex is no farther from a short side than where that would fill this angle.
+const mended_cotangent = 1.0 / (25.0 / 2.0).to_radians().tan()
+
+// A thin triangle, by its shortest side.
+data Thin { side: Side, apex: Int, rank: (Int, u64) }
+
+fn comes_first(one: Thin, other: Thin) -> Bool { one.rank < other.rank }
+
+// It gives up, with thin triangles left, as soon as there are more than `max_triangles`.
+pub fn mend_thin_triangles(edit plane: Delaunay, resolution: F64, max_triangles: Int)
+    fails DrawingError {
+  var queue = Heap<Thin>()
+  for side, face in plane.faces {
+    if side.from < min(side.to, face.apex) { enqueue(edit queue, plane, side) }
+  }
+
+  while plane.triangle_count() <= max_triangles and queue.pop(comes_first) is some(thin) {
+    if plane.faces.get(thin.side)?.apex != thin.apex { continue }
+    for rim in mend(edit plane, thin, resolution).rim { enqueue(edit queue, plane, rim.side) }
+
+    // Splitting a wall may have left it as it was.
+    if plane.faces.get(thin.side)?.apex == thin.apex { queue.push(thin, comes_first) }
+  }
+}
+
+fn enqueue(edit queue: Heap<Thin>, plane: Delaunay, side: Side) {
+  [second, third] = plane.others(side)
+  shortest = [side, second, third].min_by(each => plane.line(each).length())
+    else panic("there are three sides")
+  if cotangent(plane, shortest) <= thin_cotangent { return }
+
+  // Taking the smallest first makes the fewest triangles. Those of a like size are shuffled, as
+  // working along a curve in order would take time with the square of its corners.
+  (_, size) = plane.line(shortest).length().frexp()
+  rank = (size, splitmix.mix(u64(shortest.from) << 32 | u64(shortest.to)))
+  queue.push(Thin { side: shortest, apex: plane.faces[shortest].apex, rank }, comes_first)
+}
+
+// Returns the cotangent of the angle across from a side.
+fn cotangent(plane: Delaunay, side: Side) -> F64 {
+  (line, apex) = (plane.line(side), plane.points[plane.faces[side].apex])
+  (line.from - apex).dot(line.to - apex) / geometry.orientation(line.from, line.to, apex)
+}
+
+// Adds a vertex in the triangle's circle, or else on the wall that's in its way.
+fn mend(edit plane: Delaunay, thin: Thin, resolution: F64) -> Cavity fails DrawingError {
+  base = plane.line(thin.side)
+  height = min(cotangent(plane, thin.side), mended_cotangent) / 2.0
+  point = base.middle() + (base.to - base.from).perpendicular().scale(height)
+  match plane.locate(thin.side, point) {
+    :behind_wall(wall) => split(edit plane, wall, resolution)
+    :inside(side) => {
+      cavity = plane.cavity(side, point) else fail :too_fine(point)
+      if cavity.rim.first_where(rim => is_crowded(plane, rim.side, point)) is some(rim) {
+        return split(edit plane, rim.side, resolution)
+      }
+
+      check_room(plane, cavity, point, resolution)
+      _ = plane.insert(point, cavity)
+      cavity
+    }
+  }
+}
+
+// Whether the side is a wall, and the point is in the circle that has it as a diameter.
+fn is_crowded(plane: Delaunay, side: Side, point: Point) -> Bool {
+  line = plane.line(side)
+  (line.from - point).dot(line.to - point) < 0.0 and plane.walls.has(side.edge())
+}
+
+fn split(edit plane: Delaunay, wall: Side, resolution: F64) -> Cavity fails DrawingError {
+  point = plane.line(wall).middle()
+  cavity = plane.cavity_across(wall, point) else fail :too_fine(point)
+  check_room(plane, cavity, point, resolution)
+  _ = plane.insert_on(wall.edge(), point, cavity)
+  cavity
+}
+
+fn check_room(plane: Delaunay, cavity: Cavity, point: Point, resolution: F64) fails DrawingError {
+  if cavity.rim.any(rim => (plane.points[rim.side.from] - point).length() <= resolution) {
+    fail :too_fine(point)
+  }
+}
+
+// Returns the middle of the shortest edge.
+pub fn finest_place(plane: Delaunay) -> Point {
+  shortest =
+    plane.faces.keys().min_by(side => plane.line(side).length()) else panic("a plate has triangles")
+  plane.line(shortest).middle()
+}
