@@ -103,7 +103,7 @@ pub fn Line.crossing(self, other: Line) -> Point? {
   other.bounds().nearest(@bounds().nearest(point))
 }
 
-fn Line.at(self, share: F64) -> Point { @from + (@to - @from).scale(share) }
+pub fn Line.at(self, share: F64) -> Point { @from + (@to - @from).scale(share) }
 
 // Returns how much of this line comes before it crosses the other, if that went on for ever.
 fn Line.share_before(self, other: Line) -> F64? {

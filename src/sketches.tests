@@ -1,6 +1,6 @@
 // Drawings, and parts of them, that several modules' tests use.
 
-import ./drawing { Fill, NamedLine, Shape }
+import ./drawing { Drawing, Fill, NamedLine, Shape }
 import ./geometry { Point }
 import ./mesh { Mesh, Triangle }
 
@@ -18,6 +18,20 @@ pub fn box(material: Str, left: F64, bottom: F64, right: F64, top: F64) -> Shape
 
 pub fn line(name: Str, places: [(F64, F64)]) -> NamedLine {
   NamedLine { name, path: places.map(((x, y)) => at(x, y)) }
+}
+
+// Turns a drawing about the origin, and then moves it.
+pub fn placed(take drawing: Drawing, angle: F64, offset: Point) -> Drawing {
+  turn = at(angle.cos(), angle.sin())
+  for edit shape in drawing.shapes {
+    shape.corners = shape.corners.map(point => point.rotate(turn) + offset)
+  }
+
+  for edit named in drawing.lines {
+    named.path = named.path.map(point => point.rotate(turn) + offset)
+  }
+
+  drawing
 }
 
 // In degrees.

@@ -1,0 +1,85 @@
+// Drawings whose sides or lines meet at under 60 degrees.
+
+import math { tau }
+import random
+import trifem { Drawing, Material, Mesh, NamedLine, Point, Problem }
+
+import ../src/sketches { area_of, at, box, is_well_shaped, least_angle, line, placed, polygon }
+
+fn thin_corners(mesh: Mesh) -> List<Point> {
+  mesh.triangles
+    .filter(triangle => least_angle(mesh, triangle) < 20.0)
+    .flat_map(triangle => triangle.corners.map(corner => mesh.points[corner]))
+}
+
+test "a wedge is thin only near its tip, in survey coordinates too" {
+  tip = each(at(0.0, 0.0), at(500_000.0, 5_000_000.0))
+  wedge = Drawing { shapes: [polygon("a", [(0.0, 0.0), (100.0, 0.0), (100.0, 1.0)])] }
+  mesh = trifem.make_mesh(placed(wedge, 0.0, tip))
+  expect area_of(mesh, "a").is_near(50.0, 1e-6) and mesh.triangles.size < 200
+  expect thin_corners(mesh).all(point => (point - tip).length() < 35.0)
+}
+
+test "a notch in the outline, or a corner of 60 degrees, is no reason for a thin triangle" {
+  shapes = [
+    polygon("a", [(0.0, 0.0), (8.0, 0.0), (4.0, 48.0.sqrt())]),
+    polygon("", [(4.0, 3.0), (3.99, each(-1.0, 1.0)), (4.01, 1.0)]),
+  ]
+
+  expect is_well_shaped(trifem.make_mesh(Drawing { shapes }))
+}
+
+test "any fan of lines is meshed, and is thin only near its hub" (seed: u32) {
+  var rng = random.new(seed), angle = tau * rng.float(), lines = List<NamedLine>()
+  for _ in 0..2 + rng.below(5) {
+    angle += 0.01 * 100.0.pow(rng.float())
+    end = at(angle.cos(), angle.sin()).scale(0.1 + 0.9 * rng.float())
+    lines.push(NamedLine { name: "spoke", path: [at(0.0, 0.0), end] })
+  }
+
+  mesh = trifem.make_mesh(Drawing { shapes: [box("a", -2.0, -2.0, 2.0, 2.0)], lines }, 5000)
+  expect thin_corners(mesh).all(point => point.length() < 0.7)
+}
+
+// "b" has a corner that would be on the side of "a" if `x` were 5/3. As it's a little more, a
+// sliver of "a" still shows.
+fn with_sliver(x: F64) -> Drawing {
+  Drawing {
+    shapes: [
+      polygon("c", [(-2.0, 0.0), (0.0, 0.0), (2.0, 6.0), (-2.0, 6.0)]),
+      polygon("a", [(0.0, 0.0), (4.0, 0.0), (4.0, 6.0), (2.0, 6.0)]),
+      polygon("b", [(0.0, 0.0), (4.0, 0.0), (4.0, 6.0), (2.0, 6.0), (x, 5.0)]),
+    ],
+    lines: [line("left", [(-2.0, 0.0), (-2.0, 6.0)]), line("right", [(4.0, 0.0), (4.0, 6.0)])],
+  }
+}
+
+test "a needle of material that rounding leaves is kept, even where a line crosses it" {
+  x = each(1.667, 1.666667, 1.666666667)
+  var drawing = with_sliver(x)
+  if each(false, true) { drawing.lines.push(line("wire", [(-1.0, 1.0), (3.0, 2.7)])) }
+  mesh = trifem.make_mesh(placed(drawing, each(0.0, 1.0), at(0.0, 0.0)), 1000)
+  expect area_of(mesh, "a").is_near(3.0 * (x - 5.0 / 3.0), 1e-13)
+
+  // Only the needle's triangles are thin, and none has a very wide angle.
+  for triangle in mesh.triangles {
+    expect triangle.material == "a" or least_angle(mesh, triangle) >= 20.0
+    corners = triangle.corners.map(corner => mesh.points[corner])
+    for first in 0..3 {
+      (one, other) =
+        (corners[(first + 1) % 3] - corners[first], corners[(first + 2) % 3] - corners[first])
+      expect one.dot(other) > -0.77 * one.length() * other.length()
+    }
+  }
+}
+
+test "the field runs through a needle unharmed" {
+  materials = Map.of(["a", "b", "c"], name => ("{name}", Material { conductivity: 1.0 }))
+  problem = Problem {
+    mesh: trifem.make_mesh(with_sliver(1.666667)),
+    materials,
+    conditions: Map.of_pairs([("left", :fixed(1.0)), ("right", :fixed(0.0))]),
+  }
+
+  expect trifem.solve(problem).inflows["left"].is_near(1.0, 1e-6)
+}
