@@ -29,6 +29,8 @@ pub type DrawingError =
   // The two are the same if a line runs back over itself.
   | shared_stretch(first: Int, second: Int)
   | pinch(Point)
+  // This is a place on a face of the gap that no line names.
+  | hairline_gap(Point)
   // `finest` is where the drawing needs its smallest triangles.
   | too_many_triangles(limit: Int, finest: Point)
   | too_fine(Point)
@@ -49,6 +51,9 @@ pub DrawingError is Shown {
         "line {first} shares a stretch with itself"
       :shared_stretch(first, second) => "lines {first} and {second} share a stretch"
       :pinch(place) => "parts of the plate touch at just {pair(place)}"
+      :hairline_gap(place) => {
+        "there's a hairline gap at {pair(place)}: close it, or name both faces if a slit is meant"
+      }
       :too_many_triangles(limit, finest) => {
         "the drawing needs over {limit} triangles, and is finest at {pair(finest)}"
       }
@@ -59,14 +64,17 @@ pub DrawingError is Shown {
 
 fn pair(place: Point) -> Text { "({place.x}, {place.y})" }
 
-// A mesh that's made from a drawing only has a fault where rounding has spoiled some detail.
+// A mesh that's made from a drawing only has a fault where rounding has spoiled some detail, or
+// where lines stop just short of the end of a very narrow gap.
 pub fn blame(fault: MeshError, made: Mesh) -> DrawingError {
   match fault {
     :repeated_point(at) | :hanging_point(at) | :pinched_point(at) => :too_fine(made.points[at])
     :flat_triangle(at) | :overlapping_triangle(at) => {
       :too_fine(made.points[made.triangles[at].corners[0]])
     }
-    :hairline_gap(first, _) => :too_fine(made.points[first[0]])
+    :hairline_gap(first, _) => {
+      :hairline_gap(geometry.midpoint(made.points[first[0]], made.points[first[1]]))
+    }
     :no_triangles
         | :point_out_of_range(_)
         | :unused_point(_)

@@ -44,7 +44,58 @@ fn Border.gap_to(self, other: Border) -> Gap? {
 
 // Returns two sides that make a hairline gap and aren't both named, with the lower first.
 fn find_hairline(borders: [Border], named: Set<Edge>, margin: F64) -> (Edge, Edge)? {
-  is_named = borders.map(border => named.has(border.edge()))
+  search_pairs(borders, borders.map(border => named.has(border.edge())), (border, other) => {
+    if border.hairlines_to(other, borders, margin).is_empty() { return none }
+    (one, another) = (border.edge(), other.edge())
+    if one.ends() < another.ends() { (one, another) } else { (another, one) }
+  })
+}
+
+// A straight stretch of a drawing's outline, with the plate on its left. Each part of it that no
+// line names is given by two distances from its start.
+pub data Stretch { ends: [Int; 2], unnamed: List<(F64, F64)> }
+
+// Returns a place where a face of a hairline gap has no name. The names may stop short of the gap's
+// ends by `slack`.
+pub fn find_unnamed_face(points: [Point], stretches: [Stretch], margin: F64, slack: F64) -> Point? {
+  turned = points.map(point => point.rotate(odd_turn))
+  borders = List
+    .filled_by(stretches.size, at => Border(turned, stretches[at].ends, at))
+    .sorted_by(border => border.min_x())
+  is_named = borders.map(border => stretches[border.owner].unnamed.is_empty())
+  search_pairs(borders, is_named, (border, other) => {
+    for gap in border.hairlines_to(other, borders, margin) {
+      spare = min(slack, (gap.end - gap.start) / 4.0)
+      (start, end) = (gap.start + spare, gap.end - spare)
+      across = [end, start].map(distance => {
+        place = border.line.from
+          + border.direction.scale(distance)
+          - border.direction.perpendicular().scale(gap.width_at(distance))
+        (place - other.line.from).dot(other.direction)
+      })
+
+      place = stretches[border.owner].unnamed_place(points, start, end)
+        else stretches[other.owner].unnamed_place(points, across[0], across[1])
+      if place is not none { return place }
+    }
+
+    none
+  })
+}
+
+fn Stretch.unnamed_place(self, points: [Point], start: F64, end: F64) -> Point? {
+  (from, to) = try @unnamed.first_where(((from, to)) => from < end and start < to)
+  line = Line { from: points[@ends[0]], to: points[@ends[1]] }
+  line.at((max(from, start) + min(to, end)) / 2.0 / line.length())
+}
+
+// Returns the first thing that `find` does, for two borders that are near enough to make a hairline
+// gap and aren't both named. It's given each pair both ways round.
+fn search_pairs<T: Plain>(
+  borders: [Border],
+  is_named: [Bool],
+  find: fn(Border, Border) -> T?,
+) -> T? {
   for at, border in borders {
     reach = border.max_x() + border.widest_hairline()
     for later in at + 1..borders.size {
@@ -52,11 +103,7 @@ fn find_hairline(borders: [Border], named: Set<Edge>, margin: F64) -> (Edge, Edg
       if other.min_x() > reach { break }
       if is_named[at] and is_named[later] { continue }
       if border.is_clear_of(other, 2.0 * border.widest_hairline()) { continue }
-      if border.has_hairline(other, borders, margin)
-          or other.has_hairline(border, borders, margin) {
-        (one, another) = (border.edge(), other.edge())
-        return if one.ends() < another.ends() { (one, another) } else { (another, one) }
-      }
+      if (find(border, other) else find(other, border)) is some(found) { return found }
     }
   }
 
@@ -67,9 +114,9 @@ fn Border.widest_hairline(self) -> F64 { hairline_ratio * @length }
 
 // Sides don't face each other where some of the plate lies between them. So each stretch of their
 // gap that's clear is judged by itself.
-fn Border.has_hairline(self, other: Border, borders: [Border], margin: F64) -> Bool {
-  gap = @gap_to(other) else return false
-  if not gap.is_hairline(margin) { return false }
+fn Border.hairlines_to(self, other: Border, borders: [Border], margin: F64) -> List<Gap> {
+  gap = @gap_to(other) else return []
+  if not gap.is_hairline(margin) { return [] }
 
   var blocked = List<Gap>()
   for third in borders {
@@ -78,14 +125,12 @@ fn Border.has_hairline(self, other: Border, borders: [Border], margin: F64) -> B
     if part.width_at(part.middle()) < gap.width_at(part.middle()) { blocked.push(part) }
   }
 
-  var clear_from = gap.start
+  var clear = List<Gap>(), clear_from = gap.start
   for part in blocked.sorted_by(part => part.start) {
-    if gap.between(clear_from, part.start) is some(clear) and clear.is_hairline(margin) {
-      return true
-    }
-
+    if gap.between(clear_from, part.start) is some(stretch) { clear.push(stretch) }
     clear_from = max(clear_from, part.end)
   }
 
-  gap.between(clear_from, gap.end) is some(clear) and clear.is_hairline(margin)
+  if gap.between(clear_from, gap.end) is some(stretch) { clear.push(stretch) }
+  clear.filter(stretch => stretch.is_hairline(margin))
 }

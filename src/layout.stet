@@ -5,8 +5,9 @@ import ./delaunay { Delaunay, Side }
 import ./drawing as drawings { Drawing, DrawingError, NamedLine }
 import ./geometry { Bounds, Line, Point }
 import ./line_tree { LineTree }
-import ./mesh { Edge, Mesh, NamedEdge, Triangle }
+import ./mesh { Edge, Mesh, NamedEdge, Stretch, Triangle }
 import ./picture { Picture }
+import ./straight
 
 // A line's point moves by up to this fraction of the plate's size.
 const snap_ratio = 1e-6
@@ -36,7 +37,14 @@ pub fn Layout.new(drawing: Drawing) -> Layout fails DrawingError {
   plan = Arrangement(strokes, resolution) catch e { fail :too_fine(e.place) }
   plane = plan.painted(first_line)
   names = line_names(drawing.lines, first_line, plan, plane)
-  check_no_pinch(plane, outline_of(plane))
+  outline = outline_of(plane)
+  check_no_pinch(plane, outline)
+  stretches = straight.stretches(plane.points, outline.map(side => side.edge()), resolution)
+    .map(vertices => outline_stretch(plane, vertices, names))
+  if mesh.find_unnamed_face(plane.points, stretches, resolution, snap_distance) is some(place) {
+    fail :hairline_gap(place)
+  }
+
   Layout { plane, materials: picture.materials, names, resolution }
 }
 
@@ -89,6 +97,19 @@ fn check_no_pinch(plane: Delaunay, outline: [Side]) fails DrawingError {
   for side in outline {
     if not starts.add(side.from) { fail :pinch(plane.points[side.from]) }
   }
+}
+
+fn outline_stretch(plane: Delaunay, take vertices: List<Int>, names: Map<Edge, Text>) -> Stretch {
+  if not plane.faces.has(Side(vertices[0], vertices[1])) { vertices.reverse() }
+  distances = vertices.map(vertex => plane.line(Side(vertices[0], vertex)).length())
+  var unnamed = List<(F64, F64)>()
+  for at in 1..vertices.size {
+    if not names.has(Edge(vertices[at - 1], vertices[at])) {
+      unnamed.push((distances[at - 1], distances[at]))
+    }
+  }
+
+  Stretch { ends: [vertices[0], vertices[vertices.size - 1]], unnamed }
 }
 
 pub fn Layout.to_mesh(self) -> Mesh {

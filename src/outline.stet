@@ -8,8 +8,15 @@ part of mesh
 // the plate is first turned by an angle that no drawing favors, which is 1 radian.
 const odd_turn = Point { x: 0.5403023058681398, y: 0.8414709848078965 }
 
-// A side of the outline, with its triangle on the left. `direction` is a unit vector.
-data Border { ends: [Int; 2], line: Line, direction: Point, length: F64, triangle: Int }
+// A side of the outline, with the plate on its left. `direction` is a unit vector, and `owner` is
+// the position of its triangle, or of its stretch in a drawing.
+data Border { ends: [Int; 2], line: Line, direction: Point, length: F64, owner: Int }
+
+fn Border.new(points: [Point], ends: [Int; 2], owner: Int) -> Border {
+  line = Line { from: points[ends[0]], to: points[ends[1]] }
+  length = line.length()
+  Border { ends, line, direction: (line.to - line.from).scale(1.0 / length), length, owner }
+}
 
 fn Border.edge(self) -> Edge { Edge(@ends[0], @ends[1]) }
 fn Border.min_x(self) -> F64 { min(@line.from.x, @line.to.x) }
@@ -35,11 +42,7 @@ fn checked_outline(drawn: [Point], sides: Map<(Int, Int), Int>, resolution: F64)
   points = drawn.map(point => point.rotate(odd_turn))
   var borders = List<Border>()
   for (from, to), triangle in sides {
-    if sides.has((to, from)) { continue }
-    line = Line { from: points[from], to: points[to] }
-    length = (line.to - line.from).length()
-    direction = (line.to - line.from).scale(1.0 / length)
-    borders.push(Border { ends: [from, to], line, direction, length, triangle })
+    if not sides.has((to, from)) { borders.push(Border(points, [from, to], triangle)) }
   }
 
   // A sweep from left to right compares only the borders that share some x.
@@ -62,7 +65,7 @@ fn checked_outline(drawn: [Point], sides: Map<(Int, Int), Int>, resolution: F64)
 
   for at, border in borders {
     if border.spans(border.middle()) and layers_above[at] != Int(border.is_underside()) {
-      fail :overlapping_triangle(border.triangle)
+      fail :overlapping_triangle(border.owner)
     }
   }
 
@@ -90,7 +93,7 @@ fn check_apart(border: Border, other: Border, points: [Point], resolution: F64) 
   }
 
   if border.line.crosses(other.line, resolution) {
-    fail :overlapping_triangle(max(border.triangle, other.triangle))
+    fail :overlapping_triangle(max(border.owner, other.owner))
   }
 
   clearance

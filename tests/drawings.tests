@@ -188,3 +188,30 @@ test "each refusal gives its own reason, in the drawing's terms" {
   expect "{refusal_of(Drawing { shapes: [box("a", 0.0, 0.0, 3.0, 3.0)], lines })}"
     == "lines 0 and 1 share a stretch"
 }
+
+test "shapes that just miss each other are refused for a hairline gap" {
+  expect refusal_of(wall(0.9999999)) is :hairline_gap(place)
+    and (place - at(1.0, 0.5)).length() < 1e-6
+}
+
+test "a sheet pile is meshed once its faces are named" {
+  set_time_limit(120s)
+
+  var drawing = Drawing {
+    shapes: [box("a", -60.0, -10.0, 60.0, 0.0), box("", -0.0001, -5.0, 0.0001, 1.0)],
+    lines: [line("up", [(-60.0, 0.0), (-0.0001, 0.0)]), line("down", [(0.0001, 0.0), (60.0, 0.0)])],
+  }
+
+  expect refusal_of(drawing) is :hairline_gap(_)
+  drawing.lines.push(line("pile", [(-0.0001, 0.0), (-0.0001, -5.0), (0.0001, -5.0), (0.0001, 0.0)]))
+  mesh = well_meshed(drawing)
+  expect mesh.triangles.size < 1500
+
+  conditions: List<(Text, Condition)> = [
+    ("up", :fixed(1.0)),
+    ("down", :fixed(0.0)),
+    ("pile", :insulated),
+  ]
+  solution = solved(mesh, conditions, options: Options { tolerance: 0.02 })
+  expect solution.inflows["up"].is_near(0.5, 0.0005)
+}
