@@ -7,9 +7,12 @@ import ./mesh { Mesh, Triangle }
 pub fn at(x: F64, y: F64) -> Point { Point { x, y } }
 
 // A material with no name is a hole.
+pub fn fill_named(material: Str) -> Fill {
+  if material.is_empty() { :hole } else { :material(material) }
+}
+
 pub fn polygon(material: Str, places: [(F64, F64)]) -> Shape {
-  fill: Fill = if material.is_empty() { :hole } else { :material(material) }
-  Shape { corners: places.map(((x, y)) => at(x, y)), fill }
+  Shape { corners: places.map(((x, y)) => at(x, y)), fill: fill_named(material) }
 }
 
 pub fn box(material: Str, left: F64, bottom: F64, right: F64, top: F64) -> Shape {
