@@ -15,7 +15,7 @@ pub data Tangled { place: Point }
 
 pub type Arrangement {
   pub readonly points: List<Point>,
-  // The owners of the strokes that run along each piece, in order.
+  // The owners of the strokes that run along each piece.
   pub readonly pieces: Map<Edge, List<Int>>,
   resolution: F64,
   // The points in each square of a grid.
@@ -84,10 +84,7 @@ fn Arrangement.square_of(self, point: Point) -> (u64, u64) {
 }
 
 fn Arrangement.add_piece(edit self, from: Int, to: Int, owners: [Int]) {
-  if from == to { return }
-  edit all = @pieces.get_or_insert(Edge(from, to), [])
-  all.extend(owners)
-  all.sort()
+  if from != to { @pieces.get_or_insert(Edge(from, to), []).extend(owners) }
 }
 
 data Cut { piece: Edge, vertex: Int }

@@ -70,7 +70,7 @@ fn line_names(
 ) -> Map<Edge, Text> fails DrawingError {
   var names = Map<Edge, Text>(), has_length = List.filled(lines.size, false)
   for piece, owners in plan.pieces {
-    along = owners.filter(owner => owner >= first_line).map(owner => owner - first_line)
+    along = owners.filter(owner => owner >= first_line).map(owner => owner - first_line).sorted()
     [at, ..] = along else continue
     side = Side(piece.low, piece.high)
     if not plane.faces.has(side) and not plane.faces.has(side.twin()) { fail :stray_line(at) }
