@@ -110,7 +110,7 @@ pub fn make_mesh(drawing: Drawing, max_triangles: Budget = 200_000) -> Mesh fail
   // `solve` finds no fault in it.
   claim if succeeds { meshes.check(result) returns _ }
 
-  var layout = Layout(drawing)
+  var layout = Layout(drawing, max_triangles)
   shaping.mend_thin_triangles(edit layout.plane, layout.resolution, max_triangles)
   mesh = layout.to_mesh()
   if mesh.triangles.size > max_triangles {

@@ -11,7 +11,10 @@ const max_passes = 32
 
 pub data Stroke { line: Line, owner: Int }
 
-pub data Tangled { place: Point }
+pub type ArrangementError =
+  | tangled(Point)
+  // These are the points that had been found, and the middle of the shortest piece between them.
+  | too_many_crossings(points: List<Point>, finest: Point)
 
 pub type Arrangement {
   pub readonly points: List<Point>,
@@ -23,7 +26,11 @@ pub type Arrangement {
 }
 
 // Of points that are within the resolution of each other, the first stands for them all.
-pub fn Arrangement.new(strokes: [Stroke], resolution: F64) -> Arrangement fails Tangled {
+pub fn Arrangement.new(
+  strokes: [Stroke],
+  resolution: F64,
+  max_crossings: Int? = none,
+) -> Arrangement fails ArrangementError {
   var plan = Arrangement { points: [], pieces: Map(), resolution, squares: Map() }
   for stroke in strokes {
     if stroke.line.from == stroke.line.to { continue }
@@ -31,13 +38,19 @@ pub fn Arrangement.new(strokes: [Stroke], resolution: F64) -> Arrangement fails 
     plan.add_piece(from, to, [stroke.owner])
   }
 
+  end_count = plan.points.size
   var passes = 0
   loop {
-    cuts = plan.find_cuts()
+    cuts = plan.find_cuts(end_count, max_crossings)
     [first, ..] = cuts else return plan
     passes += 1
-    if passes > max_passes { fail Tangled { place: plan.points[first.vertex] } }
+    if passes > max_passes { fail :tangled(plan.points[first.vertex]) }
     plan.cut(cuts)
+    if plan.is_over(end_count, max_crossings) {
+      shortest =
+        plan.pieces.keys().min_by(piece => plan.line(piece).length()) else panic("there were cuts")
+      fail :too_many_crossings(plan.points, plan.line(shortest).middle())
+    }
   }
 }
 
@@ -89,11 +102,16 @@ fn Arrangement.add_piece(edit self, from: Int, to: Int, owners: [Int]) {
 
 data Cut { piece: Edge, vertex: Int }
 
-fn Arrangement.find_cuts(edit self) -> List<Cut> {
+fn Arrangement.is_over(self, end_count: Int, max_crossings: Int?) -> Bool {
+  max_crossings is some(limit) and @points.size - end_count > limit
+}
+
+fn Arrangement.find_cuts(edit self, end_count: Int, max_crossings: Int?) -> List<Cut> {
   pieces = @pieces.keys()
   tree = LineTree(pieces.map(piece => @line(piece)))
   var cuts = List<Cut>()
   for at in tree.order {
+    if @is_over(end_count, max_crossings) { break }
     for other in tree.near(tree.lines[at], @resolution) {
       if other > at { @meet(pieces[at], pieces[other], edit cuts) }
     }

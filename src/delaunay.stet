@@ -116,7 +116,8 @@ pub fn Delaunay.paint(edit self, outlines: Map<Edge, List<Int>>) {
   }
 }
 
-fn toggle(edit around: SortedSet<Int>, layers: [Int]) {
+// Enters each of the layers that it's outside of, and leaves the others.
+pub fn toggle(edit around: SortedSet<Int>, layers: [Int]) {
   for layer in layers {
     if not around.remove(layer) { _ = around.add(layer) }
   }

@@ -1,6 +1,7 @@
 // The plate that a drawing shows, with its lines in place. It's triangulated with no added points.
 
 import ./arrangement { Arrangement, Stroke }
+import ./census
 import ./delaunay { Delaunay, Side }
 import ./drawing as drawings { Drawing, DrawingError, NamedLine }
 import ./geometry { Bounds, Line, Point }
@@ -15,10 +16,11 @@ const snap_ratio = 1e-6
 // A triangle's layer is its position in `materials`. `names` has the walls that lines run along.
 pub data Layout { plane: Delaunay, materials: List<Text>, names: Map<Edge, Text>, resolution: F64 }
 
-pub fn Layout.new(drawing: Drawing) -> Layout fails DrawingError {
+// It gives up if it's clear that the drawing needs over `max_triangles`.
+pub fn Layout.new(drawing: Drawing, max_triangles: Int) -> Layout fails DrawingError {
   drawings.check(drawing)
   resolution = drawings.resolution_of(drawing)
-  picture = Picture(drawing.shapes, resolution)
+  picture = Picture(drawing.shapes, resolution, max_triangles)
   snap_distance = snap_ratio * Bounds.of(picture.corners).diagonal().max_abs_component()
 
   // The lines' owners come after the materials'.
@@ -34,7 +36,14 @@ pub fn Layout.new(drawing: Drawing) -> Layout fails DrawingError {
     }
   }
 
-  plan = Arrangement(strokes, resolution) catch e { fail :too_fine(e.place) }
+  // All of these crossings show, and a mesh has more triangles than crossings.
+  plan = Arrangement(strokes, resolution, max(max_triangles, census.quick_crossings)) catch e {
+    match e {
+      :tangled(place) => fail :too_fine(place)
+      :too_many_crossings(_, finest) => fail :too_many_triangles(max_triangles, finest)
+    }
+  }
+
   plane = plan.painted(first_line)
   names = line_names(drawing.lines, first_line, plan, plane)
   outline = outline_of(plane)

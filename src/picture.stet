@@ -1,6 +1,7 @@
 // What shows of a drawing's shapes, once the later ones have covered the earlier.
 
 import ./arrangement { Arrangement, Stroke }
+import ./census
 import ./delaunay { Delaunay, Side }
 import ./drawing { DrawingError, Fill, Shape }
 import ./geometry { Line, Point }
@@ -9,8 +10,9 @@ import ./straight
 // `sides` has the outline of each material, whose position in `materials` is the stroke's owner.
 pub data Picture { materials: List<Text>, sides: List<Stroke>, corners: List<Point> }
 
-// The shapes have been checked.
-pub fn Picture.new(shapes: [Shape], resolution: F64) -> Picture fails DrawingError {
+// The shapes have been checked. It gives up if it's clear that they need over `max_triangles`.
+pub fn Picture.new(shapes: [Shape], resolution: F64, max_triangles: Int) -> Picture
+    fails DrawingError {
   if shapes.all(shape => shape.fill == :hole) { fail :no_plate }
 
   // Where two corners differ just by rounding, the later shape's is kept.
@@ -19,18 +21,18 @@ pub fn Picture.new(shapes: [Shape], resolution: F64) -> Picture fails DrawingErr
     strokes.append(drawing.sides_of(shape, resolution).map(line => Stroke { line, owner }))
   }
 
-  plan = Arrangement(strokes, resolution) catch e { fail :too_fine(e.place) }
-  plane = plan.painted(shapes.size)
-  var shows = List.filled(shapes.size, false)
-  for _, face in plane.faces { shows[face.layer] = true }
-  if plane.faces.all((_, face) => shapes[face.layer].fill == :hole) { fail :no_plate }
-  if shows.find(false) is some(at) { fail :covered_shape(at) }
-
   var names = Map<Text, Int>()
   materials: List<Int?> = shapes.map(shape => match shape.fill {
     :material(name) => some(names.get_or_insert(name, names.size))
     :hole => none
   })
+
+  plan = arranged(strokes, materials, resolution, max_triangles)
+  plane = plan.painted(shapes.size)
+  var shows = List.filled(shapes.size, false)
+  for _, face in plane.faces { shows[face.layer] = true }
+  if plane.faces.all((_, face) => shapes[face.layer].fill == :hole) { fail :no_plate }
+  if shows.find(false) is some(at) { fail :covered_shape(at) }
 
   edges = plan.pieces.keys().filter(piece => {
     side = Side(piece.low, piece.high)
@@ -52,6 +54,28 @@ pub fn Picture.new(shapes: [Shape], resolution: F64) -> Picture fails DrawingErr
 
   corners.extend(uncovered_corners(shapes, plan, plane, passed))
   Picture { materials: names.keys(), sides, corners: corners.map(vertex => plan.points[vertex]) }
+}
+
+// Many crossings are no reason to refuse, unless they show.
+fn arranged(
+  strokes: [Stroke],
+  materials: [Int?],
+  resolution: F64,
+  max_triangles: Int,
+) -> Arrangement fails DrawingError {
+  var max_crossings: Int? = census.quick_crossings
+  loop {
+    return Arrangement(strokes, resolution, max_crossings) catch e {
+      match e {
+        :tangled(place) => fail :too_fine(place)
+        :too_many_crossings(points, _) => {
+          census.check(strokes, materials, points, resolution, max_triangles)
+          max_crossings = none
+          continue
+        }
+      }
+    }
+  }
 }
 
 fn material_beside(side: Side, plane: Delaunay, materials: [Int?]) -> Int? {

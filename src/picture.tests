@@ -1,6 +1,6 @@
 import ./sketches { at, box, polygon }
 
-fn pictured(shapes: [Shape]) -> Picture { Picture(shapes, 1e-13) }
+fn pictured(shapes: [Shape]) -> Picture { Picture(shapes, 1e-13, 1000) }
 
 test "a covered side leaves no trace" {
   picture = pictured([box("a", 0.0, 0.0, 1.0000001, 1.0), box("b", 1.0, 0.0, 3.0, 1.0)])

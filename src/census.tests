@@ -1,0 +1,43 @@
+import random
+
+import ./drawing { Drawing, Shape }
+import ./layout { Layout }
+import ./sketches { at, box, placed }
+
+fn census_of(shapes: [Shape], max_triangles: Int) {
+  var strokes = List<Stroke>()
+  for owner, shape in shapes {
+    strokes.append(drawing.sides_of(shape, 0.0).map(line => Stroke { line, owner }))
+  }
+
+  materials: List<Int?> = shapes.map(shape => match shape.fill {
+    :material(name) => some(Int(name == "a"))
+    :hole => none
+  })
+
+  samples = List.filled_by(200, step => at(F64(step) / 5.0 - 20.03, 0.0))
+  check(strokes, materials, samples, 1e-12, max_triangles)
+}
+
+fn lattice() -> List<Shape> {
+  List.filled_by(8, bar => box("a", F64(2 * bar), 0.0, F64(2 * bar + 1), 16.0))
+    + List.filled_by(8, bar => box("b", 0.0, F64(2 * bar), 16.0, F64(2 * bar + 1)))
+}
+
+test "a lattice is found to need many triangles, unless it's covered" {
+  expect census_of(lattice(), 100) fails :too_many_triangles(100, _)
+  expect census_of(lattice() + [box("a", 0.0, 0.0, 16.0, 16.0)], 2) succeeds
+}
+
+test "it never counts more triangles than the plate has with no points added" (seed: u32) {
+  var rng = random.new(seed), shapes: List<Shape> = [box("a", 0.0, 0.0, 12.0, 12.0)]
+  for _ in 0..rng.below(12) {
+    (left, low) = (F64(rng.below(10)), F64(rng.below(10)))
+    (width, height) = (F64(1 + rng.below(3)), F64(1 + rng.below(3)))
+    shapes.push(box(["a", "b", ""][rng.below(3)], left, low, left + width, low + height))
+  }
+
+  turned = placed(Drawing { shapes }, 7.0 * rng.float(), at(0.0, 0.0))
+  plate = Layout(turned, 1000) catch _ { return }
+  expect census_of(turned.shapes, plate.plane.triangle_count()) succeeds
+}
