@@ -168,8 +168,10 @@ pub fn Delaunay.cavity(self, side: Side, point: Point) -> Cavity? {
 pub fn Delaunay.cavity_across(self, side: Side, point: Point) -> Cavity? {
   triangles = [side, side.twin()].filter(each => @faces.has(each))
   sides = triangles.flat_map(each => @others(each).map(other => other))
-  if sides.any(each => @turn(each, point) <= 0.0) { return none }
-  @widened(triangles, sides, point)
+  cavity = @widened(triangles, sides, point)
+
+  // Rounding may take the point out of a sliver, which does no harm unless that's through a wall.
+  if cavity.rim.all(rim => @turn(rim.side, point) > 0.0) { cavity } else { none }
 }
 
 fn Delaunay.widened(

@@ -52,3 +52,10 @@ test "a walk stops at a wall, and a point on it counts as behind" {
   expect plane.locate(Side(0, 1), Point { x: 1.0, y: 0.5 }) == :inside(Side(0, 1))
   expect plane.locate(Side(0, 1), Point { x: 1.0, y: each(0.0, -0.5) }) == :behind_wall(Side(0, 1))
 }
+
+test "rounding may take a split point out of its sliver, but not through a wall" {
+  points = [(0.0, 0.0), (1.0, 0.0), (1.0, 1e-11), (0.5, 1.0)].map(((x, y)) => Point { x, y })
+  rounded = Point { x: 1e-6, y: 2e-17 }
+  expect Delaunay(points, [Edge(0, 1)]).cavity_across(Side(0, 1), rounded) is not none
+  expect Delaunay(points, [Edge(0, 1), Edge(0, 2)]).cavity_across(Side(0, 1), rounded) is none
+}

@@ -29,6 +29,11 @@ fn fill_at(drawing: Drawing, spot: Point) -> Fill {
   if last_over(drawing, spot) is some(index) { drawing.shapes[index].fill } else { :hole }
 }
 
+// A triangle's very center may be within rounding of a side that two shapes of one material share.
+fn inner_spot(corners: [Point]) -> Point {
+  corners[0].mix(corners[1], 0.48731).mix(corners[2], 0.31279)
+}
+
 // Each edge is on a line of its name, and each line's edges add up to it. The names are distinct.
 fn expect_lines_kept(drawing: Drawing, mesh: Mesh, slack: F64) {
   for named in drawing.lines {
@@ -166,9 +171,9 @@ fn tangled_drawing(edit rng: random.Rng) -> Drawing {
 }
 
 // Leaves out each shape or line that's refused, until the rest is meshed.
-fn mesh_the_rest(edit drawing: Drawing) -> Mesh? {
+fn mesh_the_rest(edit drawing: Drawing, limit: Int = 200_000) -> Mesh? {
   loop {
-    return trifem.make_mesh(drawing) catch reason {
+    return trifem.make_mesh(drawing, limit) catch reason {
       match reason {
         :too_few_corners(at) | :flat_shape(at) | :crossed_shape(at) | :covered_shape(at) => {
           drawing.shapes.remove(at)
@@ -176,7 +181,7 @@ fn mesh_the_rest(edit drawing: Drawing) -> Mesh? {
         :empty_line(at) | :stray_line(at) | :shared_stretch(at, _) => drawing.lines.remove(at)
         :pinch(_) | :hairline_gap(_) => drawing.shapes.pop()
         :no_plate => return none
-        else => panic("{reason}")
+        else => fail reason
       }
 
       continue
@@ -217,9 +222,7 @@ test "each spot has the last shape's material, and the named edges are just the 
   expect_lines_kept(drawing, mesh, 1e-5)
   triangles = mesh.triangles.map(triangle => triangle.corners.map(corner => mesh.points[corner]))
   for index, corners in triangles {
-    // The very center may be within rounding of a side that two shapes of one material share.
-    spot = corners[0].mix(corners[1], 0.48731).mix(corners[2], 0.31279)
-    expect fill_at(drawing, spot) == :material(mesh.triangles[index].material)
+    expect fill_at(drawing, inner_spot(corners)) == :material(mesh.triangles[index].material)
   }
 
   for _ in 0..20 {
@@ -227,5 +230,37 @@ test "each spot has the last shape's material, and the named edges are just the 
     found = triangles.find_where(corners => is_inside(corners, spot))
     expect fill_at(drawing, spot)
       == if found is some(index) { :material(mesh.triangles[index].material) } else { :hole }
+  }
+}
+
+type Digits = Int where 3 <= it <= 16
+
+test "points that all but meet give the drawing's own mesh or a refusal, at any scale" (
+  seed: u32,
+  digits: Digits,
+) {
+  var rng = random.new(seed), drawing = tangled_drawing(edit rng)
+  (noise, unit) = (0.1.powi(digits), [1e-120, 1.0, 1e149][rng.below(3)])
+  for edit shape in drawing.shapes {
+    for edit corner in shape.corners {
+      corner =
+        (corner + at(rng.normal(), rng.normal()).scale(noise * F64(rng.below(2)))).scale(unit)
+    }
+  }
+
+  for edit named in drawing.lines { named.path = named.path.map(point => point.scale(unit)) }
+  made = mesh_the_rest(edit drawing, 2000) catch reason {
+    expect reason is :too_fine(_) | :too_many_triangles(_, _)
+    return
+  }
+
+  mesh = made else return
+  expect meshes.check(mesh) succeeds
+  expect_lines_kept(drawing, mesh, 1e-5 * unit)
+  for triangle in mesh.triangles {
+    [a, b, c] = triangle.corners
+    (first, second, third) = (mesh.points[a], mesh.points[b], mesh.points[c])
+    if geometry.is_flat(first, second, third, 1e-11 * unit) { continue }
+    expect fill_at(drawing, inner_spot([first, second, third])) == :material(triangle.material)
   }
 }
