@@ -5,7 +5,7 @@ import splitmix
 
 import ./delaunay { Cavity, Delaunay, Side }
 import ./drawing { DrawingError }
-import ./geometry { Point }
+import ./geometry { Line, Point }
 import ./sharp_corners { SharpCorners }
 
 // The promise is 20 degrees, and the method is sure to end for anything up to 20.7.
@@ -101,9 +101,13 @@ fn check_room(plane: Delaunay, cavity: Cavity, point: Point, resolution: F64) fa
   }
 }
 
-// Returns the middle of the shortest edge.
+// Returns the middle of the shortest way from a vertex to another, or to a wall.
 pub fn finest_place(plane: Delaunay) -> Point {
-  shortest =
-    plane.faces.keys().min_by(side => plane.line(side).length()) else panic("a plate has triangles")
-  plane.line(shortest).middle()
+  ways = plane.faces.map((side, face) => {
+    (line, apex) = (plane.line(side), plane.points[face.apex])
+    is_nearer = plane.walls.has(side.edge()) and line.distance_to(apex) < line.length()
+    if is_nearer { Line { from: apex, to: line.nearest(apex) } } else { line }
+  })
+
+  ways.min_by(way => way.length())?.middle() else panic("a plate has triangles")
 }

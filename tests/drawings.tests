@@ -215,3 +215,26 @@ test "a sheet pile is meshed once its faces are named" {
   solution = solved(mesh, conditions, options: Options { tolerance: 0.02 })
   expect solution.inflows["up"].is_near(0.5, 0.0005)
 }
+
+test "the finest place may be between a corner and a side, with no short side near it" {
+  shapes = [
+    box("a", 0.0, 0.0, 9.0, 9.0),
+    box("b", 7.0, 7.0, 8.0, 7.0001),
+    polygon("b", [(2.0, 1e-9), (3.0, 1.0), (1.0, 1.0)]),
+  ]
+
+  expect refusal_of(Drawing { shapes }, 1000) is :too_many_triangles(_, finest)
+    and (finest - at(2.0, 0.0)).length() < 1e-8
+}
+
+test "a hole may be huge and slanted, and costs the plate no detail" {
+  far = each(1e3, 1e12, 1e150)
+  shapes = [
+    box("a", 0.0, 0.0, 2.0, 2.0),
+    box("b", 1.0, 0.5, 1.0 + 1e-9, 0.5 + 1e-9),
+    polygon("", [(-far, -far), (far, far), (-far, far)]),
+  ]
+
+  mesh = trifem.make_mesh(Drawing { shapes })
+  expect area_of(mesh, "a").is_near(2.0, 1e-12) and area_of(mesh, "b").is_near(1e-18, 1e-24)
+}
