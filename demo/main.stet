@@ -1,52 +1,41 @@
 // Water seeps under a dam, through a layer of sand that lies on silt. The field is the head of
 // water, in meters. Give a path to also get a picture of the refined mesh, as SVG.
 //
-//         reservoir      dam       river
-//     0 ----------- 1 = 2   3 = 4 ----------- 5
-//     |                  \ /                  |   sand, with a cutoff wall down to 6
-//     |                   6                   |
-//     7 ----------------- 8 ----------------- 9
+//        reservoir       dam        river
+//     +============-----.   .-----============+
+//     |                  \ /                  |   sand, with a cutoff wall 6 m deep
+//     |                   '                   |
+//     +---------------------------------------+
 //     |                                       |   silt
-//    10 ---------------- 11 ---------------- 12
+//     +---------------------------------------+
 
 import io
-import trifem { Material, Mesh, NamedEdge, Options, Point, Problem, Triangle }
+import trifem { Drawing, Material, NamedLine, Options, Point, Problem, Shape }
 
 import ./picture
 
-fn ground() -> Mesh {
-  places = [
-    (-30.0, 0.0),
-    (-8.0, 0.0),
-    (-0.3, 0.0),
-    (0.3, 0.0),
-    (8.0, 0.0),
-    (30.0, 0.0),
-    (0.0, -6.0),
-    (-30.0, -10.0),
-    (0.0, -10.0),
-    (30.0, -10.0),
-    (-30.0, -22.0),
-    (0.0, -22.0),
-    (30.0, -22.0),
-  ]
+fn points(places: [(F64, F64)]) -> List<Point> { places.map(((x, y)) => Point { x, y }) }
 
-  sand = [[0, 7, 1], [1, 7, 8], [1, 8, 6], [1, 6, 2], [3, 6, 4], [4, 6, 8], [4, 8, 9], [4, 9, 5]]
-  silt = [[7, 10, 8], [8, 10, 11], [8, 11, 12], [8, 12, 9]]
-  Mesh {
-    points: places.map(((x, y)) => Point { x, y }),
-    triangles: sand.map(corners => Triangle { corners, material: "sand" })
-      + silt.map(corners => Triangle { corners, material: "silt" }),
-    edges: [
-      NamedEdge { ends: [0, 1], name: "reservoir" },
-      NamedEdge { ends: [4, 5], name: "river" },
+fn layer(material: Str, depth: F64) -> Shape {
+  corners = points([(-30.0, 0.0), (-30.0, -depth), (30.0, -depth), (30.0, 0.0)])
+  Shape { corners, fill: :material(material) }
+}
+
+// The sand covers the top of the silt, and the wall is cut out of it.
+fn ground() -> Drawing {
+  wall = Shape { corners: points([(-0.3, 0.0), (0.0, -6.0), (0.3, 0.0)]), fill: :hole }
+  Drawing {
+    shapes: [layer("silt", 22.0), layer("sand", 10.0), wall],
+    lines: [
+      NamedLine { name: "reservoir", path: points([(-30.0, 0.0), (-8.0, 0.0)]) },
+      NamedLine { name: "river", path: points([(8.0, 0.0), (30.0, 0.0)]) },
     ],
   }
 }
 
 fn main() {
   problem = Problem {
-    mesh: ground(),
+    mesh: trifem.make_mesh(ground()),
     materials: Map.of_pairs([
       ("sand", Material { conductivity: 8.0 }),  // These are in meters a day.
       ("silt", Material { conductivity: 0.5 }),
