@@ -1,6 +1,6 @@
 # trifem
 
-A Stet package that solves steady field problems on a plate of any shape: temperature, voltage, seepage, or anything else that follows `-div(conductivity * grad(u)) = source`. You give it a coarse triangle mesh. It solves by linear finite elements, estimates the error from the jumps in flow between triangles, bisects the worst ones, and repeats until it meets your tolerance or your budget.
+A Stet package that solves steady field problems on a plate of any shape: temperature, voltage, seepage, or anything else that follows `-div(conductivity * grad(u)) = source`. You give it a coarse triangle mesh, or have it make one from a drawing. It solves by linear finite elements, estimates the error from the jumps in flow between triangles, bisects the worst ones, and repeats until it meets your tolerance or your budget.
 
 Add it with `stet add PATH/TO/THIS/FOLDER local/trifem`.
 
@@ -38,14 +38,65 @@ fn main() {
 }
 ```
 
-demo/ has a larger example, of seepage under a dam. `stet run demo/main.stet -- dam.svg` prints its error history and draws its refined mesh.
+demo/ has a larger example, of seepage under a dam, which starts from a drawing. `stet run demo/main.stet -- dam.svg` prints its error history and saves a picture of its refined mesh.
+
+## From a drawing
+`make_mesh` turns a drawing into an ordinary mesh. The same drawing always gives the same mesh.
+
+```stet
+import local/trifem { Drawing, Material, NamedLine, Options, Point, Problem, Shape }
+
+fn points(places: [(F64, F64)]) -> List<Point> { places.map(((x, y)) => Point { x, y }) }
+
+// Water stands 5 m deep against an earth dam, and seeps to a drain inside it.
+fn main() {
+  outline = points([(0.0, 0.0), (9.0, 0.0), (7.0, 6.0), (2.0, 6.0)])
+  drawing = Drawing {
+    shapes: [Shape { corners: outline, fill: :material("earth") }],
+    lines: [
+      NamedLine { name: "water", path: points([(0.0, 0.0), (1.666667, 5.0)]) },
+      NamedLine { name: "drain", path: points([(5.0, 1.0), (7.0, 1.0)]) },
+    ],
+  }
+
+  problem = Problem {
+    mesh: trifem.make_mesh(drawing),
+    materials: Map.of_pairs([("earth", Material { conductivity: 1.0 })]),
+    conditions: Map.of_pairs([("water", :fixed(5.0)), ("drain", :fixed(1.0))]),
+  }
+
+  solution = trifem.solve(problem, Options { tolerance: 0.02 })
+  Console.print(solution.inflows["water"].to_fixed(2))  // 3.77
+}
+```
+
+- A **shape** is a polygon, with its corners in either direction. Its `fill` is `:material(name)` or `:hole`. Shapes may overlap, cross, nest and share parts of sides. A later shape covers the earlier ones, and a hole cuts them away. Only what still shows counts, so a covered side costs no triangles.
+- A **line** is a name and a path of two or more points, which may end where it began. It may follow any part of the outline, or run inside the plate, across materials and other lines. Many may share a name. They become the named edges.
+- Your coordinates may be rounded. A line's point moves to the nearest corner that shows, or else to the nearest side, if that's within a millionth of the plate's size, which is the greater of its width and height. Shapes never move, so thin material is kept.
+
+No triangle has an angle under 20 degrees, except near a corner where sides or lines meet at under 60 degrees inside the plate. That's within about a third of the shorter side's length, or all along a wedge that's under a thousandth as wide as it's long. The mesh is coarse, with small triangles only where the drawing is fine. It has at most 200,000, or the limit that you give, as in `make_mesh(drawing, max_triangles: 1000)`.
+
+It fails with a `DrawingError`, which gives a shape or a line by its position in its list, or a place by its coordinates. Of several faults, it gives any one.
+
+| Refusal | For |
+|-|-|
+| `:shape_out_of_range`, `:line_out_of_range` | A coordinate that isn't a finite number within 1e150 of 0. |
+| `:no_plate` | A drawing in which no material shows. |
+| `:too_few_corners`, `:flat_shape`, `:crossed_shape` | A shape that has under three corners or no area, or crosses or touches itself. A last corner that repeats the first is fine. |
+| `:covered_shape` | A shape that later ones cover wholly, since it's most likely out of order. |
+| `:empty_line`, `:stray_line`, `:shared_stretch` | A line that has no length, leaves the plate, or shares a stretch with itself or another. |
+| `:pinch` | Parts of the plate that touch at just a point. |
+| `:hairline_gap` | A hairline gap (see below), unless lines name both of its faces all along it. Each straight stretch of the outline is judged whole, however the shapes or the mesh divide it. |
+| `:too_many_triangles`, `:too_fine` | A drawing that needs more triangles than the limit, or has detail too fine for its coordinates. It gives the place where it's finest. |
+
+A mesh of 200,000 triangles takes 1 to 3 seconds, and so do most refusals for the limit. Shapes' sides take about a second for each 70,000 times that they cross, even where that's covered. Where millions of crossings show, the drawing is refused without finding them all, and the worst that was timed took 10 seconds.
 
 ## What you give
 Triangles have to meet along whole sides, and share their points. Holes and separate parts are fine, if each part has a fixed or an exchange edge to set its level. A material's `source` is per unit of area. A named edge may also be inside the plate, as an electrode or a drain is.
 
 Rounded coordinates can leave a crack where you meant none. Two sides of the outline, a hole's included, make a **hairline gap** if they face each other across the outside of the plate for some length, and along all of that length they're less than a thousandth of it apart. They may share an end, as at a slit's tip. A mesh with such a gap is refused with `:hairline_gap`, which gives the two sides by their points. Join them, or name both if a slit is meant: any condition will do. Thin material isn't a gap, and nor is a small step in the outline.
 
-A wider gap is taken as meant. The rule looks at two sides at a time, so that includes a long, narrow gap whose faces are cut into sides of under a thousand times its width.
+A wider gap is taken as meant. In a mesh that you give, the rule looks at two sides at a time, so that includes a long, narrow gap whose faces are cut into sides of under a thousand times its width.
 
 | Condition | Along edges of that name |
 |-|-|
@@ -83,10 +134,11 @@ Bisection doesn't mend a coarse triangle's shape, so slivers need many more tria
 - **Stopping.** Refining stays within both budgets, and names a budget only if the next round would go over it. `stop` is `:tolerance_met` exactly when the last round's estimate meets the tolerance.
 - **Your problem.** It's solved only if each name in the mesh has a material or a condition with valid numbers, each condition is used, and no two different fixed values meet.
 
-No proof says that a call returns, that a good problem is accepted, or that the estimate is near the true error.
+No proof says that a call returns, that a good problem or drawing is accepted, or that the estimate is near the true error.
 
 **Checked on every call,** by code that's only tested:
 - That your mesh has no overlap, hanging vertex, pinch or unnamed hairline gap, and that each part of the plate has something to set its level.
+- That a mesh made from a drawing is within your limit, and passes that same check of a mesh, so `solve` finds no `MeshError` in it. It's proved that `make_mesh` returns no mesh that fails either.
 - That no refined triangle, or gap at the tip of a slit, is too small for its coordinates. Where a triangle or a gap is near its limit, each refined mesh gets the whole check that yours does.
 - That rounding leaves no value in doubt by more than a millionth of the largest, as far as a last correction shows.
 - That the flows and sources balance to a millionth, over the whole plate. Adding them up by name comes after that check.
@@ -99,4 +151,6 @@ No proof says that a call returns, that a good problem is accepted, or that the 
 - That the estimate isn't under the true error. That's compared with exact solutions, and with finer meshes on random problems that have thin triangles and unlike materials.
 - That a problem in extreme units, or with an extreme contrast, gets the same answer on a given mesh, or is refused.
 - That a mesh is refused just when it has a fault, and for one that it has. That's compared with a brute-force check on damaged meshes, and for hairline gaps with drawn tapers, slits and rows of bars.
+- That a made mesh is what you drew: each spot's material, and that the named edges are just your lines. That's compared with a plain version on random drawings, including ones whose corners all but meet.
+- A made mesh's angles and size, and that a drawing is refused just when it has a fault. Refusals are compared with a plain version on random boxes and lines at any angle, and the rest are tried on examples.
 - `value_at`.
