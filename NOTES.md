@@ -1,7 +1,7 @@
 # Notes
 
 ## Open questions about the spec
-- **How near is "near that corner"?** Where sides meet at under 60 degrees, a triangle may be thin only if its shortest side is within a third of the shorter side's length from the corner. A wedge that's under a thousandth as wide as it's long may be thin all along, since good triangles there could take millions.
+- **How near is "near that corner"?** Where sides meet at under 60 degrees, a triangle may be thin only if its shortest side is within a third of the shorter side's length from the corner. A wedge that's under a thousandth as wide as it's long may be thin all along, even beyond a line that crosses it, since good triangles there could take millions.
 - **Does a shape touch itself if a corner is given twice in a row?** It's taken as one corner, just as a last corner that repeats the first is. The same goes for a line's points.
 
 ## Rules that must always hold
