@@ -1,8 +1,7 @@
 # Notes
 
 ## Open questions about the spec
-- **How near is "near that corner"?** Where sides meet at under 60 degrees, a triangle may be thin only if its shortest side is within a third of the shorter side's length from the corner. A wedge that's under a thousandth as wide as it's long may be thin all along, even beyond a line that crosses it, since good triangles there could take millions.
-- **Does a shape touch itself if a corner is given twice in a row?** It's taken as one corner, just as a last corner that repeats the first is. The same goes for a line's points.
+- **What if the longest sides need more triangles than the budget, or finer ones than the coordinates can hold?** The problem is refused, since any solution would break rule 14, or else rule 4 or 11. That includes a mesh that's already over the budget and has a side that's too long.
 
 ## Rules that must always hold
 1. No refined mesh has a vertex in the middle of a neighbor's edge.
@@ -18,6 +17,7 @@
 11. A solution's mesh is accepted when I give it back with the same materials and conditions.
 12. The mesh is what I drew, to within rounding: each spot has the material of the last shape over it, or is empty, and the named edges cover just my lines.
 13. A mesh that's made from a drawing is never refused for a fault in the mesh when I solve it.
+14. No solution has a triangle with a side that's longer than its material allows.
 
 ## Other rules
 - The share that a round marks is of the squared error.
@@ -29,7 +29,9 @@
 - `relative_error` is `error` over the root of `error` squared plus the computed field's energy, so it's never over 1.
 - Of triangles with equal errors, the earlier in the mesh is marked first.
 - `marked_count` leaves out the neighbors that are split only for rule 1.
-- A round that would go over `max_triangles` isn't made in part. A coarse mesh that's already over it is solved once.
+- A round that would go over `max_triangles` isn't made in part. A coarse mesh that's already over it is solved once, if no side is too long.
+- A side may be over its material's longest by about 1.8e-15 of the largest coordinate, which allows for rounding.
+- A refusal for the longest sides comes after any other `ProblemError`, and before `OutOfRange`. Of several materials, it names the one whose side is still the most times too long.
 - The coarse mesh's points keep their positions in the list. Refined triangles run counterclockwise, and an edge's lower end comes first.
 - Lengths under about 1.4e-14 of the largest coordinate count as 0, both in checking a mesh and for `:precision_limit`. So a gap is a hairline only if it's under the thousandth by more than that.
 - A hairline gap comes after a mesh's other faults, and before any `ProblemError` or `OutOfRange`.
@@ -38,11 +40,13 @@
 - A conductivity under about 2.2e-308 is `OutOfRange`. So is a fixed edge whose length times conductivity is that small, and a field whose fluxes are all that small but not all 0.
 - A level that rounding leaves uncertain by a millionth of the largest value is `OutOfRange`. That can happen to a conductor that's set in one about 1e26 times poorer, or where an exchange of about 1e-12 of the plate's conductance is all that sets the level.
 - A slit needs some width, as two points can't be in one place, and parts of a plate can't touch at just a point. Refining stops with `:precision_limit` before the gap beside a slit's tip is down to twice the length that counts as 0.
-- Refining also stops with `:precision_limit` if rounding would get the next mesh refused. That only happens where a gap or a triangle is within rounding of being refused itself.
+- Refining also stops with `:precision_limit` if rounding would get the next mesh refused. That only happens where a gap or a triangle is within rounding of being refused itself. It stops likewise if rounding would make a side too long, which takes a sliver whose sides are within rounding of that already.
 - Every point has to be a corner, every edge name needs a condition, and every condition needs an edge. Spare materials are ignored.
 - An edge inside the plate can't be `:insulated`. Its flow is the total for both of its sides.
 - Where fixed edges meet, each gets the flow that's seen beside it, and they divide the rest of that point's flow by length times conductivity.
 - In a drawing too, lengths under about 1.4e-14 of the largest coordinate count as 0. That's the largest of a material's shape, so a huge hole costs the plate no detail.
+- A shape's corner or a line's point that's given twice in a row counts as one.
+- Where sides meet at under 60 degrees, a triangle may be thin only if its shortest side is within a third of the shorter side's length from the corner. A wedge that's under a thousandth as wide as it's long may be thin all along, even beyond a line that crosses it.
 - A side between two shapes of one material doesn't show, so it gets no edges and no line's point moves to it.
 - The corners that show are where the sides that show turn or meet, and any uncovered corner of a shape that lies along one.
 - A line's point doesn't move to another line.
