@@ -10,8 +10,13 @@ import ./triangulation { Segment, Triangulation }
 // no name is insulated.
 pub data Problem { mesh: Mesh, materials: Map<Text, Material>, conditions: Map<Text, Condition> }
 
-// `source` is what the material produces in each unit of area.
-pub data Material { conductivity: F64, source: F64 = 0.0 }
+pub data Material {
+  conductivity: F64,
+  // What the material produces in each unit of area.
+  source: F64 = 0.0,
+  // Its triangles are bisected before the first solve, until no side is longer than this.
+  longest_side: F64? = none,
+}
 
 pub type Condition =
   // The field has this value.
@@ -37,7 +42,9 @@ pub ProblemError is Shown {
   fn text(self) -> Text {
     match self {
       :missing_material(name) => "there's no material named '{name}'"
-      :invalid_material(name) => "material '{name}' needs finite values, and a conductivity over 0"
+      :invalid_material(name) => {
+        "material '{name}' needs finite values, with its conductivity and any longest side over 0"
+      }
       :missing_condition(name) => "edge '{name}' has no condition"
       :invalid_condition(name) => "edge '{name}' needs finite values, and no negative coefficient"
       :unused_condition(name) => "there's a condition for '{name}', but no edge has that name"
@@ -107,6 +114,10 @@ fn Problem.material_named(self, name: Str) -> Material fails ProblemError {
   material = @materials.get(name) else fail :missing_material(name)
   is_valid = 0.0 < material.conductivity < F64.infinity() and material.source.is_finite()
   if not is_valid { fail :invalid_material(name) }
+  if material.longest_side is some(length) and not 0.0 < length < F64.infinity() {
+    fail :invalid_material(name)
+  }
+
   material
 }
 
@@ -177,7 +188,10 @@ fn base_levels(plate: Mesh, conditions: [Condition]) -> List<F64> fails ProblemE
 }
 
 spec fn is_physical(material: Material) -> Bool {
-  material.conductivity.is_finite() and material.conductivity > 0.0 and material.source.is_finite()
+  material.conductivity.is_finite()
+    and material.conductivity > 0.0
+    and material.source.is_finite()
+    and if material.longest_side is some(length) { length.is_finite() and length > 0.0 }
 }
 
 spec fn is_meaningful(condition: Condition) -> Bool {

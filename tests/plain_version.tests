@@ -140,7 +140,7 @@ fn plain_squared_errors(problem: Problem, solution: Solution) -> List<F64> {
   (elements, second) = (elements_of(problem, solution), values_at_sides(problem, solution))
   List.filled_by(elements.size, index => {
     element = elements[index]
-    Material { conductivity, source } = element.material
+    Material { conductivity, source, .. } = element.material
     var flux = Point.zero(), center = Point.zero(), error = 0.0
     for at in 0..3 {
       flux += element.slope(at).scale(2.0 * conductivity * second[element.side_key(at)])
