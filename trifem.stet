@@ -17,6 +17,7 @@ import ./src/marking
 import ./src/mesh as meshes
 import ./src/problem as problems
 import ./src/shaping
+import ./src/sizing
 import ./src/triangulation { Triangulation }
 
 part src/runs
@@ -49,7 +50,7 @@ pub data Options {
   // Each round marks the fewest triangles that hold this much of the squared error.
   share: Share = 0.5,
   max_triangles: Budget = 200_000,
-  // The solve on the coarse mesh counts as the first round.
+  // The first solve counts as a round. Bisecting down to the longest sides before it doesn't.
   max_rounds: Budget? = none,
 }
 
@@ -121,7 +122,8 @@ pub fn make_mesh(drawing: Drawing, max_triangles: Budget = 200_000) -> Mesh fail
   mesh
 }
 
-// Solves the problem on its own mesh, and then on finer ones until `options` says to stop.
+// Solves the problem on its own mesh, once that's bisected down to its materials' longest sides,
+// and then on finer ones until `options` says to stop.
 pub fn solve(problem: Problem, options: Options = Options {}) -> Solution
     fails MeshError | ProblemError | OutOfRange {
   // Refining stays within both budgets.
@@ -151,8 +153,10 @@ pub fn solve(problem: Problem, options: Options = Options {}) -> Solution
     any stages: List<Triangulation> { is_run(problem, options, stages, result) }
   }
 
-  var mesh = Triangulation(problem.mesh), history = List<Round>()
-  physics = problems.Physics(problem, mesh)
+  coarse = Triangulation(problem.mesh)
+  physics = problems.Physics(problem, coarse)
+  var mesh = sizing.shorten_sides(coarse, physics, problem.mesh, options.max_triangles)
+  var history = List<Round>()
   spec first = mesh
   spec var earlier = List<Triangulation>()
   loop {

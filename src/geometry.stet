@@ -15,9 +15,17 @@ pub fn is_in_range(point: Point) -> Bool {
 
 // Returns the distance below which these points' rounding can't be told from their shape.
 pub fn resolution(points: [Point]) -> F64 {
-  var extent = 0.0
-  for point in points { extent = max(extent, point.max_abs_component()) }
-  max(64.0 * F64.epsilon() * extent, min_length)
+  max(64.0 * F64.epsilon() * largest_coordinate(points), min_length)
+}
+
+// Returns how much rounding may add to the distance between two of these points. It has no floor,
+// so that it's the same in any units, and it's well under the least height of a triangle.
+pub fn rounding(points: [Point]) -> F64 { 8.0 * F64.epsilon() * largest_coordinate(points) }
+
+fn largest_coordinate(points: [Point]) -> F64 {
+  var largest = 0.0
+  for point in points { largest = max(largest, point.max_abs_component()) }
+  largest
 }
 
 pub fn midpoint(a: Point, b: Point) -> Point { (a + b).scale(0.5) }

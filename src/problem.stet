@@ -27,7 +27,7 @@ pub type Condition =
   | exchange(coefficient: F64, ambient: F64)
   | insulated
 
-// Each text is the name of a material or an edge, and each number is a point's position.
+// Each text is the name of a material or an edge, and each unnamed number is a point's position.
 pub type ProblemError =
   | missing_material(Text)
   | invalid_material(Text)
@@ -37,6 +37,8 @@ pub type ProblemError =
   | insulated_inside(Text)
   | conflicting_values(Int)
   | floating_part(Int)
+  | side_over_budget(material: Text, max_triangles: Int)
+  | side_too_fine(Text)
 
 pub ProblemError is Shown {
   fn text(self) -> Text {
@@ -51,6 +53,12 @@ pub ProblemError is Shown {
       :insulated_inside(name) => "edge '{name}' is inside the plate, where only a gap can insulate"
       :conflicting_values(at) => "two fixed values meet at point {at}, which takes infinite flow"
       :floating_part(at) => "no fixed value or exchange sets the level of the part with point {at}"
+      :side_over_budget(name, limit) => {
+        "the longest side of material '{name}' can't be met within the budget of {limit} triangles"
+      }
+      :side_too_fine(name) => {
+        "the longest side of material '{name}' needs a mesh that's too fine for its coordinates"
+      }
     }
   }
 }

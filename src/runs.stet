@@ -13,8 +13,9 @@ spec fn is_run(
   rounds == solution.history.size
     and rounds >= 1
     and Triangulation(problem.mesh) returns coarse
-    and identical(stages[0], coarse)
     and problems.Physics(problem, coarse) returns physics
+    and sizing.shorten_sides(coarse, physics, problem.mesh, options.max_triangles) returns first
+    and identical(stages[0], first)
     and are_rounds(physics, options, stages, solution.history[..rounds - 1])
     and is_last_round(problem, physics, options, stages[rounds - 1], solution)
 }

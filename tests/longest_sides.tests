@@ -1,6 +1,6 @@
 // Problems whose materials have a longest side, and whose meshes, flows or refusals are known.
 
-import trifem { Material, Problem }
+import trifem { Material, Mesh, Options, Point, Problem }
 
 import ../src/samples { framed }
 
@@ -13,8 +13,94 @@ fn squares(row: Str, a: F64?, b: F64? = none) -> Problem {
   framed([row], left: :fixed(1.0), right: :fixed(0.0), a: limited(a), b: limited(b))
 }
 
+fn count_of(mesh: Mesh, material: Str) -> Int {
+  mesh.triangles.count(triangle => triangle.material == material)
+}
+
 test "a longest side has to be a finite number over 0, unless its material is spare" {
   length = each(0.0, -1.0, F64.infinity(), F64.nan())
   expect trifem.solve(squares("a", length)) fails :invalid_material("a")
   expect trifem.solve(squares("a", none, b: length)) == trifem.solve(squares("a", none))
+}
+
+test "a square is bisected until no side is too long, and that isn't a round" {
+  (length, count) = each((1.5, 2), (1.0, 4), (0.5, 16), (0.49, 32))
+  solution = trifem.solve(squares("a", length), each(Options {}, Options { max_rounds: 1 }))
+  expect solution.stop == :tolerance_met and solution.mesh.triangles.size == count
+  expect solution.history.map(round => (round.triangle_count, round.marked_count)) == [(count, 0)]
+  expect solution.inflows["left"].is_near(1.0, 1e-12)
+}
+
+test "a side that's only too long by rounding is left whole" {
+  var problem = squares("a", 0.3)
+  for edit point in problem.mesh.points {
+    point = Point { x: [0.1, 0.4][Int(point.x > 0.0)], y: [0.1, 0.4][Int(point.y > 0.0)] }
+  }
+
+  solution = trifem.solve(problem)
+  expect solution.stop == :tolerance_met and solution.history.size == 1
+  expect solution.mesh.triangles.size == 4
+}
+
+test "a side that's too long by more than rounding is split, even far from the origin" {
+  (length, distance) = each((0.5 - 1e-14, 0.0), (0.5 - 1e-7, 5e6), (0.49, 1e12))
+  var problem = squares("a", length)
+  for edit point in problem.mesh.points { point.x += distance }
+  expect trifem.solve(problem).mesh.triangles.size == 32
+}
+
+test "another material is only split where it has to be, and nothing is when it's given back" {
+  (problem, count) = each((squares("ab", 0.5), 5), (squares("ab", 0.5, 0.5), 16))
+  solution = trifem.solve(problem)
+  expect solution.stop == :tolerance_met and solution.history.size == 1
+  expect count_of(solution.mesh, "a") == 16 and count_of(solution.mesh, "b") == count
+  expect solution.inflows["left"].is_near(0.5, 1e-12)
+
+  again = trifem.solve(Problem { ..problem, mesh: solution.mesh })
+  expect again.mesh.points == solution.mesh.points
+  expect again.mesh.triangles.size == 16 + count
+}
+
+test "longest sides may use the budget to its last triangle, and are refused beyond that" {
+  expect trifem.solve(squares("a", 0.5), Options { max_triangles: 16 }).mesh.triangles.size == 16
+  expect trifem.solve(squares("a", 0.5), Options { max_triangles: 15 }) fails :side_over_budget(
+    "a",
+    15,
+  )
+}
+
+test "a mesh that's over the budget is solved only if no side is too long" {
+  options = Options { max_triangles: 1 }
+  expect trifem.solve(squares("a", 1.5), options).mesh.triangles.size == 2
+  expect trifem.solve(squares("a", 1.0), options) fails :side_over_budget("a", 1)
+}
+
+test "a refusal names the material that's furthest from its longest side" {
+  (options, tiny) = (Options { max_triangles: 100 }, each(1e-3, 1e-300))
+  expect trifem.solve(squares("ab", 0.1, tiny), options) fails :side_over_budget("b", 100)
+  expect trifem.solve(squares("ab", tiny, 0.1), options) fails :side_over_budget("a", 100)
+}
+
+test "a longest side that the coordinates can't hold is refused" {
+  var problem = squares("a", each(0.01, 5e-324))
+  for edit point in problem.mesh.points { point.x += 1e13 }
+  expect trifem.solve(problem) fails :side_too_fine("a")
+}
+
+fn refusal_of(problem: Problem) -> Text? {
+  _ = trifem.solve(problem, Options { max_triangles: 20 }) catch reason { return "{reason}" }
+  none
+}
+
+test "each refusal for a longest side can be shown" {
+  expect refusal_of(squares("a", 0.0))
+    == "material 'a' needs finite values, with its conductivity and any longest side over 0"
+
+  var problem = squares("a", 0.1)
+  expect refusal_of(problem)
+    == "the longest side of material 'a' can't be met within the budget of 20 triangles"
+
+  for edit point in problem.mesh.points { point.x += 4e13 }
+  expect refusal_of(problem)
+    == "the longest side of material 'a' needs a mesh that's too fine for its coordinates"
 }
