@@ -23,6 +23,28 @@ pub fn line(name: Str, places: [(F64, F64)]) -> NamedLine {
   NamedLine { name, path: places.map(((x, y)) => at(x, y)) }
 }
 
+// ISO 10211, case 2.
+pub fn roof() -> Drawing {
+  Drawing {
+    shapes: [
+      box("insulation", 0.0, 0.0, 0.5, 0.0475),
+      box("concrete", 0.0, 0.0415, 0.5, 0.0475),
+      box("wood", 0.0, 0.0365, 0.015, 0.0415),
+      polygon("aluminum", [
+        (0.0, 0.0),
+        (0.5, 0.0),
+        (0.5, 0.0015),
+        (0.0015, 0.0015),
+        (0.0015, 0.035),
+        (0.015, 0.035),
+        (0.015, 0.0365),
+        (0.0, 0.0365),
+      ]),
+    ],
+    lines: [line("bottom", [(0.0, 0.0), (0.5, 0.0)]), line("top", [(0.0, 0.0475), (0.5, 0.0475)])],
+  }
+}
+
 // Turns a drawing about the origin, and then moves it.
 pub fn placed(take drawing: Drawing, angle: F64, offset: Point) -> Drawing {
   turn = at(angle.cos(), angle.sin())

@@ -4,7 +4,7 @@ import trifem {
   Condition, Drawing, DrawingError, Material, Mesh, Options, Problem, Shape, Solution,
 }
 
-import ../src/sketches { area_of, at, box, is_well_shaped, length_of, line, polygon }
+import ../src/sketches { area_of, at, box, is_well_shaped, length_of, line, polygon, roof }
 
 fn well_meshed(drawing: Drawing) -> Mesh {
   mesh = trifem.make_mesh(drawing)
@@ -77,25 +77,7 @@ test "shapes cross and nest, and lines run across them and each other" {
 test "the roof of ISO 10211, case 2" {
   set_time_limit(120s)
 
-  mesh = well_meshed(Drawing {
-    shapes: [
-      box("insulation", 0.0, 0.0, 0.5, 0.0475),
-      box("concrete", 0.0, 0.0415, 0.5, 0.0475),
-      box("wood", 0.0, 0.0365, 0.015, 0.0415),
-      polygon("aluminum", [
-        (0.0, 0.0),
-        (0.5, 0.0),
-        (0.5, 0.0015),
-        (0.0015, 0.0015),
-        (0.0015, 0.035),
-        (0.015, 0.035),
-        (0.015, 0.0365),
-        (0.0, 0.0365),
-      ]),
-    ],
-    lines: [line("bottom", [(0.0, 0.0), (0.5, 0.0)]), line("top", [(0.0, 0.0475), (0.5, 0.0475)])],
-  })
-
+  mesh = well_meshed(roof())
   solution = solved(
     mesh,
     [("bottom", :exchange(1.0 / 0.11, 20.0)), ("top", :exchange(1.0 / 0.06, 0.0))],

@@ -1,8 +1,9 @@
 // Problems whose materials have a longest side, and whose meshes, flows or refusals are known.
 
-import trifem { Material, Mesh, Options, Point, Problem }
+import trifem { Drawing, Material, Mesh, Options, Point, Problem }
 
 import ../src/samples { framed }
+import ../src/sketches { line, polygon, roof }
 
 fn limited(longest_side: F64?, conductivity: F64 = 1.0) -> Material {
   Material { conductivity, longest_side }
@@ -103,4 +104,70 @@ test "each refusal for a longest side can be shown" {
   for edit point in problem.mesh.points { point.x += 4e13 }
   expect refusal_of(problem)
     == "the longest side of material 'a' needs a mesh that's too fine for its coordinates"
+}
+
+fn longest_side_of(mesh: Mesh, material: Str) -> F64 {
+  var longest = 0.0
+  for triangle in mesh.triangles.filter(triangle => triangle.material == material) {
+    [a, b, c] = triangle.corners
+    for (from, to) in [(a, b), (b, c), (c, a)] {
+      longest = max(longest, (mesh.points[to] - mesh.points[from]).length())
+    }
+  }
+
+  longest
+}
+
+// Two separate elbows, of which the one of clay carries a millionth of the energy.
+fn elbows(clay_side: F64?) -> Problem {
+  var drawing = Drawing { shapes: [], lines: [] }
+  for (name, left) in [("sand", 0.0), ("clay", 3.0)] {
+    corners = [(0.0, 0.0), (2.0, 0.0), (2.0, 1.0), (1.0, 1.0), (1.0, 2.0), (0.0, 2.0)]
+    drawing.shapes.push(polygon(name, corners.map(((x, y)) => (left + x, y))))
+    drawing.lines.push(line("{name} in", [(left, 2.0), (left + 1.0, 2.0)]))
+    drawing.lines.push(line("{name} out", [(left + 2.0, 0.0), (left + 2.0, 1.0)]))
+  }
+
+  Problem {
+    mesh: trifem.make_mesh(drawing),
+    materials: Map.of_pairs([("sand", limited(none)), ("clay", limited(clay_side, 0.000001))]),
+    conditions: Map.of_pairs([
+      ("sand in", :fixed(1.0)),
+      ("sand out", :fixed(0.0)),
+      ("clay in", :fixed(1.0)),
+      ("clay out", :fixed(0.0)),
+    ]),
+  }
+}
+
+test "a longest side mends the flow through a part that carries little of the energy" {
+  set_time_limit(120s)
+
+  (problem, leak) = each((elbows(none), 4.04e-7), (elbows(0.05), 3.91e-7))
+  solution = trifem.solve(problem)
+  expect solution.stop == :tolerance_met and solution.mesh.triangles.size < 40_000
+  expect solution.inflows["clay in"].is_near(leak, 0.005e-7)
+  expect solution.inflows["sand in"].is_near(0.391, 0.0005)
+}
+
+test "the roof of ISO 10211, case 2, with fine insulation" {
+  set_time_limit(120s)
+
+  solution = trifem.solve(Problem {
+    mesh: trifem.make_mesh(roof()),
+    materials: Map.of_pairs([
+      ("insulation", limited(0.003, 0.029)),
+      ("concrete", limited(none, 1.15)),
+      ("wood", limited(none, 0.12)),
+      ("aluminum", limited(none, 230.0)),
+    ]),
+    conditions: Map.of_pairs([
+      ("bottom", :exchange(1.0 / 0.11, 20.0)),
+      ("top", :exchange(1.0 / 0.06, 0.0)),
+    ]),
+  })
+
+  expect longest_side_of(solution.mesh, "insulation") <= 0.003
+  expect solution.stop == :tolerance_met and solution.mesh.triangles.size < 60_000
+  expect solution.inflows["bottom"].is_near(9.49, 0.005)
 }
