@@ -17,6 +17,8 @@ fn converted(original: Problem, units: Units) -> Problem {
   for name, material in original.materials {
     problem.materials[name].conductivity = material.conductivity.ldexp(units.conductivity)
     problem.materials[name].source = material.source.ldexp(units.flux() - units.length)
+    problem.materials[name].longest_side =
+      material.longest_side.map(length => length.ldexp(units.length))
   }
 
   for name, condition in original.conditions {
@@ -76,6 +78,13 @@ test "any units give the same answer, or a refusal" {
       }
     }
   }
+}
+
+test "longest sides give the same mesh in any units" {
+  var original = elbow()
+  original.materials["a"].longest_side = each(0.5, 0.5 - 1e-13)
+  units = Units { length: each(-490, -120, 120, 490), conductivity: 0, value: 0 }
+  expect is_answered_alike(original, units)
 }
 
 type LengthDoublings = Int where -490 <= it <= 490

@@ -1,0 +1,121 @@
+// Works out the mesh that longest sides should give, one cut at a time and from the coordinates
+// alone. It shares no code with the package, so keep it that way.
+
+import random
+import trifem { Mesh, Options, Point, Problem }
+
+import ../src/samples { expect_refinement, framed, random_problem }
+
+// A triangle that's next to be cut across from its first corner.
+data Piece { corners: [Point; 3], material: Text }
+
+fn Piece.sides(self) -> [(Point, Point); 3] {
+  [a, b, c] = @corners
+  [(b, c), (c, a), (a, b)]
+}
+
+fn Piece.is_too_long(self, problem: Problem) -> Bool {
+  allowed = problem.materials[@material].longest_side else return false
+  @sides().any(((from, to)) => (to - from).length() > allowed)
+}
+
+fn pieces_of(mesh: Mesh) -> List<Piece> {
+  mesh.triangles.map(triangle => {
+    [a, b, c] = triangle.corners
+    Piece { corners: [mesh.points[a], mesh.points[b], mesh.points[c]], material: triangle.material }
+  })
+}
+
+fn Piece.facing_longest_side(self) -> Piece {
+  [a, b, c] = @corners
+  corners = [[a, b, c], [b, c, a], [c, a, b]].max_by(turn => (turn[2] - turn[1]).length())
+    else panic("there are three turns")
+  Piece { ..self, corners }
+}
+
+fn plain_pieces(problem: Problem) -> List<Piece> {
+  var pieces = pieces_of(problem.mesh).map(piece => piece.facing_longest_side())
+  var middles = List<Point>()
+  loop {
+    at = pieces.find_where(piece => {
+      piece.is_too_long(problem)
+        or piece.sides().any(((from, to)) => middles.has((from + to).scale(0.5)))
+    }) else return pieces
+
+    Piece { corners, material } = pieces.swap_remove(at)
+    [apex, one, other] = corners
+    middle = (one + other).scale(0.5)
+    middles.push_unique(middle)
+    for end in [one, other] {
+      pieces.push(Piece { corners: [middle, apex, end], material })
+    }
+  }
+}
+
+// The same, whatever the order of the pieces and their corners.
+fn in_order(pieces: [Piece]) -> List<(List<(F64, F64)>, Text)> {
+  pieces
+    .map(piece => (piece.corners.map(corner => (corner.x, corner.y)).sorted(), piece.material))
+    .sorted()
+}
+
+fn random_sized_problem(seed: u32) -> Problem {
+  var problem = random_problem(seed), rng = random.new(Int(seed) + 1)
+  for name in ["a", "b"] {
+    if rng.chance(0.7) {
+      problem.materials[name].longest_side = 0.45 + 1.2 * rng.float()
+    }
+  }
+
+  problem
+}
+
+test "the first mesh has just the cuts that the longest sides need, and needs that budget" (
+  seed: u32,
+) {
+  problem = random_sized_problem(seed)
+  expected = plain_pieces(problem)
+  solution = trifem.solve(problem, Options { max_triangles: expected.size, max_rounds: 1 })
+  expect in_order(pieces_of(solution.mesh)) == in_order(expected)
+  expect_refinement(problem.mesh, solution.mesh)
+
+  if expected.size > problem.mesh.triangles.size {
+    expect trifem.solve(problem, Options {
+      max_triangles: expected.size - 1,
+    }) fails :side_over_budget(_, _)
+  }
+}
+
+type RoundCount = Int where 1 <= it <= 4
+
+test "no round has a side that's too long, or is split when it's given back" (
+  seed: u32,
+  rounds: RoundCount,
+) {
+  problem = random_sized_problem(seed)
+  solution = trifem.solve(problem, Options { tolerance: 0.0, max_rounds: rounds })
+  expect solution.stop == :round_budget and solution.history.size == rounds
+  expect not pieces_of(solution.mesh).any(piece => piece.is_too_long(problem))
+
+  again = trifem.solve(Problem { ..problem, mesh: solution.mesh }, Options { max_triangles: 1 })
+  expect again.mesh.points == solution.mesh.points
+}
+
+type Doublings = Int where 0 <= it <= 30
+type Halvings = Int where 0 <= it <= 3
+
+test "sides of just the longest length are left whole, wherever the square is" (
+  seed: u32,
+  distance: Doublings,
+  halvings: Halvings,
+) {
+  var rng = random.new(seed), problem = framed(["a"], left: :fixed(1.0), right: :fixed(0.0))
+  (width, angle) = (0.1 + rng.float(), 7.0 * rng.float())
+  offset = Point { x: rng.normal(), y: rng.normal() }.scale(1.0.ldexp(distance) - 1.0)
+  for edit point in problem.mesh.points {
+    point = point.scale(width).rotate(Point { x: angle.cos(), y: angle.sin() }) + offset
+  }
+
+  problem.materials["a"].longest_side = width.ldexp(-halvings)
+  expect trifem.solve(problem, Options { max_rounds: 1 }).mesh.triangles.size == 4 << (2 * halvings)
+}
