@@ -72,7 +72,8 @@ pub type Stop =
   // The next mesh would have had more than `max_triangles`.
   | triangle_budget
   // The next mesh would have had a triangle, or a gap in a slit, too small for its coordinates to
-  // resolve, or rounding would have made a hairline of a gap that was just wide enough.
+  // resolve, or rounding would have made a hairline of a gap that was just wide enough, or a side
+  // longer than its material allows.
   | precision_limit
 
 // The last round's mesh and field. It may not meet the tolerance, so look at `stop`.
@@ -172,7 +173,7 @@ pub fn solve(problem: Problem, options: Options = Options {}) -> Solution
       relative_error: errors.relative_error,
     }
 
-    match next_step(mesh, errors, history.size + 1, options) {
+    match next_step(mesh, physics, errors, history.size + 1, options) {
       :refine(finer, marked_count) => {
         history.push(Round { ..round, marked_count })
         spec earlier += [mesh]
@@ -198,7 +199,13 @@ pub fn solve(problem: Problem, options: Options = Options {}) -> Solution
 
 type Step = refine(finer: Triangulation, marked_count: Int) | stop(Stop)
 
-fn next_step(mesh: Triangulation, errors: Estimate, rounds_done: Int, options: Options) -> Step {
+fn next_step(
+  mesh: Triangulation,
+  physics: problems.Physics,
+  errors: Estimate,
+  rounds_done: Int,
+  options: Options,
+) -> Step {
   claim (result is :stop(:tolerance_met)) == (errors.relative_error <= options.tolerance)
   claim if result is :refine(finer, _) {
     finer.cells.size <= options.max_triangles
@@ -222,7 +229,8 @@ fn next_step(mesh: Triangulation, errors: Estimate, rounds_done: Int, options: O
   }
 
   claim if result is :stop(:precision_limit) {
-    mesh.refined(marking.mark(errors.squared_errors, options.share)).is_too_fine()
+    next = mesh.refined(marking.mark(errors.squared_errors, options.share))
+    next.is_too_fine() or not sizing.long_cells(next, physics).is_empty()
   }
 
   if errors.relative_error <= options.tolerance { return :stop(:tolerance_met) }
@@ -232,6 +240,9 @@ fn next_step(mesh: Triangulation, errors: Estimate, rounds_done: Int, options: O
   finer = mesh.refined(marked)
   if finer.cells.size > options.max_triangles { return :stop(:triangle_budget) }
   if finer.is_too_fine() { return :stop(:precision_limit) }
+
+  // A cut is shorter than its triangle's longest side, but in a sliver its rounding may not be.
+  if not sizing.long_cells(finer, physics).is_empty() { return :stop(:precision_limit) }
   :refine(finer, marked.size)
 }
 

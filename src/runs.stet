@@ -44,7 +44,7 @@ spec fn is_round(
     and field.solve(mesh, physics) returns solved
     and Estimate(mesh, physics, solved) returns errors
     and round.reports(mesh, errors)
-    and next_step(mesh, errors, number, options) is :refine(finer, marked_count)
+    and next_step(mesh, physics, errors, number, options) is :refine(finer, marked_count)
     and identical(next, finer)
     and round.marked_count == marked_count
 }
@@ -61,7 +61,7 @@ spec fn is_last_round(
     and Estimate(mesh, physics, solved) returns errors
     and round.reports(mesh, errors)
     and round.marked_count == 0
-    and next_step(mesh, errors, solution.history.size, options) is :stop(stop)
+    and next_step(mesh, physics, errors, solution.history.size, options) is :stop(stop)
     and solution.stop == stop
     and identical(solution.mesh, mesh.to_mesh(problem.mesh))
     and identical(solution.values, solved.values())

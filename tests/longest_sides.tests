@@ -1,8 +1,9 @@
 // Problems whose materials have a longest side, and whose meshes, flows or refusals are known.
 
-import trifem { Drawing, Material, Mesh, Options, Point, Problem }
+import trifem { Drawing, Material, Mesh, NamedEdge, Options, Point, Problem, Share }
 
-import ../src/samples { framed }
+import ../src/geometry
+import ../src/samples { framed, plain, posed }
 import ../src/sketches { line, polygon, roof }
 
 fn limited(longest_side: F64?, conductivity: F64 = 1.0) -> Material {
@@ -170,4 +171,38 @@ test "the roof of ISO 10211, case 2, with fine insulation" {
   expect longest_side_of(solution.mesh, "insulation") <= 0.003
   expect solution.stop == :tolerance_met and solution.mesh.triangles.size < 60_000
   expect solution.inflows["bottom"].is_near(9.49, 0.005)
+}
+
+// A heated sliver, far from the origin, whose longest pieces are only just allowed.
+fn taut_sliver(angle: F64) -> Problem {
+  var plate = plain([(0.0, 0.0), (2.0, 0.0), (0.0, 3e-4)], [[0, 1, 2]])
+  plate.edges = [NamedEdge { ends: [0, 2], name: "cold" }]
+  for edit point in plate.points {
+    point = point.rotate(Point { x: angle.cos(), y: angle.sin() }) + Point { x: 1e9, y: 1e9 }
+  }
+
+  heated = Material { conductivity: 1.0, source: 1.0, longest_side: 1.1 }
+  var problem = posed(plate, [("cold", :fixed(0.0))], heated)
+  first = trifem.solve(problem, Options { max_rounds: 1 }).mesh
+  problem.materials["a"].longest_side =
+    longest_side_of(first, "a") - geometry.rounding(first.points)
+  problem
+}
+
+// Before rounding, a cut is always shorter than its triangle's longest side.
+test "refining stops before rounding makes a side too long" {
+  var stopped_count = 0
+  for step in 0..50 {
+    problem = taut_sliver(F64(step) / 10.0)
+    solution = trifem.solve(problem, Options { share: Share.units(1_000_000), max_rounds: 2 })
+    allowed = problem.materials["a"].longest_side else panic("the sliver has one")
+    expect longest_side_of(solution.mesh, "a") <= allowed + geometry.rounding(solution.mesh.points)
+    expect trifem.solve(
+      Problem { ..problem, mesh: solution.mesh },
+      Options { max_triangles: 1 },
+    ) succeeds
+    stopped_count += Int(solution.stop == :precision_limit)
+  }
+
+  expect 0 < stopped_count < 25
 }
