@@ -18,9 +18,10 @@ pub fn shorten_sides(
     worst = marked.max_by(at => excess(current, physics, current.cells[at])) else return current
     material = plate.triangles[current.cells[worst].origin].material
 
-    current = current.refined(marked)
-    if current.cells.size > max_triangles { fail :side_over_budget(material, max_triangles) }
-    if current.is_too_fine() { fail :side_too_fine(material) }
+    finer = current.refined(marked)
+    if finer.cells.size > max_triangles { fail :side_over_budget(material, max_triangles) }
+    if finer.is_too_fine() { fail :side_too_fine(material) }
+    current = finer
   }
 }
 

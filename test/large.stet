@@ -1,14 +1,17 @@
 // Solves meshes of a real size, and prints how long each took.
 
-import trifem { Material, Mesh, NamedEdge, Options, Point, Problem, Solution, Triangle }
+import trifem {
+  Material, Mesh, NamedEdge, Options, Point, Problem, ProblemError, Solution, Triangle,
+}
 
 data WrongAnswer { name: Text, found: F64, expected: F64 }
+data NotRefused {}
 
 // A plate of conductivity 1, with a drop of 1 from its edges named "in" to those named "out".
-fn resistor(take mesh: Mesh) -> Problem {
+fn resistor(take mesh: Mesh, longest_side: F64?) -> Problem {
   Problem {
     mesh,
-    materials: Map.of_pairs([("foil", Material { conductivity: 1.0 })]),
+    materials: Map.of_pairs([("foil", Material { conductivity: 1.0, longest_side })]),
     conditions: Map.of_pairs([("in", :fixed(1.0)), ("out", :fixed(0.0))]),
   }
 }
@@ -41,9 +44,15 @@ fn strip(square_count: Size, direction: Point) -> Mesh {
   mesh
 }
 
-fn solve_and_check(name: Str, mesh: Mesh, options: Options, conductance: F64) -> Solution {
+fn solve_and_check(
+  name: Str,
+  mesh: Mesh,
+  options: Options,
+  conductance: F64,
+  longest_side: F64? = none,
+) -> Solution {
   start = Clock.monotonic()
-  solution = trifem.solve(resistor(mesh), options)
+  solution = trifem.solve(resistor(mesh, longest_side), options)
   (size, rounds) = (solution.mesh.triangles.size, solution.history.size)
   Console.print("{name}: {size} triangles, {rounds} rounds, {Clock.monotonic() - start}")
 
@@ -55,6 +64,16 @@ fn solve_and_check(name: Str, mesh: Mesh, options: Options, conductance: F64) ->
   solution
 }
 
+fn check_refusal(problem: Problem, options: Options) {
+  start = Clock.monotonic()
+  _ = trifem.solve(problem, options) catch ProblemError(:side_over_budget(_, _)) {
+    Console.print("refused for the budget: {Clock.monotonic() - start}")
+    return
+  }
+
+  fail NotRefused {}
+}
+
 fn main() {
   finest = Options { tolerance: 0.0, max_triangles: 1_000_000 }
   refined = solve_and_check("elbow", elbow(), finest, 0.390850)
@@ -62,4 +81,18 @@ fn main() {
   for direction in [Point { x: 1.0, y: 0.0 }, Point { x: 0.0, y: 1.0 }] {
     _ = solve_and_check("strip", strip(50_000, direction), Options {}, 1.0 / 50_000.0)
   }
+
+  // Each square becomes 1,024 triangles.
+  options = Options { max_triangles: 1_000_000 }
+  short = strip(976, Point { x: 1.0, y: 0.0 })
+  sized = solve_and_check("sized strip", short, options, 1.0 / 976.0, longest_side: 0.0625)
+  if sized.mesh.triangles.size != 999_424 {
+    fail WrongAnswer {
+      name: "sized strip",
+      found: F64(sized.mesh.triangles.size),
+      expected: 999_424.0,
+    }
+  }
+
+  check_refusal(resistor(short, longest_side: 1e-300), options)
 }
