@@ -149,6 +149,14 @@ pub fn solve(problem: Problem, options: Options = Options {}) -> Solution
     }
   }
 
+  // No triangle has a side that's longer than its material allows.
+  claim if succeeds {
+    every triangle in result.mesh.triangles {
+      problem.materials.get(triangle.material) is some(material)
+        and sizing.is_allowed(result.mesh.points, triangle.corners, material)
+    }
+  }
+
   // Each round refines by its own errors, and all that's returned comes from the last one.
   claim if succeeds {
     any stages: List<Triangulation> { is_run(problem, options, stages, result) }
@@ -163,6 +171,7 @@ pub fn solve(problem: Problem, options: Options = Options {}) -> Solution
   loop {
     invariant identical((earlier + [mesh])[0], first)
     invariant problems.agree_on(physics.conditions, mesh.segments)
+    invariant sizing.all_fit(mesh, physics)
     invariant are_rounds(physics, options, earlier + [mesh], history)
 
     solved = field.solve(mesh, physics)
@@ -209,6 +218,7 @@ fn next_step(
   claim (result is :stop(:tolerance_met)) == (errors.relative_error <= options.tolerance)
   claim if result is :refine(finer, _) {
     finer.cells.size <= options.max_triangles
+      and sizing.all_fit(finer, physics)
       and if options.max_rounds is some(limit) { rounds_done < limit }
   }
 
@@ -230,7 +240,7 @@ fn next_step(
 
   claim if result is :stop(:precision_limit) {
     next = mesh.refined(marking.mark(errors.squared_errors, options.share))
-    next.is_too_fine() or not sizing.long_cells(next, physics).is_empty()
+    next.is_too_fine() or not sizing.all_fit(next, physics)
   }
 
   if errors.relative_error <= options.tolerance { return :stop(:tolerance_met) }
