@@ -110,7 +110,20 @@ A wider gap is taken as meant. In a mesh that you give, the rule looks at two si
 | `tolerance` | 0.01 | The estimated error to reach, as a fraction of the field's energy norm. That's roughly the relative error of the fluxes, where most of the energy is. |
 | `share` | 0.5 | The share of the squared error that each round marks, as a decimal of up to six places. |
 | `max_triangles` | 200,000 | It stops before a round that would go over this. |
-| `max_rounds` | none | The most solves, counting the one on the coarse mesh. |
+| `max_rounds` | none | The most solves, counting the first. |
+
+## A longest side
+To say how fine a material has to be, give it a length, as in `Material { conductivity: 0.000001, longest_side: 0.05 }`. By default it has none. No solution has a triangle with a longer side than its material allows, though a side of just that length, to within rounding, is fine.
+
+Before the first solve, each triangle that's too long is bisected just as a marked one is, and so are its pieces, until none is. That splits some neighbors too, whatever their material. It isn't a round: the history begins with the solve on the resulting mesh. It's the same for a mesh that's made from a drawing, and `make_mesh` takes no part in it.
+
+These triangles count toward `max_triangles`. Expect 4 to 8 for each square of that side in the material's area, or more if the coarse ones are thin. A million take about 5 seconds, with their first solve. `solve` fails with a `ProblemError` that names the material if it can't keep to the length:
+
+| Refusal | For |
+|-|-|
+| `:invalid_material` | A longest side that isn't a finite number over 0. A material that no triangle has is ignored. |
+| `:side_over_budget` | Longest sides that need more than `max_triangles`. Raise the budget, or allow longer sides. |
+| `:side_too_fine` | Longest sides that need a triangle, or a gap in a slit, too small for the coordinates. |
 
 ## What you get
 A `Solution` has the refined `mesh`, `values` at its points, `fluxes` and `squared_errors` in its triangles, `inflows` by edge name (a flow out is negative), and a `history` with each round's size and error. `stop` is `:tolerance_met`, `:triangle_budget`, `:round_budget` or `:precision_limit`.
@@ -119,19 +132,20 @@ A `Solution` has the refined `mesh`, `values` at its points, `fluxes` and `squar
 
 The estimate is the energy of the least extra flow that would mend the jumps. In theory the true error is never more, whatever the shapes and the materials. On the tests' elbow and heated slab, the estimate is one to two times the true error. It can be far higher where the flow runs across thin triangles: about 80 times, on a heated wall that's 100 times as wide as it's thick.
 
-The tolerance is for the whole plate, and not for each edge or part. A part that carries little of the energy may not be refined at all: in a trial, one that conducted a thousandth as well had its flow 12% off. The flow through a very short fixed edge that meets a long one can be worse. On slivers, at the default tolerance, it was 4% off where the edge was a hundredth as long, and 40% off at a thousandth. Where two very different materials meet crosswise, as on a checkerboard, no mesh gets near the true field, and `stop` says so.
+The tolerance is for the whole plate, and not for each edge or part. A part that carries little of the energy may not be refined at all: in a trial, one that conducted a thousandth as well had its flow 12% off. If such a part matters to you, give its material [a longest side](#a-longest-side). The flow through a very short fixed edge that meets a long one can be worse. On slivers, at the default tolerance, it was 4% off where the edge was a hundredth as long, and 40% off at a thousandth. Where two very different materials meet crosswise, as on a checkerboard, no mesh gets near the true field, and `stop` says so.
 
 Bisection doesn't mend a coarse triangle's shape, so slivers need many more triangles, and more time, for the same tolerance. With well-shaped ones, refining to a million triangles takes about 30 seconds on one core, and 1 GB of memory. Checking your mesh takes time with the square of the number of long sides of the outline that lie abreast: 1 to 3 seconds for a comb of 4,000 long teeth.
 
 ## How sure it is
 **Proved,** for calls that return:
-- **The rounds.** The first round is on your own mesh. Each round marks by its own errors, and the next mesh is refined by just those marks. The history reports those rounds, and all the rest of a `Solution` comes from the last one.
+- **The rounds.** The first round is on your own mesh, after any bisecting for longest sides. Each round marks by its own errors, and the next mesh is refined by just those marks. The history reports those rounds, and all the rest of a `Solution` comes from the last one.
+- **Longest sides.** No triangle of a solution has a side that's longer than its material allows, plus an allowance for rounding. The bisecting before the first round marks just the triangles that are too long, and leaves your mesh as it is if none is. The rounds after it keep to the lengths because each new mesh is checked, and refining stops if one doesn't.
 - **The marks.** They hold the share, no fewer could, and no triangle is passed over for one with less error or a later one with the same. This is about the errors after they're scaled to 62-bit whole numbers.
 - **What's split.** Each marked triangle is split. A side is halved only if newest-vertex bisection couldn't leave it whole, and a triangle with no halved side stays as it is.
 - **No hanging vertex.** Each added vertex is the midpoint of two older ones, and no triangle of that mesh or a later one has those two as a side. Each named edge is always a whole side of a triangle.
 - **The pieces.** Each triangle and each named edge is replaced by all of its own pieces, once each, and they have its material or name. If midpoints weren't rounded, a triangle's pieces would cover it exactly, with no overlap.
 - **Fixed values.** The field has your value at both ends of each fixed edge of the refined mesh.
-- **Stopping.** Refining stays within both budgets, and names a budget only if the next round would go over it. `stop` is `:tolerance_met` exactly when the last round's estimate meets the tolerance.
+- **Stopping.** Refining stays within both budgets, even for longest sides, and `stop` names a budget only if the next round would go over it. `stop` is `:tolerance_met` exactly when the last round's estimate meets the tolerance.
 - **Your problem.** It's solved only if each name in the mesh has a material or a condition with valid numbers, each condition is used, and no two different fixed values meet.
 
 No proof says that a call returns, that a good problem or drawing is accepted, or that the estimate is near the true error.
@@ -146,6 +160,7 @@ No proof says that a call returns, that a good problem or drawing is accepted, o
 **Only tested:**
 - The coordinates: that midpoints are worked out rightly, and that after rounding the pieces still cover their parents, run counterclockwise and have no vertex on another's side.
 - That a solution's mesh is accepted when you give it back. That's tried on slits, and on the narrowest gaps and triangles that are accepted.
+- The size of the allowance for rounding in a longest side, and that longest sides are refused only when they can't be met. The first mesh and the budget that it needs are compared with a plain version on random problems.
 - The scaling of errors to whole numbers.
 - The field away from fixed edges, the fluxes, the flows and the estimate. They're compared with calculations by hand, exact solutions, the NAFEMS T4 benchmark, and a plain version on random problems.
 - That the estimate isn't under the true error. That's compared with exact solutions, and with finer meshes on random problems that have thin triangles and unlike materials.
