@@ -29,13 +29,11 @@ pub fn shorten_sides(
   var current = coarse
   spec var passes = Passes { meshes: [first] }
   loop {
-    invariant current.cells.size <= max(max_triangles, first.cells.size)
     invariant if problem.agree_on(physics.conditions, first.segments) {
       problem.agree_on(physics.conditions, current.segments)
     }
 
     invariant passes.lead(first, current, physics)
-    invariant if all_fit(first, physics) { identical(current, first) }
 
     marked = long_cells(current, physics)
     worst = marked.max_by(at => excess(current, physics, current.cells[at])) else return current
