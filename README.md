@@ -117,7 +117,7 @@ To say how fine a material has to be, give it a length, as in `Material { conduc
 
 Before the first solve, each triangle that's too long is bisected just as a marked one is, and so are its pieces, until none is. That splits some neighbors too, whatever their material. It isn't a round: the history begins with the solve on the resulting mesh. It's the same for a mesh that's made from a drawing, and `make_mesh` takes no part in it.
 
-These triangles count toward `max_triangles`. Expect 4 to 8 for each square of that side in the material's area, or more if the coarse ones are thin. A million take about 5 seconds, with their first solve. `solve` fails with a `ProblemError` that names the material if it can't keep to the length:
+These triangles count toward `max_triangles`. Expect 4 to 8 for each square of that side in the material's area, or more if the coarse ones are thin. A million take roughly 5 to 10 seconds, most of it for their first solve. `solve` fails with a `ProblemError` that names the material if it can't keep to the length:
 
 | Refusal | For |
 |-|-|
