@@ -140,27 +140,27 @@ Bisection doesn't mend a coarse triangle's shape, so slivers need many more tria
 **Proved,** for calls that return:
 - **The rounds.** The first round is on your own mesh, after any bisecting for longest sides. Each round marks by its own errors, and the next mesh is refined by just those marks. The history reports those rounds, and all the rest of a `Solution` comes from the last one.
 - **Longest sides.** No triangle of a solution has a side that's longer than its material allows, plus an allowance for rounding. The bisecting before the first round marks just the triangles that are too long, and leaves your mesh as it is if none is. The rounds after it keep to the lengths because each new mesh is checked, and refining stops if one doesn't.
-- **The marks.** They hold the share, no fewer could, and no triangle is passed over for one with less error or a later one with the same. This is about the errors after they're scaled to 62-bit whole numbers.
-- **What's split.** Each marked triangle is split. A side is halved only if newest-vertex bisection couldn't leave it whole, and a triangle with no halved side stays as it is.
+- **The marks.** The marked triangles hold your share of the squared error, and no fewer could. Larger errors are marked first, and of equal ones, the earlier in the mesh. That's proved of the errors once they're scaled to 62-bit whole numbers.
+- **What's split.** Each marked triangle is split. Others are split only as far as this way of cutting (newest-vertex bisection) needs, to leave no vertex in the middle of a side.
 - **No hanging vertex.** Each added vertex is the midpoint of two older ones, and no triangle of that mesh or a later one has those two as a side. Each named edge is always a whole side of a triangle.
 - **The pieces.** Each triangle and each named edge is replaced by all of its own pieces, once each, and they have its material or name. If midpoints weren't rounded, a triangle's pieces would cover it exactly, with no overlap.
 - **Fixed values.** The field has your value at both ends of each fixed edge of the refined mesh.
-- **Stopping.** Refining stays within both budgets, even for longest sides, and `stop` names a budget only if the next round would go over it. `stop` is `:tolerance_met` exactly when the last round's estimate meets the tolerance.
+- **Stopping.** Refining stays within both budgets, even for longest sides. A mesh that you give may already be over `max_triangles`, and then so may its solution. `stop` names a budget only if the next round would go over it. `stop` is `:tolerance_met` exactly when the last round's estimate meets the tolerance.
 - **Your problem.** It's solved only if each name in the mesh has a material or a condition with valid numbers, each condition is used, and no two different fixed values meet.
 
-No proof says that a call returns, that a good problem or drawing is accepted, or that the estimate is near the true error.
+No proof says that a call returns, that a good problem or drawing is accepted, that a stop with `:precision_limit` was needed, or that the estimate is near the true error.
 
 **Checked on every call,** by code that's only tested:
 - That your mesh has no overlap, hanging vertex, pinch or unnamed hairline gap, and that each part of the plate has something to set its level.
-- That a mesh made from a drawing is within your limit, and passes that same check of a mesh, so `solve` finds no `MeshError` in it. It's proved that `make_mesh` returns no mesh that fails either.
+- That a mesh made from a drawing is within your limit, and has no `MeshError`. It's proved that `make_mesh` returns only meshes that pass both checks. `solve` can still refuse one with `OutOfRange`, as where a shape's corner is rounded onto another's side and leaves a needle.
 - That no refined triangle, or gap at the tip of a slit, is too small for its coordinates. Where a triangle or a gap is near its limit, each refined mesh gets the whole check that yours does.
 - That rounding leaves no value in doubt by more than a millionth of the largest, as far as a last correction shows.
-- That the flows and sources balance to a millionth, over the whole plate. Adding them up by name comes after that check.
+- That the flows and sources balance over the whole plate, to a millionth of all that goes in and out. So it says nothing of a flow that's smaller than that. Adding them up by name comes after that check.
 
 **Only tested:**
 - The coordinates: that midpoints are worked out rightly, and that after rounding the pieces still cover their parents, run counterclockwise and have no vertex on another's side.
-- That a solution's mesh is accepted when you give it back. That's tried on slits, and on the narrowest gaps and triangles that are accepted.
-- The size of the allowance for rounding in a longest side, and that longest sides are refused only when they can't be met. The first mesh and the budget that it needs are compared with a plain version on random problems.
+- That a solution's mesh is accepted when you give it back. That's tried on slits, and on the narrowest gaps and triangles that are accepted. One with very thin triangles is known to fail with `OutOfRange` (see REVIEWS.md).
+- The size of the allowance for rounding in a longest side, and that longest sides are refused only when bisecting can't meet them. The first mesh and the budget that it needs are compared with a plain version on random problems.
 - The scaling of errors to whole numbers.
 - The field away from fixed edges, the fluxes, the flows and the estimate. They're compared with calculations by hand, exact solutions, the NAFEMS T4 benchmark, and a plain version on random problems.
 - That the estimate isn't under the true error. That's compared with exact solutions, and with finer meshes on random problems that have thin triangles and unlike materials.
