@@ -61,3 +61,27 @@ test "a stroke with no length leaves no point in the middle of another" {
   strokes = [stroke(at(1.0, 0.0), at(1.0, 0.0), 0), stroke(at(0.0, 0.0), at(2.0, 0.0), 1)]
   expect Arrangement(strokes, 1e-13).points.size == 2
 }
+
+type Halvings = Int where 0 <= it <= 12
+
+test "rounding never breeds cuts without end, even if the resolution is too fine for the strokes" (
+  seed: u32,
+  halvings: Halvings,
+) {
+  var rng = random.new(seed)
+  hub = at(1.0 + rng.float(), rng.float())
+  resolution = geometry.resolution([hub]).ldexp(-halvings)
+  strokes = List.filled_by(12, owner => {
+    spoke = at(rng.normal(), rng.normal())
+    middle = hub + at(rng.normal(), rng.normal()).scale(resolution)
+    stroke(middle - spoke.scale(0.2 + rng.float()), middle + spoke, owner)
+  })
+
+  plan = Arrangement(strokes, resolution) catch reason {
+    expect reason is :tangled(_)
+    return
+  }
+
+  // Twelve strokes can truly cross 66 times.
+  expect plan.pieces.values().sum(owners => owners.size) < 200_000
+}

@@ -1,6 +1,8 @@
 // Holes that reach far beyond the plate, and cross each other out there.
 
-import trifem { Drawing, Shape }
+import math { tau }
+import random
+import trifem { Drawing, NamedLine, Point, Shape }
 
 import ../src/sketches { area_of, at, box, placed, polygon }
 
@@ -67,4 +69,80 @@ test "holes that cross far from the plate aren't too fine for it" {
   ]
 
   expect trifem.make_mesh(Drawing { shapes }).triangles.size == 2
+}
+
+fn toward(angle: F64) -> Point { at(angle.cos(), angle.sin()) }
+
+// Returns what's left of a convex polygon, up to `distance` along `direction`.
+fn cut_back(corners: [Point], direction: Point, distance: F64) -> List<Point> {
+  var kept = List<Point>()
+  for index, from in corners {
+    to = corners[(index + 1) % corners.size]
+    (start, end) = (from.dot(direction) - distance, to.dot(direction) - distance)
+    if start <= 0.0 { kept.push(from) }
+    if start * end < 0.0 { kept.push(from.mix(to, start / (start - end))) }
+  }
+
+  kept
+}
+
+type Digits = Int where 1 <= it <= 9
+type HoleCount = Int where 3 <= it <= 24
+
+test "the plate is what the cuts leave, however far the holes reach" (
+  seed: u32,
+  count: HoleCount,
+  digits: Digits,
+) {
+  var rng = random.new(seed)
+
+  // Evenly spaced holes of one size have many sides that cross at the same places.
+  (reach, first) = (10.0.powi(digits) * (0.3 + rng.float()), 360.0 * rng.float())
+  var left = square().corners
+  for step in 0..count {
+    left = cut_back(left, toward(first.to_radians() + tau * F64(step) / F64(count)), 0.8)
+  }
+
+  area = math.sum(List.filled_by(left.size, at => left[at].cross(left[(at + 1) % left.size]))) / 2.0
+  mesh = trifem.make_mesh(trimmed(count, first, reach))
+  expect area_of(mesh, "a").is_near(area, 1e-14 * reach) and mesh.triangles.size < 200
+}
+
+// The directions of some spokes, which cross at `hub` but for rounding.
+fn spokes(edit rng: random.Rng, hub: Point) -> List<Point> {
+  List.filled_by(3 + rng.below(20), _ => toward(tau * rng.float()).scale(hub.length() / 4.0))
+}
+
+type Distance = Int where 1 <= it <= 149
+
+test "holes that cross off the plate leave its mesh as it is" (seed: u32, digits: Distance) {
+  var rng = random.new(seed)
+  hub = toward(tau * rng.float()).scale(10.0.powi(digits))
+  holes = spokes(edit rng, hub).map(spoke => Shape {
+    corners: [hub - spoke, hub + spoke, hub + spoke.perpendicular().scale(0.3)],
+    fill: :hole,
+  })
+
+  expect trifem.make_mesh(Drawing { shapes: [square()] + holes })
+    == trifem.make_mesh(Drawing { shapes: [square()] })
+}
+
+test "lines that cross off the plate are refused for leaving it" (seed: u32, digits: Distance) {
+  var rng = random.new(seed)
+  hub = toward(tau * rng.float()).scale(10.0.powi(digits))
+  lines =
+    spokes(edit rng, hub).map(spoke => NamedLine { name: "x", path: [hub - spoke, hub + spoke] })
+  expect trifem.make_mesh(Drawing { shapes: [square()], lines }) fails :stray_line(_)
+}
+
+test "a hole is out of order only if later ones cover it out there too" {
+  (near, far) = (each(0.5, 30.0), each(100.0, 1e20))
+  (large, small) = (box("", near, 0.0, 2.0 * far, far), box("", near, 0.0, far, far))
+  expect trifem.make_mesh(Drawing { shapes: [square(), large, small] }) succeeds
+  expect trifem.make_mesh(Drawing { shapes: [square(), small, large] }) fails :covered_shape(1)
+}
+
+test "that holds where the holes are tangled out there" {
+  shapes = [square(), four_holes()[0]] + four_holes()
+  expect trifem.make_mesh(Drawing { shapes }) fails :covered_shape(1)
 }
