@@ -9,6 +9,10 @@ import ./mesh { Edge }
 // unless several points are barely far enough apart to tell from each other.
 const max_passes = 32
 
+// In such a tangle each pass can multiply the cuts. So the later passes may only cut strokes as
+// many times as the first did, and this many more.
+const spare_cuts = 100_000
+
 pub data Stroke { line: Line, owner: Int }
 
 pub type ArrangementError =
@@ -39,13 +43,17 @@ pub fn Arrangement.new(
   }
 
   end_count = plan.points.size
-  var passes = 0
+  var passes = 0, allowed: Int? = none
   loop {
-    cuts = plan.find_cuts(end_count, max_crossings)
-    [first, ..] = cuts else return plan
+    cuts = plan.find_cuts(end_count, max_crossings, allowed)
+    first = cuts.found.keys().first() else return plan
     passes += 1
-    if passes > max_passes { fail :tangled(plan.points[first.vertex]) }
-    plan.cut(cuts)
+    allowed = if allowed is some(left) { left - cuts.count } else { cuts.count + spare_cuts }
+    if passes > max_passes or allowed is some(left) and left < 0 {
+      fail :tangled(plan.points[first.vertex])
+    }
+
+    plan.cut(cuts.found)
     if plan.is_over(end_count, max_crossings) {
       shortest =
         plan.pieces.keys().min_by(piece => plan.line(piece).length()) else panic("there were cuts")
@@ -102,16 +110,25 @@ fn Arrangement.add_piece(edit self, from: Int, to: Int, owners: [Int]) {
 
 data Cut { piece: Edge, vertex: Int }
 
+// `count` has each cut once for each stroke along its piece.
+data Cuts { found: Set<Cut> = Set(), count: Int = 0 }
+
+fn Arrangement.note(self, cut: Cut, edit cuts: Cuts) {
+  if cuts.found.add(cut) { cuts.count += @pieces[cut.piece].size }
+}
+
 fn Arrangement.is_over(self, end_count: Int, max_crossings: Int?) -> Bool {
   max_crossings is some(limit) and @points.size - end_count > limit
 }
 
-fn Arrangement.find_cuts(edit self, end_count: Int, max_crossings: Int?) -> List<Cut> {
+// It stops early once there are too many crossings, or more cuts than are allowed.
+fn Arrangement.find_cuts(edit self, end_count: Int, max_crossings: Int?, allowed: Int?) -> Cuts {
   pieces = @pieces.keys()
   tree = LineTree(pieces.map(piece => @line(piece)))
-  var cuts = List<Cut>()
+  var cuts = Cuts {}
   for at in tree.order {
     if @is_over(end_count, max_crossings) { break }
+    if allowed is some(limit) and cuts.count > limit { break }
     for other in tree.near(tree.lines[at], @resolution) {
       if other > at { @meet(pieces[at], pieces[other], edit cuts) }
     }
@@ -121,23 +138,24 @@ fn Arrangement.find_cuts(edit self, end_count: Int, max_crossings: Int?) -> List
 }
 
 // Ends are tried first, so that pieces that all but run together are joined, and don't cross.
-fn Arrangement.meet(edit self, one: Edge, other: Edge, edit cuts: List<Cut>) {
-  count = cuts.size
+fn Arrangement.meet(edit self, one: Edge, other: Edge, edit cuts: Cuts) {
+  var is_touching = false
   for (piece, visitor) in [(one, other), (other, one)] {
     for vertex in visitor.ends() {
       if not piece.ends().has(vertex) and @line(piece).touches(@points[vertex], @resolution) {
-        cuts.push(Cut { piece, vertex })
+        @note(Cut { piece, vertex }, edit cuts)
+        is_touching = true
       }
     }
   }
 
-  if cuts.size > count { return }
+  if is_touching { return }
   crossing = @line(one).crossing(@line(other)) else return
   vertex = @vertex_at(crossing)
-  cuts.extend([one, other].map(piece => Cut { piece, vertex }))
+  for piece in [one, other] { @note(Cut { piece, vertex }, edit cuts) }
 }
 
-fn Arrangement.cut(edit self, cuts: [Cut]) {
+fn Arrangement.cut(edit self, cuts: Set<Cut>) {
   var stops = Map<Edge, List<Int>>()
   for cut in cuts { stops.get_or_insert(cut.piece, []).push(cut.vertex) }
   for piece, owners in replace(edit @pieces, Map()) {
