@@ -1,7 +1,7 @@
 # Notes
 
 ## Open questions about the spec
-- **What if the longest sides need more triangles than the budget, or finer ones than the coordinates can hold?** The problem is refused, since any solution would break rule 14, or else rule 4 or 11. That includes a mesh that's already over the budget and has a side that's too long.
+None.
 
 ## Rules that must always hold
 1. No refined mesh has a vertex in the middle of a neighbor's edge.
@@ -18,6 +18,7 @@
 12. The mesh is what I drew, to within rounding: each spot has the material of the last shape over it, or is empty, and the named edges cover just my lines.
 13. A mesh that's made from a drawing is never refused for a fault in the mesh when I solve it.
 14. No solution has a triangle with a side that's longer than its material allows.
+15. Making a mesh always ends, with a mesh or a refusal, and never runs away with my memory.
 
 ## Other rules
 - The share that a round marks is of the squared error.
@@ -30,6 +31,7 @@
 - Of triangles with equal errors, the earlier in the mesh is marked first.
 - `marked_count` leaves out the neighbors that are split only for rule 1.
 - A round that would go over `max_triangles` isn't made in part. A coarse mesh that's already over it is solved once, if no side is too long.
+- Longest sides that need more than the budget, or finer triangles than the coordinates hold, are refused even if the coarse mesh is already over the budget.
 - A side may be over its material's longest by about 1.8e-15 of the largest coordinate, which allows for rounding.
 - A refusal for the longest sides comes after any other `ProblemError`, and before `OutOfRange`. Of several materials, it names the one whose side is still the most times too long.
 - The coarse mesh's points keep their positions in the list. Refined triangles run counterclockwise, and an edge's lower end comes first.
@@ -44,12 +46,12 @@
 - Every point has to be a corner, every edge name needs a condition, and every condition needs an edge. Spare materials are ignored.
 - An edge inside the plate can't be `:insulated`. Its flow is the total for both of its sides.
 - Where fixed edges meet, each gets the flow that's seen beside it, and they divide the rest of that point's flow by length times conductivity.
-- In a drawing too, lengths under about 1.4e-14 of the largest coordinate count as 0. That's the largest of a material's shape, so a huge hole costs the plate no detail.
+- In a drawing too, lengths under about 1.4e-14 of the largest coordinate count as 0. That's the largest of a material's shape, so a huge hole costs the plate no detail. But where the sides of such holes all but meet at a point, and can't otherwise be told apart, lengths under about 1.5e-11 of it count as 0.
 - A shape's corner or a line's point that's given twice in a row counts as one.
 - Where sides meet at under 60 degrees, a triangle may be thin only if its shortest side is within a third of the shorter side's length from the corner. A wedge that's under a thousandth as wide as it's long may be thin all along, even beyond a line that crosses it.
 - A side between two shapes of one material doesn't show, so it gets no edges and no line's point moves to it.
 - The corners that show are where the sides that show turn or meet, and any uncovered corner of a shape that lies along one.
 - A line's point doesn't move to another line.
-- A hole that cuts nothing is accepted, unless later shapes cover it wholly.
+- A hole that cuts nothing is accepted, unless later shapes cover it wholly. One that reaches beyond the materials is accepted even then, if it and the later shapes cross over 100,000 times or are too tangled to tell.
 - A stretch of the outline is straight only to within the length that counts as 0. The lines that name a hairline gap may stop short of each end by a millionth of the plate's size, but not by over a quarter of the gap.
 - The limit on triangles only refuses a drawing, and never changes its mesh.

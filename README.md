@@ -70,7 +70,7 @@ fn main() {
 }
 ```
 
-- A **shape** is a polygon, with its corners in either direction. Its `fill` is `:material(name)` or `:hole`. Shapes may overlap, cross, nest and share parts of sides. A later shape covers the earlier ones, and a hole cuts them away. Only what still shows counts, so a covered side costs no triangles.
+- A **shape** is a polygon, with its corners in either direction. Its `fill` is `:material(name)` or `:hole`. Shapes may overlap, cross, nest and share parts of sides. A later shape covers the earlier ones, and a hole cuts them away. Only what still shows counts, so a covered side costs no triangles, and a hole may reach as far beyond the plate as you like.
 - A **line** is a name and a path of two or more points, which may end where it began. It may follow any part of the outline, or run inside the plate, across materials and other lines. Many may share a name. They become the named edges.
 - Your coordinates may be rounded. A line's point moves to the nearest corner that shows, or else to the nearest side, if that's within a millionth of the plate's size, which is the greater of its width and height. Shapes never move, so thin material is kept.
 

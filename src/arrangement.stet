@@ -1,6 +1,7 @@
 // Cuts straight strokes wherever they cross or touch, so that their pieces meet only at their ends.
 
 import ./delaunay { Delaunay }
+import ./drawing { Shape }
 import ./geometry { Line, Point }
 import ./line_tree { LineTree }
 import ./mesh { Edge }
@@ -15,6 +16,17 @@ const spare_cuts = 100_000
 
 pub data Stroke { line: Line, owner: Int }
 
+// Each is owned by its shape's position. The later shapes' come first, so that where two corners
+// differ just by rounding, theirs is kept.
+pub fn strokes_of(shapes: [Shape], resolution: F64) -> List<Stroke> {
+  var strokes = List<Stroke>()
+  for owner, shape in reverse shapes {
+    strokes.append(drawing.sides_of(shape, resolution).map(line => Stroke { line, owner }))
+  }
+
+  strokes
+}
+
 pub type ArrangementError =
   | tangled(Point)
   // These are the points that had been found, and the middle of the shortest piece between them.
@@ -24,7 +36,7 @@ pub type Arrangement {
   pub readonly points: List<Point>,
   // The owners of the strokes that run along each piece.
   pub readonly pieces: Map<Edge, List<Int>>,
-  resolution: F64,
+  pub readonly resolution: F64,
   // The points in each square of a grid.
   squares: Map<(u64, u64), List<Int>>,
 }

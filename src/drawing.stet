@@ -104,10 +104,9 @@ pub fn check(drawing: Drawing) fails DrawingError {
 
   resolution = resolution_of(drawing)
   for at, shape in drawing.shapes {
-    sides = sides_of(shape, resolution)
     if sides_of(shape, 0.0).size < 3 { fail :too_few_corners(at) }
-    if sides.size < 3 or is_straight(sides, resolution) { fail :flat_shape(at) }
-    if touches_itself(sides, resolution) { fail :crossed_shape(at) }
+    if is_flat(shape, resolution) { fail :flat_shape(at) }
+    if touches_itself(sides_of(shape, resolution), resolution) { fail :crossed_shape(at) }
   }
 }
 
@@ -123,7 +122,9 @@ pub fn sides_of(shape: Shape, resolution: F64) -> List<Line> {
   List.filled_by(kept.size, at => Line { from: kept[at], to: kept[(at + 1) % kept.size] })
 }
 
-fn is_straight(sides: [Line], resolution: F64) -> Bool {
+pub fn is_flat(shape: Shape, resolution: F64) -> Bool {
+  sides = sides_of(shape, resolution)
+  if sides.size < 3 { return true }
   from = farthest_corner(sides, sides[0].from)
   span = Line { from, to: farthest_corner(sides, from) }
   sides.all(side => span.touches(side.from, resolution))

@@ -21,13 +21,20 @@ pub fn Layout.new(drawing: Drawing, max_triangles: Int) -> Layout fails DrawingE
   drawings.check(drawing)
   resolution = drawings.resolution_of(drawing)
   picture = Picture(drawing.shapes, resolution, max_triangles)
-  snap_distance = snap_ratio * Bounds.of(picture.corners).diagonal().max_abs_component()
+  bounds = Bounds.of(picture.corners)
+  snap_distance = snap_ratio * bounds.diagonal().max_abs_component()
 
   // The lines' owners come after the materials'.
   first_line = picture.materials.size
   var strokes = copy picture.sides
   for at, path in snapped_paths(drawing.lines, picture, snap_distance) {
     if path.all(point => (point - path[0]).length() <= resolution) { fail :empty_line(at) }
+
+    // The resolution is too fine for whatever such a line crosses out there.
+    if path.any(point => (bounds.nearest(point) - point).length() > snap_distance + resolution) {
+      fail :stray_line(at)
+    }
+
     for end in 1..path.size {
       strokes.push(Stroke {
         line: Line { from: path[end - 1], to: path[end] },

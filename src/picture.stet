@@ -5,34 +5,35 @@ import ./census
 import ./delaunay { Delaunay, Side }
 import ./drawing { DrawingError, Fill, Shape }
 import ./geometry { Line, Point }
+import ./holes
 import ./straight
 
 // `sides` has the outline of each material, whose position in `materials` is the stroke's owner.
 pub data Picture { materials: List<Text>, sides: List<Stroke>, corners: List<Point> }
 
 // The shapes have been checked. It gives up if it's clear that they need over `max_triangles`.
-pub fn Picture.new(shapes: [Shape], resolution: F64, max_triangles: Int) -> Picture
+pub fn Picture.new(drawn: [Shape], resolution: F64, max_triangles: Int) -> Picture
     fails DrawingError {
-  if shapes.all(shape => shape.fill == :hole) { fail :no_plate }
+  if drawn.all(shape => shape.fill == :hole) { fail :no_plate }
 
-  // Where two corners differ just by rounding, the later shape's is kept.
-  var strokes = List<Stroke>()
-  for owner, shape in reverse shapes {
-    strokes.append(drawing.sides_of(shape, resolution).map(line => Stroke { line, owner }))
-  }
-
+  shapes = holes.trimmed(drawn, resolution)
+  strokes = arrangement.strokes_of(shapes, resolution)
   var names = Map<Text, Int>()
   materials: List<Int?> = shapes.map(shape => match shape.fill {
     :material(name) => some(names.get_or_insert(name, names.size))
     :hole => none
   })
 
-  plan = arranged(strokes, materials, resolution, max_triangles)
+  plan = arranged(strokes, materials, resolution, max_triangles) catch :too_fine(place) {
+    if shapes == drawn { fail :too_fine(place) }
+    arranged(strokes, materials, holes.coarsening * resolution, max_triangles)
+  }
+
   plane = plan.painted(shapes.size)
   var shows = List.filled(shapes.size, false)
   for _, face in plane.faces { shows[face.layer] = true }
   if plane.faces.all((_, face) => shapes[face.layer].fill == :hole) { fail :no_plate }
-  if shows.find(false) is some(at) { fail :covered_shape(at) }
+  check_none_covered(drawn, shapes, shows, resolution)
 
   edges = plan.pieces.keys().filter(piece => {
     side = Side(piece.low, piece.high)
@@ -40,7 +41,7 @@ pub fn Picture.new(shapes: [Shape], resolution: F64, max_triangles: Int) -> Pict
   })
 
   var sides = List<Stroke>(), corners = Set<Int>(), passed = Set<Int>()
-  for stretch in straight.stretches(plan.points, edges, resolution) {
+  for stretch in straight.stretches(plan.points, edges, plan.resolution) {
     (first, whole) = (Side(stretch[0], stretch[1]), Side(stretch[0], stretch[stretch.size - 1]))
     for side in [first, first.twin()] {
       if material_beside(side, plane, materials) is some(owner) {
@@ -54,6 +55,14 @@ pub fn Picture.new(shapes: [Shape], resolution: F64, max_triangles: Int) -> Pict
 
   corners.extend(uncovered_corners(shapes, plan, plane, passed))
   Picture { materials: names.keys(), sides, corners: corners.map(vertex => plan.points[vertex]) }
+}
+
+// A hole that was trimmed may show in the part that was cut off.
+fn check_none_covered(drawn: [Shape], trimmed: [Shape], shows: [Bool], resolution: F64)
+    fails DrawingError {
+  hidden = List.filled_by(shows.size, at => Int(at)).filter(at => not shows[at])
+  if hidden.first_where(at => trimmed[at] == drawn[at]) is some(at) { fail :covered_shape(at) }
+  if holes.find_covered(hidden, drawn, resolution) is some(at) { fail :covered_shape(at) }
 }
 
 // Many crossings are no reason to refuse, unless they show.

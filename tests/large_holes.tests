@@ -127,6 +127,20 @@ test "holes that cross off the plate leave its mesh as it is" (seed: u32, digits
     == trifem.make_mesh(Drawing { shapes: [square()] })
 }
 
+test "so do long holes that cross just beside it" (seed: u32) {
+  var rng = random.new(seed)
+  plate = polygon("a", [(-1.0, -1.0), (1.0, -1.0), (-1.0, 1.0)])
+  (hub, reach) = (at(0.9 + 0.1 * rng.float(), 0.9 + 0.1 * rng.float()), 1e4.pow(rng.float()))
+  holes = List.filled_by(14, step => {
+    spoke = toward(-1.5 + 0.1 * (F64(step) + rng.float())).scale(reach)
+    away = spoke.perpendicular().scale(1.0 - 0.05 * F64(step))
+    Shape { corners: [hub - spoke, hub + spoke, hub + away], fill: :hole }
+  })
+
+  mesh = trifem.make_mesh(Drawing { shapes: [plate] + holes })
+  expect area_of(mesh, "a").is_near(2.0, 1e-12) and mesh.triangles.size == 1
+}
+
 test "lines that cross off the plate are refused for leaving it" (seed: u32, digits: Distance) {
   var rng = random.new(seed)
   hub = toward(tau * rng.float()).scale(10.0.powi(digits))
