@@ -1,8 +1,10 @@
 // Drawings in which a shape's corner is rounded onto another's side.
 
-import trifem { Drawing, Material, Options, Problem }
+import math { tau }
+import random
+import trifem { Drawing, Material, Mesh, Options, Problem }
 
-import ../src/sketches { area_of, box, line, polygon }
+import ../src/sketches { area_of, at, box, length_of, line, placed, polygon }
 
 // The corner of "b" is on the slanted side of "a" if `x` is a third of `y`.
 fn zones(x: F64, y: F64) -> Drawing {
@@ -90,4 +92,87 @@ test "a wider wedge, an even layer and a thin shape are kept" {
 
   mesh = trifem.make_mesh(Drawing { shapes: [box("a", 0.0, 0.0, 1.0, 1.0), thin] })
   expect area_of(mesh, "b").is_near(area, 1e-15) and area_of(mesh, "a").is_near(1.0 - area, 1e-13)
+}
+
+// A zone of "a" has a slanted side, with the corners of up to three layers on it. Only those
+// corners' x is rounded, to a multiple of `step`. The same seed draws the same shapes for any step.
+// It also returns whether two corners are off the side by the same distance, and so leave an even
+// layer.
+fn layered(seed: u32, step: F64?) -> (Drawing, Bool) {
+  var rng = random.new(seed), is_even = false
+  slope = 0.2 + 0.3 * rng.float()
+  zone = polygon("a", [(0.0, 0.0), (4.0, 0.0), (4.0, 6.0), (6.0 * slope, 6.0)])
+  has_ground = rng.chance(0.7)
+  var drawing = Drawing { shapes: [box("c", -2.0, 0.0, 4.0, 6.0)][..Int(has_ground)] + [zone] }
+
+  // Layers outside the zone would leave gaps, if there were no ground to fill them.
+  end = if has_ground and rng.chance(0.5) { -1.5 } else { 4.0 }
+  var below = (0.0, 0.0)
+  for material in ["b", "d", "e"][..1 + rng.below(3)] {
+    y = below.1 + 0.7 + rng.float()
+    x = if step is some(unit) { (slope * y / unit).round() * unit } else { slope * y }
+    layer = polygon(material, [below, (end, below.1), (end, y), (x, y)])
+    is_first = end < 0.0 and rng.chance(0.5)
+    drawing.shapes.insert(if is_first { 1 } else { drawing.shapes.size }, layer)
+
+    miss = x - slope * y
+    if miss.is_near(below.0 - slope * below.1, 0.02 * miss.abs() + 1e-13) { is_even = true }
+    below = (x, y)
+  }
+
+  if rng.chance(0.5) {
+    drawing.shapes.push(box(["f", ""][rng.below(2)], -1.0, 0.2, 3.0, 0.5))
+  }
+
+  if rng.chance(0.5) {
+    drawing.lines.push(line("face", [(0.6 * slope, 0.6), (6.0 * slope, 6.0)]))
+  }
+
+  if rng.chance(0.5) { drawing.lines.push(line("top", [below, (end, below.1)])) }
+  (placed(drawing, [0.0, tau * rng.float()][rng.below(2)], at(10.0 * rng.float(), 0.0)), is_even)
+}
+
+fn least_height(mesh: Mesh) -> F64 {
+  var least = F64.infinity()
+  for triangle in mesh.triangles {
+    [a, b, c] = triangle.corners.map(corner => mesh.points[corner]) else panic("there are three")
+    longest = max((b - a).length(), max((c - b).length(), (a - c).length()))
+    least = min(least, (b - a).cross(c - a).abs() / longest)
+  }
+
+  least
+}
+
+fn outline_length(mesh: Mesh) -> F64 {
+  var sides = Set<(Int, Int)>()
+  for triangle in mesh.triangles {
+    [a, b, c] = triangle.corners
+    for (from, to) in [(a, b), (b, c), (c, a)] {
+      if not sides.swap_remove((to, from)) { sides.add((from, to)) }
+    }
+  }
+
+  math.sum_of(sides.keys(), ((from, to)) => (mesh.points[to] - mesh.points[from]).length())
+}
+
+type Decimals = Int where 6 <= it <= 11
+
+test "rounded corners give the exact drawing's plate, with no sliver, speck or gap" (
+  seed: u32,
+  decimals: Decimals,
+) {
+  step = 0.1.powi(decimals)
+  (drawing, is_even) = layered(seed, step)
+  if is_even { return }
+
+  (exact, rounded) = (trifem.make_mesh(layered(seed, none).0), trifem.make_mesh(drawing))
+  expect least_height(rounded) > 1e-4
+  expect outline_length(rounded).is_near(outline_length(exact), 1e-4)
+  for material in ["a", "b", "c", "d", "e", "f"] {
+    expect area_of(rounded, material).is_near(area_of(exact, material), 6.0 * step + 1e-11)
+  }
+
+  for name in ["face", "top"] {
+    expect length_of(rounded, name).is_near(length_of(exact, name), step + 1e-11)
+  }
 }
