@@ -1,0 +1,71 @@
+// Shapes that have been cut where they cross, and triangulated with the last one on top.
+
+import ./arrangement { Arrangement, Stroke }
+import ./census
+import ./delaunay { Delaunay, Side }
+import ./drawing { DrawingError, Shape }
+import ./mesh { Edge }
+
+// A triangle's layer is its position in `shapes`. `materials` has a position in `names` for each
+// shape but the holes.
+pub data Painting {
+  shapes: List<Shape>,
+  names: List<Text>,
+  materials: List<Int?>,
+  plan: Arrangement,
+  plane: Delaunay,
+}
+
+// It gives up if it's clear that the shapes need over `max_triangles`.
+pub fn Painting.new(shapes: [Shape], resolution: F64, max_triangles: Int) -> Painting
+    fails DrawingError {
+  var names = Map<Text, Int>()
+  materials: List<Int?> = shapes.map(shape => match shape.fill {
+    :material(name) => some(names.get_or_insert(name, names.size))
+    :hole => none
+  })
+
+  plan = arranged(arrangement.strokes_of(shapes, resolution), materials, resolution, max_triangles)
+  Painting { shapes, names: names.keys(), materials, plane: plan.painted(shapes.size), plan }
+}
+
+// Many crossings are no reason to refuse, unless they show.
+fn arranged(
+  strokes: [Stroke],
+  materials: [Int?],
+  resolution: F64,
+  max_triangles: Int,
+) -> Arrangement fails DrawingError {
+  var max_crossings: Int? = census.quick_crossings
+  loop {
+    return Arrangement(strokes, resolution, max_crossings) catch e {
+      match e {
+        :tangled(place) => fail :too_fine(place)
+        :too_many_crossings(points, _) => {
+          census.check(strokes, materials, points, resolution, max_triangles)
+          max_crossings = none
+          continue
+        }
+      }
+    }
+  }
+}
+
+// Returns the shapes that are nowhere on top.
+pub fn Painting.hidden(self) -> List<Int> {
+  var shows = List.filled(@shapes.size, false)
+  for _, face in @plane.faces { shows[face.layer] = true }
+  List.filled_by(shows.size, at => Int(at)).filter(at => not shows[at])
+}
+
+pub fn Painting.material_beside(self, side: Side) -> Int? {
+  @materials[(try @plane.faces.get(side)).layer]
+}
+
+// Returns the pieces that show, as the outline or as a change of material.
+pub fn Painting.edges(self) -> List<Edge> {
+  @plan.pieces.keys().filter(piece => {
+    side = Side(piece.low, piece.high)
+    @material_beside(side) != @material_beside(side.twin())
+  })
+}
