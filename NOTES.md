@@ -1,7 +1,7 @@
 # Notes
 
 ## Open questions about the spec
-None.
+- **Is a corner that's rounded past the side closed too?** Yes. Its wedge is the shape's own material, lying over that side. Left as drawn, it got case 3 refused as too fine with x = 1.66666666666, and left a needle beside any line along that side.
 
 ## Rules that must always hold
 1. No refined mesh has a vertex in the middle of a neighbor's edge.
@@ -15,7 +15,7 @@ None.
 9. The same problem in other units gets the same answer on the same mesh, or is refused.
 10. No hairline gap is solved as a crack unless I've named both of its faces.
 11. A solution's mesh is accepted when I give it back with the same materials and conditions.
-12. The mesh is what I drew, to within rounding: each spot has the material of the last shape over it, or is empty, and the named edges cover just my lines.
+12. The mesh is what I drew, to within rounding: each spot has the material of the last shape over it, or is empty, and the named edges cover just my lines. Closing a needle moves nothing by more than a millionth of the plate's size, loses no shape, and opens no gap.
 13. A mesh that's made from a drawing is never refused for a fault in the mesh when I solve it.
 14. No solution has a triangle with a side that's longer than its material allows.
 15. Making a mesh always ends, with a mesh or a refusal, and never runs away with my memory.
@@ -49,6 +49,12 @@ None.
 - In a drawing too, lengths under about 1.4e-14 of the largest coordinate count as 0. That's the largest of a material's shape, so a huge hole costs the plate no detail. But where the sides of such holes all but meet at a point, and can't otherwise be told apart, lengths under about 1.5e-11 of it count as 0.
 - A shape's corner or a line's point that's given twice in a row counts as one.
 - Where sides meet at under 60 degrees, a triangle may be thin only if its shortest side is within a third of the shorter side's length from the corner. A wedge that's under a thousandth as wide as it's long may be thin all along, even beyond a line that crosses it.
+- A layer is of even thickness if its two ends differ by no more than a hundredth. One that tapers more is a wedge, though it has no tip.
+- A shape is itself that thin where its own far side is within a millionth of the plate's size of the wedge.
+- A needle's corner goes to an end of the side if that's within the millionth. Otherwise it goes along its own other side if that's no farther, or else to the nearest point. The size is the plate's before any needle is closed.
+- A wider wedge whose narrow end is a rounded corner is kept, and that corner is put on the side.
+- A needle is closed even between shapes of one material, or if its corner is covered. A wedge of hole is left as drawn.
+- Sides that meet a moved corner or its sides bend to stay joined. A line that passes within the millionth of such a place goes through it.
 - A side between two shapes of one material doesn't show, so it gets no edges and no line's point moves to it.
 - The corners that show are where the sides that show turn or meet, and any uncovered corner of a shape that lies along one.
 - A line's point doesn't move to another line.

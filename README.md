@@ -72,7 +72,9 @@ fn main() {
 
 - A **shape** is a polygon, with its corners in either direction. Its `fill` is `:material(name)` or `:hole`. Shapes may overlap, cross, nest and share parts of sides. A later shape covers the earlier ones, and a hole cuts them away. Only what still shows counts, so a covered side costs no triangles, and a hole may reach as far beyond the plate as you like.
 - A **line** is a name and a path of two or more points, which may end where it began. It may follow any part of the outline, or run inside the plate, across materials and other lines. Many may share a name. They become the named edges.
-- Your coordinates may be rounded. A line's point moves to the nearest corner that shows, or else to the nearest side, if that's within a millionth of the plate's size, which is the greater of its width and height. Shapes never move, so thin material is kept.
+- Your coordinates may be rounded. A line's point moves to the nearest corner that shows, or else to the nearest side, if that's within a millionth of the plate's size, which is the greater of its width and height.
+- So may a shape's corners. Where one is within that millionth of another shape's side, and leaves a wedge of material that's under a thousandth as wide as it's long, that **needle** is closed, as if the corner were on that side. That moves nothing by more than the millionth. So give your coordinates to at least a millionth of the size: a corner that's farther off is taken as meant, and its needle can cost many triangles or the answer.
+- Other thin material is kept: a layer of even thickness, a shape that's itself that thin, and a wider wedge. A gap in the plate is never closed, and a mesh that you give is never altered.
 
 No triangle has an angle under 20 degrees, except near a corner where sides or lines meet at under 60 degrees inside the plate. That's within about a third of the shorter side's length, or all along a wedge that's under a thousandth as wide as it's long. The mesh is coarse, with small triangles only where the drawing is fine. It has at most 200,000, or the limit that you give, as in `make_mesh(drawing, max_triangles: 1000)`.
 
@@ -87,6 +89,7 @@ It fails with a `DrawingError`, which gives a shape or a line by its position in
 | `:empty_line`, `:stray_line`, `:shared_stretch` | A line that has no length, leaves the plate, or shares a stretch with itself or another. |
 | `:pinch` | Parts of the plate that touch at just a point. |
 | `:hairline_gap` | A hairline gap (see below), unless lines name both of its faces all along it. Each straight stretch of the outline is judged whole, however the shapes or the mesh divide it. |
+| `:unclosed_needle` | A needle that can't be closed, as when it's all that shows of a shape, or when that would open or close a gap. It gives the corner. |
 | `:too_many_triangles`, `:too_fine` | A drawing that needs more triangles than the limit, or has detail too fine for its coordinates. It gives the place where it's finest. |
 
 A mesh of 200,000 triangles takes 1 to 3 seconds, and so do most refusals for the limit. Shapes' sides take about a second for each 70,000 times that they cross, even where that's covered. Where millions of crossings show, the drawing is refused without finding them all, and the worst that was timed took 10 seconds.
@@ -152,7 +155,8 @@ No proof says that a call returns, that a good problem or drawing is accepted, t
 
 **Checked on every call,** by code that's only tested:
 - That your mesh has no overlap, hanging vertex, pinch or unnamed hairline gap, and that each part of the plate has something to set its level.
-- That a mesh made from a drawing is within your limit, and has no `MeshError`. It's proved that `make_mesh` returns only meshes that pass both checks. `solve` can still refuse one with `OutOfRange`, as where a shape's corner is rounded onto another's side and leaves a needle.
+- That a mesh made from a drawing is within your limit, and has no `MeshError`. It's proved that `make_mesh` returns only meshes that pass both checks. `solve` can still refuse one with `OutOfRange`, as where a shape is itself a very thin needle.
+- That closing needles moves no part of a shape's outline by more than a millionth of the plate's size, loses no shape, and opens no void.
 - That no refined triangle, or gap at the tip of a slit, is too small for its coordinates. Where a triangle or a gap is near its limit, each refined mesh gets the whole check that yours does.
 - That rounding leaves no value in doubt by more than a millionth of the largest, as far as a last correction shows.
 - That the flows and sources balance over the whole plate, to a millionth of all that goes in and out. So it says nothing of a flow that's smaller than that. Adding them up by name comes after that check.
@@ -167,5 +171,6 @@ No proof says that a call returns, that a good problem or drawing is accepted, t
 - That a problem in extreme units, or with an extreme contrast, gets the same answer on a given mesh, or is refused.
 - That a mesh is refused just when it has a fault, and for one that it has. That's compared with a brute-force check on damaged meshes, and for hairline gaps with drawn tapers, slits and rows of bars.
 - That a made mesh is what you drew: each spot's material, and that the named edges are just your lines. That's compared with a plain version on random drawings, including ones whose corners all but meet.
+- That just the needles are closed. Random drawings with rounded corners are compared with the exact ones, and the limits are tried on examples.
 - A made mesh's angles and size, and that a drawing is refused just when it has a fault. Refusals are compared with a plain version on random boxes and lines at any angle, and the rest are tried on examples.
 - `value_at`.

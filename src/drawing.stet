@@ -31,6 +31,8 @@ pub type DrawingError =
   | pinch(Point)
   // This is a place on a face of the gap that no line names.
   | hairline_gap(Point)
+  // This is a corner that's rounded onto another shape's side, and can't be moved there.
+  | unclosed_needle(Point)
   // `finest` is where the drawing needs its smallest triangles.
   | too_many_triangles(limit: Int, finest: Point)
   | too_fine(Point)
@@ -53,6 +55,9 @@ pub DrawingError is Shown {
       :pinch(place) => "parts of the plate touch at just {pair(place)}"
       :hairline_gap(place) => {
         "there's a hairline gap at {pair(place)}: close it, or name both faces if a slit is meant"
+      }
+      :unclosed_needle(place) => {
+        "the corner at {pair(place)} just misses a side, and leaves a needle that can't be closed"
       }
       :too_many_triangles(limit, finest) => {
         "the drawing needs over {limit} triangles, and is finest at {pair(finest)}"

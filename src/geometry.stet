@@ -113,6 +113,20 @@ pub fn Line.crossing(self, other: Line) -> Point? {
 
 pub fn Line.at(self, share: F64) -> Point { @from + (@to - @from).scale(share) }
 
+// Returns how much of this line comes before it's level with a point. That may be outside 0 to 1.
+pub fn Line.share_at(self, point: Point) -> F64 {
+  (point - @from).dot(@to - @from) / (@to - @from).length_squared()
+}
+
+// Returns the part of this line that's between the other's ends, seen square to that, if it has
+// any length.
+pub fn Line.abreast_of(self, other: Line, resolution: F64) -> Line? {
+  (start, end) = (other.share_at(@from), other.share_at(@to))
+  (first, last) = (start.clamp(0.0, 1.0), end.clamp(0.0, 1.0))
+  if not (last - first).abs() * other.length() > resolution { return none }
+  Line { from: @at((first - start) / (end - start)), to: @at((last - start) / (end - start)) }
+}
+
 // Returns how much of this line comes before it crosses the other, if that went on for ever.
 fn Line.share_before(self, other: Line) -> F64? {
   (start, end) = (orientation(other.from, other.to, @from), orientation(other.from, other.to, @to))

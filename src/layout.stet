@@ -10,9 +10,6 @@ import ./mesh { Edge, Mesh, NamedEdge, Stretch, Triangle }
 import ./picture { Picture }
 import ./straight
 
-// A line's point moves by up to this fraction of the plate's size.
-const snap_ratio = 1e-6
-
 // A triangle's layer is its position in `materials`. `names` has the walls that lines run along.
 pub data Layout { plane: Delaunay, materials: List<Text>, names: Map<Edge, Text>, resolution: F64 }
 
@@ -21,8 +18,7 @@ pub fn Layout.new(drawing: Drawing, max_triangles: Int) -> Layout fails DrawingE
   drawings.check(drawing)
   resolution = drawings.resolution_of(drawing)
   picture = Picture(drawing.shapes, resolution, max_triangles)
-  bounds = Bounds.of(picture.corners)
-  snap_distance = snap_ratio * bounds.diagonal().max_abs_component()
+  (bounds, snap_distance) = (Bounds.of(picture.corners), picture.snap_distance)
 
   // The lines' owners come after the materials'.
   first_line = picture.materials.size
@@ -61,15 +57,39 @@ pub fn Layout.new(drawing: Drawing, max_triangles: Int) -> Layout fails DrawingE
     fail :hairline_gap(place)
   }
 
+  if picture.open_needle is some(place) { fail :unclosed_needle(place) }
   Layout { plane, materials: picture.materials, names, resolution }
 }
 
 fn snapped_paths(lines: [NamedLine], picture: Picture, distance: F64) -> List<List<Point>> {
   corners = LineTree(picture.corners.map(corner => Line { from: corner, to: corner }))
   sides = LineTree(picture.sides.map(side => side.line))
-  lines.map(line => line.path.map(point => {
-    nearest_within(corners, point, distance) else nearest_within(sides, point, distance) else point
-  }))
+  bends = LineTree(picture.bends.map(bend => Line { from: bend, to: bend }))
+  lines.map(line => {
+    path = line.path.map(point => {
+      nearest_within(corners, point, distance)
+        else nearest_within(sides, point, distance)
+        else point
+    })
+
+    through_bends(path, bends, distance)
+  })
+}
+
+// A line that was drawn along a side has to follow it, where closing a needle has bent that.
+fn through_bends(path: [Point], bends: LineTree, distance: F64) -> List<Point> {
+  var bent = copy path.first_items(1)
+  for end in 1..path.size {
+    line = Line { from: path[end - 1], to: path[end] }
+    passed = bends.near(line, distance).map(at => bends.lines[at].from).filter(bend => {
+      line.touches(bend, distance)
+        and [line.from, line.to].all(point => (point - bend).length() > distance)
+    })
+
+    bent.append(passed.sorted_by(bend => line.share_at(bend)) + [line.to])
+  }
+
+  bent
 }
 
 fn nearest_within(tree: LineTree, point: Point, distance: F64) -> Point? {

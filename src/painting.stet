@@ -1,9 +1,12 @@
 // Shapes that have been cut where they cross, and triangulated with the last one on top.
 
+import graph { UnionFind }
+
 import ./arrangement { Arrangement, Stroke }
 import ./census
 import ./delaunay { Delaunay, Side }
 import ./drawing { DrawingError, Shape }
+import ./geometry { Point }
 import ./mesh { Edge }
 
 // A triangle's layer is its position in `shapes`. `materials` has a position in `names` for each
@@ -51,6 +54,10 @@ fn arranged(
   }
 }
 
+pub fn Painting.vertex_of(self, corner: Point) -> Int {
+  @plan.vertex_near(corner) else panic("each end of a stroke is near a vertex")
+}
+
 // Returns the shapes that are nowhere on top.
 pub fn Painting.hidden(self) -> List<Int> {
   var shows = List.filled(@shapes.size, false)
@@ -62,10 +69,28 @@ pub fn Painting.material_beside(self, side: Side) -> Int? {
   @materials[(try @plane.faces.get(side)).layer]
 }
 
+// Returns none for a hole too.
+pub fn Painting.shape_beside(self, side: Side) -> Int? {
+  layer = (try @plane.faces.get(side)).layer
+  @materials[layer].map(_ => layer)
+}
+
 // Returns the pieces that show, as the outline or as a change of material.
 pub fn Painting.edges(self) -> List<Edge> {
   @plan.pieces.keys().filter(piece => {
     side = Side(piece.low, piece.high)
     @material_beside(side) != @material_beside(side.twin())
   })
+}
+
+// Returns how many empty places the plate surrounds, by Euler's formula.
+pub fn Painting.void_count(self) -> Int {
+  var parts = UnionFind(), sides = Set<Edge>(), loops = 0, triangle_sides = 0
+  for side, face in @plane.faces {
+    if @materials[face.layer] is none { continue }
+    triangle_sides += 1
+    if sides.add(side.edge()) and not parts.union(side.from, side.to) { loops += 1 }
+  }
+
+  loops - triangle_sides / 3
 }

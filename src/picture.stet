@@ -3,18 +3,33 @@
 import ./arrangement { Stroke }
 import ./delaunay { Side }
 import ./drawing { DrawingError, Shape }
-import ./geometry { Point }
+import ./geometry { Bounds, Point }
 import ./holes
+import ./needles { Closed }
 import ./painting { Painting }
 import ./straight
 
-// `sides` has the outline of each material, whose position in `materials` is the stroke's owner.
-pub data Picture { materials: List<Text>, sides: List<Stroke>, corners: List<Point> }
+// A coordinate may be rounded by this fraction of the plate's size.
+const snap_ratio = 1e-6
+
+pub data Picture {
+  materials: List<Text>,
+  // The outline of each material, whose position in `materials` is the stroke's owner.
+  sides: List<Stroke>,
+  corners: List<Point>,
+  // How far a line's point or a needle's corner may move.
+  snap_distance: F64,
+  // The places that closing needles has moved sides to, and the corner of one that's still open.
+  bends: List<Point>,
+  open_needle: Point?,
+}
 
 // The shapes have been checked. It gives up if it's clear that they need over `max_triangles`.
 pub fn Picture.new(shapes: [Shape], resolution: F64, max_triangles: Int) -> Picture
     fails DrawingError {
-  painted = checked_painting(shapes, resolution, max_triangles)
+  drawn = checked_painting(shapes, resolution, max_triangles)
+  snap_distance = snap_ratio * size_of(drawn)
+  Closed { painted, bends, left_open } = needles.close(drawn, snap_distance, max_triangles)
   plan = painted.plan
   var sides = List<Stroke>(), corners = Set<Int>(), passed = Set<Int>()
   for stretch in straight.stretches(plan.points, painted.edges(), plan.resolution) {
@@ -30,7 +45,20 @@ pub fn Picture.new(shapes: [Shape], resolution: F64, max_triangles: Int) -> Pict
   }
 
   corners.extend(uncovered_corners(painted, passed))
-  Picture { materials: painted.names, sides, corners: corners.map(vertex => plan.points[vertex]) }
+  Picture {
+    materials: painted.names,
+    sides,
+    corners: corners.map(vertex => plan.points[vertex]),
+    snap_distance,
+    bends,
+    open_needle: left_open,
+  }
+}
+
+// Returns the greater of the plate's width and height.
+fn size_of(painted: Painting) -> F64 {
+  ends = painted.edges().flat_map(edge => edge.ends().map(end => painted.plan.points[end]))
+  Bounds.of(ends).diagonal().max_abs_component()
 }
 
 // Fails unless there's a plate, and no shape is wholly covered.

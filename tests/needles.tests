@@ -2,7 +2,7 @@
 
 import math { tau }
 import random
-import trifem { Drawing, Material, Mesh, Options, Problem }
+import trifem { Drawing, Material, Mesh, Options, Problem, Shape }
 
 import ../src/sketches { area_of, at, box, length_of, line, placed, polygon }
 
@@ -175,4 +175,133 @@ test "rounded corners give the exact drawing's plate, with no sliver, speck or g
   for name in ["face", "top"] {
     expect length_of(rounded, name).is_near(length_of(exact, name), step + 1e-11)
   }
+}
+
+test "the limits are a millionth of the plate's size, and a thousandth of the wedge's length" {
+  (width, length, is_closed) =
+    each((0.99e-6, 0.5, true), (1.01e-6, 0.5, false), (5e-7, 5.1e-4, true), (5e-7, 4.9e-4, false))
+
+  unit = each(1.0, 1e-120, 1e140)
+  var shapes = [
+    box("a", 0.0, 0.0, 1.0, 1.0),
+    polygon("b", [(0.25, 0.0), (0.25 + length, width), (0.25 + length, 0.5), (0.25, 0.5)]),
+  ]
+
+  for edit shape in shapes {
+    shape.corners = shape.corners.map(corner => corner.scale(unit))
+  }
+
+  area = area_of(trifem.make_mesh(Drawing { shapes }), "b") / unit / unit
+  expect area.is_near(0.5 * length - if is_closed { 0.0 } else { 0.5 * width * length }, 1e-14)
+}
+
+test "a layer that tapers is closed at both ends, and so is one that a later shape hides an end of" {
+  var shapes: List<Shape> = [
+    box("a", 0.0, 0.0, 1.0, 1.0),
+    polygon("b", [(0.25, each(1e-7, -1e-7, 0.0)), (0.75, 3e-7), (0.75, 0.5), (0.25, 0.5)]),
+  ]
+
+  if each(false, true) { shapes.push(box("c", 0.7, -0.1, 0.8, 0.1)) }
+  mesh = trifem.make_mesh(Drawing { shapes })
+  expect least_height(mesh) > 1e-3
+    and outline_length(mesh).is_near(4.0 + 0.2 * F64(shapes.size - 2), 1e-12)
+}
+
+test "a wider wedge whose tip is rounded is kept, and comes to a point" {
+  shapes = [
+    box("a", 0.0, 0.0, 1.0, 1.0),
+    polygon("b", [(0.25, 1e-7), (0.75, 1e-5), (0.75, 0.5), (0.25, 0.5)]),
+  ]
+
+  expect area_of(trifem.make_mesh(Drawing { shapes }), "b").is_near(0.25 - 0.25e-5, 1e-14)
+}
+
+test "a hole's rounded corner leaves no spike" {
+  shapes = [
+    polygon("a", [(0.0, 0.0), (4.0, 0.0), (4.0, 6.0), (2.0, 6.0)]),
+    polygon("", [(0.0, 0.0), (2.0, each(0.0, -1e9)), (2.0, 5.0), (1.6666667, 5.0)]),
+  ]
+
+  mesh = trifem.make_mesh(Drawing { shapes })
+  expect least_height(mesh) > 0.01 and area_of(mesh, "a").is_near(12.0 + 1.0 / 6.0, 1e-12)
+}
+
+test "a side that meets the corner's other side stays joined to it, and so does a line" {
+  // The corner has to go straight up, as it's over a millionth of the size along its own slope.
+  corner = (4.0, -5e-6)
+  middle = (6.0, -1.0 - 5e-6)
+  end = (8.0, -2.0 - 5e-6)
+  drawing = Drawing {
+    shapes: [
+      box("a", 0.0, -1.0, 5.0, 0.0),
+      polygon("b", [(0.0, 0.0), (0.0, -3.0), end, corner]),
+      polygon("c", [middle, (7.0, -1.5 - 5e-6), (7.0, 0.0)]),
+    ],
+    lines: [line("slope", [corner, end])],
+  }
+
+  mesh = trifem.make_mesh(drawing)
+  expect mesh.points.has(at(4.0, 0.0)) and least_height(mesh) > 1e-3
+  expect length_of(mesh, "slope").is_near(20.0.sqrt(), 8e-6)
+}
+
+test "a gap is refused as before, even where material fills part of it" {
+  left = polygon("c", [(-2.0, 0.0), (0.0, 0.0), (2.0, 6.0), (-2.0, 6.0)])
+  right = polygon("b", [(0.0, 0.0), (4.0, 0.0), (4.0, 5.0), (1.6666667, 5.0)])
+  shapes = [box("a", -1.0, -1.0, 3.0, each(0.0, 2.0)), left, right]
+  expect trifem.make_mesh(Drawing { shapes }) fails :hairline_gap(_)
+}
+
+test "a needle isn't closed if that would close a named slit too" {
+  drawing = Drawing {
+    shapes: [
+      box("a", -1.0, -1.0, 3.0, 3.0),
+      polygon("c", [(-2.0, 0.0), (0.0, 0.0), (2.0, 6.0), (-2.0, 6.0)]),
+      polygon("b", [(0.0, 0.0), (4.0, 0.0), (4.0, 5.0), (1.66667, 5.0)]),
+    ],
+    lines: [line("slit", [(2.0, 6.0), (1.0, 3.0), (1.000002, 3.0), (1.66667, 5.0)])],
+  }
+
+  expect trifem.make_mesh(drawing) fails :unclosed_needle(at(1.66667, 5.0))
+}
+
+test "a needle that's all that shows of a shape is refused, with its corner" {
+  var drawing = zones(1.6666667, 5.0)
+  drawing.shapes[2].corners.insert(3, at(2.0, 6.0))
+  drawing.shapes[2].corners[2] = at(4.0, 6.0)
+  _ = trifem.make_mesh(drawing) catch reason {
+    expect "{reason}"
+      == "the corner at (1.6666667, 5) just misses a side, and leaves a needle that can't be closed"
+    return
+  }
+
+  panic("the drawing was meshed")
+}
+
+test "so is one whose closing would open a speck of a void" {
+  // The top of "b" only just covers the place where the sides of the last two shapes cross.
+  (top, peak) = (1.0 + 2e-7, 1.0 + 1.5e-7)
+  shapes = [
+    box("a", -1.0, 0.0, 0.0, 1.0),
+    polygon("b", [(0.0, 0.0), (4.0, 0.0), (4.0, top), (-2e-7, top)]),
+    polygon("b", [(1.5, peak - 0.5), (2.5, peak + 0.5), (1.0, 1.2)]),
+    polygon("b", [(2.5, peak - 0.5), (3.0, 1.2), (1.5, peak + 0.5)]),
+  ]
+
+  expect trifem.make_mesh(Drawing { shapes }) fails :unclosed_needle(at(-2e-7, top))
+}
+
+test "twenty nested zones, each rounded onto one side, all come to lie on it" (seed: u32) {
+  set_time_limit(120s)
+
+  var rng = random.new(seed)
+  slope = 0.2 + 0.3 * rng.float()
+  var shapes: List<Shape> = [polygon("a", [(0.0, 0.0), (4.0, 0.0), (4.0, 6.0), (6.0 * slope, 6.0)])]
+  for step in reverse 1..=20 {
+    y = F64(step) / 4.0
+    x = (slope * y * 1e7).round() / 1e7
+    shapes.push(polygon("{step}", [(0.0, 0.0), (4.0, 0.0), (4.0, y), (x, y)]))
+  }
+
+  expect least_height(trifem.make_mesh(Drawing { shapes })) > 1e-3
 }

@@ -4,6 +4,7 @@ import math { tau }
 import random
 import trifem { Drawing, DrawingError, Fill, Mesh, NamedLine, Point, Shape }
 
+import ../src/drawing as drawings
 import ../src/geometry { Line }
 import ../src/mesh as meshes
 import ../src/sketches { area_of, at, box, fill_named, is_well_shaped, length_of, placed }
@@ -233,6 +234,12 @@ test "each spot has the last shape's material, and the named edges are just the 
   }
 }
 
+fn is_by_a_side(drawing: Drawing, spot: Point, distance: F64) -> Bool {
+  drawing.shapes.any(shape => {
+    drawings.sides_of(shape, 0.0).any(side => side.distance_to(spot) <= distance)
+  })
+}
+
 type Digits = Int where 3 <= it <= 16
 
 test "points that all but meet give the drawing's own mesh or a refusal, at any scale" (
@@ -250,17 +257,22 @@ test "points that all but meet give the drawing's own mesh or a refusal, at any 
 
   for edit named in drawing.lines { named.path = named.path.map(point => point.scale(unit)) }
   made = mesh_the_rest(edit drawing, 2000) catch reason {
-    expect reason is :too_fine(_) | :too_many_triangles(_, _)
+    expect reason is :too_fine(_) | :too_many_triangles(_, _) | :unclosed_needle(_)
     return
   }
 
   mesh = made else return
   expect meshes.check(mesh) succeeds
   expect_lines_kept(drawing, mesh, 1e-5 * unit)
+  size = geometry.Bounds.of(mesh.points).diagonal().max_abs_component()
   for triangle in mesh.triangles {
     [a, b, c] = triangle.corners
     (first, second, third) = (mesh.points[a], mesh.points[b], mesh.points[c])
     if geometry.is_flat(first, second, third, 1e-11 * unit) { continue }
-    expect fill_at(drawing, inner_spot([first, second, third])) == :material(triangle.material)
+
+    // Closing a needle may move a side by a millionth of the plate's size.
+    spot = inner_spot([first, second, third])
+    expect fill_at(drawing, spot) == :material(triangle.material)
+      or is_by_a_side(drawing, spot, 1e-6 * size)
   }
 }

@@ -41,20 +41,20 @@ test "any fan of lines is meshed, and is thin only near its hub" (seed: u32) {
   expect thin_corners(mesh).all(point => point.length() < 0.7)
 }
 
-// "b" has a corner that would be on the side of "a" if `x` were 5/3. As it's a little more, a
-// sliver of "a" still shows.
+// "a" would have no area if `x` were 5/3. As it's a little more, that's a sliver between the
+// others.
 fn with_sliver(x: F64) -> Drawing {
   Drawing {
     shapes: [
       polygon("c", [(-2.0, 0.0), (0.0, 0.0), (2.0, 6.0), (-2.0, 6.0)]),
-      polygon("a", [(0.0, 0.0), (4.0, 0.0), (4.0, 6.0), (2.0, 6.0)]),
+      polygon("a", [(0.0, 0.0), (x, 5.0), (2.0, 6.0)]),
       polygon("b", [(0.0, 0.0), (4.0, 0.0), (4.0, 6.0), (2.0, 6.0), (x, 5.0)]),
     ],
     lines: [line("left", [(-2.0, 0.0), (-2.0, 6.0)]), line("right", [(4.0, 0.0), (4.0, 6.0)])],
   }
 }
 
-test "a needle of material that rounding leaves is kept, even where a line crosses it" {
+test "a shape that is itself a needle is kept, even where a line crosses it" {
   x = each(1.667, 1.666667, 1.666666667)
   var drawing = with_sliver(x)
   if each(false, true) { drawing.lines.push(line("wire", [(-1.0, 1.0), (3.0, 2.7)])) }

@@ -1,0 +1,169 @@
+// Closes each needle, by moving its corner onto the side that it was rounded from. Whatever meets
+// that corner or its sides goes with it, so that they stay joined.
+
+import ./arrangement { Arrangement }
+import ./drawing { DrawingError, Shape }
+import ./geometry { Line, Point }
+import ./line_tree { LineTree }
+import ./painting { Painting }
+import ./wedges { Wedge }
+
+// Closing one needle can uncover another, as where several corners are rounded onto one side.
+const max_passes = 8
+
+// `bends` has the places where a corner has gone, or a side now turns. `left_open` is the corner of
+// a needle that can't be closed without closing a gap in the plate.
+pub data Closed { painted: Painting, bends: List<Point>, left_open: Point? }
+
+// A place on a shape's outline, and where that was drawn.
+data Corner { place: Point, drawn: Point }
+
+// It fails rather than move anything by more than `reach`, lose a shape or open a void.
+pub fn close(take painted: Painting, reach: F64, max_triangles: Int) -> Closed fails DrawingError {
+  resolution = painted.plan.resolution
+  var passes = 0
+  var outlines = painted.shapes.map(shape => {
+    drawing.sides_of(shape, resolution).map(side => Corner { place: side.from, drawn: side.from })
+  })
+
+  loop {
+    found = wedges.find(painted, reach)
+    by_gaps = Set.of(found.gaps.map(gap => painted.vertex_of(gap.corner)))
+    needles = found.needles.filter(needle => not by_gaps.has(painted.vertex_of(needle.corner)))
+    [first, ..] = needles else {
+      bends = moved_corners(outlines).map(corner => corner.place)
+      return Closed { painted, bends, left_open: found.needles.first()?.corner }
+    }
+
+    passes += 1
+    if passes > max_passes { fail :unclosed_needle(first.corner) }
+
+    moves = Moves(painted, needles, reach)
+    outlines = outlines.map(outline => moves.applied(outline, painted.plan))
+    for corner in moved_corners(outlines) {
+      if (corner.place - corner.drawn).length() > reach + resolution {
+        fail :unclosed_needle(corner.drawn)
+      }
+    }
+
+    shapes = List.filled_by(outlines.size, at => Shape {
+      corners: outlines[at].map(corner => corner.place),
+      fill: painted.shapes[at].fill,
+    })
+
+    after = Painting(shapes, resolution, max_triangles)
+    if harm_done(painted, after) is some(place) {
+      nearest = needles.min_by(needle => needle.distance_to(place)) else panic("there's a first")
+      fail :unclosed_needle(nearest.corner)
+    }
+
+    painted = after
+  }
+}
+
+fn moved_corners(outlines: [List<Corner>]) -> List<Corner> {
+  outlines.flat_map(outline => outline.filter(corner => corner.place != corner.drawn))
+}
+
+// Returns the place of a shape that has been lost, or of a void that has opened. That's a speck, so
+// it has the shortest edge.
+fn harm_done(before: Painting, after: Painting) -> Point? {
+  hidden = Set.of(before.hidden())
+  if after.hidden().first_where(at => not hidden.has(at)) is some(lost) {
+    face = before.plane.faces.values().first_where(face => face.layer == lost)
+      else panic("the shape showed")
+    return before.plane.points[face.apex]
+  }
+
+  if after.void_count() <= before.void_count() { return none }
+  after.edges().map(edge => after.plan.line(edge)).min_by(line => line.length())?.middle()
+}
+
+// Where the needles' corners go in one pass, by their vertices. `corners` has the vertex of every
+// shape's corner, and `ways` has the way that each of those goes, which for most is just a point.
+data Moves { targets: Map<Int, Point>, corners: List<Int>, ways: LineTree, reach: F64 }
+
+// A needle waits for the next pass if its target is moving, or its corner is another's target.
+fn Moves.new(painted: Painting, needles: [Wedge], reach: F64) -> Moves {
+  plan = painted.plan
+  var targets = Map<Int, Point>(), held = Set<Int>()
+
+  // A side may be moving too, as a rule onto a longer one. Aiming ahead of it saves a pass.
+  for needle in needles.sorted_by(needle => -needle.side.length()) {
+    ahead = Wedge { ..needle, side: moved_side(needle.side, targets, plan) }
+    target = target_of(if ahead.side.touches(needle.corner, reach) { ahead } else { needle }, reach)
+    vertex = painted.vertex_of(needle.corner)
+    if targets.has(vertex) or held.has(vertex) { continue }
+    if plan.vertex_near(target) is some(other) and other != vertex {
+      if targets.has(other) { continue }
+      held.add(other)
+    }
+
+    targets[vertex] = target
+  }
+
+  strokes = arrangement.strokes_of(painted.shapes, plan.resolution)
+  corners = Set.of(strokes.filter_map(stroke => plan.vertex_near(stroke.line.from))).keys()
+  ways = corners.map(vertex => {
+    Line { from: plan.points[vertex], to: targets.get(vertex) else plan.points[vertex] }
+  })
+
+  Moves { targets, corners, ways: LineTree(ways), reach }
+}
+
+// An end of the side comes first, as a place just beside it would leave a speck. Next best is to
+// keep the corner's other side on its line.
+fn target_of(needle: Wedge, reach: F64) -> Point {
+  Wedge { corner, side, behind, .. } = needle
+  for end in [side.from, side.to] {
+    if (end - corner).length() <= reach { return end }
+  }
+
+  share = side.offset_of(corner) / (side.offset_of(corner) - side.offset_of(behind))
+  along = Line { from: corner, to: behind }.at(share)
+  side.nearest(if share < 1.0 and (along - corner).length() <= reach { along } else { corner })
+}
+
+// A side gets a bend at each corner that it would otherwise part from, or pass through.
+fn Moves.applied(self, outline: [Corner], plan: Arrangement) -> List<Corner> {
+  var moved = List<Corner>()
+  for at, from in outline {
+    to = outline[(at + 1) % outline.size]
+    side = Line { from: from.place, to: to.place }
+    chord = moved_side(side, @targets, plan)
+    moved.push(Corner { place: chord.from, drawn: from.drawn })
+    if side.from == side.to { continue }
+
+    ends = [side.from, side.to].map(end => plan.vertex_near(end))
+    stops = @ways.near(side, @reach)
+      .filter(near => not ends.has(@corners[near]))
+      .map(near => @ways.lines[near])
+      .filter(way => is_caught(way, side, chord, plan.resolution))
+      .map(way => way.to)
+    if stops.all(stop => chord.touches(stop, plan.resolution)) { continue }
+    for stop in stops.sorted_by(stop => side.share_at(stop)) {
+      drawn = from.drawn.mix(to.drawn, side.share_at(stop).clamp(0.0, 1.0))
+      moved.push(Corner { place: stop, drawn })
+    }
+  }
+
+  moved
+}
+
+fn moved_side(side: Line, targets: Map<Int, Point>, plan: Arrangement) -> Line {
+  Line { from: moved_point(side.from, targets, plan), to: moved_point(side.to, targets, plan) }
+}
+
+fn moved_point(corner: Point, targets: Map<Int, Point>, plan: Arrangement) -> Point {
+  vertex = plan.vertex_near(corner) else return corner
+  targets.get(vertex) else corner
+}
+
+// Whether a corner that goes this way is on a side, comes onto it or would pass through it, as that
+// side moves to `chord`.
+fn is_caught(way: Line, side: Line, chord: Line, resolution: F64) -> Bool {
+  if [way.from, way.to].any(end => side.touches(end, resolution)) { return true }
+  if chord.touches(way.to, resolution) { return true }
+  (before, after) = (side.offset_of(way.from), chord.offset_of(way.to))
+  min(before, after) < 0.0 < max(before, after) and 0.0 < chord.share_at(way.to) < 1.0
+}
