@@ -1,4 +1,10 @@
 import random
+import trifem { Drawing }
+
+import ./mesh { Mesh, NamedEdge }
+import ./samples { plain }
+import ./sketches { box, placed }
+import ./triangulation { Triangulation }
 
 fn join(edit network: [Node], a: Int, b: Int, conductance: F64) {
   network[a].links.push(Link { to: b, conductance })
@@ -61,4 +67,71 @@ test "they stay so when its places say nothing of its links" (seed: u32) {
   for edit node in network { node.place = Point { x: rng.float(), y: rng.float() } }
   network[0].leak = 1.0
   expect factor(network) is some(factors) and factors.fronts.all(front => front.nodes.size <= 90)
+}
+
+fn network_of(plate: Mesh) -> List<Node> {
+  var network = plate.points.map(place => Node { place, leak: 1.0 })
+  for triangle in plate.triangles {
+    [a, b, c] = triangle.corners
+    for (from, to) in [(a, b), (b, c), (c, a)] { join(edit network, from, to, 1.0) }
+  }
+
+  network
+}
+
+// Returns about how many multiplications it takes to factor a network, over the number of nodes to
+// the power of 1.5. On any flat mesh, a good order keeps that under some constant.
+fn relative_work(network: [Node]) -> F64 {
+  factors = factor(network) else panic("the network has a leak")
+  var work = 0
+  for front in factors.fronts {
+    for row in 0..front.pivots.size { work += (front.nodes.size - row).pow(2) / 2 }
+  }
+
+  F64(work) / F64(network.size).pow(1.5)
+}
+
+type FilmCount = Int where 1 <= it <= 3
+
+test "the work stays small where nodes crowd along films, whichever way those lie" (
+  seed: u32,
+  count: FilmCount,
+) {
+  set_time_limit(120s)
+
+  var rng = random.new(seed), drawing = Drawing { shapes: [box("a", -1.0, -1.0, 1.0, 1.0)] }
+  for film in 0..count {
+    (place, width) = (rng.float() - 0.5, 0.002 * F64(count))
+    drawing.shapes.push(
+      if film % 2 == 0 {
+        box("f", -0.9, place, 0.9, place + width)
+      } else {
+        box("f", place, -0.9, place + width, 0.9)
+      }
+    )
+  }
+
+  angle = [0.0, 45.0.to_radians(), rng.float()][rng.below(3)]
+  plate = trifem.make_mesh(placed(drawing, angle, Point.zero()))
+  expect relative_work(network_of(plate)) < 5.0
+}
+
+test "it stays small where a sliver is refined along any of its sides" {
+  (side, angle) = (each([0, 1], [1, 2], [0, 2]), each(0.0, 0.3))
+  var plate = plain(
+    [(0.0, 0.0), (1.0, 0.0), (1.0, 1e-4), (0.0, 1.0), (0.5, -1.0), (2.0, 0.0)],
+    [[0, 1, 2], [0, 2, 3], [0, 4, 1], [1, 5, 2], [1, 4, 5]],
+  )
+
+  for edit point in plate.points {
+    point = point.rotate(Point { x: angle.cos(), y: angle.sin() })
+  }
+
+  plate.edges = [NamedEdge { ends: side, name: "x" }]
+  var current = Triangulation(plate)
+  while current.points.size < 3000 {
+    current = current.refined(current.segments.flat_map(part => current.cells_beside(part.edge)))
+  }
+
+  expect relative_work(network_of(current.to_mesh(plate))) < 5.0
 }
