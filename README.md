@@ -120,7 +120,7 @@ To say how fine a material has to be, give it a length, as in `Material { conduc
 
 Before the first solve, each triangle that's too long is bisected just as a marked one is, and so are its pieces, until none is. That splits some neighbors too, whatever their material. It isn't a round: the history begins with the solve on the resulting mesh. It's the same for a mesh that's made from a drawing, and `make_mesh` takes no part in it.
 
-These triangles count toward `max_triangles`. Expect 4 to 8 for each square of that side in the material's area, or more if the coarse ones are thin. A million take roughly 5 to 10 seconds, most of it for their first solve. `solve` fails with a `ProblemError` that names the material if it can't keep to the length:
+These triangles count toward `max_triangles`. Expect 4 to 8 for each square of that side in the material's area, or more if the coarse ones are thin. A million take roughly 4 to 10 seconds, most of it for their first solve. `solve` fails with a `ProblemError` that names the material if it can't keep to the length:
 
 | Refusal | For |
 |-|-|
@@ -137,7 +137,7 @@ The estimate is the energy of the least extra flow that would mend the jumps. In
 
 The tolerance is for the whole plate, and not for each edge or part. A part that carries little of the energy may not be refined at all: in a trial, one that conducted a thousandth as well had its flow 12% off. If such a part matters to you, give its material [a longest side](#a-longest-side). The flow through a very short fixed edge that meets a long one can be worse. On slivers, at the default tolerance, it was 4% off where the edge was a hundredth as long, and 40% off at a thousandth. Where two very different materials meet crosswise, as on a checkerboard, no mesh gets near the true field, and `stop` says so.
 
-Bisection doesn't mend a coarse triangle's shape, so slivers need many more triangles, and more time, for the same tolerance. With well-shaped ones, refining to a million triangles takes about 30 seconds on one core, and 1 GB of memory. Checking your mesh takes time with the square of the number of long sides of the outline that lie abreast: 1 to 3 seconds for a comb of 4,000 long teeth.
+Bisection doesn't mend a coarse triangle's shape, so slivers need many more triangles, and more time, for the same tolerance. With well-shaped ones, refining to a million triangles takes 20 to 30 seconds on one core, and under 1 GB of memory. A round costs about the same for any mesh of its size, however that lies or wherever it's fine. Checking your mesh takes time with the square of the number of long sides of the outline that lie abreast: 1 to 3 seconds for a comb of 4,000 long teeth.
 
 ## How sure it is
 **Proved,** for calls that return:

@@ -11,7 +11,6 @@ import math
 import vectors { Vec2 }
 
 import ./field { Field, OutOfRange }
-import ./geometry { Point }
 import ./mesh { Edge }
 import ./network { Coupling, Node }
 import ./problem { Physics }
@@ -54,7 +53,7 @@ fn are_too_faint(fluxes: [Vec2<F64>]) -> Bool {
 }
 
 // Numbers the mesh's sides. A cell's three are in the order of the corners across from them.
-data Sides { middles: List<Point>, of_cells: List<[Int; 3]>, of_segments: List<Int> }
+data Sides { count: Size, of_cells: List<[Int; 3]>, of_segments: List<Int> }
 
 fn Sides.new(mesh: Triangulation) -> Sides {
   var numbers = Map<Edge, Int>(), of_cells = List.filled(mesh.cells.size, [0; 3])
@@ -65,9 +64,7 @@ fn Sides.new(mesh: Triangulation) -> Sides {
   }
 
   Sides {
-    middles: numbers.map(
-      (side, _) => geometry.midpoint(mesh.points[side.low], mesh.points[side.high])
-    ),
+    count: numbers.size,
     of_cells,
     of_segments: mesh.segments.map(segment => numbers[segment.edge]),
   }
@@ -76,7 +73,7 @@ fn Sides.new(mesh: Triangulation) -> Sides {
 // Builds the network that carries the extra flow from side to side, until a fixed edge or an
 // exchange takes it away.
 fn Sides.assemble(self, mesh: Triangulation, physics: Physics) -> List<Node> {
-  var nodes = @middles.map(place => Node { place }), is_fixed = List.filled(@middles.size, false)
+  var nodes = List.filled(@count, Node {}), is_fixed = List.filled(@count, false)
   for at, segment in mesh.segments {
     side = @of_segments[at]
     match physics.conditions[segment.origin] {
@@ -109,7 +106,7 @@ fn Sides.jumps(
   solved: Field,
   fluxes: [Vec2<F64>],
 ) -> List<F64> {
-  var jumps = List.filled(@middles.size, 0.0)
+  var jumps = List.filled(@count, 0.0)
   for at, cell in mesh.cells {
     produced = physics.materials[cell.origin].source * mesh.area(cell)
     for corner, (_, from, to) in cell.turns() {

@@ -170,7 +170,7 @@ pub fn coupling_of(
 
 // Builds the network that turns each vertex's surplus into the change that would balance it.
 fn assemble(mesh: Triangulation, physics: Physics, is_fixed: [Bool]) -> List<Node> {
-  var nodes = mesh.points.map(place => Node { place })
+  var nodes = List.filled(mesh.points.size, Node {})
   for cell in mesh.cells {
     for turn in cell.turns() {
       network.connect(edit nodes, coupling_of(mesh, physics, cell, turn), is_fixed)

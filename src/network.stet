@@ -6,12 +6,10 @@
 
 import math
 
-import ./geometry { Point }
-
-part dissection
+part ordering
 
 // `leak` is the conductance to a level of 0. Both ends of a link list it, and links may repeat.
-pub data Node { place: Point, leak: F64 = 0.0, links: List<Link> = [] }
+pub data Node { leak: F64 = 0.0, links: List<Link> = [] }
 pub data Link { to: Int, conductance: F64 }
 
 pub data Coupling { from: Int, to: Int, conductance: F64 }
@@ -37,7 +35,7 @@ pub fn connect(edit nodes: [Node], coupling: Coupling, is_fixed: [Bool]) {
 // Leaves each fixed node on its own, once all the links have been made.
 pub fn cut_off(edit nodes: [Node], is_fixed: [Bool]) {
   for at in 0..nodes.size {
-    if is_fixed[at] { nodes[at] = Node { place: nodes[at].place, leak: 1.0 } }
+    if is_fixed[at] { nodes[at] = Node { leak: 1.0 } }
   }
 }
 

@@ -1,6 +1,7 @@
 import random
 import trifem { Drawing }
 
+import ./geometry { Point }
 import ./mesh { Mesh, NamedEdge }
 import ./samples { plain }
 import ./sketches { box, placed }
@@ -12,10 +13,7 @@ fn join(edit network: [Node], a: Int, b: Int, conductance: F64) {
 }
 
 fn grid(side: Size, conductance: F64) -> List<Node> {
-  var network = List.filled_by(side * side, at => Node {
-    place: Point { x: F64(at % side), y: F64(at / side) },
-  })
-
+  var network = List.filled(side * side, Node {})
   for at in 0..network.size {
     if at % side > 0 { join(edit network, at, at - 1, conductance) }
     if at >= side { join(edit network, at, at - side, conductance) }
@@ -35,7 +33,7 @@ test "a network without a leak has no level" { expect factor(grid(6, 0.1)) is no
 test "every node of any network balances" (seed: u32) {
   var rng = random.new(seed), network = List<Node>()
   for at in 0..rng.between(1, 90) {
-    network.push(Node { place: Point { x: F64(rng.below(5)), y: rng.float() } })
+    network.push(Node {})
     link_count = if at == 0 { 0 } else { rng.below(4) }
     if link_count == 0 { network[at].leak = 0.1 + rng.float() }
     for _ in 0..link_count { join(edit network, at, rng.below(at), 0.1 + rng.float()) }
@@ -62,15 +60,20 @@ test "a grid's fronts are about as large as one of its rows" {
   expect factor(network) is some(factors) and factors.fronts.all(front => front.nodes.size <= 60)
 }
 
-test "they stay so when its places say nothing of its links" (seed: u32) {
-  var rng = random.new(seed), network = grid(30, 1.0)
-  for edit node in network { node.place = Point { x: rng.float(), y: rng.float() } }
+test "they stay so when its nodes are numbered at random" (seed: u32) {
+  var rng = random.new(seed), numbers = List.filled_by(900, at => Int(at))
+  rng.shuffle(edit numbers)
+  var network = List.filled(900, Node {})
+  for at, node in grid(30, 1.0) {
+    network[numbers[at]].links = node.links.map(link => Link { ..link, to: numbers[link.to] })
+  }
+
   network[0].leak = 1.0
   expect factor(network) is some(factors) and factors.fronts.all(front => front.nodes.size <= 90)
 }
 
 fn network_of(plate: Mesh) -> List<Node> {
-  var network = plate.points.map(place => Node { place, leak: 1.0 })
+  var network = List.filled(plate.points.size, Node { leak: 1.0 })
   for triangle in plate.triangles {
     [a, b, c] = triangle.corners
     for (from, to) in [(a, b), (b, c), (c, a)] { join(edit network, from, to, 1.0) }
