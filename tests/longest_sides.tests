@@ -4,7 +4,7 @@ import trifem { Drawing, Material, Mesh, NamedEdge, Options, Point, Problem, Sha
 
 import ../src/geometry
 import ../src/samples { framed, plain, posed }
-import ../src/sketches { line, polygon, roof }
+import ../src/sketches { box, line, polygon, roof }
 
 fn limited(longest_side: F64?, conductivity: F64 = 1.0) -> Material {
   Material { conductivity, longest_side }
@@ -205,4 +205,31 @@ test "refining stops before rounding makes a side too long" {
   }
 
   expect 0 < stopped_count < 25
+}
+
+fn tied_wall(wall_side: F64, tie_side: F64) -> Problem {
+  drawing = Drawing {
+    shapes: [box("wall", 0.0, 0.0, 10.0, 0.1), box("tie", 1.0, 0.02, 1.06, 0.08)],
+    lines: [line("bottom", [(0.0, 0.0), (10.0, 0.0)]), line("top", [(0.0, 0.1), (10.0, 0.1)])],
+  }
+
+  Problem {
+    mesh: trifem.make_mesh(drawing),
+    materials: Map.of_pairs([("wall", limited(wall_side)), ("tie", limited(tie_side, 50.0))]),
+    conditions: Map.of_pairs([("bottom", :fixed(1.0)), ("top", :fixed(0.0))]),
+  }
+}
+
+test "a refusal for the budget blames the wall, unless its tie is the costlier" {
+  set_time_limit(120s)
+
+  expect trifem.solve(tied_wall(0.005, 0.001)) fails :side_over_budget("wall", 200_000)
+  expect trifem.solve(tied_wall(0.05, 0.0001)) fails :side_over_budget("tie", 200_000)
+}
+
+test "the wall and its tie are solved with longer sides" {
+  set_time_limit(120s)
+
+  solution = trifem.solve(tied_wall(0.01, 0.001))
+  expect solution.stop == :tolerance_met and solution.inflows["bottom"].is_near(101.2, 0.05)
 }
