@@ -119,3 +119,27 @@ test "sides of just the longest length are left whole, wherever the square is" (
   problem.materials["a"].longest_side = width.ldexp(-halvings)
   expect trifem.solve(problem, Options { max_rounds: 1 }).mesh.triangles.size == 4 << (2 * halvings)
 }
+
+type Exponent = Int where -400 <= it <= 400
+
+test "of the materials that are too coarse, the budget is blamed on the one with the most squares" (
+  seed: u32,
+  exponent: Exponent,
+) {
+  var rng = random.new(seed)
+  (unit, counts) = (1.0.ldexp(exponent), [1 + rng.below(30), 1 + rng.below(3)])
+  var problem = framed(["a".repeat(counts[0]) + "b".repeat(counts[1])], left: :fixed(1.0))
+  for edit point in problem.mesh.points { point = point.scale(unit) }
+
+  // A unit square's diagonal is too long for a side under the root of 2.
+  sides = [0.01.pow(rng.float()) * 4.0, 0.01.pow(rng.float())]
+  problem.materials["a"].longest_side = sides[0] * unit
+  problem.materials["b"].longest_side = sides[1] * unit
+  squares = [0, 1].map(at => F64(counts[at]) / (sides[at] * sides[at]))
+  expected = if sides[0] < 2.0.sqrt() and squares[0] > squares[1] { "a" } else { "b" }
+
+  budget = problem.mesh.triangles.size + rng.below(2)
+  expect trifem.solve(problem, Options { max_triangles: budget }) fails :side_over_budget(
+    expected, budget,
+  )
+}
