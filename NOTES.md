@@ -33,7 +33,7 @@
 - A round that would go over `max_triangles` isn't made in part. A coarse mesh that's already over it is solved once, if no side is too long.
 - Longest sides that need more than the budget, or finer triangles than the coordinates hold, are refused even if the coarse mesh is already over the budget.
 - A side may be over its material's longest by about 1.8e-15 of the largest coordinate, which allows for rounding.
-- A refusal for the longest sides comes after any other `ProblemError`, and before `OutOfRange`. Of several materials, it names the one whose side is still the most times too long.
+- A refusal for the longest sides comes after any other `ProblemError`, and before `OutOfRange`. Of several materials, `:side_too_fine` names the one whose side is still the most times too long.
 - The coarse mesh's points keep their positions in the list. Refined triangles run counterclockwise, and an edge's lower end comes first.
 - Lengths under about 1.4e-14 of the largest coordinate count as 0, both in checking a mesh and for `:precision_limit`. So a gap is a hairline only if it's under the thousandth by more than that.
 - A hairline gap comes after a mesh's other faults, and before any `ProblemError` or `OutOfRange`.

@@ -128,6 +128,8 @@ These triangles count toward `max_triangles`. Expect 4 to 8 for each square of t
 | `:side_over_budget` | Longest sides that need more than `max_triangles`. Raise the budget, or allow longer sides. |
 | `:side_too_fine` | Longest sides that need a triangle, or a gap in a slit, too small for the coordinates. |
 
+Of the materials that have a side that's too long in your mesh, `:side_over_budget` names the one whose area holds the most squares of its longest side, or any of equals. That's a guide to the cost, but thin triangles can make another material the costlier.
+
 ## What you get
 A `Solution` has the refined `mesh`, `values` at its points, `fluxes` and `squared_errors` in its triangles, `inflows` by edge name (a flow out is negative), and a `history` with each round's size and error. `stop` is `:tolerance_met`, `:triangle_budget`, `:round_budget` or `:precision_limit`.
 
@@ -165,6 +167,7 @@ No proof says that a call returns, that a good problem or drawing is accepted, t
 - The coordinates: that midpoints are worked out rightly, and that after rounding the pieces still cover their parents, run counterclockwise and have no vertex on another's side.
 - That a solution's mesh is accepted when you give it back. That's tried on slits, and on the narrowest gaps and triangles that are accepted. One with very thin triangles is known to fail with `OutOfRange` (see REVIEWS.md).
 - The size of the allowance for rounding in a longest side, and that longest sides are refused only when bisecting can't meet them. The first mesh and the budget that it needs are compared with a plain version on random problems.
+- Which material a refusal names.
 - The scaling of errors to whole numbers.
 - The field away from fixed edges, the fluxes, the flows and the estimate. They're compared with calculations by hand, exact solutions, the NAFEMS T4 benchmark, and a plain version on random problems.
 - That the estimate isn't under the true error. That's compared with exact solutions, and with finer meshes on random problems that have thin triangles and unlike materials.

@@ -25,6 +25,7 @@ pub fn shorten_sides(
 
   claim if all_fit(coarse, physics) { succeeds and identical(result, coarse) }
 
+  costliest = costliest_material(coarse, physics, plate)
   spec first = coarse
   var current = coarse
   spec var passes = Passes { meshes: [first] }
@@ -37,11 +38,16 @@ pub fn shorten_sides(
 
     marked = long_cells(current, physics)
     worst = marked.max_by(at => excess(current, physics, current.cells[at])) else return current
-    material = plate.triangles[current.cells[worst].origin].material
 
     finer = current.refined(marked)
-    if finer.cells.size > max_triangles { fail :side_over_budget(material, max_triangles) }
-    if finer.is_too_fine() { fail :side_too_fine(material) }
+    if finer.cells.size > max_triangles {
+      fail :side_over_budget(costliest else panic("a side is too long"), max_triangles)
+    }
+
+    if finer.is_too_fine() {
+      fail :side_too_fine(plate.triangles[current.cells[worst].origin].material)
+    }
+
     spec passes = Passes { meshes: passes.meshes + [finer] }
     current = finer
   }
@@ -66,6 +72,25 @@ pub fn long_cells(current: Triangulation, physics: Physics) -> List<Int> {
   }
 
   found
+}
+
+// Of the materials that have a side that's too long, returns the one whose area holds the most
+// squares of its longest side.
+fn costliest_material(coarse: Triangulation, physics: Physics, plate: Mesh) -> Text? {
+  var sides = Map<Text, F64>(), areas = Map<Text, F64>()
+  for at in long_cells(coarse, physics) {
+    origin = coarse.cells[at].origin
+    sides[plate.triangles[origin].material] =
+      physics.materials[origin].longest_side else panic("the cell is too long")
+  }
+
+  if sides.is_empty() { return none }
+  for cell in coarse.cells {
+    areas.get_or_insert(plate.triangles[cell.origin].material, 0.0) += coarse.area(cell)
+  }
+
+  // The counts themselves can overflow.
+  sides.keys().max_by(name => areas[name].ln() - 2.0 * sides[name].ln())
 }
 
 // Returns how many times too long a cell is, if it's one of those.

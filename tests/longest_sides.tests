@@ -77,10 +77,16 @@ test "a mesh that's over the budget is solved only if no side is too long" {
   expect trifem.solve(squares("a", 1.0), options) fails :side_over_budget("a", 1)
 }
 
-test "a refusal names the material that's furthest from its longest side" {
+test "of two materials of one area, a refusal names the one with the shorter longest side" {
   (options, tiny) = (Options { max_triangles: 100 }, each(1e-3, 1e-300))
   expect trifem.solve(squares("ab", 0.1, tiny), options) fails :side_over_budget("b", 100)
   expect trifem.solve(squares("ab", tiny, 0.1), options) fails :side_over_budget("a", 100)
+}
+
+test "that holds where neither's squares can be counted in a float" {
+  options = Options { max_triangles: 100 }
+  expect trifem.solve(squares("ab", 1e-200, 1e-300), options) fails :side_over_budget("b", 100)
+  expect trifem.solve(squares("ab", 1e-300, 1e-200), options) fails :side_over_budget("a", 100)
 }
 
 test "a longest side that the coordinates can't hold is refused" {
