@@ -2,10 +2,11 @@
 // mesh is only just accepted.
 
 import random
-import trifem { Material, Mesh, NamedEdge, Options, Point, Problem }
+import trifem { Drawing, Material, Mesh, NamedEdge, Options, OutOfRange, Point, Problem }
 
 import ../src/mesh
 import ../src/samples { plain, posed }
+import ../src/sketches { box, line, polygon }
 
 // A heated plate, whose named edges are all held at 0.
 fn heated(take plate: Mesh) -> Problem {
@@ -125,4 +126,33 @@ test "a gap that's just wide enough is refined as far as a named one" (
   options = Options { max_triangles: 150 }
   (found, expected) = (trifem.solve(heated(open), options), trifem.solve(named, options))
   expect found.stop == expected.stop and found.mesh.triangles == expected.mesh.triangles
+}
+
+test "a solution with a needle that's only just solved is solved again" {
+  (y, gap, longest_side) = each(
+    (2.871289479041742, 9.344520535232985e-9, 0.5075750457020359),
+    (1.873241032772519, 3.328840774616586e-8, 0.9167306441156641),
+    (2.86792267699195, 1.1735546936751241e-9, 0.65087171086749),
+  )
+
+  drawing = Drawing {
+    shapes: [
+      box("c", -2.0, 0.0, 4.0, 6.0),
+      polygon("b", [(0.0, 0.0), (4.0, 0.0), (4.0, 6.0), (2.0, 6.0)]),
+      polygon("a", [(0.0, 0.0), (y / 3.0 + gap, y), (2.0, 6.0)]),
+    ],
+    lines: [line("left", [(-2.0, 0.0), (-2.0, 6.0)]), line("right", [(4.0, 0.0), (4.0, 6.0)])],
+  }
+
+  var problem = posed(
+    trifem.make_mesh(drawing),
+    [("left", :fixed(1.0)), ("right", :fixed(0.0))],
+    Material { conductivity: 0.5, longest_side },
+    Material { conductivity: 2.0 },
+  )
+
+  // Rounding decides whether these are solved at all, but it has to decide alike both times.
+  problem.materials["c"] = Material { conductivity: 1.0 }
+  solution = trifem.solve(problem) catch OutOfRange(_) { return }
+  expect trifem.solve(Problem { ..problem, mesh: solution.mesh }) succeeds
 }
