@@ -5,7 +5,7 @@ import random
 import trifem { Drawing, Material, Mesh, NamedEdge, Options, OutOfRange, Point, Problem }
 
 import ../src/mesh
-import ../src/samples { plain, posed }
+import ../src/samples { plain, posed, random_problem }
 import ../src/sketches { box, line, polygon }
 
 // A heated plate, whose named edges are all held at 0.
@@ -155,4 +155,17 @@ test "a solution with a needle that's only just solved is solved again" {
   problem.materials["c"] = Material { conductivity: 1.0 }
   solution = trifem.solve(problem) catch OutOfRange(_) { return }
   expect trifem.solve(Problem { ..problem, mesh: solution.mesh }) succeeds
+}
+
+// If any rounding differed, a solve that was only just accepted could be refused the second time.
+test "a solution's mesh gives the very same numbers when it's given back" (
+  seed: u32,
+  rounds: RoundCount,
+) {
+  problem = random_problem(seed)
+  first = trifem.solve(problem, Options { tolerance: 0.0, max_rounds: rounds })
+  again = trifem.solve(Problem { ..problem, mesh: first.mesh }, Options { max_rounds: 1 })
+  expect again.values == first.values and again.fluxes == first.fluxes
+  expect again.squared_errors == first.squared_errors and again.inflows == first.inflows
+  expect again.history.last() == first.history.last()
 }
