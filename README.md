@@ -165,7 +165,7 @@ No proof says that a call returns, that a good problem or drawing is accepted, t
 
 **Only tested:**
 - The coordinates: that midpoints are worked out rightly, and that after rounding the pieces still cover their parents, run counterclockwise and have no vertex on another's side.
-- That a solution's mesh is accepted when you give it back. That's tried on slits, and on the narrowest gaps and triangles that are accepted. One with very thin triangles is known to fail with `OutOfRange` (see REVIEWS.md).
+- That a solution's mesh is accepted when you give it back. That's tried on slits, and on the narrowest gaps and triangles that are accepted. On random problems, its first round repeats the solution to the last bit. Rounds after that are new ones, and on very thin triangles any new round can fail with `OutOfRange`.
 - The size of the allowance for rounding in a longest side, and that longest sides are refused only when bisecting can't meet them. The first mesh and the budget that it needs are compared with a plain version on random problems.
 - Which material a refusal names.
 - The scaling of errors to whole numbers.

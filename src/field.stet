@@ -233,10 +233,11 @@ pub fn Field.fluxes(self, mesh: Triangulation, physics: Physics) -> List<Vec2<F6
     // The gradient is never worked out alone, as it can underflow where the flux doesn't.
     conductivity = physics.materials[cell.origin].conductivity
     per_area = 0.5 / mesh.area(cell)
-    to_left = (mesh.points[cell.left] - mesh.points[cell.apex]).scale(per_area)
-    to_right = (mesh.points[cell.right] - mesh.points[cell.apex]).scale(per_area)
-    contour = to_right.scale(conductivity * @rise(cell.apex, cell.left))
-      - to_left.scale(conductivity * @rise(cell.apex, cell.right))
+    [first, left, right] = cell.from_lowest()
+    to_left = (mesh.points[left] - mesh.points[first]).scale(per_area)
+    to_right = (mesh.points[right] - mesh.points[first]).scale(per_area)
+    contour = to_right.scale(conductivity * @rise(first, left))
+      - to_left.scale(conductivity * @rise(first, right))
     contour.perpendicular()
   })
 }

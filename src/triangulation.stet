@@ -21,9 +21,19 @@ pub spec fn Segment.meets(self, other: Segment) -> Bool {
 
 pub fn Cell.corners(self) -> [Int; 3] { [@apex, @left, @right] }
 
+// The corners, counterclockwise from the lowest-numbered. A mesh that's given back gets new apexes,
+// so whatever is worked out for a cell starts from this corner instead, and rounds alike each time.
+pub fn Cell.from_lowest(self) -> [Int; 3] {
+  if @apex < min(@left, @right) { return [@apex, @left, @right] }
+  if @left < @right { [@left, @right, @apex] } else { [@right, @apex, @left] }
+}
+
 // Each corner, followed by the ends of the side across from it.
-pub fn Cell.turns(self) -> [(Int, Int, Int); 3] {
-  [(@apex, @left, @right), (@left, @right, @apex), (@right, @apex, @left)]
+pub fn Cell.turns(self) -> [(Int, Int, Int); 3] { turns_of(@from_lowest()) }
+
+fn turns_of(corners: [Int; 3]) -> [(Int, Int, Int); 3] {
+  [a, b, c] = corners
+  [(a, b, c), (b, c, a), (c, a, b)]
 }
 
 pub fn Cell.has_side(self, edge: Edge) -> Bool {
@@ -83,8 +93,7 @@ fn coarse_cell(coarse: Mesh, origin: Size) -> Cell {
   claim result.origin == origin and result.has_corners(coarse.triangles[origin].corners)
 
   points = coarse.points
-  [a, b, c] = mesh.counterclockwise(points, coarse.triangles[origin].corners)
-  turns = Cell { apex: a, left: b, right: c, origin }.turns()
+  turns = turns_of(mesh.counterclockwise(points, coarse.triangles[origin].corners))
   (apex, left, right) = turns.max_by(((_, from, to)) => (points[to] - points[from]).length())
     else panic("there are three turns")
   Cell { apex, left, right, origin }
@@ -131,7 +140,8 @@ spec fn is_listed(cells_at: [List<Int>], vertex: Int, at: Int) -> Bool {
 }
 
 pub fn Triangulation.area(self, cell: Cell) -> F64 {
-  geometry.signed_area(@points[cell.apex], @points[cell.left], @points[cell.right])
+  [a, b, c] = cell.from_lowest()
+  geometry.signed_area(@points[a], @points[b], @points[c])
 }
 
 pub fn Triangulation.length(self, edge: Edge) -> F64 {
