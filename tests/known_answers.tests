@@ -112,11 +112,11 @@ test "nor is the error where two very different materials meet crosswise" {
 test "copper in an insulator takes its voltage or is refused, beside a large current" {
   (quartz, ptfe) = (1e-18, 1e-24)
   copper = Material { conductivity: 6e7 }
-  insulator = Material { conductivity: each(quartz, ptfe) }
+  insulator = Material { conductivity: each(quartz, ptfe, 1e-30) }
   rows = ["aa aa", "aaaaa", "bbbbb", "bbabb", "bbbbb"]
   board = framed(rows, left: :fixed(0.7), right: :fixed(0.1), a: copper, b: insulator)
   solution = trifem.solve(board, Options { share: 1, max_rounds: 5 }) catch OutOfRange(_) {
-    expect insulator.conductivity == ptfe
+    expect insulator.conductivity <= ptfe
     return
   }
 
