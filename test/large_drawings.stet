@@ -28,6 +28,20 @@ fn perforated(width: Size, low: Point) -> Drawing {
   Drawing { shapes: [box(:material("a"), low, at(F64(width), F64(width)))] + holes }
 }
 
+// A square that's trimmed to a regular polygon, by a large hole for each side.
+fn trimmed(count: Size) -> Drawing {
+  hole = box(:hole, at(0.8, -1000.0), at(1000.0, 2000.0))
+  holes = List.filled_by(count, step => {
+    angle = tau * F64(step) / F64(count)
+    Shape {
+      ..hole,
+      corners: hole.corners.map(corner => corner.rotate(at(angle.cos(), angle.sin()))),
+    }
+  })
+
+  Drawing { shapes: [box(:material("a"), at(-1.0, -1.0), at(2.0, 2.0))] + holes }
+}
+
 fn crossed_bars(count: Size) -> Drawing {
   length = F64(2 * count)
   Drawing {
@@ -97,6 +111,9 @@ fn main() {
   squares =
     List.filled_by(200, turn => regular(:material("a"), origin, 1.0, 4, tau * F64(turn) / 800.0))
   expect_meshed("turned squares", Drawing { shapes: squares }, 3.1293, 60s)
+
+  // These cross millions of times over the square, and almost none of that shows.
+  expect_meshed("3,000 large holes", trimmed(3000), 2.0106)
 
   expect_refused("foil", Drawing { shapes: [box(:material("a"), origin, at(1.0, 1e-9))] })
   expect_refused("crossed bars", crossed_bars(2000))
