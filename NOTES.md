@@ -58,6 +58,6 @@
 - A side between two shapes of one material doesn't show, so it gets no edges and no line's point moves to it.
 - The corners that show are where the sides that show turn or meet, and any uncovered corner of a shape that lies along one.
 - A line's point doesn't move to another line.
-- A hole that cuts nothing is accepted, unless later shapes cover it wholly. One that reaches beyond the materials is accepted even then, if it and the later shapes cross over 100,000 times or are too tangled to tell.
+- A hole that cuts nothing is accepted, unless later shapes cover it wholly. One that reaches beyond the materials is accepted even then, if it and the later shapes cross over 100,000 times, meet over a million times, or are too tangled to tell.
 - A stretch of the outline is straight only to within the length that counts as 0. The lines that name a hairline gap may stop short of each end by a millionth of the plate's size, but not by over a quarter of the gap.
 - The limit on triangles only refuses a drawing, and never changes its mesh.

@@ -92,7 +92,7 @@ It fails with a `DrawingError`, which gives a shape or a line by its position in
 | `:unclosed_needle` | A needle that can't be closed, as when it's all that shows of a shape, or when that would open or close a gap. It gives the corner. |
 | `:too_many_triangles`, `:too_fine` | A drawing that needs more triangles than the limit, or has detail too fine for its coordinates. It gives the place where it's finest. |
 
-A mesh of 200,000 triangles takes 1 to 3 seconds, and so do most refusals for the limit. Shapes' sides take about a second for each 70,000 times that they cross, even where that's covered. Where millions of crossings show, the drawing is refused without finding them all, and the worst that was timed took 10 seconds.
+A mesh of 200,000 triangles takes 1 to 3 seconds, and so do most refusals for the limit. Shapes' sides take about a second for each 70,000 times that they cross. Beyond 100,000 most covered crossings are skipped, so 3,000 large holes that cross millions of times take 5 seconds and 100 MB. But a few shapes whose own sides cross that often still cost time and memory for each crossing. Where millions of crossings show, the drawing is refused without finding them all, and the worst that was timed took 10 seconds.
 
 ## What you give
 Triangles have to meet along whole sides, and share their points. Holes and separate parts are fine, if each part has a fixed or an exchange edge to set its level. A material's `source` is per unit of area. A named edge may also be inside the plate, as an electrode or a drain is.

@@ -41,13 +41,15 @@ pub type Arrangement {
   squares: Map<(u64, u64), List<Int>>,
 }
 
-// Of points that are within the resolution of each other, the first stands for them all.
+// Of points that are within the resolution of each other, the first stands for them all. Strokes
+// that run together cut each other without crossing, and `max_cuts` limits that likewise.
 pub fn Arrangement.new(
   strokes: [Stroke],
   resolution: F64,
   max_crossings: Int? = none,
+  max_cuts: Int? = none,
 ) -> Arrangement fails ArrangementError {
-  var plan = Arrangement { points: [], pieces: Map(), resolution, squares: Map() }
+  var plan = Arrangement.of_points([], resolution)
   for stroke in strokes {
     if stroke.line.from == stroke.line.to { continue }
     (from, to) = (plan.vertex_at(stroke.line.from), plan.vertex_at(stroke.line.to))
@@ -55,14 +57,20 @@ pub fn Arrangement.new(
   }
 
   end_count = plan.points.size
-  var passes = 0, allowed: Int? = none
+  var passes = 0, allowed = max_cuts
   loop {
     cuts = plan.find_cuts(end_count, max_crossings, allowed)
     first = cuts.found.keys().first() else return plan
     passes += 1
-    allowed = if allowed is some(left) { left - cuts.count } else { cuts.count + spare_cuts }
-    if passes > max_passes or allowed is some(left) and left < 0 {
-      fail :tangled(plan.points[first.vertex])
+    if passes > max_passes or allowed is some(limit) and cuts.count > limit {
+      place = plan.points[first.vertex]
+      fail if passes == 1 { :too_many_crossings(plan.points, place) } else { :tangled(place) }
+    }
+
+    allowed = if passes == 1 {
+      cuts.count + spare_cuts
+    } else {
+      allowed.map(left => left - cuts.count)
     }
 
     plan.cut(cuts.found)
@@ -72,6 +80,13 @@ pub fn Arrangement.new(
       fail :too_many_crossings(plan.points, plan.line(shortest).middle())
     }
   }
+}
+
+// Has just these points as its vertices, and no pieces.
+pub fn Arrangement.of_points(points: [Point], resolution: F64) -> Arrangement {
+  var plan = Arrangement { points: [], pieces: Map(), resolution, squares: Map() }
+  for point in points { _ = plan.vertex_at(point) }
+  plan
 }
 
 pub fn Arrangement.line(self, piece: Edge) -> Line {

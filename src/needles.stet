@@ -28,8 +28,8 @@ pub fn close(take painted: Painting, reach: F64, max_triangles: Int) -> Closed f
 
   loop {
     found = wedges.find(painted, reach)
-    by_gaps = Set.of(found.gaps.map(gap => painted.vertex_of(gap.corner)))
-    needles = found.needles.filter(needle => not by_gaps.has(painted.vertex_of(needle.corner)))
+    by_gaps = Arrangement.of_points(found.gaps.map(gap => gap.corner), resolution)
+    needles = found.needles.filter(needle => by_gaps.vertex_near(needle.corner) is none)
     [first, ..] = needles else {
       bends = moved_corners(outlines).map(corner => corner.place)
       return Closed { painted, bends, left_open: found.needles.first()?.corner }
@@ -38,8 +38,8 @@ pub fn close(take painted: Painting, reach: F64, max_triangles: Int) -> Closed f
     passes += 1
     if passes > max_passes { fail :unclosed_needle(first.corner) }
 
-    moves = Moves(painted, needles, reach)
-    outlines = outlines.map(outline => moves.applied(outline, painted.plan))
+    moves = Moves(outlines, needles, reach, resolution)
+    outlines = outlines.map(outline => moves.applied(outline))
     for corner in moved_corners(outlines) {
       if (corner.place - corner.drawn).length() > reach + resolution {
         fail :unclosed_needle(corner.drawn)
@@ -79,36 +79,42 @@ fn harm_done(before: Painting, after: Painting) -> Point? {
   after.edges().map(edge => after.plan.line(edge)).min_by(line => line.length())?.middle()
 }
 
-// Where the needles' corners go in one pass, by their vertices. `corners` has the vertex of every
-// shape's corner, and `ways` has the way that each of those goes, which for most is just a point.
-data Moves { targets: Map<Int, Point>, corners: List<Int>, ways: LineTree, reach: F64 }
+// Where the needles' corners go in one pass, by their vertices in `corners`. That has every shape's
+// corners, and `ways` has the way that each of them goes, which for most is just a point.
+data Moves { corners: Arrangement, targets: Map<Int, Point>, ways: LineTree, reach: F64 }
 
 // A needle waits for the next pass if its target is moving, or its corner is another's target.
-fn Moves.new(painted: Painting, needles: [Wedge], reach: F64) -> Moves {
-  plan = painted.plan
-  var targets = Map<Int, Point>(), held = Set<Int>()
+fn Moves.new(outlines: [List<Corner>], needles: [Wedge], reach: F64, resolution: F64) -> Moves {
+  places = outlines.flat_map(outline => outline.map(corner => corner.place))
+  corners = Arrangement.of_points(places, resolution)
+  var moves = Moves { corners, targets: Map(), ways: LineTree([]), reach }, held = Set<Int>()
 
   // A side may be moving too, as a rule onto a longer one. Aiming ahead of it saves a pass.
   for needle in needles.sorted_by(needle => -needle.side.length()) {
-    ahead = Wedge { ..needle, side: moved_side(needle.side, targets, plan) }
+    ahead = Wedge { ..needle, side: moves.moved(needle.side) }
     target = target_of(if ahead.side.touches(needle.corner, reach) { ahead } else { needle }, reach)
-    vertex = painted.vertex_of(needle.corner)
-    if targets.has(vertex) or held.has(vertex) { continue }
-    if plan.vertex_near(target) is some(other) and other != vertex {
-      if targets.has(other) { continue }
+    vertex = moves.vertex_of(needle.corner)
+    if moves.targets.has(vertex) or held.has(vertex) { continue }
+    if moves.corners.vertex_near(target) is some(other) and other != vertex {
+      if moves.targets.has(other) { continue }
       held.add(other)
     }
 
-    targets[vertex] = target
+    moves.targets[vertex] = target
   }
 
-  strokes = arrangement.strokes_of(painted.shapes, plan.resolution)
-  corners = Set.of(strokes.filter_map(stroke => plan.vertex_near(stroke.line.from))).keys()
-  ways = corners.map(vertex => {
-    Line { from: plan.points[vertex], to: targets.get(vertex) else plan.points[vertex] }
-  })
+  moves.ways = LineTree(moves.corners.points.map(from => Line { from, to: moves.place_of(from) }))
+  moves
+}
 
-  Moves { targets, corners, ways: LineTree(ways), reach }
+fn Moves.vertex_of(self, corner: Point) -> Int {
+  @corners.vertex_near(corner) else panic("that isn't a shape's corner")
+}
+
+fn Moves.place_of(self, corner: Point) -> Point { @targets.get(@vertex_of(corner)) else corner }
+
+fn Moves.moved(self, side: Line) -> Line {
+  Line { from: @place_of(side.from), to: @place_of(side.to) }
 }
 
 // An end of the side comes first, as a place just beside it would leave a speck. Next best is to
@@ -125,22 +131,23 @@ fn target_of(needle: Wedge, reach: F64) -> Point {
 }
 
 // A side gets a bend at each corner that it would otherwise part from, or pass through.
-fn Moves.applied(self, outline: [Corner], plan: Arrangement) -> List<Corner> {
+fn Moves.applied(self, outline: [Corner]) -> List<Corner> {
+  resolution = @corners.resolution
   var moved = List<Corner>()
   for at, from in outline {
     to = outline[(at + 1) % outline.size]
     side = Line { from: from.place, to: to.place }
-    chord = moved_side(side, @targets, plan)
+    chord = @moved(side)
     moved.push(Corner { place: chord.from, drawn: from.drawn })
     if side.from == side.to { continue }
 
-    ends = [side.from, side.to].map(end => plan.vertex_near(end))
+    ends = [side.from, side.to].map(end => @vertex_of(end))
     stops = @ways.near(side, @reach)
-      .filter(near => not ends.has(@corners[near]))
+      .filter(near => not ends.has(near))
       .map(near => @ways.lines[near])
-      .filter(way => is_caught(way, side, chord, plan.resolution))
+      .filter(way => is_caught(way, side, chord, resolution))
       .map(way => way.to)
-    if stops.all(stop => chord.touches(stop, plan.resolution)) { continue }
+    if stops.all(stop => chord.touches(stop, resolution)) { continue }
     for stop in stops.sorted_by(stop => side.share_at(stop)) {
       drawn = from.drawn.mix(to.drawn, side.share_at(stop).clamp(0.0, 1.0))
       moved.push(Corner { place: stop, drawn })
@@ -148,15 +155,6 @@ fn Moves.applied(self, outline: [Corner], plan: Arrangement) -> List<Corner> {
   }
 
   moved
-}
-
-fn moved_side(side: Line, targets: Map<Int, Point>, plan: Arrangement) -> Line {
-  Line { from: moved_point(side.from, targets, plan), to: moved_point(side.to, targets, plan) }
-}
-
-fn moved_point(corner: Point, targets: Map<Int, Point>, plan: Arrangement) -> Point {
-  vertex = plan.vertex_near(corner) else return corner
-  targets.get(vertex) else corner
 }
 
 // Whether a corner that goes this way is on a side, comes onto it or would pass through it, as that

@@ -6,8 +6,11 @@ import ./arrangement { Arrangement, Stroke }
 import ./census
 import ./delaunay { Delaunay, Side }
 import ./drawing { DrawingError, Shape }
-import ./geometry { Point }
 import ./mesh { Edge }
+import ./straight
+
+// Larger batches have more covered crossings, and smaller ones need more rounds.
+const batch_size = 8
 
 // A triangle's layer is its position in `shapes`. `materials` has a position in `names` for each
 // shape but the holes.
@@ -39,23 +42,53 @@ fn arranged(
   resolution: F64,
   max_triangles: Int,
 ) -> Arrangement fails DrawingError {
-  var max_crossings: Int? = census.quick_crossings
-  loop {
-    return Arrangement(strokes, resolution, max_crossings) catch e {
-      match e {
-        :tangled(place) => fail :too_fine(place)
-        :too_many_crossings(points, _) => {
-          census.check(strokes, materials, points, resolution, max_triangles)
-          max_crossings = none
-          continue
-        }
+  (Arrangement(strokes, resolution, census.quick_crossings, census.quick_cuts)) catch e {
+    match e {
+      :tangled(place) => fail :too_fine(place)
+      :too_many_crossings(points, _) => {
+        census.check(strokes, materials, points, resolution, max_triangles)
+        arranged_in_batches(strokes, materials.size, resolution)
       }
     }
   }
 }
 
-pub fn Painting.vertex_of(self, corner: Point) -> Int {
-  @plan.vertex_near(corner) else panic("each end of a stroke is near a vertex")
+// Dropping what's covered within each batch keeps most covered crossings from ever being found.
+fn arranged_in_batches(strokes: [Stroke], layer_count: Int, resolution: F64) -> Arrangement
+    fails DrawingError {
+  var parts = strokes
+    .filter(stroke => stroke.line.from != stroke.line.to)
+    .group_by(stroke => stroke.owner)
+    .values()
+  while parts.size > batch_size {
+    parts = parts.chunks(batch_size).map(batch => uncovered(merged(batch, resolution), layer_count))
+  }
+
+  merged(parts, resolution)
+}
+
+fn merged(parts: [List<Stroke>], resolution: F64) -> Arrangement fails DrawingError {
+  Arrangement(parts.flat_map(part => part), resolution) catch e {
+    :tangled(place) = e else panic("there's no limit on crossings")
+    fail :too_fine(place)
+  }
+}
+
+// Returns the outline of the part of each shape that's on top.
+fn uncovered(plan: Arrangement, layer_count: Int) -> List<Stroke> {
+  if plan.pieces.is_empty() { return [] }
+  plane = plan.painted(layer_count)
+  edges = plan.pieces.keys().filter(piece => {
+    side = Side(piece.low, piece.high)
+    plane.faces.get(side)?.layer != plane.faces.get(side.twin())?.layer
+  })
+
+  straight.stretches(plan.points, edges, plan.resolution).flat_map(stretch => {
+    first = Side(stretch[0], stretch[1])
+    line = plane.line(Side(stretch[0], stretch[stretch.size - 1]))
+    [first, first.twin()].filter_map(side => plane.faces.get(side)
+      .map(face => Stroke { line, owner: face.layer }))
+  })
 }
 
 // Returns the shapes that are nowhere on top.

@@ -113,7 +113,7 @@ fn main() {
   expect_meshed("turned squares", Drawing { shapes: squares }, 3.1293, 60s)
 
   // These cross millions of times over the square, and almost none of that shows.
-  expect_meshed("3,000 large holes", trimmed(3000), 2.0106)
+  expect_meshed("3,000 large holes", trimmed(3000), 2.0106, 20s)
 
   expect_refused("foil", Drawing { shapes: [box(:material("a"), origin, at(1.0, 1e-9))] })
   expect_refused("crossed bars", crossed_bars(2000))

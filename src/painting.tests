@@ -1,0 +1,39 @@
+import random
+
+import ./sketches { at, polygon }
+import ./geometry
+
+fn areas_of(plan: Arrangement, layer_count: Size) -> List<F64> {
+  plane = plan.painted(layer_count)
+  var areas = List.filled(layer_count, 0.0)
+  for side, face in plane.faces {
+    line = plane.line(side)
+    areas[face.layer] += geometry.signed_area(line.from, line.to, plane.points[face.apex]) / 3.0
+  }
+
+  areas
+}
+
+test "painting in batches leaves each shape the same area on top" (seed: u32) {
+  set_time_limit(120s)
+
+  // A small grid that's turned has many corners and sides that meet, but for rounding.
+  var rng = random.new(seed)
+  angle = 7.0 * rng.float()
+  shapes = List.filled_by(9 + rng.below(70), _ => {
+    (x, y) = (F64(rng.below(12)), F64(rng.below(12)))
+    (width, height) = (F64(1 + rng.below(3)), F64(1 + rng.below(3)))
+    shape = polygon("a", [(x, y), (x + width, y), (x + F64(rng.below(3)), y + height)])
+    Shape {
+      ..shape,
+      corners: shape.corners.map(corner => corner.rotate(at(angle.cos(), angle.sin()))),
+    }
+  })
+
+  resolution = geometry.resolution(shapes.flat_map(shape => shape.corners))
+  strokes = arrangement.strokes_of(shapes, resolution)
+  expected = areas_of(Arrangement(strokes, resolution), shapes.size)
+  for layer, area in areas_of(arranged_in_batches(strokes, shapes.size, resolution), shapes.size) {
+    expect area.is_near(expected[layer], 1e-11) and (area == 0.0) == (expected[layer] == 0.0)
+  }
+}
