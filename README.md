@@ -74,7 +74,7 @@ fn main() {
 - A **line** is a name and a path of two or more points, which may end where it began. It may follow any part of the outline, or run inside the plate, across materials and other lines. Many may share a name. They become the named edges.
 - Your coordinates may be rounded. A line's point moves to the nearest corner that shows, or else to the nearest side, if that's within a millionth of the plate's size, which is the greater of its width and height.
 - So may a shape's corners. Where one is within that millionth of another shape's side, and leaves a wedge of material that's under a thousandth as wide as it's long, that **needle** is closed, as if the corner were on that side. That moves nothing by more than the millionth. So give your coordinates to at least a millionth of the size: a corner that's farther off is taken as meant, and its needle can cost many triangles or the answer.
-- Other thin material is kept: a layer of even thickness, a shape that's itself that thin, and a wider wedge. A gap in the plate is never closed, and a mesh that you give is never altered.
+- Other thin material is kept: a layer of even thickness, a shape that's itself that thin, and a wider wedge. A corner that only points at a side leaves no wedge, so it stays where it is, and can be refused as too fine. A hairline gap is still refused, and a mesh that you give is never altered.
 
 No triangle has an angle under 20 degrees, except near a corner where sides or lines meet at under 60 degrees inside the plate. That's within about a third of the shorter side's length, or all along a wedge that's under a thousandth as wide as it's long. The mesh is coarse, with small triangles only where the drawing is fine. It has at most 200,000, or the limit that you give, as in `make_mesh(drawing, max_triangles: 1000)`.
 
@@ -168,6 +168,7 @@ No proof says that a call returns, that a good problem or drawing is accepted, t
 - That a solution's mesh is accepted when you give it back. That's tried on slits, and on the narrowest gaps and triangles that are accepted. On random problems, its first round repeats the solution to the last bit. Rounds after that are new ones, and on very thin triangles any new round can fail with `OutOfRange`.
 - The size of the allowance for rounding in a longest side, and that longest sides are refused only when bisecting can't meet them. The first mesh and the budget that it needs are compared with a plain version on random problems.
 - Which material a refusal names.
+- That making a mesh ends in modest time and memory, and that a solve's cost doesn't depend on how its mesh lies.
 - The scaling of errors to whole numbers.
 - The field away from fixed edges, the fluxes, the flows and the estimate. They're compared with calculations by hand, exact solutions, the NAFEMS T4 benchmark, and a plain version on random problems.
 - That the estimate isn't under the true error. That's compared with exact solutions, and with finer meshes on random problems that have thin triangles and unlike materials.
