@@ -1,8 +1,5 @@
 # Notes
 
-## Open questions about the spec
-- **Is a corner that's rounded past the side closed too?** Yes. Its wedge is the shape's own material, lying over that side. Left as drawn, it got case 3 refused as too fine with x = 1.66666666666, and left a needle beside any line along that side.
-
 ## Rules that must always hold
 1. No refined mesh has a vertex in the middle of a neighbor's edge.
 2. Split triangles and edges inherit their parent's material and boundary name.
@@ -21,43 +18,43 @@
 15. Making a mesh always ends, with a mesh or a refusal, and never runs away with my memory.
 
 ## Other rules
-- The share that a round marks is of the squared error.
-- The error is the energy of the least flow that mends the jumps.
-- The tolerance is relative to the field's energy norm. It's for the whole plate, and not for each flow.
-- Two different fixed values that meet are refused. An insulated gap between them, or an exchange condition on one, makes the problem solvable.
+### Rounding
+- Lengths under about 1.4e-14 of the largest coordinate count as 0. That holds in checking a mesh, for `:precision_limit`, for how far under the thousandth a hairline gap has to be, and for whether a stretch of a drawing's outline is straight. In a drawing it's the largest coordinate of a material's shape, so a huge hole costs the plate no detail. But where the sides of such holes all but meet at a point, and can't otherwise be told apart, lengths under about 1.5e-11 of it count as 0.
+- A side may be over its material's longest by about 1.8e-15 of the largest coordinate.
+- Refining stops with `:precision_limit` before the gap beside a slit's tip is down to twice the length that counts as 0, and before rounding would get the next mesh refused or make a side too long. Those last two take a gap, a triangle or a side that's within rounding of its limit already.
+- These are `OutOfRange` if they're under about 2.2e-308: a conductivity, a fixed edge's length times conductivity, and the largest of a field's fluxes, unless that's 0. So is a level that rounding leaves uncertain by a millionth of the largest value. That can happen to a conductor that's set in one about 1e26 times poorer, or where an exchange of about 1e-12 of the plate's conductance is all that sets the level.
+
+### A given mesh and its problem
+- Every point has to be a corner, and no two can be in one place, so a slit needs some width.
 - Materials, sources and conditions are constant over their material or named edge, and a material conducts equally in all directions.
-- `error` also counts what's wrong along exchange edges, as the integral of `coefficient` times the value's error squared.
-- `relative_error` is `error` over the root of `error` squared plus the computed field's energy, so it's never over 1.
-- Of triangles with equal errors, the earlier in the mesh is marked first.
-- `marked_count` leaves out the neighbors that are split only for rule 1.
-- A round that would go over `max_triangles` isn't made in part. A coarse mesh that's already over it is solved once, if no side is too long.
-- Longest sides that need more than the budget, or finer triangles than the coordinates hold, are refused even if the coarse mesh is already over the budget.
-- A side may be over its material's longest by about 1.8e-15 of the largest coordinate, which allows for rounding.
-- A refusal for the longest sides comes after any other `ProblemError`, and before `OutOfRange`. Of several materials, `:side_too_fine` names the one whose side is still the most times too long.
-- The coarse mesh's points keep their positions in the list. Refined triangles run counterclockwise, and an edge's lower end comes first.
-- Lengths under about 1.4e-14 of the largest coordinate count as 0, both in checking a mesh and for `:precision_limit`. So a gap is a hairline only if it's under the thousandth by more than that.
-- A hairline gap comes after a mesh's other faults, and before any `ProblemError` or `OutOfRange`.
+- Where two different fixed values meet, an insulated gap between them, or an exchange condition on one, makes the problem solvable.
+- An edge inside the plate can't be `:insulated`.
 - A gap's width is measured square to either of its sides. Where some of the plate lies between two sides they don't face each other, and each clear stretch is judged by its own length.
 - `:hairline_gap` gives each side's lower point first, and the lower side first. Of several gaps, it gives any one.
-- A conductivity under about 2.2e-308 is `OutOfRange`. So is a fixed edge whose length times conductivity is that small, and a field whose fluxes are all that small but not all 0.
-- A level that rounding leaves uncertain by a millionth of the largest value is `OutOfRange`. That can happen to a conductor that's set in one about 1e26 times poorer, or where an exchange of about 1e-12 of the plate's conductance is all that sets the level.
-- A slit needs some width, as two points can't be in one place, and parts of a plate can't touch at just a point. Refining stops with `:precision_limit` before the gap beside a slit's tip is down to twice the length that counts as 0.
-- Refining also stops with `:precision_limit` if rounding would get the next mesh refused. That only happens where a gap or a triangle is within rounding of being refused itself. It stops likewise if rounding would make a side too long, which takes a sliver whose sides are within rounding of that already.
-- Every point has to be a corner, every edge name needs a condition, and every condition needs an edge. Spare materials are ignored.
-- An edge inside the plate can't be `:insulated`. Its flow is the total for both of its sides.
+- Refusals come in this order: a mesh's other faults, a hairline gap, the other `ProblemError`s, the longest sides, and `OutOfRange`.
+- Longest sides that need more than the budget, or finer triangles than the coordinates hold, are refused even if the coarse mesh is already over the budget. Otherwise such a mesh is solved once.
+- Of several materials, `:side_too_fine` names the one whose side is still the most times too long.
+
+### A solution
+- `error` also counts what's wrong along exchange edges, as the integral of `coefficient` times the value's error squared.
+- `relative_error` is `error` over the root of `error` squared plus the computed field's energy, so it's never over 1.
+- `marked_count` leaves out the neighbors that are split only for rule 1.
+- The coarse mesh's points keep their positions in the list. Refined triangles run counterclockwise, and an edge's lower end comes first.
+- The flow through an edge inside the plate is the total for both of its sides.
 - Where fixed edges meet, each gets the flow that's seen beside it, and they divide the rest of that point's flow by length times conductivity.
-- In a drawing too, lengths under about 1.4e-14 of the largest coordinate count as 0. That's the largest of a material's shape, so a huge hole costs the plate no detail. But where the sides of such holes all but meet at a point, and can't otherwise be told apart, lengths under about 1.5e-11 of it count as 0.
+
+### A drawing
 - A shape's corner or a line's point that's given twice in a row counts as one.
-- Where sides meet at under 60 degrees, a triangle may be thin only if its shortest side is within a third of the shorter side's length from the corner. A wedge that's under a thousandth as wide as it's long may be thin all along, even beyond a line that crosses it.
+- A line's point moves only to a corner or a side that shows, and never to another line. A side between two shapes of one material doesn't show, and gets no edges. The corners that show are where the sides that show turn or meet, and any uncovered corner of a shape that lies along one.
+- The lines that name a hairline gap may stop short of each end by a millionth of the plate's size, but not by over a quarter of the gap.
+- A hole that cuts nothing is accepted, unless later shapes cover it wholly. One that reaches beyond the materials is accepted even then, if it and the later shapes cross over 100,000 times, meet over a million times, or are too tangled to tell.
+- Where sides meet at under 60 degrees, a triangle may be thin only if its shortest side is within a third of the shorter side's length from the corner. A thin wedge may have thin triangles all along, even beyond a line that crosses it.
+- The limit on triangles only refuses a drawing, and never changes its mesh.
+
+### Needles
+- A needle is closed whether its corner is rounded short of the side or past it, even between shapes of one material, and even if its corner is covered. Only a wedge of material is a needle, and a wedge of hole isn't.
 - A layer is of even thickness if its two ends differ by no more than a hundredth. One that tapers more is a wedge, though it has no tip.
-- A shape is itself that thin where its own far side is within a millionth of the plate's size of the wedge.
+- A shape is itself a thin wedge where its own far side is within a millionth of the plate's size of the wedge.
 - A needle's corner goes to an end of the side if that's within the millionth. Otherwise it goes along its own other side if that's no farther, or else to the nearest point. The size is the plate's before any needle is closed.
 - A wider wedge whose narrow end is a rounded corner is kept, and that corner is put on the side.
-- A needle is closed even between shapes of one material, or if its corner is covered. A wedge of hole is left as drawn.
 - Sides that meet a moved corner or its sides bend to stay joined. A line that passes within the millionth of such a place goes through it.
-- A side between two shapes of one material doesn't show, so it gets no edges and no line's point moves to it.
-- The corners that show are where the sides that show turn or meet, and any uncovered corner of a shape that lies along one.
-- A line's point doesn't move to another line.
-- A hole that cuts nothing is accepted, unless later shapes cover it wholly. One that reaches beyond the materials is accepted even then, if it and the later shapes cross over 100,000 times, meet over a million times, or are too tangled to tell.
-- A stretch of the outline is straight only to within the length that counts as 0. The lines that name a hairline gap may stop short of each end by a millionth of the plate's size, but not by over a quarter of the gap.
-- The limit on triangles only refuses a drawing, and never changes its mesh.
