@@ -171,6 +171,26 @@ test "each refusal gives its own reason, in the drawing's terms" {
     == "lines 0 and 1 share a stretch"
 }
 
+test "a line that runs back over itself is refused in those words" {
+  lines = [line("x", [(1.0, 1.0), (2.0, 2.0), (1.5, 1.5)])]
+  expect "{refusal_of(Drawing { shapes: [box("a", 0.0, 0.0, 3.0, 3.0)], lines })}"
+    == "line 0 shares a stretch with itself"
+}
+
+test "an insulated line inside the plate is meshed, and refused when it's solved" {
+  mesh = trifem.make_mesh(Drawing {
+    shapes: [box("a", 0.0, 0.0, 3.0, 3.0)],
+    lines: [line("left", [(0.0, 0.0), (0.0, 3.0)]), line("x", [(1.0, 1.0), (2.0, 2.0)])],
+  })
+
+  _ = solved(mesh, [("left", :fixed(0.0)), ("x", :insulated)]) catch reason {
+    expect "{reason}" == "edge 'x' is inside the plate, where only a gap can insulate"
+    return
+  }
+
+  panic("the problem was solved")
+}
+
 test "shapes that just miss each other are refused for a hairline gap" {
   expect refusal_of(wall(0.9999999)) is :hairline_gap(place)
     and (place - at(1.0, 0.5)).length() < 1e-6

@@ -3,7 +3,7 @@
 import random
 import trifem { Drawing, NamedLine, Point }
 
-import ../src/sketches { at, box, line, placed, polygon }
+import ../src/sketches { area_of, at, box, line, placed, polygon }
 
 fn gap_in(drawing: Drawing) -> Point? {
   _ = trifem.make_mesh(drawing) catch :hairline_gap(place) { return place }
@@ -66,4 +66,17 @@ test "a hole's taper is a gap, and thin material isn't" {
     is not none
   ring = line("face", taper[..] + [taper[0]])
   expect gap_in(Drawing { shapes: [square, polygon("", taper)], lines: [ring] }) is none
+}
+
+test "a bank that's rounded off a slope leaves a gap, unless it's drawn to overlap the slope" {
+  rock = polygon("rock", [(0.0, -10.0), (90.0, -10.0), (90.0, 3.0), (0.0, 0.0)])
+  crest = [(55.0, 25.0), (45.0, 25.0)]
+  resting = polygon("earth", [(20.0, 0.666667), (80.0, 2.666667)][..] + crest)
+  expect gap_in(Drawing { shapes: [rock, resting] }) is not none
+
+  sunk = polygon("earth", [(15.0, -5.0), (85.0, -5.0)][..] + crest)
+  mesh = trifem.make_mesh(Drawing { shapes: [sunk, rock] })
+  expect mesh.triangles.size < 50
+  expect area_of(mesh, "rock").is_near(1035.0, 1e-9)
+    and area_of(mesh, "earth").is_near(778.671, 5e-4)
 }

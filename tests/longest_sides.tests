@@ -95,6 +95,26 @@ test "a longest side that the coordinates can't hold is refused" {
   expect trifem.solve(problem) fails :side_too_fine("a")
 }
 
+// "a" has the most squares of its longest side, and "b" is the most times too long.
+fn uneven_row(distance: F64) -> Problem {
+  var problem = squares("aaaaaaaaab", 0.002, 0.001)
+  for edit point in problem.mesh.points { point.x += distance }
+  problem
+}
+
+test "the budget is blamed on the most squares, and the coordinates on the most times too long" {
+  set_time_limit(120s)
+
+  expect trifem.solve(uneven_row(0.0)) fails :side_over_budget("a", 200_000)
+  expect trifem.solve(uneven_row(1e13)) fails :side_too_fine("b")
+}
+
+test "a problem's other faults come before its longest sides" {
+  var problem = uneven_row(each(0.0, 1e13))
+  problem.conditions["lid"] = :fixed(0.0)
+  expect trifem.solve(problem) fails :unused_condition("lid")
+}
+
 fn refusal_of(problem: Problem) -> Text? {
   _ = trifem.solve(problem, Options { max_triangles: 20 }) catch reason { return "{reason}" }
   none

@@ -94,6 +94,30 @@ test "a wider wedge, an even layer and a thin shape are kept" {
   expect area_of(mesh, "b").is_near(area, 1e-15) and area_of(mesh, "a").is_near(1.0 - area, 1e-13)
 }
 
+// Both left corners of "b" are on the slanted side of "a" if `low` is 2/3 and `high` is 5/3.
+fn inset_zone(low: F64, high: F64) -> Drawing {
+  var drawing = zones(high, 5.0)
+  drawing.shapes[2] = polygon("b", [(low, 2.0), (3.0, 2.0), (3.0, 5.0), (high, 5.0)])
+  Drawing { shapes: drawing.shapes }
+}
+
+test "two corners that miss a side by the same distance leave an even layer, which is too costly" {
+  set_time_limit(120s)
+
+  exact = trifem.make_mesh(inset_zone(2.0 / 3.0, 5.0 / 3.0))
+  expect exact.triangles.size < 50
+  for (material, area) in [("c", 18.0), ("a", 12.5), ("b", 5.5)] {
+    expect area_of(exact, material).is_near(area, 1e-12)
+  }
+
+  _ = trifem.make_mesh(inset_zone(0.666667, 1.666667)) catch :too_many_triangles(_, finest) {
+    expect (3.0 * finest.x - finest.y).abs() / 10.0.sqrt() < 1e-6 and 0.0 < finest.y < 6.0
+    return
+  }
+
+  panic("the drawing was meshed")
+}
+
 // A zone of "a" has a slanted side, with the corners of up to three layers on it. Only those
 // corners' x is rounded, to a multiple of `step`. The same seed draws the same shapes for any step.
 // It also returns whether two corners are off the side by the same distance, and so leave an even
@@ -193,6 +217,24 @@ test "the limits are a millionth of the plate's size, and a thousandth of the we
 
   area = area_of(trifem.make_mesh(Drawing { shapes }), "b") / unit / unit
   expect area.is_near(0.5 * length - if is_closed { 0.0 } else { 0.5 * width * length }, 1e-14)
+}
+
+test "two needles may move a corner in turn, but not by over a millionth in all" {
+  height = each(0.0000009, 0.0000016)
+  drawing = Drawing {
+    shapes: [
+      box("a", 0.0, 0.0, 1.0, 1.0),
+      polygon("b", [(0.1, 0.0), (0.9, 0.0000009), (0.9, 0.5), (0.1, 0.5)]),
+      polygon("c", [(0.5, 0.00000045), (0.8, height), (0.8, 0.3), (0.5, 0.3)]),
+    ],
+  }
+
+  if height > 0.000001 {
+    expect trifem.make_mesh(drawing) fails :unclosed_needle(at(0.8, 0.0000016))
+  } else {
+    (material, area) = each(("a", 0.6), ("b", 0.31), ("c", 0.09))
+    expect area_of(trifem.make_mesh(drawing), material).is_near(area, 1e-12)
+  }
 }
 
 test "a layer that tapers is closed at both ends, and so is one that a later shape hides an end of" {

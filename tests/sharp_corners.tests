@@ -4,7 +4,9 @@ import math { tau }
 import random
 import trifem { Drawing, Material, Mesh, NamedLine, Point, Problem }
 
-import ../src/sketches { area_of, at, box, is_well_shaped, least_angle, line, placed, polygon }
+import ../src/sketches {
+  area_of, at, box, is_well_shaped, least_angle, length_of, line, placed, polygon,
+}
 
 fn thin_corners(mesh: Mesh) -> List<Point> {
   mesh.triangles
@@ -39,6 +41,17 @@ test "any fan of lines is meshed, and is thin only near its hub" (seed: u32) {
 
   mesh = trifem.make_mesh(Drawing { shapes: [box("a", -2.0, -2.0, 2.0, 2.0)], lines }, 5000)
   expect thin_corners(mesh).all(point => point.length() < 0.7)
+}
+
+test "three lines may cross at shallow angles, at a point that each path has" {
+  lines = [("x", 32.3, 32.9), ("y", 32.9, 32.3), ("z", 32.2, 33.0)].map(((name, start, end)) => {
+    line(name, [(10.0, start), (50.0, 32.6), (90.0, end)])
+  })
+
+  mesh = trifem.make_mesh(Drawing { shapes: [box("a", 0.0, 0.0, 100.0, 40.0)], lines })
+  for (name, length) in [("x", 80.00225), ("y", 80.00225), ("z", 80.004)] {
+    expect length_of(mesh, name).is_near(length, 5e-6)
+  }
 }
 
 // "a" would have no area if `x` were 5/3. As it's a little more, that's a sliver between the
