@@ -1,7 +1,8 @@
 import math
 import random
 
-import ./src/samples { expect_refinement, framed, plain, posed, random_problem }
+import ./fixtures/samples { framed, plain, posed, random_problem }
+import ./src/refinements { expect_refinement }
 
 // Three squares in an L, with the flow going round the bend.
 fn elbow() -> Problem { framed(["a ", "aa"], right: :fixed(0.0), top: :fixed(1.0)) }

@@ -1,8 +1,8 @@
 import random
 
+import ../fixtures/sketches { at, box, placed }
 import ./drawing { Drawing, Shape }
 import ./layout { Layout }
-import ./sketches { at, box, placed }
 
 fn census_of(shapes: [Shape], max_triangles: Int) {
   var strokes = List<Stroke>()

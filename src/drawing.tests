@@ -1,4 +1,4 @@
-import ./sketches { box, line, polygon }
+import ../fixtures/sketches { box, line, polygon }
 
 fn check_second(places: [(F64, F64)]) {
   check(Drawing { shapes: [box("a", 0.0, 0.0, 1.0, 1.0), polygon("b", places)] })

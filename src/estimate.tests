@@ -1,5 +1,6 @@
+import ../fixtures/samples { framed }
 import ./problem { Condition, Material, Problem }
-import ./samples { framed, scattered }
+import ./refinements { scattered }
 
 fn estimate_of(problem: Problem, rounds: Int) -> Estimate {
   physics = Physics(problem, Triangulation(problem.mesh))

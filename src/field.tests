@@ -1,6 +1,7 @@
+import ../fixtures/samples { framed }
 import ./geometry { Point }
 import ./problem { Material, Problem }
-import ./samples { framed, scattered }
+import ./refinements { scattered }
 
 // Linear elements reproduce a field that's linear in each material, on any mesh.
 fn expect_exact(problem: Problem, flux: Vec2<F64>, exact: fn(Point) -> F64) {

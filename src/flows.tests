@@ -1,6 +1,8 @@
+import ../fixtures/measures { area }
+import ../fixtures/samples { framed, plain, posed, random_problem }
 import ./mesh { NamedEdge }
 import ./problem { Condition, Material, Problem }
-import ./samples { area, framed, plain, posed, random_problem, scattered }
+import ./refinements { scattered }
 
 fn inflow_of(problem: Problem, name: Str, rounds: Int = 3) -> F64 {
   physics = Physics(problem, Triangulation(problem.mesh))

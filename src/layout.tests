@@ -1,4 +1,4 @@
-import ./sketches { at, box, line, polygon }
+import ../fixtures/sketches { at, box, line, polygon }
 
 fn laid_out(drawing: Drawing) -> Layout { Layout(drawing, 1000) }
 

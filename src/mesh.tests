@@ -1,6 +1,6 @@
 import random
 
-import ./samples { plain, tiles }
+import ../fixtures/samples { plain, tiles }
 
 const square: List<(F64, F64)> = [(0.0, 0.0), (1.0, 0.0), (1.0, 1.0), (0.0, 1.0)]
 

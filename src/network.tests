@@ -1,10 +1,10 @@
 import random
 import trifem { Drawing }
 
+import ../fixtures/samples { plain }
+import ../fixtures/sketches { box, placed }
 import ./geometry { Point }
 import ./mesh { Mesh, NamedEdge }
-import ./samples { plain }
-import ./sketches { box, placed }
 import ./triangulation { Triangulation }
 
 fn join(edit network: [Node], a: Int, b: Int, conductance: F64) {

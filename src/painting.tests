@@ -1,6 +1,6 @@
 import random
 
-import ./sketches { at, polygon }
+import ../fixtures/sketches { at, polygon }
 import ./geometry
 
 fn areas_of(plan: Arrangement, layer_count: Size) -> List<F64> {

@@ -1,4 +1,4 @@
-import ./sketches { at, box, polygon }
+import ../fixtures/sketches { at, box, polygon }
 
 fn pictured(shapes: [Shape]) -> Picture { Picture(shapes, 1e-13, 1000) }
 

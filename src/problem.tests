@@ -1,5 +1,5 @@
+import ../fixtures/samples { framed }
 import ./mesh { NamedEdge }
-import ./samples { framed }
 
 fn checked(problem: Problem) -> Physics { Physics(problem, Triangulation(problem.mesh)) }
 

@@ -1,6 +1,7 @@
 import random
 
-import ./samples { expect_refinement, plain, tiles }
+import ../fixtures/samples { plain, tiles }
+import ./refinements { expect_refinement }
 
 test "splitting a triangle splits the neighbor across its longest side" {
   refined = Triangulation(tiles(["ab"])).refined([0])

@@ -4,7 +4,7 @@
 import random
 import trifem { Material, Options, OutOfRange, Problem }
 
-import ../src/samples { framed }
+import ../fixtures/samples { framed }
 
 // A bar of "a" carries a current along the top, above pieces of it that are scattered in "b".
 fn scattered_pieces(seed: u32) -> Problem {

@@ -3,9 +3,9 @@
 
 import random
 
+import ../fixtures/samples { tiles }
 import ../src/geometry { Point }
 import ../src/mesh { Mesh, MeshError, Triangle }
-import ../src/samples { tiles }
 
 type Damage =
   | move_point

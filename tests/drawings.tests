@@ -4,7 +4,8 @@ import trifem {
   Condition, Drawing, DrawingError, Material, Mesh, Options, Problem, Shape, Solution,
 }
 
-import ../src/sketches { area_of, at, box, is_well_shaped, length_of, line, polygon, roof }
+import ../fixtures/measures { area_of, is_well_shaped, length_of }
+import ../fixtures/sketches { at, box, line, polygon, roof }
 
 fn well_meshed(drawing: Drawing) -> Mesh {
   mesh = trifem.make_mesh(drawing)

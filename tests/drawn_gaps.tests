@@ -3,7 +3,8 @@
 import random
 import trifem { Drawing, NamedLine, Point }
 
-import ../src/sketches { area_of, at, box, line, placed, polygon }
+import ../fixtures/measures { area_of }
+import ../fixtures/sketches { at, box, line, placed, polygon }
 
 fn gap_in(drawing: Drawing) -> Point? {
   _ = trifem.make_mesh(drawing) catch :hairline_gap(place) { return place }

@@ -4,7 +4,8 @@
 import random
 import trifem { Options, Problem, Solution }
 
-import ../src/samples { area, random_problem }
+import ../fixtures/measures { area }
+import ../fixtures/samples { random_problem }
 
 type Tenfolds = Int where -3 <= it <= 3
 type RoundCount = Int where 1 <= it <= 4

@@ -4,9 +4,9 @@
 import random
 import trifem { Drawing, Material, Mesh, NamedEdge, Options, OutOfRange, Point, Problem }
 
+import ../fixtures/samples { plain, posed, random_problem }
+import ../fixtures/sketches { box, line, polygon }
 import ../src/mesh
-import ../src/samples { plain, posed, random_problem }
-import ../src/sketches { box, line, polygon }
 
 // A heated plate, whose named edges are all held at 0.
 fn heated(take plate: Mesh) -> Problem {

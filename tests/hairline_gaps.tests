@@ -3,8 +3,8 @@
 import random
 import trifem { Condition, Mesh, MeshError, NamedEdge, Options, Point, Problem, Triangle }
 
+import ../fixtures/samples { plain, posed, tiles }
 import ../src/mesh
-import ../src/samples { plain, posed, tiles }
 
 const once = Options { max_rounds: 1 }
 

@@ -2,7 +2,7 @@
 
 import trifem { Material, Options, OutOfRange, Point, Problem, Solution, Tolerance }
 
-import ../src/samples { framed }
+import ../fixtures/samples { framed }
 
 const options = Options { tolerance: 0.0, max_triangles: 6000 }
 

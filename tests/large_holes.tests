@@ -4,7 +4,8 @@ import math { tau }
 import random
 import trifem { Drawing, NamedLine, Point, Shape }
 
-import ../src/sketches { area_of, at, box, placed, polygon }
+import ../fixtures/measures { area_of }
+import ../fixtures/sketches { at, box, placed, polygon }
 
 fn square() -> Shape { box("a", -1.0, -1.0, 1.0, 1.0) }
 

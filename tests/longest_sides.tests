@@ -2,9 +2,9 @@
 
 import trifem { Drawing, Material, Mesh, NamedEdge, Options, Point, Problem, Share }
 
+import ../fixtures/samples { framed, plain, posed }
+import ../fixtures/sketches { box, line, polygon, roof }
 import ../src/geometry
-import ../src/samples { framed, plain, posed }
-import ../src/sketches { box, line, polygon, roof }
 
 fn limited(longest_side: F64?, conductivity: F64 = 1.0) -> Material {
   Material { conductivity, longest_side }

@@ -4,7 +4,8 @@ import math { tau }
 import random
 import trifem { Drawing, Material, Mesh, Options, Problem, Shape }
 
-import ../src/sketches { area_of, at, box, length_of, line, placed, polygon }
+import ../fixtures/measures { area_of, length_of }
+import ../fixtures/sketches { at, box, line, placed, polygon }
 
 // The corner of "b" is on the slanted side of "a" if `x` is a third of `y`.
 fn zones(x: F64, y: F64) -> Drawing {

@@ -4,7 +4,8 @@
 import random
 import trifem { Mesh, Options, Point, Problem }
 
-import ../src/samples { expect_refinement, framed, random_problem }
+import ../fixtures/samples { framed, random_problem }
+import ../src/refinements { expect_refinement }
 
 // A triangle that's next to be cut across from its first corner.
 data Piece { corners: [Point; 3], material: Text }

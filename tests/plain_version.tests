@@ -4,7 +4,8 @@
 import math
 import trifem { Condition, Material, NamedEdge, Options, Point, Problem, Solution }
 
-import ../src/samples { random_problem }
+import ../fixtures/measures { area }
+import ../fixtures/samples { random_problem }
 
 // A solution's triangle, with all that's known about it.
 data Element { corners: [Int; 3], places: List<Point>, material: Material }
@@ -17,7 +18,7 @@ fn elements_of(problem: Problem, solution: Solution) -> List<Element> {
   })
 }
 
-fn Element.area(self) -> F64 { samples.area(@places[0], @places[1], @places[2]) }
+fn Element.area(self) -> F64 { area(@places[0], @places[1], @places[2]) }
 
 // The side across from a corner.
 fn Element.side(self, at: Int) -> [Int; 2] { [@corners[(at + 1) % 3], @corners[(at + 2) % 3]] }

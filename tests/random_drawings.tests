@@ -4,10 +4,11 @@ import math { tau }
 import random
 import trifem { Drawing, DrawingError, Fill, Mesh, NamedLine, Point, Shape }
 
+import ../fixtures/measures { area_of, is_well_shaped, length_of }
+import ../fixtures/sketches { at, box, fill_named, placed }
 import ../src/drawing as drawings
 import ../src/geometry { Line }
 import ../src/mesh as meshes
-import ../src/sketches { area_of, at, box, fill_named, is_well_shaped, length_of, placed }
 
 const fills = ["a", "a", "b", "b", ""]
 

@@ -4,9 +4,8 @@ import math { tau }
 import random
 import trifem { Drawing, Material, Mesh, NamedLine, Point, Problem }
 
-import ../src/sketches {
-  area_of, at, box, is_well_shaped, least_angle, length_of, line, placed, polygon,
-}
+import ../fixtures/measures { area_of, is_well_shaped, least_angle, length_of }
+import ../fixtures/sketches { at, box, line, placed, polygon }
 
 fn thin_corners(mesh: Mesh) -> List<Point> {
   mesh.triangles

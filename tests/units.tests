@@ -3,7 +3,7 @@
 
 import trifem { Condition, Material, NamedEdge, Options, OutOfRange, Problem }
 
-import ../src/samples { framed, plain, posed, random_problem }
+import ../fixtures/samples { framed, plain, posed, random_problem }
 
 // How many times each of these is doubled.
 data Units { length: Int, conductivity: Int, value: Int }
