@@ -1,7 +1,8 @@
 import math
 import random
 
-import ./fixtures/samples { framed, plain, posed, random_problem }
+import ./fixtures/samples { RoundCount, framed, plain, posed, random_problem, turned }
+import ./fixtures/sketches { at }
 import ./src/refinements { expect_refinement }
 
 // Three squares in an L, with the flow going round the bend.
@@ -121,12 +122,7 @@ test "any mesh that's accepted refines to one that would be accepted too" (
   }
 
   problem.mesh.points[5].y -= 0.2 * rng.float()
-  angle = 7.0 * rng.float()
-  for edit point in problem.mesh.points {
-    point = point.rotate(Point { x: angle.cos(), y: angle.sin() })
-    point.x += 1.0.ldexp(distance)
-  }
-
+  problem.mesh = turned(problem.mesh, 7.0 * rng.float(), at(1.0.ldexp(distance), 0.0))
   meshes.check(problem.mesh) catch _ { return }
   solution = solve(problem, Options { max_triangles: 300 })
   expect meshes.check(solution.mesh) succeeds
@@ -156,8 +152,6 @@ test "each round splits the fewest triangles that hold the share" {
 fn base_of(triangle: Triangle) -> meshes.Edge {
   meshes.Edge(triangle.corners[1], triangle.corners[2])
 }
-
-type RoundCount = Int where 1 <= it <= 4
 
 test "a round splits just its worst triangles, and the neighbors that those need" (
   seed: u32,

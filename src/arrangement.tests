@@ -1,6 +1,6 @@
 import random
 
-fn at(x: F64, y: F64) -> Point { Point { x, y } }
+import ../fixtures/sketches { at, toward }
 
 fn stroke(from: Point, to: Point, owner: Int) -> Stroke {
   Stroke { line: Line { from, to }, owner }
@@ -41,7 +41,7 @@ test "pieces meet only at their ends, and add up to their strokes" (seed: u32) {
   var rng = random.new(seed)
   angle = 7.0 * rng.float()
   ends = List.filled_by(24, _ => {
-    at(F64(rng.below(5)), F64(rng.below(5))).rotate(at(angle.cos(), angle.sin()))
+    at(F64(rng.below(5)), F64(rng.below(5))).rotate(toward(angle))
   })
 
   strokes = List.filled_by(12, owner => stroke(ends[2 * owner], ends[2 * owner + 1], owner))

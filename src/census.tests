@@ -37,7 +37,7 @@ test "it never counts more triangles than the plate has with no points added" (s
     shapes.push(box(["a", "b", ""][rng.below(3)], left, low, left + width, low + height))
   }
 
-  turned = placed(Drawing { shapes }, 7.0 * rng.float(), at(0.0, 0.0))
+  turned = placed(Drawing { shapes }, 7.0 * rng.float())
   plate = Layout(turned, 1000) catch _ { return }
   expect census_of(turned.shapes, plate.plane.triangle_count()) succeeds
 }

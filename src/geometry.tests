@@ -1,4 +1,4 @@
-fn at(x: F64, y: F64) -> Point { Point { x, y } }
+import ../fixtures/sketches { at }
 
 test "the resolution follows the largest coordinate, down to a floor" {
   expect resolution([at(0.5, 0.0), at(0.0, -100.0)]).is_near(1.42e-12, 1e-14)

@@ -1,15 +1,13 @@
 import random
 
-import ../fixtures/samples { plain, tiles }
+import ../fixtures/samples { plain, tiles, turned }
 
 const square: List<(F64, F64)> = [(0.0, 0.0), (1.0, 0.0), (1.0, 1.0), (0.0, 1.0)]
 
 test "holes, islands and separate parts are accepted, however they're turned and scaled" {
-  var plate = tiles(["aaaaa b", "a   a b", "a c a  ", "a   a b", "aaaaa b"])
+  plate = tiles(["aaaaa b", "a   a b", "a c a  ", "a   a b", "aaaaa b"])
   angle = each(0.0, 1e-16, 0.3, 1.5707963267948966)
-  turn = Point { x: angle.cos(), y: angle.sin() }.scale(each(1e-100, 1.0, 1e100))
-  for edit point in plate.points { point = point.rotate(turn) }
-  expect check(plate) succeeds
+  expect check(turned(plate, angle, scale: each(1e-100, 1.0, 1e100))) succeeds
 }
 
 test "bad points and corners are refused" {
@@ -29,16 +27,12 @@ test "a point in the middle of a side is refused, even if rounding has moved it"
 }
 
 test "a corner that touches another part's side is refused, from any direction" {
-  var plate = plain(
+  plate = plain(
     [(0.0, 0.0), (8.0, 0.0), (4.0, 4.0), (4.0, 0.0), (-9.0, -9.0), (17.0, -9.0)],
     [[0, 1, 2], [3, 4, 5]],
   )
-  angle = F64(each(0..12)) / 2.0
-  for edit point in plate.points {
-    point = point.rotate(Point { x: angle.cos(), y: angle.sin() })
-  }
 
-  expect check(plate) fails :hanging_point(3)
+  expect check(turned(plate, F64(each(0..12)) / 2.0)) fails :hanging_point(3)
 }
 
 test "neighbors have to share their points" {

@@ -1,9 +1,8 @@
 import random
 import trifem { Drawing }
 
-import ../fixtures/samples { plain }
+import ../fixtures/samples { plain, turned }
 import ../fixtures/sketches { box, placed }
-import ./geometry { Point }
 import ./mesh { Mesh, NamedEdge }
 import ./triangulation { Triangulation }
 
@@ -115,7 +114,7 @@ test "the work stays small where nodes crowd along films, whichever way those li
   }
 
   angle = [0.0, 45.0.to_radians(), rng.float()][rng.below(3)]
-  plate = trifem.make_mesh(placed(drawing, angle, Point.zero()))
+  plate = trifem.make_mesh(placed(drawing, angle))
   expect relative_work(network_of(plate)) < 5.0
 }
 
@@ -126,10 +125,7 @@ test "it stays small where a sliver is refined along any of its sides" {
     [[0, 1, 2], [0, 2, 3], [0, 4, 1], [1, 5, 2], [1, 4, 5]],
   )
 
-  for edit point in plate.points {
-    point = point.rotate(Point { x: angle.cos(), y: angle.sin() })
-  }
-
+  plate = turned(plate, angle)
   plate.edges = [NamedEdge { ends: side, name: "x" }]
   var current = Triangulation(plate)
   while current.points.size < 3000 {

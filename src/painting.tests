@@ -1,6 +1,7 @@
 import random
 
-import ../fixtures/sketches { at, polygon }
+import ../fixtures/sketches { placed, polygon }
+import ./drawing { Drawing }
 import ./geometry
 
 fn areas_of(plan: Arrangement, layer_count: Size) -> List<F64> {
@@ -20,16 +21,13 @@ test "painting in batches leaves each shape the same area on top" (seed: u32) {
   // A small grid that's turned has many corners and sides that meet, but for rounding.
   var rng = random.new(seed)
   angle = 7.0 * rng.float()
-  shapes = List.filled_by(9 + rng.below(70), _ => {
+  upright = List.filled_by(9 + rng.below(70), _ => {
     (x, y) = (F64(rng.below(12)), F64(rng.below(12)))
     (width, height) = (F64(1 + rng.below(3)), F64(1 + rng.below(3)))
-    shape = polygon("a", [(x, y), (x + width, y), (x + F64(rng.below(3)), y + height)])
-    Shape {
-      ..shape,
-      corners: shape.corners.map(corner => corner.rotate(at(angle.cos(), angle.sin()))),
-    }
+    polygon("a", [(x, y), (x + width, y), (x + F64(rng.below(3)), y + height)])
   })
 
+  shapes = placed(Drawing { shapes: upright }, angle).shapes
   resolution = geometry.resolution(shapes.flat_map(shape => shape.corners))
   strokes = arrangement.strokes_of(shapes, resolution)
   expected = areas_of(Arrangement(strokes, resolution), shapes.size)

@@ -1,6 +1,6 @@
 import random
 
-import ../fixtures/samples { plain, tiles }
+import ../fixtures/samples { plain, tiles, turned }
 import ./refinements { expect_refinement }
 
 test "splitting a triangle splits the neighbor across its longest side" {
@@ -73,13 +73,9 @@ test "a mesh that's refined toward the middle of a short side is accepted until 
   seed: u32,
 ) {
   var rng = random.new(seed)
-  var plate = plain([(0.0, 0.0), (1.0, 0.0), (0.5, 20.0)], [[0, 1, 2]])
   (angle, distance) = (7.0 * rng.float(), 1.0.ldexp(42) * (1.0 - 0.005 * rng.float()))
-  for edit point in plate.points {
-    point = point.rotate(Point { x: angle.cos(), y: angle.sin() })
-    point.x += distance
-  }
-
+  spike = plain([(0.0, 0.0), (1.0, 0.0), (0.5, 20.0)], [[0, 1, 2]])
+  plate = turned(spike, angle, Point { x: distance, y: 0.0 })
   middle = geometry.midpoint(plate.points[0], plate.points[1])
   var current = Triangulation(plate)
   while not current.is_too_fine() {

@@ -42,7 +42,7 @@ fn block_by_wall(take lines: List<NamedLine>) -> Drawing {
 
 test "the faces need names only where they face each other, and several lines may give them" {
   lines = [upright(0.0, 1.0, 1.4), upright(0.0, 2.0, 1.4), upright(0.0001, 1.0, 2.0)]
-  expect gap_in(placed(block_by_wall(lines), each(0.0, 0.3, 2.0), at(0.0, 0.0))) is none
+  expect gap_in(placed(block_by_wall(lines), each(0.0, 0.3, 2.0))) is none
 }
 
 test "a line may stop short of a gap's end by rounding, and no more" {

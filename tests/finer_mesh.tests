@@ -5,10 +5,9 @@ import random
 import trifem { Options, Problem, Solution }
 
 import ../fixtures/measures { area }
-import ../fixtures/samples { random_problem }
+import ../fixtures/samples { RoundCount, random_problem }
 
 type Tenfolds = Int where -3 <= it <= 3
-type RoundCount = Int where 1 <= it <= 4
 
 // Its materials are scattered, so that they may meet crosswise, and its triangles are stretched.
 fn awkward_problem(seed: u32, stretch: Tenfolds, contrast: Tenfolds) -> Problem {

@@ -2,10 +2,10 @@
 // mesh is only just accepted.
 
 import random
-import trifem { Drawing, Material, Mesh, NamedEdge, Options, OutOfRange, Point, Problem }
+import trifem { Drawing, Material, Mesh, NamedEdge, Options, OutOfRange, Problem }
 
-import ../fixtures/samples { plain, posed, random_problem }
-import ../fixtures/sketches { box, line, polygon }
+import ../fixtures/samples { plain, posed, random_problem, turned }
+import ../fixtures/sketches { at, box, line, polygon }
 import ../src/mesh
 
 // A heated plate, whose named edges are all held at 0.
@@ -15,15 +15,6 @@ fn heated(take plate: Mesh) -> Problem {
 
 fn with_cold(take plate: Mesh, sides: List<[Int; 2]>) -> Mesh {
   plate.edges.append(sides.map(ends => NamedEdge { ends, name: "cold" }))
-  plate
-}
-
-fn placed(take plate: Mesh, angle: F64, distance: F64) -> Mesh {
-  for edit point in plate.points {
-    point = point.rotate(Point { x: angle.cos(), y: angle.sin() })
-    point.x += distance
-  }
-
   plate
 }
 
@@ -44,13 +35,13 @@ fn expect_given_back(plate: Mesh, options: Options) {
 
 test "a named slit that's barely wide enough for its survey coordinates stays open" {
   slit = with_cold(blocks(1e-7, 0.0, 1.0), [[1, 2], [4, 7]])
-  expect_given_back(placed(slit, 0.1, 7e6), Options { max_triangles: 400 })
+  expect_given_back(turned(slit, 0.1, at(7e6, 0.0)), Options { max_triangles: 400 })
 }
 
 test "a sliver that's barely thick enough is judged alike from each of its corners" {
   slivers = [[0, 1, 2], [1, 2, 0], [2, 0, 1]].map(corners => {
     sliver = plain([(0.0, 0.0), (1.0, 0.0), (0.3, 1.174e-14)], [corners])
-    placed(with_cold(sliver, [[0, 1], [1, 2]]), 0.6, 0.0)
+    turned(with_cold(sliver, [[0, 1], [1, 2]]), 0.6)
   })
 
   for sliver in slivers {
@@ -90,25 +81,25 @@ fn is_accepted(plate: Mesh) -> Bool {
 }
 
 type Doublings = Int where 0 <= it <= 36
-type RoundCount = Int where 1 <= it <= 10
+type ManyRounds = Int where 1 <= it <= 10
 
 test "the narrowest plate that's accepted refines to one that's accepted too" (
   seed: u32,
   shape: Shape,
   distance: Doublings,
-  rounds: RoundCount,
+  rounds: ManyRounds,
 ) {
   var rng = random.new(seed)
   (low, high, angle) = (0.1 + 0.4 * rng.float(), 0.6 + 0.8 * rng.float(), 7.0 * rng.float())
-  offset = 1.0.ldexp(distance) - 1.0
+  offset = at(1.0.ldexp(distance) - 1.0, 0.0)
   var refused = 0.0, accepted = 0.01
   for _ in 0..52 {
     width = (refused + accepted) / 2.0
-    plate = placed(drawn(shape, width, low, high), angle, offset)
+    plate = turned(drawn(shape, width, low, high), angle, offset)
     if is_accepted(plate) { accepted = width } else { refused = width }
   }
 
-  narrowest = placed(drawn(shape, accepted, low, high), angle, offset)
+  narrowest = turned(drawn(shape, accepted, low, high), angle, offset)
   expect_given_back(narrowest, Options { tolerance: 0.0, max_rounds: rounds })
 }
 
@@ -118,7 +109,7 @@ test "a gap that's just wide enough is refined as far as a named one" (
 ) {
   var rng = random.new(seed)
   width = 0.001 * (1.0 + 1.0.ldexp(distance - 40))
-  open = placed(drawn(:notch, width, 0.1, 1.0), 7.0 * rng.float(), 1.0.ldexp(distance))
+  open = turned(drawn(:notch, width, 0.1, 1.0), 7.0 * rng.float(), at(1.0.ldexp(distance), 0.0))
   var named = heated(open)
   named.mesh.edges.append([1, 2].map(top => NamedEdge { ends: [0, top], name: "face" }))
   named.conditions["face"] = :insulated
@@ -160,7 +151,7 @@ test "a solution with a needle that's only just solved is solved again" {
 // If any rounding differed, a solve that was only just accepted could be refused the second time.
 test "a solution's mesh gives the very same numbers when it's given back" (
   seed: u32,
-  rounds: RoundCount,
+  rounds: ManyRounds,
 ) {
   problem = random_problem(seed)
   first = trifem.solve(problem, Options { tolerance: 0.0, max_rounds: rounds })

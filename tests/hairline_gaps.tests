@@ -3,7 +3,7 @@
 import random
 import trifem { Condition, Mesh, MeshError, NamedEdge, Options, Point, Problem, Triangle }
 
-import ../fixtures/samples { plain, posed, tiles }
+import ../fixtures/samples { plain, posed, tiles, turned }
 import ../src/mesh
 
 const once = Options { max_rounds: 1 }
@@ -76,9 +76,8 @@ test "a gap of a thousandth or more is taken as meant, in any units and at any a
 
   // The last puts the faces square to the check's sweep.
   angle = each(0.0, 30.0.to_radians(), -1.0)
-  turn = Point { x: angle.cos(), y: angle.sin() }.scale(each(1.0, 1000.0, 0.001))
   var problem = blocks(start)
-  for edit point in problem.mesh.points { point = point.rotate(turn) }
+  problem.mesh = turned(problem.mesh, angle, scale: each(1.0, 1000.0, 0.001))
   if start < 1.001 {
     expect trifem.solve(problem) fails :hairline_gap([1, 2], [4, 7])
   } else {
@@ -135,14 +134,13 @@ test "a mesh's other faults come before its hairline gap" {
 // The same plate, perhaps mirrored, at any angle and scale, and with its triangles in any order.
 fn moved(take plate: Mesh, edit rng: random.Rng) -> Mesh {
   (angle, is_mirrored) = (7.0 * rng.float(), rng.chance(0.5))
-  turn = Point { x: angle.cos(), y: angle.sin() }.scale(10.0.powi(rng.between(-100, 100)))
+  scale = 10.0.powi(rng.between(-100, 100))
   for edit point in plate.points {
     if is_mirrored { point.x = -point.x }
-    point = point.rotate(turn)
   }
 
   rng.shuffle(edit plate.triangles)
-  plate
+  turned(plate, angle, scale: scale)
 }
 
 // Expects a refusal for one of these gaps, or no refusal if there are none.

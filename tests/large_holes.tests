@@ -5,7 +5,7 @@ import random
 import trifem { Drawing, NamedLine, Point, Shape }
 
 import ../fixtures/measures { area_of }
-import ../fixtures/sketches { at, box, placed, polygon }
+import ../fixtures/sketches { at, box, placed, polygon, toward }
 
 fn square() -> Shape { box("a", -1.0, -1.0, 1.0, 1.0) }
 
@@ -48,7 +48,7 @@ fn trimmed(count: Size, first_degrees: F64, reach: F64) -> Drawing {
   hole = Drawing { shapes: [box("", 0.8, -reach, reach, reach)] }
   holes = List.filled_by(count, step => {
     degrees = first_degrees + 360.0 * F64(step) / F64(count)
-    placed(hole, degrees.to_radians(), at(0.0, 0.0)).shapes[0]
+    placed(hole, degrees.to_radians()).shapes[0]
   })
 
   Drawing { shapes: [square()] + holes }
@@ -71,8 +71,6 @@ test "holes that cross far from the plate aren't too fine for it" {
 
   expect trifem.make_mesh(Drawing { shapes }).triangles.size == 2
 }
-
-fn toward(angle: F64) -> Point { at(angle.cos(), angle.sin()) }
 
 // Returns what's left of a convex polygon, up to `distance` along `direction`.
 fn cut_back(corners: [Point], direction: Point, distance: F64) -> List<Point> {

@@ -2,8 +2,8 @@
 
 import trifem { Drawing, Material, Mesh, NamedEdge, Options, Point, Problem, Share }
 
-import ../fixtures/samples { framed, plain, posed }
-import ../fixtures/sketches { box, line, polygon, roof }
+import ../fixtures/samples { framed, plain, posed, turned }
+import ../fixtures/sketches { at, box, line, polygon, roof }
 import ../src/geometry
 
 fn limited(longest_side: F64?, conductivity: F64 = 1.0) -> Material {
@@ -203,9 +203,7 @@ test "the roof of ISO 10211, case 2, with fine insulation" {
 fn taut_sliver(angle: F64) -> Problem {
   var plate = plain([(0.0, 0.0), (2.0, 0.0), (0.0, 3e-4)], [[0, 1, 2]])
   plate.edges = [NamedEdge { ends: [0, 2], name: "cold" }]
-  for edit point in plate.points {
-    point = point.rotate(Point { x: angle.cos(), y: angle.sin() }) + Point { x: 1e9, y: 1e9 }
-  }
+  plate = turned(plate, angle, at(1e9, 1e9))
 
   heated = Material { conductivity: 1.0, source: 1.0, longest_side: 1.1 }
   var problem = posed(plate, [("cold", :fixed(0.0))], heated)

@@ -4,7 +4,7 @@
 import random
 import trifem { Mesh, Options, Point, Problem }
 
-import ../fixtures/samples { framed, random_problem }
+import ../fixtures/samples { RoundCount, framed, random_problem, turned }
 import ../src/refinements { expect_refinement }
 
 // A triangle that's next to be cut across from its first corner.
@@ -87,8 +87,6 @@ test "the first mesh has just the cuts that the longest sides need, and needs th
   }
 }
 
-type RoundCount = Int where 1 <= it <= 4
-
 test "no round has a side that's too long, or is split when it's given back" (
   seed: u32,
   rounds: RoundCount,
@@ -113,10 +111,7 @@ test "sides of just the longest length are left whole, wherever the square is" (
   var rng = random.new(seed), problem = framed(["a"], left: :fixed(1.0), right: :fixed(0.0))
   (width, angle) = (0.1 + rng.float(), 7.0 * rng.float())
   offset = Point { x: rng.normal(), y: rng.normal() }.scale(1.0.ldexp(distance) - 1.0)
-  for edit point in problem.mesh.points {
-    point = point.scale(width).rotate(Point { x: angle.cos(), y: angle.sin() }) + offset
-  }
-
+  problem.mesh = turned(problem.mesh, angle, offset, scale: width)
   problem.materials["a"].longest_side = width.ldexp(-halvings)
   expect trifem.solve(problem, Options { max_rounds: 1 }).mesh.triangles.size == 4 << (2 * halvings)
 }

@@ -5,7 +5,7 @@ import math
 import trifem { Condition, Material, NamedEdge, Options, Point, Problem, Solution }
 
 import ../fixtures/measures { area }
-import ../fixtures/samples { random_problem }
+import ../fixtures/samples { RoundCount, random_problem }
 
 // A solution's triangle, with all that's known about it.
 data Element { corners: [Int; 3], places: List<Point>, material: Material }
@@ -232,8 +232,6 @@ fn whole_side(problem: Problem, solution: Solution, edge: NamedEdge) -> Sides {
   length = length_of(solution, edge)
   Sides { ..sides, carried: sides.carried * length, conductivity: sides.conductivity * length }
 }
-
-type RoundCount = Int where 1 <= it <= 4
 
 fn solved(problem: Problem, rounds: RoundCount) -> Solution {
   trifem.solve(problem, Options { tolerance: 0.0, max_rounds: rounds })

@@ -5,7 +5,7 @@ import random
 import trifem { Drawing, DrawingError, Fill, Mesh, NamedLine, Point, Shape }
 
 import ../fixtures/measures { area_of, is_well_shaped, length_of }
-import ../fixtures/sketches { at, box, fill_named, placed }
+import ../fixtures/sketches { at, box, fill_named, placed, toward }
 import ../src/drawing as drawings
 import ../src/geometry { Line }
 import ../src/mesh as meshes
@@ -228,7 +228,7 @@ test "each spot has the last shape's material, and the named edges are just the 
   }
 
   for _ in 0..20 {
-    spot = random_point(edit rng, false).rotate(at(angle.cos(), angle.sin())) + offset
+    spot = random_point(edit rng, false).rotate(toward(angle)) + offset
     found = triangles.find_where(corners => is_inside(corners, spot))
     expect fill_at(drawing, spot)
       == if found is some(index) { :material(mesh.triangles[index].material) } else { :hole }

@@ -5,7 +5,7 @@ import random
 import trifem { Drawing, Material, Mesh, NamedLine, Point, Problem }
 
 import ../fixtures/measures { area_of, is_well_shaped, least_angle, length_of }
-import ../fixtures/sketches { at, box, line, placed, polygon }
+import ../fixtures/sketches { at, box, line, placed, polygon, toward }
 
 fn thin_corners(mesh: Mesh) -> List<Point> {
   mesh.triangles
@@ -34,7 +34,7 @@ test "any fan of lines is meshed, and is thin only near its hub" (seed: u32) {
   var rng = random.new(seed), angle = tau * rng.float(), lines = List<NamedLine>()
   for _ in 0..2 + rng.below(5) {
     angle += 0.01 * 100.0.pow(rng.float())
-    end = at(angle.cos(), angle.sin()).scale(0.1 + 0.9 * rng.float())
+    end = toward(angle).scale(0.1 + 0.9 * rng.float())
     lines.push(NamedLine { name: "spoke", path: [at(0.0, 0.0), end] })
   }
 
@@ -70,7 +70,7 @@ test "a shape that is itself a needle is kept, even where a line crosses it" {
   x = each(1.667, 1.666667, 1.666666667)
   var drawing = with_sliver(x)
   if each(false, true) { drawing.lines.push(line("wire", [(-1.0, 1.0), (3.0, 2.7)])) }
-  mesh = trifem.make_mesh(placed(drawing, each(0.0, 1.0), at(0.0, 0.0)), 1000)
+  mesh = trifem.make_mesh(placed(drawing, each(0.0, 1.0)), 1000)
   expect area_of(mesh, "a").is_near(3.0 * (x - 5.0 / 3.0), 1e-13)
 
   // Only the needle's triangles are thin, and none has a very wide angle.
