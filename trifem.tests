@@ -1,12 +1,11 @@
 import math
 import random
 
-import ./fixtures/samples { RoundCount, framed, plain, posed, random_problem, turned }
+import ./fixtures/samples {
+  RoundCount, elbow, framed, plain, posed, random_problem, reason_against, turned,
+}
 import ./fixtures/sketches { at }
 import ./src/refinements { expect_refinement }
-
-// Three squares in an L, with the flow going round the bend.
-fn elbow() -> Problem { framed(["a ", "aa"], right: :fixed(0.0), top: :fixed(1.0)) }
 
 test "a field that the coarse mesh gets right isn't refined" {
   wall = framed(["ab"], left: :fixed(8.0), right: :fixed(0.0), b: Material { conductivity: 3.0 })
@@ -32,14 +31,10 @@ test "the options have the defaults and the ranges that the README gives" {
 
 test "a bad mesh or problem is refused with a reason that can be shown" {
   var problem = framed(["a a"], left: :fixed(0.0))
-  expect refusal_of(problem) == "no fixed value or exchange sets the level of the part with point 4"
+  expect reason_against(problem)
+    == "no fixed value or exchange sets the level of the part with point 4"
   problem.mesh.triangles.push(problem.mesh.triangles[0])
-  expect refusal_of(problem) == "triangle 4 overlaps another"
-}
-
-fn refusal_of(problem: Problem) -> Text? {
-  _ = solve(problem) catch reason { return "{reason}" }
-  none
+  expect reason_against(problem) == "triangle 4 overlaps another"
 }
 
 test "it stops at the first round that meets the tolerance" {

@@ -1,4 +1,4 @@
-import ../fixtures/samples { framed }
+import ../fixtures/samples { elbow, framed }
 import ./problem { Condition, Material, Problem }
 import ./refinements { scattered }
 
@@ -90,7 +90,7 @@ test "a source too faint to square doesn't either, beside a material that has no
 
 // The field's energy is 1e-300, which fits a float, but the square of an error of 1e-13 wouldn't.
 test "an energy that leaves no room for small errors is refused" {
-  faint = framed(["a ", "aa"], right: :fixed(0.0), top: :fixed(1e-150))
+  faint = elbow(top: :fixed(1e-150))
   expect estimate_of(faint, 0) fails OutOfRange {}
 }
 

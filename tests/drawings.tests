@@ -1,11 +1,10 @@
 // Drawings whose meshes, flows or refusals are known.
 
-import trifem {
-  Condition, Drawing, DrawingError, Material, Mesh, Options, Problem, Shape, Solution,
-}
+import trifem { Condition, Drawing, Material, Mesh, Options, Problem, Shape, Solution }
 
 import ../fixtures/measures { area_of, is_well_shaped, length_of }
-import ../fixtures/sketches { at, box, line, polygon, roof }
+import ../fixtures/samples { heated_roof, posed, reason_against, seepage }
+import ../fixtures/sketches { at, box, dam, line, polygon, refusal_of }
 
 fn well_meshed(drawing: Drawing) -> Mesh {
   mesh = trifem.make_mesh(drawing)
@@ -24,11 +23,6 @@ fn solved(
     trifem.solve(Problem { mesh, materials, conditions: Map.of_pairs(conditions) }, options)
   expect solution.stop == :tolerance_met
   solution
-}
-
-fn refusal_of(drawing: Drawing, limit: Int = 200_000) -> DrawingError {
-  _ = trifem.make_mesh(drawing, limit) catch reason { return reason }
-  panic("the drawing was meshed")
 }
 
 // "a" runs from x = 0 to `end`, and "b" from 1 to 3.
@@ -78,14 +72,11 @@ test "shapes cross and nest, and lines run across them and each other" {
 test "the roof of ISO 10211, case 2" {
   set_time_limit(120s)
 
-  mesh = well_meshed(roof())
-  solution = solved(
-    mesh,
-    [("bottom", :exchange(1.0 / 0.11, 20.0)), ("top", :exchange(1.0 / 0.06, 0.0))],
-    [("insulation", 0.029), ("concrete", 1.15), ("wood", 0.12), ("aluminum", 230.0)],
-  )
+  problem = heated_roof()
+  expect is_well_shaped(problem.mesh) and problem.mesh.triangles.size < 4000
 
-  expect mesh.triangles.size < 4000 and solution.mesh.triangles.size < 60_000
+  solution = trifem.solve(problem)
+  expect solution.stop == :tolerance_met and solution.mesh.triangles.size < 60_000
   expect solution.inflows["bottom"].is_near(9.49, 0.005)
   expect solution.value_at(at(0.0, 0.0475)) is some(top) and top.is_near(7.1, 0.05)
   expect solution.value_at(at(0.0, 0.0)) is some(bottom) and bottom.is_near(16.8, 0.05)
@@ -135,24 +126,17 @@ test "detail that's too fine for its coordinates is refused, with its place" {
     and (place - at(far + 4.5, 4.0)).length() < 0.6
 }
 
-fn dam(shore: F64) -> Drawing {
-  Drawing {
-    shapes: [polygon("a", [(0.0, 0.0), (9.0, 0.0), (7.0, 6.0), (2.0, 6.0)])],
-    lines: [line("water", [(0.0, 0.0), (shore, 5.0)]), line("drain", [(5.0, 1.0), (7.0, 1.0)])],
-  }
-}
-
 test "a line whose point is rounded either way lies on the dam's face" {
-  mesh = well_meshed(dam(each(1.666667, 1.666666)))
-  expect mesh.triangles.size < 100
+  problem = seepage(dam(each(1.666667, 1.666666)))
+  mesh = problem.mesh
+  expect is_well_shaped(mesh) and mesh.triangles.size < 100
   for edge in mesh.edges {
     beside = mesh.triangles.count(triangle => edge.ends.all(end => triangle.corners.has(end)))
     expect beside == if edge.name == "water" { 1 } else { 2 }
   }
 
-  conditions: List<(Text, Condition)> = [("water", :fixed(5.0)), ("drain", :fixed(1.0))]
-  solution = solved(mesh, conditions, options: Options { tolerance: 0.02 })
-  expect solution.inflows["water"].is_near(3.77, 0.005)
+  solution = trifem.solve(problem, Options { tolerance: 0.02 })
+  expect solution.stop == :tolerance_met and solution.inflows["water"].is_near(3.77, 0.005)
 }
 
 fn reason_for(take shapes: List<Shape>) -> Text { "{refusal_of(Drawing { shapes })}" }
@@ -184,12 +168,8 @@ test "an insulated line inside the plate is meshed, and refused when it's solved
     lines: [line("left", [(0.0, 0.0), (0.0, 3.0)]), line("x", [(1.0, 1.0), (2.0, 2.0)])],
   })
 
-  _ = solved(mesh, [("left", :fixed(0.0)), ("x", :insulated)]) catch reason {
-    expect "{reason}" == "edge 'x' is inside the plate, where only a gap can insulate"
-    return
-  }
-
-  panic("the problem was solved")
+  expect reason_against(posed(mesh, [("left", :fixed(0.0)), ("x", :insulated)]))
+    == "edge 'x' is inside the plate, where only a gap can insulate"
 }
 
 test "shapes that just miss each other are refused for a hairline gap" {

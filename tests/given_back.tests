@@ -2,10 +2,10 @@
 // mesh is only just accepted.
 
 import random
-import trifem { Drawing, Material, Mesh, NamedEdge, Options, OutOfRange, Problem }
+import trifem { Material, Mesh, NamedEdge, Options, OutOfRange, Problem }
 
-import ../fixtures/samples { plain, posed, random_problem, turned }
-import ../fixtures/sketches { at, box, line, polygon }
+import ../fixtures/samples { across, blocks, plain, posed, random_problem, turned }
+import ../fixtures/sketches { at, zones_with }
 import ../src/mesh
 
 // A heated plate, whose named edges are all held at 0.
@@ -18,14 +18,8 @@ fn with_cold(take plate: Mesh, sides: List<[Int; 2]>) -> Mesh {
   plate
 }
 
-// A unit square, and a block whose face is `width` from its right side, from `low` up to `high`.
-fn blocks(width: F64, low: F64, high: F64) -> Mesh {
-  square = [(0.0, 0.0), (1.0, 0.0), (1.0, 1.0), (0.0, 1.0)]
-  block = [(1.0 + width, low), (2.0, 0.0), (2.0, 1.0), (1.0 + width, high)]
-  with_cold(plain(square[..] + block, [[0, 1, 2], [0, 2, 3], [4, 5, 6], [4, 6, 7]]), [
-    [0, 3],
-    [5, 6],
-  ])
+fn cold_blocks(gap: F64, low: F64, high: F64) -> Mesh {
+  with_cold(blocks(1.0 + gap, low, high), [[0, 3], [5, 6]])
 }
 
 fn expect_given_back(plate: Mesh, options: Options) {
@@ -34,7 +28,7 @@ fn expect_given_back(plate: Mesh, options: Options) {
 }
 
 test "a named slit that's barely wide enough for its survey coordinates stays open" {
-  slit = with_cold(blocks(1e-7, 0.0, 1.0), [[1, 2], [4, 7]])
+  slit = with_cold(cold_blocks(1e-7, 0.0, 1.0), [[1, 2], [4, 7]])
   expect_given_back(turned(slit, 0.1, at(7e6, 0.0)), Options { max_triangles: 400 })
 }
 
@@ -55,9 +49,9 @@ type Shape = named_slit | unnamed_gap | short_gap | notch | corner_by_side | sli
 // Each shape is refused if it's too narrow. `low` is from 0.1 to 0.5, and `high` from 0.6 to 1.4.
 fn drawn(shape: Shape, width: F64, low: F64, high: F64) -> Mesh {
   match shape {
-    :named_slit => with_cold(blocks(width, low, high), [[1, 2], [4, 7]])
-    :unnamed_gap => blocks(width, low, high)
-    :short_gap => blocks(width, low / 2.0, low)
+    :named_slit => with_cold(cold_blocks(width, low, high), [[1, 2], [4, 7]])
+    :unnamed_gap => cold_blocks(width, low, high)
+    :short_gap => cold_blocks(width, low / 2.0, low)
     :notch => {
       places = [(0.0, 0.0), (0.0, 1.0), (width, high), (-1.0, 0.0), (1.0, 0.0), (0.0, -1.0)]
       with_cold(plain(places, [[0, 1, 3], [0, 3, 5], [0, 5, 4], [0, 4, 2]]), [[1, 3]])
@@ -126,24 +120,13 @@ test "a solution with a needle that's only just solved is solved again" {
     (2.86792267699195, 1.1735546936751241e-9, 0.65087171086749),
   )
 
-  drawing = Drawing {
-    shapes: [
-      box("c", -2.0, 0.0, 4.0, 6.0),
-      polygon("b", [(0.0, 0.0), (4.0, 0.0), (4.0, 6.0), (2.0, 6.0)]),
-      polygon("a", [(0.0, 0.0), (y / 3.0 + gap, y), (2.0, 6.0)]),
-    ],
-    lines: [line("left", [(-2.0, 0.0), (-2.0, 6.0)]), line("right", [(4.0, 0.0), (4.0, 6.0)])],
-  }
-
-  var problem = posed(
-    trifem.make_mesh(drawing),
-    [("left", :fixed(1.0)), ("right", :fixed(0.0))],
-    Material { conductivity: 0.5, longest_side },
-    Material { conductivity: 2.0 },
+  problem = across(
+    zones_with([(0.0, 0.0), (y / 3.0 + gap, y), (2.0, 6.0)]),
+    a: Material { conductivity: 2.0 },
+    b: Material { conductivity: 0.5, longest_side },
   )
 
   // Rounding decides whether these are solved at all, but it has to decide alike both times.
-  problem.materials["c"] = Material { conductivity: 1.0 }
   solution = trifem.solve(problem) catch OutOfRange(_) { return }
   expect trifem.solve(Problem { ..problem, mesh: solution.mesh }) succeeds
 }

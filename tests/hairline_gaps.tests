@@ -3,7 +3,7 @@
 import random
 import trifem { Condition, Mesh, MeshError, NamedEdge, Options, Point, Problem, Triangle }
 
-import ../fixtures/samples { plain, posed, tiles, turned }
+import ../fixtures/samples { blocks, plain, posed, tiles, turned }
 import ../src/mesh
 
 const once = Options { max_rounds: 1 }
@@ -35,13 +35,7 @@ fn t_junction(x: F64) -> Problem {
   driven(plate, [[0, 3]], [1, 2])
 }
 
-// One block covers x from 0 to 1, and the other from `start` to 2. Their faces are [1, 2] and
-// [4, 7].
-fn blocks(start: F64) -> Problem {
-  first = [(0.0, 0.0), (1.0, 0.0), (1.0, 1.0), (0.0, 1.0)]
-  second = [(start, 0.0), (2.0, 0.0), (2.0, 1.0), (start, 1.0)]
-  driven(plain(first[..] + second, [[0, 1, 2], [0, 2, 3], [4, 5, 6], [4, 6, 7]]), [[0, 3]], [5, 6])
-}
+fn driven_blocks(start: F64) -> Problem { driven(blocks(start), [[0, 3]], [5, 6]) }
 
 test "a point that's rounded off its neighbor's side is refused" {
   rounded = t_junction(each(1.666667, 1.667))
@@ -62,7 +56,7 @@ test "that plate is whole once it's joined, and has a slit once its faces are na
 }
 
 test "blocks that nearly touch are refused, unless both faces are named" {
-  problem = blocks(1.0000001)
+  problem = driven_blocks(1.0000001)
   expect trifem.solve(problem) fails :hairline_gap([1, 2], [4, 7])
   expect trifem.solve(with_faces(problem, [each([1, 2], [4, 7])])) fails :hairline_gap(
     [1, 2],
@@ -76,7 +70,7 @@ test "a gap of a thousandth or more is taken as meant, in any units and at any a
 
   // The last puts the faces square to the check's sweep.
   angle = each(0.0, 30.0.to_radians(), -1.0)
-  var problem = blocks(start)
+  var problem = driven_blocks(start)
   problem.mesh = turned(problem.mesh, angle, scale: each(1.0, 1000.0, 0.001))
   if start < 1.001 {
     expect trifem.solve(problem) fails :hairline_gap([1, 2], [4, 7])
@@ -111,7 +105,10 @@ test "a refusal gives the two sides, and says what to do" {
 
 test "any condition will do for a slit's faces" {
   condition: Condition = each(:fixed(0.5), :inflow(1.0), :exchange(coefficient: 1.0, ambient: 0.0))
-  expect trifem.solve(with_faces(blocks(1.0000001), [[2, 1], [4, 7]], condition), once) succeeds
+  expect trifem.solve(
+    with_faces(driven_blocks(1.0000001), [[2, 1], [4, 7]], condition),
+    once,
+  ) succeeds
 }
 
 test "each pair of faces has to be named" {
@@ -121,7 +118,7 @@ test "each pair of faces has to be named" {
 }
 
 test "a mesh's other faults come before its hairline gap" {
-  problem = blocks(1.0000001)
+  problem = driven_blocks(1.0000001)
   expect trifem.solve(with_faces(problem, [[0, 5]])) fails :unknown_edge(2)
   expect trifem.solve(with_faces(problem, [[3, 0]])) fails :repeated_edge(2)
 

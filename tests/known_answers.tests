@@ -2,7 +2,7 @@
 
 import trifem { Material, Options, OutOfRange, Point, Problem, Solution, Tolerance }
 
-import ../fixtures/samples { framed }
+import ../fixtures/samples { elbow, elbow_conductance, framed }
 
 const options = Options { tolerance: 0.0, max_triangles: 6000 }
 
@@ -10,13 +10,8 @@ fn value_at(solution: Solution, x: F64, y: F64) -> F64 {
   solution.value_at(Point { x, y }) else panic("that point is on the plate")
 }
 
-// A conformal map gives this conductance. With a drop of 1, what a solution has above it is exactly
-// its squared error.
-const elbow_conductance = 0.390850
-
 test "an elbow's error falls at the best rate, despite its sharp corner" {
-  elbow = framed(["a ", "aa"], right: :fixed(0.0), top: :fixed(1.0))
-  solution = trifem.solve(elbow, Options { ..options, max_triangles: each(10, 100, 500, 3000) })
+  solution = trifem.solve(elbow(), Options { ..options, max_triangles: each(10, 100, 500, 3000) })
   true_error = (solution.inflows["top"] - elbow_conductance).sqrt()
   last = solution.history[solution.history.size - 1]
 
@@ -27,9 +22,8 @@ test "an elbow's error falls at the best rate, despite its sharp corner" {
 
 // With a drop of 1, a solution's own energy is its inflow.
 test "a tolerance that's said to be met is met by the true error, and not by far" {
-  elbow = framed(["a ", "aa"], right: :fixed(0.0), top: :fixed(1.0))
   tolerance = each(0.3, 0.2, 0.1, 0.05, 0.03)
-  solution = trifem.solve(elbow, Options { tolerance })
+  solution = trifem.solve(elbow(), Options { tolerance })
   true_error = (1.0 - elbow_conductance / solution.inflows["top"]).sqrt()
   expect solution.stop == :tolerance_met
   expect tolerance / 2.0 <= true_error <= tolerance
@@ -59,19 +53,18 @@ test "a checkerboard conducts as the geometric mean of its materials" {
 
 test "a very strong exchange acts as a fixed value" {
   bath = trifem.Condition.exchange(coefficient: 1e20, ambient: 1.0)
-  solution = trifem.solve(framed(["a ", "aa"], right: :fixed(0.0), top: bath), options)
+  solution = trifem.solve(elbow(top: bath), options)
   expect solution.inflows["top"].is_near(elbow_conductance, 1e-3)
 }
 
 // Powers of two scale floats exactly, so even the ties fall the same way.
 test "other units give the same refinement" {
-  elbow = framed(["a ", "aa"], right: :fixed(0.0), top: :fixed(1.0))
-  var rescaled = copy elbow
+  var rescaled = elbow()
   rescaled.materials["a"].conductivity = 1.0 / 65_536.0
   rescaled.conditions["top"] = :fixed(1024.0)
   for edit point in rescaled.mesh.points { point = point.scale(1.0 / 4096.0) }
 
-  (first, second) = (trifem.solve(elbow, options), trifem.solve(rescaled, options))
+  (first, second) = (trifem.solve(elbow(), options), trifem.solve(rescaled, options))
   expect first.mesh.triangles == second.mesh.triangles
   expect first.history.last()?.relative_error == second.history.last()?.relative_error
   expect first.inflows["top"] == 64.0 * second.inflows["top"]

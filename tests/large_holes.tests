@@ -5,7 +5,7 @@ import random
 import trifem { Drawing, NamedLine, Point, Shape }
 
 import ../fixtures/measures { area_of }
-import ../fixtures/sketches { at, box, placed, polygon, toward }
+import ../fixtures/sketches { at, box, polygon, toward, trimmed_square }
 
 fn square() -> Shape { box("a", -1.0, -1.0, 1.0, 1.0) }
 
@@ -43,24 +43,13 @@ test "four large holes trim a square to a few triangles" {
   expect mesh.triangles.size < 50 and area_of(mesh, "a").is_near(3.132078, 5e-7)
 }
 
-// The holes leave a regular polygon, whose sides are 0.8 from its center.
-fn trimmed(count: Size, first_degrees: F64, reach: F64) -> Drawing {
-  hole = Drawing { shapes: [box("", 0.8, -reach, reach, reach)] }
-  holes = List.filled_by(count, step => {
-    degrees = first_degrees + 360.0 * F64(step) / F64(count)
-    placed(hole, degrees.to_radians()).shapes[0]
-  })
-
-  Drawing { shapes: [square()] + holes }
-}
-
 test "twenty holes trim it alike, however far they reach" {
-  mesh = trifem.make_mesh(trimmed(20, 10.0, each(2.0, 50.0, 1000.0)))
+  mesh = trifem.make_mesh(trimmed_square(20, 10.0, each(2.0, 50.0, 1000.0)))
   expect mesh.triangles.size < 100 and area_of(mesh, "a").is_near(2.027321, 5e-7)
 }
 
 test "holes that cross far from the plate aren't too fine for it" {
-  expect trifem.make_mesh(trimmed(8, 15.0, 60.0)).triangles.size == 6
+  expect trifem.make_mesh(trimmed_square(8, 15.0, 60.0)).triangles.size == 6
 
   shapes = [
     box("a", 0.0, 0.0, 1.0, 1.0),
@@ -103,7 +92,7 @@ test "the plate is what the cuts leave, however far the holes reach" (
   }
 
   area = math.sum(List.filled_by(left.size, at => left[at].cross(left[(at + 1) % left.size]))) / 2.0
-  mesh = trifem.make_mesh(trimmed(count, first, reach))
+  mesh = trifem.make_mesh(trimmed_square(count, first, reach))
   expect area_of(mesh, "a").is_near(area, 1e-14 * reach) and mesh.triangles.size < 200
 }
 

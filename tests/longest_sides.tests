@@ -2,8 +2,8 @@
 
 import trifem { Drawing, Material, Mesh, NamedEdge, Options, Point, Problem, Share }
 
-import ../fixtures/samples { framed, plain, posed, turned }
-import ../fixtures/sketches { at, box, line, polygon, roof }
+import ../fixtures/samples { framed, heated_roof, plain, posed, reason_against, turned }
+import ../fixtures/sketches { at, box, line, polygon }
 import ../src/geometry
 
 fn limited(longest_side: F64?, conductivity: F64 = 1.0) -> Material {
@@ -115,21 +115,17 @@ test "a problem's other faults come before its longest sides" {
   expect trifem.solve(problem) fails :unused_condition("lid")
 }
 
-fn refusal_of(problem: Problem) -> Text? {
-  _ = trifem.solve(problem, Options { max_triangles: 20 }) catch reason { return "{reason}" }
-  none
-}
-
 test "each refusal for a longest side can be shown" {
-  expect refusal_of(squares("a", 0.0))
+  options = Options { max_triangles: 20 }
+  expect reason_against(squares("a", 0.0), options)
     == "material 'a' needs finite values, with its conductivity and any longest side over 0"
 
   var problem = squares("a", 0.1)
-  expect refusal_of(problem)
+  expect reason_against(problem, options)
     == "the longest side of material 'a' can't be met within the budget of 20 triangles"
 
   for edit point in problem.mesh.points { point.x += 4e13 }
-  expect refusal_of(problem)
+  expect reason_against(problem, options)
     == "the longest side of material 'a' needs a mesh that's too fine for its coordinates"
 }
 
@@ -180,20 +176,9 @@ test "a longest side mends the flow through a part that carries little of the en
 test "the roof of ISO 10211, case 2, with fine insulation" {
   set_time_limit(120s)
 
-  solution = trifem.solve(Problem {
-    mesh: trifem.make_mesh(roof()),
-    materials: Map.of_pairs([
-      ("insulation", limited(0.003, 0.029)),
-      ("concrete", limited(none, 1.15)),
-      ("wood", limited(none, 0.12)),
-      ("aluminum", limited(none, 230.0)),
-    ]),
-    conditions: Map.of_pairs([
-      ("bottom", :exchange(1.0 / 0.11, 20.0)),
-      ("top", :exchange(1.0 / 0.06, 0.0)),
-    ]),
-  })
-
+  var problem = heated_roof()
+  problem.materials["insulation"].longest_side = 0.003
+  solution = trifem.solve(problem)
   expect longest_side_of(solution.mesh, "insulation") <= 0.003
   expect solution.stop == :tolerance_met and solution.mesh.triangles.size < 60_000
   expect solution.inflows["bottom"].is_near(9.49, 0.005)

@@ -5,26 +5,9 @@ import random
 import trifem { Drawing, Material, Mesh, Options, Problem, Shape }
 
 import ../fixtures/measures { area_of, length_of }
-import ../fixtures/sketches { at, box, line, placed, polygon }
-
-// The corner of "b" is on the slanted side of "a" if `x` is a third of `y`.
-fn zones(x: F64, y: F64) -> Drawing {
-  Drawing {
-    shapes: [
-      box("c", -2.0, 0.0, 4.0, 6.0),
-      polygon("a", [(0.0, 0.0), (4.0, 0.0), (4.0, 6.0), (2.0, 6.0)]),
-      polygon("b", [(0.0, 0.0), (4.0, 0.0), (4.0, y), (x, y)]),
-    ],
-    lines: [line("left", [(-2.0, 0.0), (-2.0, 6.0)]), line("right", [(4.0, 0.0), (4.0, 6.0)])],
-  }
-}
-
-fn across(drawing: Drawing, a: Material, b: Material) -> Problem {
-  Problem {
-    mesh: trifem.make_mesh(drawing),
-    materials: Map.of_pairs([("a", a), ("b", b), ("c", Material { conductivity: 1.0 })]),
-    conditions: Map.of_pairs([("left", :fixed(1.0)), ("right", :fixed(0.0))]),
-  }
+import ../fixtures/samples { across, seepage }
+import ../fixtures/sketches {
+  at, box, faced_dam, line, placed, polygon, refusal_of, zones, zones_with,
 }
 
 test "a rounded corner gives the flow that the exact one does" {
@@ -62,24 +45,7 @@ test "its solution's mesh can be given back" {
 test "a dam's rounded facing lets in as much water as an exact one" {
   set_time_limit(120s)
 
-  drawing = Drawing {
-    shapes: [
-      polygon("earth", [(0.0, 0.0), (9.0, 0.0), (7.0, 6.0), (2.0, 6.0)]),
-      polygon("clay", [(0.0, 0.0), (3.0, 0.0), (3.0, 5.0), (1.666667, 5.0)]),
-    ],
-    lines: [line("water", [(0.0, 0.0), (1.666667, 5.0)]), line("drain", [(5.0, 1.0), (7.0, 1.0)])],
-  }
-
-  problem = Problem {
-    mesh: trifem.make_mesh(drawing),
-    materials: Map.of_pairs([
-      ("earth", Material { conductivity: 1.0 }),
-      ("clay", Material { conductivity: 0.1 }),
-    ]),
-    conditions: Map.of_pairs([("water", :fixed(5.0)), ("drain", :fixed(1.0))]),
-  }
-
-  solution = trifem.solve(problem, Options { max_triangles: 20_000 })
+  solution = trifem.solve(seepage(faced_dam(1.666667)), Options { max_triangles: 20_000 })
   expect solution.inflows["water"].is_near(1.243, 0.01243)
 }
 
@@ -97,9 +63,7 @@ test "a wider wedge, an even layer and a thin shape are kept" {
 
 // Both left corners of "b" are on the slanted side of "a" if `low` is 2/3 and `high` is 5/3.
 fn inset_zone(low: F64, high: F64) -> Drawing {
-  var drawing = zones(high, 5.0)
-  drawing.shapes[2] = polygon("b", [(low, 2.0), (3.0, 2.0), (3.0, 5.0), (high, 5.0)])
-  Drawing { shapes: drawing.shapes }
+  Drawing { shapes: zones_with([(low, 2.0), (3.0, 2.0), (3.0, 5.0), (high, 5.0)]).shapes }
 }
 
 test "two corners that miss a side by the same distance leave an even layer, which is too costly" {
@@ -111,12 +75,9 @@ test "two corners that miss a side by the same distance leave an even layer, whi
     expect area_of(exact, material).is_near(area, 1e-12)
   }
 
-  _ = trifem.make_mesh(inset_zone(0.666667, 1.666667)) catch :too_many_triangles(_, finest) {
-    expect (3.0 * finest.x - finest.y).abs() / 10.0.sqrt() < 1e-6 and 0.0 < finest.y < 6.0
-    return
-  }
-
-  panic("the drawing was meshed")
+  expect refusal_of(inset_zone(0.666667, 1.666667)) is :too_many_triangles(_, finest)
+    and (3.0 * finest.x - finest.y).abs() / 10.0.sqrt() < 1e-6
+    and 0.0 < finest.y < 6.0
 }
 
 // A zone of "a" has a slanted side, with the corners of up to three layers on it. Only those
@@ -309,16 +270,9 @@ test "a needle isn't closed if that would close a named slit too" {
 }
 
 test "a needle that's all that shows of a shape is refused, with its corner" {
-  var drawing = zones(1.6666667, 5.0)
-  drawing.shapes[2].corners.insert(3, at(2.0, 6.0))
-  drawing.shapes[2].corners[2] = at(4.0, 6.0)
-  _ = trifem.make_mesh(drawing) catch reason {
-    expect "{reason}"
-      == "the corner at (1.6666667, 5) just misses a side, and leaves a needle that can't be closed"
-    return
-  }
-
-  panic("the drawing was meshed")
+  drawing = zones_with([(0.0, 0.0), (4.0, 0.0), (4.0, 6.0), (2.0, 6.0), (1.6666667, 5.0)])
+  expect "{refusal_of(drawing)}"
+    == "the corner at (1.6666667, 5) just misses a side, and leaves a needle that can't be closed"
 }
 
 test "so is one whose closing would open a speck of a void" {

@@ -2,9 +2,10 @@
 
 import math { tau }
 import random
-import trifem { Drawing, Material, Mesh, NamedLine, Point, Problem }
+import trifem { Drawing, Mesh, NamedLine, Point }
 
 import ../fixtures/measures { area_of, is_well_shaped, least_angle, length_of }
+import ../fixtures/samples { across }
 import ../fixtures/sketches { at, box, line, placed, polygon, toward }
 
 fn thin_corners(mesh: Mesh) -> List<Point> {
@@ -86,12 +87,5 @@ test "a shape that is itself a needle is kept, even where a line crosses it" {
 }
 
 test "the field runs through a needle unharmed" {
-  materials = Map.of(["a", "b", "c"], name => ("{name}", Material { conductivity: 1.0 }))
-  problem = Problem {
-    mesh: trifem.make_mesh(with_sliver(1.666667)),
-    materials,
-    conditions: Map.of_pairs([("left", :fixed(1.0)), ("right", :fixed(0.0))]),
-  }
-
-  expect trifem.solve(problem).inflows["left"].is_near(1.0, 1e-6)
+  expect trifem.solve(across(with_sliver(1.666667))).inflows["left"].is_near(1.0, 1e-6)
 }

@@ -3,7 +3,7 @@
 
 import trifem { Condition, Material, NamedEdge, Options, OutOfRange, Problem }
 
-import ../fixtures/samples { framed, plain, posed, random_problem }
+import ../fixtures/samples { elbow, plain, posed, random_problem }
 
 // How many times each of these is doubled.
 data Units { length: Int, conductivity: Int, value: Int }
@@ -61,8 +61,6 @@ fn is_answered_alike(original: Problem, units: Units) -> Bool {
 
   true
 }
-
-fn elbow() -> Problem { framed(["a ", "aa"], right: :fixed(0.0), top: :fixed(1.0)) }
 
 test "units from far beyond everyday ones give the same answer" {
   units = Units { length: each(-120, 120), conductivity: each(-200, 200), value: each(-200, 200) }
