@@ -1,6 +1,6 @@
 import random
 
-import ../fixtures/sketches { at, box, placed }
+import ../fixtures/sketches { at, box, crossed_bars, placed }
 import ./drawing { Drawing, Shape }
 import ./layout { Layout }
 
@@ -19,14 +19,9 @@ fn census_of(shapes: [Shape], max_triangles: Int) {
   check(strokes, materials, samples, 1e-12, max_triangles)
 }
 
-fn lattice() -> List<Shape> {
-  List.filled_by(8, bar => box("a", F64(2 * bar), 0.0, F64(2 * bar + 1), 16.0))
-    + List.filled_by(8, bar => box("b", 0.0, F64(2 * bar), 16.0, F64(2 * bar + 1)))
-}
-
 test "a lattice is found to need many triangles, unless it's covered" {
-  expect census_of(lattice(), 100) fails :too_many_triangles(100, _)
-  expect census_of(lattice() + [box("a", 0.0, 0.0, 16.0, 16.0)], 2) succeeds
+  expect census_of(crossed_bars(8).shapes, 100) fails :too_many_triangles(100, _)
+  expect census_of(crossed_bars(8).shapes + [box("a", 0.0, 0.0, 16.0, 16.0)], 2) succeeds
 }
 
 test "it never counts more triangles than the plate has with no points added" (seed: u32) {

@@ -4,7 +4,8 @@ import math { tau }
 import random
 import trifem { Material, Mesh, NamedEdge, Options, Point, Problem, Triangle }
 
-data TooSlow { name: Text, took: Duration, strip_took: Duration }
+import ../fixtures/sketches { toward }
+import ./timing { check_time, timed_solve }
 
 const triangle_count = 60_000
 
@@ -23,11 +24,7 @@ fn strip() -> Mesh {
 
 // A disc, whose center is point 0.
 fn fan() -> Mesh {
-  rim = List.filled_by(triangle_count, at => {
-    angle = tau * F64(at) / F64(triangle_count)
-    Point { x: angle.cos(), y: angle.sin() }
-  })
-
+  rim = List.filled_by(triangle_count, at => toward(tau * F64(at) / F64(triangle_count)))
   Mesh {
     points: [Point.zero()] + rim,
     triangles: List.filled_by(rim.size, at => foil([0, at + 1, (at + 1) % rim.size + 1])),
@@ -73,19 +70,14 @@ fn time_of(name: Str, take mesh: Mesh) -> Duration {
     conditions: Map.of_pairs([("cold", :fixed(0.0))]),
   }
 
-  start = Clock.monotonic()
-  _ = trifem.solve(problem, Options { tolerance: 0.0, max_rounds: 2 })
-  took = Clock.monotonic() - start
-  Console.print("{name}: {took}")
-  took
+  timed_solve(name, problem, Options { tolerance: 0.0, max_rounds: 2 }).1
 }
 
 fn main() {
   strip_took = time_of("strip", strip())
   for (shape, mesh) in [("fan", fan()), ("kite", kite())] {
     for (name, ordered) in [(copy shape, mesh), ("shuffled {shape}", shuffled(mesh))] {
-      took = time_of(name, ordered)
-      if took > strip_took * max_slowdown { fail TooSlow { name, took, strip_took } }
+      check_time(name, time_of(name, ordered), strip_took * max_slowdown)
     }
   }
 }
