@@ -5,6 +5,7 @@ import ./drawing { Shape }
 import ./geometry { Line, Point }
 import ./line_tree { LineTree }
 import ./mesh { Edge }
+import ./point_index { Vertices }
 
 // A cut bends a stroke by rounding, which can call for another. That dies out in a few passes,
 // unless several points are barely far enough apart to tell from each other.
@@ -33,38 +34,38 @@ pub type ArrangementError =
   | too_many_crossings(points: List<Point>, finest: Point)
 
 pub type Arrangement {
-  pub readonly points: List<Point>,
+  pub readonly vertices: Vertices,
   // The owners of the strokes that run along each piece.
   pub readonly pieces: Map<Edge, List<Int>>,
-  pub readonly resolution: F64,
-  // The points in each square of a grid.
-  squares: Map<(u64, u64), List<Int>>,
 }
 
-// Of points that are within the resolution of each other, the first stands for them all. Strokes
-// that run together cut each other without crossing, and `max_cuts` limits that likewise.
+// Strokes that run together cut each other without crossing, and `max_cuts` limits that likewise.
 pub fn Arrangement.new(
   strokes: [Stroke],
   resolution: F64,
   max_crossings: Int? = none,
   max_cuts: Int? = none,
 ) -> Arrangement fails ArrangementError {
-  var plan = Arrangement.of_points([], resolution)
+  var plan = Arrangement { vertices: Vertices([], resolution), pieces: Map() }
   for stroke in strokes {
     if stroke.line.from == stroke.line.to { continue }
-    (from, to) = (plan.vertex_at(stroke.line.from), plan.vertex_at(stroke.line.to))
+    (from, to) = (plan.vertices.add(stroke.line.from), plan.vertices.add(stroke.line.to))
     plan.add_piece(from, to, [stroke.owner])
   }
 
-  end_count = plan.points.size
+  end_count = plan.vertices.points.size
   var passes = 0, allowed = max_cuts
   loop {
     cuts = plan.find_cuts(end_count, max_crossings, allowed)
     first = cuts.found.keys().first() else return plan
     passes += 1
     if passes > max_passes or allowed is some(limit) and cuts.count > limit {
-      place = plan.points[first.vertex]
-      fail if passes == 1 { :too_many_crossings(plan.points, place) } else { :tangled(place) }
+      place = plan.vertices.points[first.vertex]
+      fail if passes == 1 {
+        :too_many_crossings(plan.vertices.points, place)
+      } else {
+        :tangled(place)
+      }
     }
 
     allowed = if passes == 1 {
@@ -77,58 +78,24 @@ pub fn Arrangement.new(
     if plan.is_over(end_count, max_crossings) {
       shortest =
         plan.pieces.keys().min_by(piece => plan.line(piece).length()) else panic("there were cuts")
-      fail :too_many_crossings(plan.points, plan.line(shortest).middle())
+      fail :too_many_crossings(plan.vertices.points, plan.line(shortest).middle())
     }
   }
 }
 
-// Has just these points as its vertices, and no pieces.
-pub fn Arrangement.of_points(points: [Point], resolution: F64) -> Arrangement {
-  var plan = Arrangement { points: [], pieces: Map(), resolution, squares: Map() }
-  for point in points { _ = plan.vertex_at(point) }
-  plan
-}
-
 pub fn Arrangement.line(self, piece: Edge) -> Line {
-  Line { from: @points[piece.low], to: @points[piece.high] }
+  Line { from: @vertices.points[piece.low], to: @vertices.points[piece.high] }
 }
 
 // Triangulates what's inside the owners under `layer_count`, whose strokes have to make closed
 // loops. A triangle's layer is the highest owner around it.
 pub fn Arrangement.painted(self, layer_count: Int) -> Delaunay {
-  var plane = Delaunay(@points, @pieces.keys())
+  var plane = Delaunay(@vertices.points, @pieces.keys())
   plane.paint(Map.of_pairs(@pieces.map((piece, owners) => {
     (piece, owners.filter(owner => owner < layer_count))
   })))
 
   plane
-}
-
-// Returns a vertex that's within the resolution of the point.
-pub fn Arrangement.vertex_near(self, point: Point) -> Int? {
-  for x in [-@resolution, @resolution] {
-    for y in [-@resolution, @resolution] {
-      square = @squares.get(@square_of(point + Point { x, y })) else continue
-      if square.first_where(at => (@points[at] - point).length() <= @resolution) is some(at) {
-        return at
-      }
-    }
-  }
-
-  none
-}
-
-fn Arrangement.vertex_at(edit self, point: Point) -> Int {
-  if @vertex_near(point) is some(vertex) { return vertex }
-  @squares.get_or_insert(@square_of(point), []).push(@points.size)
-  @points.push(point)
-  @points.size - 1
-}
-
-fn Arrangement.square_of(self, point: Point) -> (u64, u64) {
-  // Adding 0 turns -0 into 0.
-  corner = point.map(coordinate => (coordinate / (4.0 * @resolution)).floor() + 0.0)
-  (corner.x.bits(), corner.y.bits())
 }
 
 fn Arrangement.add_piece(edit self, from: Int, to: Int, owners: [Int]) {
@@ -145,7 +112,7 @@ fn Arrangement.note(self, cut: Cut, edit cuts: Cuts) {
 }
 
 fn Arrangement.is_over(self, end_count: Int, max_crossings: Int?) -> Bool {
-  max_crossings is some(limit) and @points.size - end_count > limit
+  max_crossings is some(limit) and @vertices.points.size - end_count > limit
 }
 
 // It stops early once there are too many crossings, or more cuts than are allowed.
@@ -156,7 +123,7 @@ fn Arrangement.find_cuts(edit self, end_count: Int, max_crossings: Int?, allowed
   for at in tree.order {
     if @is_over(end_count, max_crossings) { break }
     if allowed is some(limit) and cuts.count > limit { break }
-    for other in tree.near(tree.lines[at], @resolution) {
+    for other in tree.near(tree.lines[at], @vertices.resolution) {
       if other > at { @meet(pieces[at], pieces[other], edit cuts) }
     }
   }
@@ -169,7 +136,8 @@ fn Arrangement.meet(edit self, one: Edge, other: Edge, edit cuts: Cuts) {
   var is_touching = false
   for (piece, visitor) in [(one, other), (other, one)] {
     for vertex in visitor.ends() {
-      if not piece.ends().has(vertex) and @line(piece).touches(@points[vertex], @resolution) {
+      if not piece.ends().has(vertex)
+          and @line(piece).touches(@vertices.points[vertex], @vertices.resolution) {
         @note(Cut { piece, vertex }, edit cuts)
         is_touching = true
       }
@@ -178,7 +146,7 @@ fn Arrangement.meet(edit self, one: Edge, other: Edge, edit cuts: Cuts) {
 
   if is_touching { return }
   crossing = @line(one).crossing(@line(other)) else return
-  vertex = @vertex_at(crossing)
+  vertex = @vertices.add(crossing)
   for piece in [one, other] { @note(Cut { piece, vertex }, edit cuts) }
 }
 
@@ -186,12 +154,15 @@ fn Arrangement.cut(edit self, cuts: Set<Cut>) {
   var stops = Map<Edge, List<Int>>()
   for cut in cuts { stops.get_or_insert(cut.piece, []).push(cut.vertex) }
   for piece, owners in replace(edit @pieces, Map()) {
-    direction = @points[piece.high] - @points[piece.low]
+    direction = @vertices.points[piece.high] - @vertices.points[piece.low]
     axis = direction.dominant_axis()
     var from = piece.low, path = stops.swap_remove(piece) else []
     path.retain(vertex => not piece.ends().has(vertex))
     path.sort_by(
-      vertex => (@points[vertex].component(axis) * direction.component(axis).sign(), vertex)
+      vertex => (
+        @vertices.points[vertex].component(axis) * direction.component(axis).sign(),
+        vertex,
+      )
     )
     for to in path + [piece.high] {
       @add_piece(from, to, owners)

@@ -13,7 +13,7 @@ fn loop_of(corners: [Point], owner: Int) -> List<Stroke> {
 test "strokes that are square to the axes cross at just their own coordinates" {
   strokes = [stroke(at(-60.0, 0.3), at(60.0, 0.3), 0), stroke(at(0.1, -5.0), at(0.1, 1.0), 1)]
   plan = Arrangement(strokes, 1e-12)
-  expect plan.pieces.size == 4 and plan.points[4] == at(0.1, 0.3)
+  expect plan.pieces.size == 4 and plan.vertices.points[4] == at(0.1, 0.3)
 }
 
 test "strokes that run together but for rounding share a piece" {
@@ -49,7 +49,7 @@ test "pieces meet only at their ends, and add up to their strokes" (seed: u32) {
   var lengths = strokes.map(each => (each.line.to - each.line.from).length())
   for piece, owners in plan.pieces {
     line = plan.line(piece)
-    expect plan.points.count(point => line.distance_to(point) < 1e-6) == 2
+    expect plan.vertices.points.count(point => line.distance_to(point) < 1e-6) == 2
     expect plan.pieces.all((other, _) => not line.crosses(plan.line(other), 1e-9))
     for owner in owners { lengths[owner] -= (line.to - line.from).length() }
   }
@@ -59,7 +59,7 @@ test "pieces meet only at their ends, and add up to their strokes" (seed: u32) {
 
 test "a stroke with no length leaves no point in the middle of another" {
   strokes = [stroke(at(1.0, 0.0), at(1.0, 0.0), 0), stroke(at(0.0, 0.0), at(2.0, 0.0), 1)]
-  expect Arrangement(strokes, 1e-13).points.size == 2
+  expect Arrangement(strokes, 1e-13).vertices.points.size == 2
 }
 
 type Halvings = Int where 0 <= it <= 12

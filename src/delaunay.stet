@@ -5,8 +5,8 @@ import sorted { SortedSet }
 import splitmix
 
 import ./geometry { Line, Point }
-import ./line_tree { LineTree }
 import ./mesh { Edge }
+import ./point_index { PointTree }
 
 // An edge from one vertex to another, which also stands for the triangle on its left.
 pub data Side { from: Int, to: Int }
@@ -51,7 +51,8 @@ pub fn Delaunay.new(points: [Point], walls: [Edge]) -> Delaunay {
 // A few points from all over come first, and then ever more. So each point changes few triangles,
 // and is near the one before.
 fn insertion_order(points: [Point]) -> List<Int> {
-  order = LineTree(points.map(point => Line { from: point, to: point })).order
+  tree = PointTree(points)
+  order = tree.order()
   ranks = order.map(vertex => splitmix.mix(u64(vertex)).leading_zeros())
   List.filled_by(order.size, at => at).sorted_by(at => -Int(ranks[at])).map(at => order[at])
 }

@@ -8,6 +8,7 @@ import ./geometry { Bounds, Line, Point }
 import ./line_tree { LineTree }
 import ./mesh { Edge, Mesh, NamedEdge, Stretch, Triangle }
 import ./picture { Picture }
+import ./point_index { PointTree }
 import ./straight
 
 // A triangle's layer is its position in `materials`. `names` has the walls that lines run along.
@@ -62,14 +63,12 @@ pub fn Layout.new(drawing: Drawing, max_triangles: Int) -> Layout fails DrawingE
 }
 
 fn snapped_paths(lines: [NamedLine], picture: Picture, distance: F64) -> List<List<Point>> {
-  corners = LineTree(picture.corners.map(corner => Line { from: corner, to: corner }))
+  corners = PointTree(picture.corners)
   sides = LineTree(picture.sides.map(side => side.line))
-  bends = LineTree(picture.bends.map(bend => Line { from: bend, to: bend }))
+  bends = PointTree(picture.bends)
   lines.map(line => {
     path = line.path.map(point => {
-      nearest_within(corners, point, distance)
-        else nearest_within(sides, point, distance)
-        else point
+      corners.nearest_within(point, distance) else sides.nearest_within(point, distance) else point
     })
 
     through_bends(path, bends, distance)
@@ -77,25 +76,18 @@ fn snapped_paths(lines: [NamedLine], picture: Picture, distance: F64) -> List<Li
 }
 
 // A line that was drawn along a side has to follow it, where closing a needle has bent that.
-fn through_bends(path: [Point], bends: LineTree, distance: F64) -> List<Point> {
+fn through_bends(path: [Point], bends: PointTree, distance: F64) -> List<Point> {
   var bent = copy path.first_items(1)
   for end in 1..path.size {
     line = Line { from: path[end - 1], to: path[end] }
-    passed = bends.near(line, distance).map(at => bends.lines[at].from).filter(bend => {
-      line.touches(bend, distance)
-        and [line.from, line.to].all(point => (point - bend).length() > distance)
+    passed = bends.along(line, distance).filter(bend => {
+      [line.from, line.to].all(point => (point - bend).length() > distance)
     })
 
     bent.append(passed.sorted_by(bend => line.share_at(bend)) + [line.to])
   }
 
   bent
-}
-
-fn nearest_within(tree: LineTree, point: Point, distance: F64) -> Point? {
-  lines = tree.near(Line { from: point, to: point }, distance).map(at => tree.lines[at])
-  nearest = try lines.min_by(line => line.distance_to(point))
-  if nearest.distance_to(point) <= distance { nearest.nearest(point) } else { none }
 }
 
 fn line_names(

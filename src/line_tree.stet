@@ -38,7 +38,6 @@ fn LineTree.add_node(edit self, start: Int, end: Int, middles: [Point]) {
 }
 
 // Returns the positions of all the lines that come within `distance` of this one, and some others.
-// The line may be a single point.
 pub fn LineTree.near(self, line: Line, distance: F64) -> List<Int> {
   reach = distance + geometry.resolution([line.from, line.to])
   var found = List<Int>(), position = 0
@@ -57,6 +56,18 @@ pub fn LineTree.near(self, line: Line, distance: F64) -> List<Int> {
   }
 
   found
+}
+
+// Returns the positions of all the lines that come within `distance` of a point, and some others.
+pub fn LineTree.near_point(self, point: Point, distance: F64) -> List<Int> {
+  @near(Line { from: point, to: point }, distance)
+}
+
+// Returns the nearest place on any of the lines, if that's within `distance` of the point.
+pub fn LineTree.nearest_within(self, point: Point, distance: F64) -> Point? {
+  lines = @near_point(point, distance).map(at => @lines[at])
+  nearest = try lines.min_by(line => line.distance_to(point))
+  if nearest.distance_to(point) <= distance { nearest.nearest(point) } else { none }
 }
 
 fn is_far(bounds: Bounds, line: Line, reach: F64) -> Bool {

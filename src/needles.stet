@@ -1,11 +1,11 @@
 // Closes each needle, by moving its corner onto the side that it was rounded from. Whatever meets
 // that corner or its sides goes with it, so that they stay joined.
 
-import ./arrangement { Arrangement }
 import ./drawing { DrawingError, Shape }
 import ./geometry { Line, Point }
 import ./line_tree { LineTree }
 import ./painting { Painting }
+import ./point_index { Vertices }
 import ./wedges { Wedge }
 
 // Closing one needle can uncover another, as where several corners are rounded onto one side.
@@ -20,7 +20,7 @@ data Corner { place: Point, drawn: Point }
 
 // It fails rather than move anything by more than `reach`, lose a shape or open a void.
 pub fn close(take painted: Painting, reach: F64, max_triangles: Int) -> Closed fails DrawingError {
-  resolution = painted.plan.resolution
+  resolution = painted.plan.vertices.resolution
   var passes = 0
   var outlines = painted.shapes.map(shape => {
     drawing.sides_of(shape, resolution).map(side => Corner { place: side.from, drawn: side.from })
@@ -28,8 +28,8 @@ pub fn close(take painted: Painting, reach: F64, max_triangles: Int) -> Closed f
 
   loop {
     found = wedges.find(painted, reach)
-    by_gaps = Arrangement.of_points(found.gaps.map(gap => gap.corner), resolution)
-    needles = found.needles.filter(needle => by_gaps.vertex_near(needle.corner) is none)
+    by_gaps = Vertices(found.gaps.map(gap => gap.corner), resolution)
+    needles = found.needles.filter(needle => by_gaps.find(needle.corner) is none)
     [first, ..] = needles else {
       bends = moved_corners(outlines).map(corner => corner.place)
       return Closed { painted, bends, left_open: found.needles.first()?.corner }
@@ -81,12 +81,12 @@ fn harm_done(before: Painting, after: Painting) -> Point? {
 
 // Where the needles' corners go in one pass, by their vertices in `corners`. That has every shape's
 // corners, and `ways` has the way that each of them goes, which for most is just a point.
-data Moves { corners: Arrangement, targets: Map<Int, Point>, ways: LineTree, reach: F64 }
+data Moves { corners: Vertices, targets: Map<Int, Point>, ways: LineTree, reach: F64 }
 
 // A needle waits for the next pass if its target is moving, or its corner is another's target.
 fn Moves.new(outlines: [List<Corner>], needles: [Wedge], reach: F64, resolution: F64) -> Moves {
   places = outlines.flat_map(outline => outline.map(corner => corner.place))
-  corners = Arrangement.of_points(places, resolution)
+  corners = Vertices(places, resolution)
   var moves = Moves { corners, targets: Map(), ways: LineTree([]), reach }, held = Set<Int>()
 
   // A side may be moving too, as a rule onto a longer one. Aiming ahead of it saves a pass.
@@ -95,7 +95,7 @@ fn Moves.new(outlines: [List<Corner>], needles: [Wedge], reach: F64, resolution:
     target = target_of(if ahead.side.touches(needle.corner, reach) { ahead } else { needle }, reach)
     vertex = moves.vertex_of(needle.corner)
     if moves.targets.has(vertex) or held.has(vertex) { continue }
-    if moves.corners.vertex_near(target) is some(other) and other != vertex {
+    if moves.corners.find(target) is some(other) and other != vertex {
       if moves.targets.has(other) { continue }
       held.add(other)
     }
@@ -108,7 +108,7 @@ fn Moves.new(outlines: [List<Corner>], needles: [Wedge], reach: F64, resolution:
 }
 
 fn Moves.vertex_of(self, corner: Point) -> Int {
-  @corners.vertex_near(corner) else panic("that isn't a shape's corner")
+  @corners.find(corner) else panic("that isn't a shape's corner")
 }
 
 fn Moves.place_of(self, corner: Point) -> Point { @targets.get(@vertex_of(corner)) else corner }

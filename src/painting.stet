@@ -83,7 +83,7 @@ fn uncovered(plan: Arrangement, layer_count: Int) -> List<Stroke> {
     plane.faces.get(side)?.layer != plane.faces.get(side.twin())?.layer
   })
 
-  straight.stretches(plan.points, edges, plan.resolution).flat_map(stretch => {
+  straight.stretches(plan.vertices.points, edges, plan.vertices.resolution).flat_map(stretch => {
     first = Side(stretch[0], stretch[1])
     line = plane.line(Side(stretch[0], stretch[stretch.size - 1]))
     [first, first.twin()].filter_map(side => plane.faces.get(side)

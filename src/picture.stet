@@ -32,7 +32,11 @@ pub fn Picture.new(shapes: [Shape], resolution: F64, max_triangles: Int) -> Pict
   Closed { painted, bends, left_open } = needles.close(drawn, snap_distance, max_triangles)
   plan = painted.plan
   var sides = List<Stroke>(), corners = Set<Int>(), passed = Set<Int>()
-  for stretch in straight.stretches(plan.points, painted.edges(), plan.resolution) {
+  for stretch in straight.stretches(
+    plan.vertices.points,
+    painted.edges(),
+    plan.vertices.resolution,
+  ) {
     (first, whole) = (Side(stretch[0], stretch[1]), Side(stretch[0], stretch[stretch.size - 1]))
     for side in [first, first.twin()] {
       if painted.material_beside(side) is some(owner) {
@@ -48,7 +52,7 @@ pub fn Picture.new(shapes: [Shape], resolution: F64, max_triangles: Int) -> Pict
   Picture {
     materials: painted.names,
     sides,
-    corners: corners.map(vertex => plan.points[vertex]),
+    corners: corners.map(vertex => plan.vertices.points[vertex]),
     snap_distance,
     bends,
     open_needle: left_open,
@@ -57,7 +61,7 @@ pub fn Picture.new(shapes: [Shape], resolution: F64, max_triangles: Int) -> Pict
 
 // Returns the greater of the plate's width and height.
 fn size_of(painted: Painting) -> F64 {
-  ends = painted.edges().flat_map(edge => edge.ends().map(end => painted.plan.points[end]))
+  ends = painted.edges().flat_map(edge => edge.ends().map(end => painted.plan.vertices.points[end]))
   Bounds.of(ends).diagonal().max_abs_component()
 }
 
@@ -90,7 +94,7 @@ fn uncovered_corners(painted: Painting, vertices: Set<Int>) -> List<Int> {
 
   for at, shape in painted.shapes {
     for corner in shape.corners {
-      if painted.plan.vertex_near(corner) is some(vertex) and showing.has((vertex, at)) {
+      if painted.plan.vertices.find(corner) is some(vertex) and showing.has((vertex, at)) {
         found.push(vertex)
       }
     }

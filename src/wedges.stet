@@ -30,7 +30,7 @@ data View { strokes: List<Stroke>, sides: LineTree, edges: List<Edge>, shown: Li
 
 // It looks at the corners that are within `reach` of a side, but not on it.
 pub fn find(painted: Painting, reach: F64) -> Found {
-  resolution = painted.plan.resolution
+  resolution = painted.plan.vertices.resolution
   strokes = arrangement.strokes_of(painted.shapes, resolution)
   sides = LineTree(strokes.map(stroke => stroke.line))
   wedges = thin_wedges(strokes, sides, reach, resolution)
@@ -59,7 +59,7 @@ fn thin_wedges(strokes: [Stroke], sides: LineTree, reach: F64, resolution: F64) 
     for at, own in outline {
       (before, corner, after) =
         (own.line.from, own.line.to, outline[(at + 1) % outline.size].line.to)
-      for near in sides.near(Line { from: corner, to: corner }, reach) {
+      for near in sides.near_point(corner, reach) {
         side = strokes[near].line
         if strokes[near].owner == own.owner or side.from == side.to { continue }
         if side.touches(corner, resolution) or not side.touches(corner, reach) { continue }
@@ -91,7 +91,7 @@ type Filling = material | gap
 // Returns what's in a wedge, beside an edge that shows along its arm. It's none if that's meant to
 // be thin, or if another edge is in between.
 fn View.filling(self, painted: Painting, wedge: Wedge, edge: Edge, reach: F64) -> Filling? {
-  (line, resolution) = (painted.plan.line(edge), painted.plan.resolution)
+  (line, resolution) = (painted.plan.line(edge), painted.plan.vertices.resolution)
   if not painted.plan.pieces[edge].has(wedge.shape) { return none }
   part = try line.abreast_of(wedge.arm, resolution)
   if not [part.from, part.to].all(end => wedge.arm.touches(end, 2.0 * resolution)) { return none }
@@ -120,7 +120,7 @@ fn View.filling(self, painted: Painting, wedge: Wedge, edge: Edge, reach: F64) -
 // Whether a shape has a side near each end of this way across a wedge. Those run opposite ways.
 fn View.is_thin(self, shape: Int, across: Line, along: Point, reach: F64) -> Bool {
   (middle, distance) = (across.middle(), across.length() / 2.0 + reach)
-  turns = @sides.near(Line { from: middle, to: middle }, distance)
+  turns = @sides.near_point(middle, distance)
     .map(at => @strokes[at])
     .filter(stroke => stroke.owner == shape and stroke.line.distance_to(middle) <= distance)
     .map(stroke => along.dot(stroke.line.to - stroke.line.from))
