@@ -28,59 +28,82 @@ pub fn strokes_of(shapes: [Shape], resolution: F64) -> List<Stroke> {
   strokes
 }
 
+// The most crossings to find, and the most cuts to make in one pass. Strokes that run
+// together cut each other without crossing, and a cut counts once for each stroke along its piece.
+pub data Limits { crossings: Int? = none, cuts: Int? = none }
+
+// This many crossings or cuts take about a second.
+pub const quick_crossings = 100_000
+pub const quick_limits = Limits { crossings: quick_crossings, cuts: 1_000_000 }
+
+// `points` has those that had been found when it gave up.
 pub type ArrangementError =
   | tangled(Point)
-  // These are the points that had been found, and the middle of the shortest piece between them.
+  // `finest` is the middle of the shortest piece.
   | too_many_crossings(points: List<Point>, finest: Point)
+  | too_many_cuts(points: List<Point>)
 
 pub type Arrangement {
   pub readonly vertices: Vertices,
   // The owners of the strokes that run along each piece.
   pub readonly pieces: Map<Edge, List<Int>>,
+  // The strokes' ends are the first vertices, and the rest are crossings.
+  end_count: Int,
 }
 
-// Strokes that run together cut each other without crossing, and `max_cuts` limits that likewise.
 pub fn Arrangement.new(
   strokes: [Stroke],
   resolution: F64,
-  max_crossings: Int? = none,
-  max_cuts: Int? = none,
+  limits: Limits = Limits {},
 ) -> Arrangement fails ArrangementError {
-  var plan = Arrangement { vertices: Vertices([], resolution), pieces: Map() }
+  var plan = uncut(strokes, resolution)
+  cuts = plan.find_cuts(limits)
+  if cuts.found.is_empty() { return plan }
+  if is_over(cuts.count, limits.cuts) { fail :too_many_cuts(plan.vertices.points) }
+
+  plan.cut(cuts.found)
+  plan.check_crossings(limits.crossings)
+  plan.settle(cuts.count + spare_cuts, limits.crossings)
+  plan
+}
+
+fn uncut(strokes: [Stroke], resolution: F64) -> Arrangement {
+  var plan = Arrangement { vertices: Vertices([], resolution), pieces: Map(), end_count: 0 }
   for stroke in strokes {
     if stroke.line.from == stroke.line.to { continue }
     (from, to) = (plan.vertices.add(stroke.line.from), plan.vertices.add(stroke.line.to))
     plan.add_piece(from, to, [stroke.owner])
   }
 
-  end_count = plan.vertices.points.size
-  var passes = 0, allowed = max_cuts
+  plan.end_count = plan.vertices.points.size
+  plan
+}
+
+// Makes the passes after the first, which only mend what its rounding has bent.
+fn Arrangement.settle(edit self, max_cuts: Int, max_crossings: Int?) fails ArrangementError {
+  var passes = 1, cuts_left = max_cuts
   loop {
-    cuts = plan.find_cuts(end_count, max_crossings, allowed)
-    first = cuts.found.keys().first() else return plan
+    cuts = @find_cuts(Limits { crossings: max_crossings, cuts: cuts_left })
+    first = cuts.found.keys().first() else return
     passes += 1
-    if passes > max_passes or allowed is some(limit) and cuts.count > limit {
-      place = plan.vertices.points[first.vertex]
-      fail if passes == 1 {
-        :too_many_crossings(plan.vertices.points, place)
-      } else {
-        :tangled(place)
-      }
+    if passes > max_passes or cuts.count > cuts_left {
+      fail :tangled(@vertices.points[first.vertex])
     }
 
-    allowed = if passes == 1 {
-      cuts.count + spare_cuts
-    } else {
-      allowed.map(left => left - cuts.count)
-    }
-
-    plan.cut(cuts.found)
-    if plan.is_over(end_count, max_crossings) {
-      shortest =
-        plan.pieces.keys().min_by(piece => plan.line(piece).length()) else panic("there were cuts")
-      fail :too_many_crossings(plan.vertices.points, plan.line(shortest).middle())
-    }
+    cuts_left -= cuts.count
+    @cut(cuts.found)
+    @check_crossings(max_crossings)
   }
+}
+
+fn is_over(count: Int, limit: Int?) -> Bool { limit is some(most) and count > most }
+
+fn Arrangement.crossing_count(self) -> Int { @vertices.points.size - @end_count }
+
+fn Arrangement.check_crossings(self, max_crossings: Int?) fails ArrangementError {
+  if not is_over(@crossing_count(), max_crossings) { return }
+  shortest = @pieces.keys().min_by(piece => @line(piece).length()) else panic("there were cuts")
+  fail :too_many_crossings(@vertices.points, @line(shortest).middle())
 }
 
 pub fn Arrangement.line(self, piece: Edge) -> Line {
@@ -111,18 +134,13 @@ fn Arrangement.note(self, cut: Cut, edit cuts: Cuts) {
   if cuts.found.add(cut) { cuts.count += @pieces[cut.piece].size }
 }
 
-fn Arrangement.is_over(self, end_count: Int, max_crossings: Int?) -> Bool {
-  max_crossings is some(limit) and @vertices.points.size - end_count > limit
-}
-
-// It stops early once there are too many crossings, or more cuts than are allowed.
-fn Arrangement.find_cuts(edit self, end_count: Int, max_crossings: Int?, allowed: Int?) -> Cuts {
+// It stops early once it's over either limit.
+fn Arrangement.find_cuts(edit self, limits: Limits) -> Cuts {
   pieces = @pieces.keys()
   tree = LineTree(pieces.map(piece => @line(piece)))
   var cuts = Cuts {}
   for at in tree.order {
-    if @is_over(end_count, max_crossings) { break }
-    if allowed is some(limit) and cuts.count > limit { break }
+    if is_over(@crossing_count(), limits.crossings) or is_over(cuts.count, limits.cuts) { break }
     for other in tree.near(tree.lines[at], @vertices.resolution) {
       if other > at { @meet(pieces[at], pieces[other], edit cuts) }
     }

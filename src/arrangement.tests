@@ -62,6 +62,19 @@ test "a stroke with no length leaves no point in the middle of another" {
   expect Arrangement(strokes, 1e-13).vertices.points.size == 2
 }
 
+test "crossings and cuts each have a limit, which may be used to the last one" {
+  // The first two cross, which cuts both. The third lies along the first, and cuts it twice.
+  strokes = [
+    stroke(at(0.0, 0.0), at(4.0, 0.0), 0),
+    stroke(at(1.0, -1.0), at(1.0, 1.0), 1),
+    stroke(at(2.0, 0.0), at(3.0, 0.0), 2),
+  ]
+
+  expect Arrangement(strokes, 1e-13, Limits { crossings: 1, cuts: 4 }) succeeds
+  expect Arrangement(strokes, 1e-13, Limits { crossings: 0 }) fails :too_many_crossings(_, _)
+  expect Arrangement(strokes, 1e-13, Limits { cuts: 3 }) fails :too_many_cuts(_)
+}
+
 type Halvings = Int where 0 <= it <= 12
 
 test "rounding never breeds cuts without end, even if the resolution is too fine for the strokes" (

@@ -8,10 +8,6 @@ import ./delaunay
 import ./drawing { DrawingError }
 import ./geometry { Point }
 
-// This many crossings or cuts take about a second, so there's no call for a census.
-pub const quick_crossings = 100_000
-pub const quick_cuts = 1_000_000
-
 // Any number is safe. With too few, a drawing is just refused more slowly.
 const slice_count = 2000
 

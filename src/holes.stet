@@ -4,7 +4,6 @@
 import math
 
 import ./arrangement { Arrangement }
-import ./census
 import ./drawing { Shape }
 import ./geometry { Bounds, Line, Point }
 
@@ -58,9 +57,7 @@ pub fn find_covered(holes: [Int], shapes: [Shape], resolution: F64) -> Int? {
   later = shapes[first..]
   for length in [resolution, geometry.resolution(later.flat_map(shape => shape.corners))] {
     strokes = arrangement.strokes_of(later, length)
-    plan = Arrangement(strokes, length, census.quick_crossings, census.quick_cuts) catch _ {
-      continue
-    }
+    plan = Arrangement(strokes, length, arrangement.quick_limits) catch _ { continue }
 
     shown = Set.of(plan.painted(later.size).faces.map((_, face) => first + face.layer))
     return holes.first_where(at => not shown.has(at) and not drawing.is_flat(shapes[at], length))

@@ -1,7 +1,6 @@
 // The plate that a drawing shows, with its lines in place. It's triangulated with no added points.
 
-import ./arrangement { Arrangement, Stroke }
-import ./census
+import ./arrangement { Arrangement, Limits, Stroke }
 import ./delaunay { Delaunay, Side }
 import ./drawing as drawings { Drawing, DrawingError, NamedLine }
 import ./geometry { Bounds, Line, Point }
@@ -41,10 +40,12 @@ pub fn Layout.new(drawing: Drawing, max_triangles: Int) -> Layout fails DrawingE
   }
 
   // All of these crossings show, and a mesh has more triangles than crossings.
-  plan = Arrangement(strokes, resolution, max(max_triangles, census.quick_crossings)) catch e {
+  limits = Limits { crossings: max(max_triangles, arrangement.quick_crossings) }
+  plan = Arrangement(strokes, resolution, limits) catch e {
     match e {
       :tangled(place) => fail :too_fine(place)
       :too_many_crossings(_, finest) => fail :too_many_triangles(max_triangles, finest)
+      :too_many_cuts(_) => panic("there's no limit on cuts")
     }
   }
 

@@ -42,10 +42,10 @@ fn arranged(
   resolution: F64,
   max_triangles: Int,
 ) -> Arrangement fails DrawingError {
-  (Arrangement(strokes, resolution, census.quick_crossings, census.quick_cuts)) catch e {
+  (Arrangement(strokes, resolution, arrangement.quick_limits)) catch e {
     match e {
       :tangled(place) => fail :too_fine(place)
-      :too_many_crossings(points, _) => {
+      :too_many_crossings(points, _) | :too_many_cuts(points) => {
         census.check(strokes, materials, points, resolution, max_triangles)
         arranged_in_batches(strokes, materials.size, resolution)
       }
@@ -69,7 +69,7 @@ fn arranged_in_batches(strokes: [Stroke], layer_count: Int, resolution: F64) -> 
 
 fn merged(parts: [List<Stroke>], resolution: F64) -> Arrangement fails DrawingError {
   Arrangement(parts.flat_map(part => part), resolution) catch e {
-    :tangled(place) = e else panic("there's no limit on crossings")
+    :tangled(place) = e else panic("there are no limits")
     fail :too_fine(place)
   }
 }
