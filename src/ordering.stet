@@ -14,7 +14,8 @@ fn elimination_groups(network: [Node]) -> List<List<Int>> {
 
   var graph = Graph(network, hubs)
   while graph.pop_least() is some(node) { graph.eliminate(node) }
-  var groups = grouped(take graph.steps)
+  join_cheap_steps(edit graph.steps)
+  var groups = children_first(take graph.steps)
   if not hubs.is_empty() { groups.push(hubs) }
   groups
 }
@@ -168,35 +169,40 @@ fn Graph.join_twins(edit self, take keyed: List<(Int, Int)>) {
 // A front costs about as much in bookkeeping as this many links do.
 const front_overhead = 32
 
-// Joins each step to its parent where that adds few links. Each group then comes just after those
-// that it waits for, so that their remainders aren't kept for long.
-fn grouped(take steps: List<Step>) -> List<List<Int>> {
-  var counts = List.filled(steps.size, 0), total = 0
+// Moves each step's nodes into its parent, where that adds few links. That leaves the step empty.
+fn join_cheap_steps(edit steps: [Step]) {
   for at in 0..steps.size {
-    if steps[at].parent is some(parent) {
-      (size, width) = (steps[at].nodes.size, steps[parent].nodes.size + steps[parent].degree)
-      if size * (width - steps[at].degree) <= front_overhead {
-        var nodes = replace(edit steps[at].nodes, [])
-        nodes.append(replace(edit steps[parent].nodes, []))
-        steps[parent].nodes = nodes
-      }
-    }
+    parent = steps[at].parent else continue
+    (size, width) = (steps[at].nodes.size, steps[parent].nodes.size + steps[parent].degree)
+    if size * (width - steps[at].degree) > front_overhead { continue }
+    var nodes = replace(edit steps[at].nodes, [])
+    nodes.append(replace(edit steps[parent].nodes, []))
+    steps[parent].nodes = nodes
+  }
+}
 
-    own = Int(not steps[at].nodes.is_empty())
-    counts[at] += own
-    total += own
-    if steps[at].parent is some(parent) { counts[parent] += counts[at] }
+// Returns the nodes of each step that has any, as a group. Each group comes just after those that
+// it waits for, so that their remainders aren't kept for long.
+fn children_first(take steps: List<Step>) -> List<List<Int>> {
+  // How many groups each step and those under it have. A parent is always later than its children.
+  var counts = steps.map(step => Int(not step.nodes.is_empty()))
+  group_count = counts.sum()
+  for at, step in steps {
+    if step.parent is some(parent) { counts[parent] += counts[at] }
   }
 
-  // `ends` has where the groups under each step end, of those that have no position yet.
-  var groups = List.filled(total, List<Int>()), ends = List.filled(steps.size, 0)
+  // Each step takes that many positions from the end of its parent's room, and uses the last
+  // itself. `room_ends` has where the rest of its room ends, and `root_end` is that for the steps
+  // with no parent.
+  var groups = List.filled(group_count, List<Int>())
+  var room_ends = List.filled(steps.size, 0), root_end = group_count
   for at in reverse 0..steps.size {
-    edit end = if steps[at].parent is some(parent) { ends[parent] } else { total }
+    edit end = if steps[at].parent is some(parent) { room_ends[parent] } else { root_end }
     end -= counts[at]
-    ends[at] = end + counts[at]
+    room_ends[at] = end + counts[at]
     if steps[at].nodes.is_empty() { continue }
-    ends[at] -= 1
-    groups[ends[at]] = replace(edit steps[at].nodes, [])
+    room_ends[at] -= 1
+    groups[room_ends[at]] = replace(edit steps[at].nodes, [])
   }
 
   groups
