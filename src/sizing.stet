@@ -25,27 +25,28 @@ pub fn shorten_sides(
 
   claim if all_fit(coarse, physics) { succeeds and identical(result, coarse) }
 
-  costliest = costliest_material(coarse, physics, plate)
-  spec first = coarse
-  var current = coarse
-  spec var passes = Passes { meshes: [first] }
+  spec var passes = Passes { meshes: [coarse] }
+  if long_cells(coarse, physics).is_empty() { return coarse }
+
+  // A refusal for the budget looks at the coarse mesh again, so this is a copy.
+  var current = copy coarse
   loop {
-    invariant if problem.agree_on(physics.conditions, first.segments) {
+    invariant if problem.agree_on(physics.conditions, coarse.segments) {
       problem.agree_on(physics.conditions, current.segments)
     }
 
-    invariant passes.lead(first, current, physics)
+    invariant passes.lead(coarse, current, physics)
 
     marked = long_cells(current, physics)
-    worst = marked.max_by(at => excess(current, physics, current.cells[at])) else return current
+    if marked.is_empty() { return current }
 
     finer = current.refined(marked)
     if finer.cells.size > max_triangles {
-      fail :side_over_budget(costliest else panic("a side is too long"), max_triangles)
+      fail :side_over_budget(costliest_material(coarse, physics, plate), max_triangles)
     }
 
     if finer.is_too_fine() {
-      fail :side_too_fine(plate.triangles[current.cells[worst].origin].material)
+      fail :side_too_fine(farthest_over_material(current, physics, plate))
     }
 
     spec passes = Passes { meshes: passes.meshes + [finer] }
@@ -76,7 +77,7 @@ pub fn long_cells(current: Triangulation, physics: Physics) -> List<Int> {
 
 // Of the materials that have a side that's too long, returns the one whose area holds the most
 // squares of its longest side.
-fn costliest_material(coarse: Triangulation, physics: Physics, plate: Mesh) -> Text? {
+fn costliest_material(coarse: Triangulation, physics: Physics, plate: Mesh) -> Text {
   var sides = Map<Text, F64>(), areas = Map<Text, F64>()
   for at in long_cells(coarse, physics) {
     origin = coarse.cells[at].origin
@@ -84,13 +85,20 @@ fn costliest_material(coarse: Triangulation, physics: Physics, plate: Mesh) -> T
       physics.materials[origin].longest_side else panic("the cell is too long")
   }
 
-  if sides.is_empty() { return none }
   for cell in coarse.cells {
     areas.get_or_insert(plate.triangles[cell.origin].material, 0.0) += coarse.area(cell)
   }
 
   // The counts themselves can overflow.
   sides.keys().max_by(name => areas[name].ln() - 2.0 * sides[name].ln())
+    else panic("a side is too long")
+}
+
+// Returns the material of the cell that's the most times too long.
+fn farthest_over_material(current: Triangulation, physics: Physics, plate: Mesh) -> Text {
+  worst = long_cells(current, physics).max_by(at => excess(current, physics, current.cells[at]))
+    else panic("a side is too long")
+  plate.triangles[current.cells[worst].origin].material
 }
 
 // Returns how many times too long a cell is, if it's one of those.
