@@ -12,7 +12,7 @@ import ./src/estimate { Estimate }
 import ./src/field { Field }
 import ./src/flows
 import ./src/geometry
-import ./src/layout { Layout }
+import ./src/draft_mesh { DraftMesh }
 import ./src/marking
 import ./src/mesh as meshes
 import ./src/problem as problems
@@ -112,11 +112,11 @@ pub fn make_mesh(drawing: Drawing, max_triangles: Budget = 200_000) -> Mesh fail
   // `solve` finds no fault in it.
   claim if succeeds { meshes.check(result) returns _ }
 
-  var layout = Layout(drawing, max_triangles)
-  shaping.mend_thin_triangles(edit layout.plane, layout.resolution, max_triangles)
-  mesh = layout.to_mesh()
+  var draft = DraftMesh(drawing, max_triangles)
+  shaping.mend_thin_triangles(edit draft.plane, draft.resolution, max_triangles)
+  mesh = draft.to_mesh()
   if mesh.triangles.size > max_triangles {
-    fail :too_many_triangles(max_triangles, shaping.finest_place(layout.plane))
+    fail :too_many_triangles(max_triangles, shaping.finest_place(draft.plane))
   }
 
   meshes.check(mesh) catch fault { fail drawings.blame(fault, mesh) }

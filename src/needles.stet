@@ -4,7 +4,7 @@
 import ./drawing { DrawingError, Shape }
 import ./geometry { Line, Point }
 import ./line_tree { LineTree }
-import ./painting { Painting }
+import ./shape_stack { ShapeStack }
 import ./point_index { Vertices }
 import ./wedges { Wedge }
 
@@ -13,26 +13,26 @@ const max_passes = 8
 
 // `bends` has the places where a corner has gone, or a side now turns. `left_open` is the corner of
 // a needle that can't be closed without closing a gap in the plate.
-pub data Closed { painted: Painting, bends: List<Point>, left_open: Point? }
+pub data Closed { stack: ShapeStack, bends: List<Point>, left_open: Point? }
 
 // A place on a shape's outline, and where that was drawn.
 data Corner { place: Point, drawn: Point }
 
 // It fails rather than move anything by more than `reach`, lose a shape or open a void.
-pub fn close(take painted: Painting, reach: F64, max_triangles: Int) -> Closed fails DrawingError {
-  resolution = painted.plan.vertices.resolution
+pub fn close(take stack: ShapeStack, reach: F64, max_triangles: Int) -> Closed fails DrawingError {
+  resolution = stack.plan.vertices.resolution
   var passes = 0
-  var outlines = painted.shapes.map(shape => {
+  var outlines = stack.shapes.map(shape => {
     drawing.sides_of(shape, resolution).map(side => Corner { place: side.from, drawn: side.from })
   })
 
   loop {
-    found = wedges.find(painted, reach)
+    found = wedges.find(stack, reach)
     by_gaps = Vertices(found.gaps.map(gap => gap.corner), resolution)
     needles = found.needles.filter(needle => by_gaps.find(needle.corner) is none)
     [first, ..] = needles else {
       bends = moved_corners(outlines).map(corner => corner.place)
-      return Closed { painted, bends, left_open: found.needles.first()?.corner }
+      return Closed { stack, bends, left_open: found.needles.first()?.corner }
     }
 
     passes += 1
@@ -48,16 +48,16 @@ pub fn close(take painted: Painting, reach: F64, max_triangles: Int) -> Closed f
 
     shapes = List.filled_by(outlines.size, at => Shape {
       corners: outlines[at].map(corner => corner.place),
-      fill: painted.shapes[at].fill,
+      fill: stack.shapes[at].fill,
     })
 
-    after = Painting(shapes, resolution, max_triangles)
-    if harm_done(painted, after) is some(place) {
+    after = ShapeStack(shapes, resolution, max_triangles)
+    if harm_done(stack, after) is some(place) {
       nearest = needles.min_by(needle => needle.distance_to(place)) else panic("there's a first")
       fail :unclosed_needle(nearest.corner)
     }
 
-    painted = after
+    stack = after
   }
 }
 
@@ -67,7 +67,7 @@ fn moved_corners(outlines: [List<Corner>]) -> List<Corner> {
 
 // Returns the place of a shape that has been lost, or of a void that has opened. That's a speck, so
 // it has the shortest edge.
-fn harm_done(before: Painting, after: Painting) -> Point? {
+fn harm_done(before: ShapeStack, after: ShapeStack) -> Point? {
   hidden = Set.of(before.hidden())
   if after.hidden().first_where(at => not hidden.has(at)) is some(lost) {
     face = before.plane.faces.values().first_where(face => face.layer == lost)

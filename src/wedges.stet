@@ -5,7 +5,7 @@ import ./delaunay { Side }
 import ./geometry { Line, Point }
 import ./line_tree { LineTree }
 import ./mesh { Edge }
-import ./painting { Painting }
+import ./shape_stack { ShapeStack }
 
 // A wedge is thin if its width is under this fraction of its length.
 const thin_ratio = 0.001
@@ -29,23 +29,23 @@ pub data Found { needles: List<Wedge> = [], gaps: List<Wedge> = [] }
 data View { strokes: List<Stroke>, sides: LineTree, edges: List<Edge>, shown: LineTree }
 
 // It looks at the corners that are within `reach` of a side, but not on it.
-pub fn find(painted: Painting, reach: F64) -> Found {
-  resolution = painted.plan.vertices.resolution
-  strokes = arrangement.strokes_of(painted.shapes, resolution)
+pub fn find(stack: ShapeStack, reach: F64) -> Found {
+  resolution = stack.plan.vertices.resolution
+  strokes = arrangement.strokes_of(stack.shapes, resolution)
   sides = LineTree(strokes.map(stroke => stroke.line))
   wedges = thin_wedges(strokes, sides, reach, resolution)
   var found = Found {}
   if wedges.is_empty() { return found }
 
-  edges = painted.plan.pieces.keys().filter(piece => {
+  edges = stack.plan.pieces.keys().filter(piece => {
     side = Side(piece.low, piece.high)
-    painted.shape_beside(side) != painted.shape_beside(side.twin())
+    stack.shape_beside(side) != stack.shape_beside(side.twin())
   })
 
-  view = View { strokes, sides, shown: LineTree(edges.map(edge => painted.plan.line(edge))), edges }
+  view = View { strokes, sides, shown: LineTree(edges.map(edge => stack.plan.line(edge))), edges }
   for wedge in wedges {
     fillings = view.shown.near(wedge.arm, resolution)
-      .filter_map(at => view.filling(painted, wedge, view.edges[at], reach))
+      .filter_map(at => view.filling(stack, wedge, view.edges[at], reach))
     if fillings.has(:material) { found.needles.push(wedge) }
     if fillings.has(:gap) { found.gaps.push(wedge) }
   }
@@ -90,9 +90,9 @@ type Filling = material | gap
 
 // Returns what's in a wedge, beside an edge that shows along its arm. It's none if that's meant to
 // be thin, or if another edge is in between.
-fn View.filling(self, painted: Painting, wedge: Wedge, edge: Edge, reach: F64) -> Filling? {
-  (line, resolution) = (painted.plan.line(edge), painted.plan.vertices.resolution)
-  if not painted.plan.pieces[edge].has(wedge.shape) { return none }
+fn View.filling(self, stack: ShapeStack, wedge: Wedge, edge: Edge, reach: F64) -> Filling? {
+  (line, resolution) = (stack.plan.line(edge), stack.plan.vertices.resolution)
+  if not stack.plan.pieces[edge].has(wedge.shape) { return none }
   part = try line.abreast_of(wedge.arm, resolution)
   if not [part.from, part.to].all(end => wedge.arm.touches(end, 2.0 * resolution)) { return none }
 
@@ -106,11 +106,11 @@ fn View.filling(self, painted: Painting, wedge: Wedge, edge: Edge, reach: F64) -
   side = Side(edge.low, edge.high)
   inward = wedge.side.nearest(wedge.arm.from) - wedge.arm.from
   facing = if (line.to - line.from).cross(inward) > 0.0 { side } else { side.twin() }
-  if painted.material_beside(facing) is none {
+  if stack.material_beside(facing) is none {
     return if others.any(other => other.touches(across.to, resolution)) { :gap } else { none }
   }
 
-  if @is_thin(painted.plane.faces[facing].layer, across, line.to - line.from, reach) {
+  if @is_thin(stack.plane.faces[facing].layer, across, line.to - line.from, reach) {
     none
   } else {
     :material

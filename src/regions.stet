@@ -6,13 +6,13 @@ import ./drawing { DrawingError, Shape }
 import ./geometry { Bounds, Point }
 import ./holes
 import ./needles { Closed }
-import ./painting { Painting }
+import ./shape_stack { ShapeStack }
 import ./straight
 
 // A coordinate may be rounded by this fraction of the plate's size.
 const snap_ratio = 1e-6
 
-pub data Picture {
+pub data Regions {
   materials: List<Text>,
   // The outline of each material, whose position in `materials` is the stroke's owner.
   sides: List<Stroke>,
@@ -25,22 +25,18 @@ pub data Picture {
 }
 
 // The shapes have been checked. It gives up if it's clear that they need over `max_triangles`.
-pub fn Picture.new(shapes: [Shape], resolution: F64, max_triangles: Int) -> Picture
+pub fn Regions.new(shapes: [Shape], resolution: F64, max_triangles: Int) -> Regions
     fails DrawingError {
-  drawn = checked_painting(shapes, resolution, max_triangles)
+  drawn = checked_stack(shapes, resolution, max_triangles)
   snap_distance = snap_ratio * size_of(drawn)
-  Closed { painted, bends, left_open } = needles.close(drawn, snap_distance, max_triangles)
-  plan = painted.plan
+  Closed { stack, bends, left_open } = needles.close(drawn, snap_distance, max_triangles)
+  plan = stack.plan
   var sides = List<Stroke>(), corners = Set<Int>(), passed = Set<Int>()
-  for stretch in straight.stretches(
-    plan.vertices.points,
-    painted.edges(),
-    plan.vertices.resolution,
-  ) {
+  for stretch in straight.stretches(plan.vertices.points, stack.edges(), plan.vertices.resolution) {
     (first, whole) = (Side(stretch[0], stretch[1]), Side(stretch[0], stretch[stretch.size - 1]))
     for side in [first, first.twin()] {
-      if painted.material_beside(side) is some(owner) {
-        sides.push(Stroke { line: painted.plane.line(whole), owner })
+      if stack.material_beside(side) is some(owner) {
+        sides.push(Stroke { line: stack.plane.line(whole), owner })
       }
     }
 
@@ -48,9 +44,9 @@ pub fn Picture.new(shapes: [Shape], resolution: F64, max_triangles: Int) -> Pict
     passed.extend(stretch[1..stretch.size - 1])
   }
 
-  corners.extend(uncovered_corners(painted, passed))
-  Picture {
-    materials: painted.names,
+  corners.extend(uncovered_corners(stack, passed))
+  Regions {
+    materials: stack.names,
     sides,
     corners: corners.map(vertex => plan.vertices.points[vertex]),
     snap_distance,
@@ -60,41 +56,41 @@ pub fn Picture.new(shapes: [Shape], resolution: F64, max_triangles: Int) -> Pict
 }
 
 // Returns the greater of the plate's width and height.
-fn size_of(painted: Painting) -> F64 {
-  ends = painted.edges().flat_map(edge => edge.ends().map(end => painted.plan.vertices.points[end]))
+fn size_of(stack: ShapeStack) -> F64 {
+  ends = stack.edges().flat_map(edge => edge.ends().map(end => stack.plan.vertices.points[end]))
   Bounds.of(ends).diagonal().max_abs_component()
 }
 
 // Fails unless there's a plate, and no shape is wholly covered.
-fn checked_painting(drawn: [Shape], resolution: F64, max_triangles: Int) -> Painting
+fn checked_stack(drawn: [Shape], resolution: F64, max_triangles: Int) -> ShapeStack
     fails DrawingError {
   if drawn.all(shape => shape.fill == :hole) { fail :no_plate }
 
   shapes = holes.trimmed(drawn, resolution)
-  painted = Painting(shapes, resolution, max_triangles) catch :too_fine(place) {
+  stack = ShapeStack(shapes, resolution, max_triangles) catch :too_fine(place) {
     if shapes == drawn { fail :too_fine(place) }
-    Painting(shapes, holes.coarsening * resolution, max_triangles)
+    ShapeStack(shapes, holes.coarsening * resolution, max_triangles)
   }
 
-  if painted.plane.faces.all((_, face) => shapes[face.layer].fill == :hole) { fail :no_plate }
+  if stack.plane.faces.all((_, face) => shapes[face.layer].fill == :hole) { fail :no_plate }
 
   // A hole that was trimmed may show in the part that was cut off.
-  hidden = painted.hidden()
+  hidden = stack.hidden()
   if hidden.first_where(at => shapes[at] == drawn[at]) is some(at) { fail :covered_shape(at) }
   if holes.find_covered(hidden, drawn, resolution) is some(at) { fail :covered_shape(at) }
-  painted
+  stack
 }
 
 // Returns those of the vertices that are a corner of a shape that shows there.
-fn uncovered_corners(painted: Painting, vertices: Set<Int>) -> List<Int> {
+fn uncovered_corners(stack: ShapeStack, vertices: Set<Int>) -> List<Int> {
   var showing = Set<(Int, Int)>(), found = List<Int>()
-  for _, face in painted.plane.faces {
+  for _, face in stack.plane.faces {
     if vertices.has(face.apex) { showing.add((face.apex, face.layer)) }
   }
 
-  for at, shape in painted.shapes {
+  for at, shape in stack.shapes {
     for corner in shape.corners {
-      if painted.plan.vertices.find(corner) is some(vertex) and showing.has((vertex, at)) {
+      if stack.plan.vertices.find(corner) is some(vertex) and showing.has((vertex, at)) {
         found.push(vertex)
       }
     }

@@ -1,9 +1,9 @@
 import ../fixtures/sketches { at, box, line, polygon }
 
-fn laid_out(drawing: Drawing) -> Layout { Layout(drawing, 1000) }
+fn drafted(drawing: Drawing) -> DraftMesh { DraftMesh(drawing, 1000) }
 
 fn on_square(take lines: List<NamedLine>) -> Mesh {
-  laid_out(Drawing { shapes: [box("a", 0.0, 0.0, 3.0, 3.0)], lines }).to_mesh()
+  drafted(Drawing { shapes: [box("a", 0.0, 0.0, 3.0, 3.0)], lines }).to_mesh()
 }
 
 fn named_points(plate: Mesh) -> List<Point> {
@@ -32,8 +32,8 @@ test "the size is of the plate that shows, and a point goes to the nearer of two
     box("b", 1e-7, 0.0, 1e3, 1.0),
     box("", 1.0, 0.0, 1e3, 1.0),
   ]
-  layout = laid_out(Drawing { shapes, lines: [line("x", [(6e-8, 0.0), (0.5, 2e-6)])] })
-  expect named_points(layout.to_mesh()) == [at(1e-7, 0.0), at(0.5, 2e-6)]
+  draft = drafted(Drawing { shapes, lines: [line("x", [(6e-8, 0.0), (0.5, 2e-6)])] })
+  expect named_points(draft.to_mesh()) == [at(1e-7, 0.0), at(0.5, 2e-6)]
 }
 
 test "a line needs some length once its points have moved" {
@@ -45,7 +45,7 @@ test "a line needs some length once its points have moved" {
 test "a line can't leave the plate, even between its points" {
   expect on_square([line("x", [(1.0, 1.0), (each(3.00001, 1e150), 2.0)])]) fails :stray_line(0)
   shapes = [box("a", 0.0, 0.0, 3.0, 3.0), box("", 1.0, 1.0, 2.0, 2.0)]
-  expect laid_out(Drawing {
+  expect drafted(Drawing {
     shapes,
     lines: [line("x", [(0.0, 0.0), (3.0, 3.0)])],
   }) fails :stray_line(0)
@@ -60,6 +60,6 @@ test "lines may cross, touch and close, but can't share a stretch" {
 
 test "the plate can't narrow to a point, though its materials may" {
   (square, tip) = (box("a", 0.0, 0.0, 2.0, 2.0), [(1.0, 0.0), (1.5, 1.0), (0.5, 1.0)])
-  expect laid_out(Drawing { shapes: [square, polygon("", tip)] }) fails :pinch(_)
-  expect laid_out(Drawing { shapes: [square, polygon("b", tip)] }) succeeds
+  expect drafted(Drawing { shapes: [square, polygon("", tip)] }) fails :pinch(_)
+  expect drafted(Drawing { shapes: [square, polygon("b", tip)] }) succeeds
 }

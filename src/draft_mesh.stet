@@ -6,24 +6,29 @@ import ./drawing as drawings { Drawing, DrawingError, NamedLine }
 import ./geometry { Bounds, Line, Point }
 import ./line_tree { LineTree }
 import ./mesh { Edge, Mesh, NamedEdge, Stretch, Triangle }
-import ./picture { Picture }
+import ./regions { Regions }
 import ./point_index { PointTree }
 import ./straight
 
 // A triangle's layer is its position in `materials`. `names` has the walls that lines run along.
-pub data Layout { plane: Delaunay, materials: List<Text>, names: Map<Edge, Text>, resolution: F64 }
+pub data DraftMesh {
+  plane: Delaunay,
+  materials: List<Text>,
+  names: Map<Edge, Text>,
+  resolution: F64,
+}
 
 // It gives up if it's clear that the drawing needs over `max_triangles`.
-pub fn Layout.new(drawing: Drawing, max_triangles: Int) -> Layout fails DrawingError {
+pub fn DraftMesh.new(drawing: Drawing, max_triangles: Int) -> DraftMesh fails DrawingError {
   drawings.check(drawing)
   resolution = drawings.resolution_of(drawing)
-  picture = Picture(drawing.shapes, resolution, max_triangles)
-  (bounds, snap_distance) = (Bounds.of(picture.corners), picture.snap_distance)
+  regions = Regions(drawing.shapes, resolution, max_triangles)
+  (bounds, snap_distance) = (Bounds.of(regions.corners), regions.snap_distance)
 
   // The lines' owners come after the materials'.
-  first_line = picture.materials.size
-  var strokes = copy picture.sides
-  for at, path in snapped_paths(drawing.lines, picture, snap_distance) {
+  first_line = regions.materials.size
+  var strokes = copy regions.sides
+  for at, path in snapped_paths(drawing.lines, regions, snap_distance) {
     if path.all(point => (point - path[0]).length() <= resolution) { fail :empty_line(at) }
 
     // The resolution is too fine for whatever such a line crosses out there.
@@ -59,14 +64,14 @@ pub fn Layout.new(drawing: Drawing, max_triangles: Int) -> Layout fails DrawingE
     fail :hairline_gap(place)
   }
 
-  if picture.open_needle is some(place) { fail :unclosed_needle(place) }
-  Layout { plane, materials: picture.materials, names, resolution }
+  if regions.open_needle is some(place) { fail :unclosed_needle(place) }
+  DraftMesh { plane, materials: regions.materials, names, resolution }
 }
 
-fn snapped_paths(lines: [NamedLine], picture: Picture, distance: F64) -> List<List<Point>> {
-  corners = PointTree(picture.corners)
-  sides = LineTree(picture.sides.map(side => side.line))
-  bends = PointTree(picture.bends)
+fn snapped_paths(lines: [NamedLine], regions: Regions, distance: F64) -> List<List<Point>> {
+  corners = PointTree(regions.corners)
+  sides = LineTree(regions.sides.map(side => side.line))
+  bends = PointTree(regions.bends)
   lines.map(line => {
     path = line.path.map(point => {
       corners.nearest_within(point, distance) else sides.nearest_within(point, distance) else point
@@ -141,7 +146,7 @@ fn outline_stretch(plane: Delaunay, take vertices: List<Int>, names: Map<Edge, T
   Stretch { ends: [vertices[0], vertices[vertices.size - 1]], unnamed }
 }
 
-pub fn Layout.to_mesh(self) -> Mesh {
+pub fn DraftMesh.to_mesh(self) -> Mesh {
   // The plane's frame isn't part of the plate.
   var numbers = Map<Int, Int>(), triangles = List<Triangle>(), edges = List<NamedEdge>()
   for side, face in @plane.faces {

@@ -14,7 +14,7 @@ const batch_size = 8
 
 // A triangle's layer is its position in `shapes`. `materials` has a position in `names` for each
 // shape but the holes.
-pub data Painting {
+pub data ShapeStack {
   shapes: List<Shape>,
   names: List<Text>,
   materials: List<Int?>,
@@ -23,7 +23,7 @@ pub data Painting {
 }
 
 // It gives up if it's clear that the shapes need over `max_triangles`.
-pub fn Painting.new(shapes: [Shape], resolution: F64, max_triangles: Int) -> Painting
+pub fn ShapeStack.new(shapes: [Shape], resolution: F64, max_triangles: Int) -> ShapeStack
     fails DrawingError {
   var names = Map<Text, Int>()
   materials: List<Int?> = shapes.map(shape => match shape.fill {
@@ -32,7 +32,7 @@ pub fn Painting.new(shapes: [Shape], resolution: F64, max_triangles: Int) -> Pai
   })
 
   plan = arranged(arrangement.strokes_of(shapes, resolution), materials, resolution, max_triangles)
-  Painting { shapes, names: names.keys(), materials, plane: plan.painted(shapes.size), plan }
+  ShapeStack { shapes, names: names.keys(), materials, plane: plan.painted(shapes.size), plan }
 }
 
 // Many crossings are no reason to refuse, unless they show.
@@ -92,24 +92,24 @@ fn uncovered(plan: Arrangement, layer_count: Int) -> List<Stroke> {
 }
 
 // Returns the shapes that are nowhere on top.
-pub fn Painting.hidden(self) -> List<Int> {
+pub fn ShapeStack.hidden(self) -> List<Int> {
   var shows = List.filled(@shapes.size, false)
   for _, face in @plane.faces { shows[face.layer] = true }
   List.filled_by(shows.size, at => Int(at)).filter(at => not shows[at])
 }
 
-pub fn Painting.material_beside(self, side: Side) -> Int? {
+pub fn ShapeStack.material_beside(self, side: Side) -> Int? {
   @materials[(try @plane.faces.get(side)).layer]
 }
 
 // Returns none for a hole too.
-pub fn Painting.shape_beside(self, side: Side) -> Int? {
+pub fn ShapeStack.shape_beside(self, side: Side) -> Int? {
   layer = (try @plane.faces.get(side)).layer
   @materials[layer].map(_ => layer)
 }
 
 // Returns the pieces that show, as the outline or as a change of material.
-pub fn Painting.edges(self) -> List<Edge> {
+pub fn ShapeStack.edges(self) -> List<Edge> {
   @plan.pieces.keys().filter(piece => {
     side = Side(piece.low, piece.high)
     @material_beside(side) != @material_beside(side.twin())
@@ -117,7 +117,7 @@ pub fn Painting.edges(self) -> List<Edge> {
 }
 
 // Returns how many empty places the plate surrounds, by Euler's formula.
-pub fn Painting.void_count(self) -> Int {
+pub fn ShapeStack.void_count(self) -> Int {
   var parts = UnionFind(), sides = Set<Edge>(), loops = 0, triangle_sides = 0
   for side, face in @plane.faces {
     if @materials[face.layer] is none { continue }

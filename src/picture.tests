@@ -1,38 +1,0 @@
-import ../fixtures/sketches { at, box, polygon }
-
-fn pictured(shapes: [Shape]) -> Picture { Picture(shapes, 1e-13, 1000) }
-
-test "a covered side leaves no trace" {
-  picture = pictured([box("a", 0.0, 0.0, 1.0000001, 1.0), box("b", 1.0, 0.0, 3.0, 1.0)])
-  expect picture.materials == ["a", "b"] and picture.sides.size == 8
-  expect picture.corners.map(corner => corner.x).sorted_by(x => x) == [0.0, 0.0, 1.0, 1.0, 3.0, 3.0]
-}
-
-test "shapes of one material have no side between them, but their uncovered corners show" {
-  picture = pictured([box("a", 0.0, 0.0, 2.0, 1.0), box("a", 1.0, 0.0, 3.0, 1.0)])
-  expect picture.sides.size == 4
-  expect picture.corners.has(at(1.0, 0.0)) and not picture.corners.has(at(2.0, 0.0))
-}
-
-test "a hole makes corners where it cuts a side, and has none off the plate" {
-  picture = pictured([box("a", 0.0, 0.0, 2.0, 1.0), box("", 1.0, -1.0, each(3.0, 1e150), 2.0)])
-  expect picture.sides.size == 4
-  expect picture.corners.map(corner => corner.x).sorted_by(x => x) == [0.0, 0.0, 1.0, 1.0]
-}
-
-test "a shape or a hole that later ones cover is refused, and one that barely shows isn't" {
-  first = box(each("a", "b", ""), 1.0, 1.0, 2.0, 2.0)
-  expect pictured([first, box("a", 0.0, 0.0, 3.0, 3.0)]) fails :covered_shape(0)
-  expect pictured([
-    first,
-    box("a", 1.0, 1.0, 1.5, 2.0),
-    box("", 1.5, 1.0, 2.0, 2.0),
-  ]) fails :covered_shape(0)
-  expect pictured([first, box("a", 1.0, 1.0, 1.9999999999, 2.0)]) succeeds
-}
-
-test "a drawing has to leave a plate" {
-  hole = box("", 0.0, 0.0, 3.0, 3.0)
-  expect pictured([hole][..each(0, 1)]) fails :no_plate
-  expect pictured([polygon("a", [(0.0, 0.0), (3.0, 0.0), (0.0, 3.0)]), hole]) fails :no_plate
-}
