@@ -12,11 +12,10 @@ import ./src/estimate { Estimate }
 import ./src/field { Field }
 import ./src/flows
 import ./src/geometry
-import ./src/draft_mesh { DraftMesh }
 import ./src/marking
 import ./src/mesh as meshes
+import ./src/meshing
 import ./src/problem as problems
-import ./src/shaping
 import ./src/sizing
 import ./src/triangulation { Triangulation }
 
@@ -112,15 +111,7 @@ pub fn make_mesh(drawing: Drawing, max_triangles: Budget = 200_000) -> Mesh fail
   // `solve` finds no fault in it.
   claim if succeeds { meshes.check(result) returns _ }
 
-  var draft = DraftMesh(drawing, max_triangles)
-  shaping.mend_thin_triangles(edit draft.plane, draft.resolution, max_triangles)
-  mesh = draft.to_mesh()
-  if mesh.triangles.size > max_triangles {
-    fail :too_many_triangles(max_triangles, shaping.finest_place(draft.plane))
-  }
-
-  meshes.check(mesh) catch fault { fail drawings.blame(fault, mesh) }
-  mesh
+  meshing.mesh_of(drawing, max_triangles)
 }
 
 // Solves the problem on its own mesh, once that's bisected down to its materials' longest sides,

@@ -1,8 +1,8 @@
 import random
 
 import ../fixtures/sketches { at, box, crossed_bars, placed }
-import ./draft_mesh { DraftMesh }
 import ./drawing { Drawing, Shape }
+import ./meshing
 
 fn census_of(shapes: [Shape], max_triangles: Int) {
   var strokes = List<Stroke>()
@@ -33,6 +33,6 @@ test "it never counts more triangles than the plate has with no points added" (s
   }
 
   turned = placed(Drawing { shapes }, 7.0 * rng.float())
-  plate = DraftMesh(turned, 1000) catch _ { return }
+  plate = meshing.draft_of(turned, 1000) catch _ { return }
   expect census_of(turned.shapes, plate.plane.triangle_count()) succeeds
 }

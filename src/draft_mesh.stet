@@ -2,12 +2,10 @@
 
 import ./arrangement { Arrangement, Limits, Stroke }
 import ./delaunay { Delaunay, Side }
-import ./drawing as drawings { Drawing, DrawingError, NamedLine }
-import ./geometry { Bounds, Line, Point }
-import ./line_tree { LineTree }
+import ./drawing { DrawingError, NamedLine }
+import ./geometry { Line }
 import ./mesh { Edge, Mesh, NamedEdge, Stretch, Triangle }
 import ./regions { Regions }
-import ./point_index { PointTree }
 import ./straight
 
 // A triangle's layer is its position in `materials`. `names` has the walls that lines run along.
@@ -18,24 +16,17 @@ pub data DraftMesh {
   resolution: F64,
 }
 
-// It gives up if it's clear that the drawing needs over `max_triangles`.
-pub fn DraftMesh.new(drawing: Drawing, max_triangles: Int) -> DraftMesh fails DrawingError {
-  drawings.check(drawing)
-  resolution = drawings.resolution_of(drawing)
-  regions = Regions(drawing.shapes, resolution, max_triangles)
-  (bounds, snap_distance) = (Bounds.of(regions.corners), regions.snap_distance)
-
+// The lines have been snapped. It gives up if it's clear that they need over `max_triangles`.
+pub fn DraftMesh.new(
+  regions: Regions,
+  lines: [NamedLine],
+  resolution: F64,
+  max_triangles: Int,
+) -> DraftMesh fails DrawingError {
   // The lines' owners come after the materials'.
   first_line = regions.materials.size
   var strokes = copy regions.sides
-  for at, path in snapped_paths(drawing.lines, regions, snap_distance) {
-    if path.all(point => (point - path[0]).length() <= resolution) { fail :empty_line(at) }
-
-    // The resolution is too fine for whatever such a line crosses out there.
-    if path.any(point => (bounds.nearest(point) - point).length() > snap_distance + resolution) {
-      fail :stray_line(at)
-    }
-
+  for at, NamedLine { path, .. } in lines {
     for end in 1..path.size {
       strokes.push(Stroke {
         line: Line { from: path[end - 1], to: path[end] },
@@ -44,58 +35,26 @@ pub fn DraftMesh.new(drawing: Drawing, max_triangles: Int) -> DraftMesh fails Dr
     }
   }
 
+  plan = arranged(strokes, resolution, max_triangles)
+  plane = plan.painted(first_line)
+  names = line_names(lines, first_line, plan, plane)
+  DraftMesh { plane, materials: regions.materials, names, resolution }
+}
+
+fn arranged(strokes: [Stroke], resolution: F64, max_triangles: Int) -> Arrangement
+    fails DrawingError {
   // All of these crossings show, and a mesh has more triangles than crossings.
   limits = Limits { crossings: max(max_triangles, arrangement.quick_crossings) }
-  plan = Arrangement(strokes, resolution, limits) catch e {
+  Arrangement(strokes, resolution, limits) catch e {
     match e {
       :tangled(place) => fail :too_fine(place)
       :too_many_crossings(_, finest) => fail :too_many_triangles(max_triangles, finest)
       :too_many_cuts(_) => panic("there's no limit on cuts")
     }
   }
-
-  plane = plan.painted(first_line)
-  names = line_names(drawing.lines, first_line, plan, plane)
-  outline = outline_of(plane)
-  check_no_pinch(plane, outline)
-  stretches = straight.stretches(plane.points, outline.map(side => side.edge()), resolution)
-    .map(vertices => outline_stretch(plane, vertices, names))
-  if mesh.find_unnamed_face(plane.points, stretches, resolution, snap_distance) is some(place) {
-    fail :hairline_gap(place)
-  }
-
-  if regions.open_needle is some(place) { fail :unclosed_needle(place) }
-  DraftMesh { plane, materials: regions.materials, names, resolution }
 }
 
-fn snapped_paths(lines: [NamedLine], regions: Regions, distance: F64) -> List<List<Point>> {
-  corners = PointTree(regions.corners)
-  sides = LineTree(regions.sides.map(side => side.line))
-  bends = PointTree(regions.bends)
-  lines.map(line => {
-    path = line.path.map(point => {
-      corners.nearest_within(point, distance) else sides.nearest_within(point, distance) else point
-    })
-
-    through_bends(path, bends, distance)
-  })
-}
-
-// A line that was drawn along a side has to follow it, where closing a needle has bent that.
-fn through_bends(path: [Point], bends: PointTree, distance: F64) -> List<Point> {
-  var bent = copy path.first_items(1)
-  for end in 1..path.size {
-    line = Line { from: path[end - 1], to: path[end] }
-    passed = bends.along(line, distance).filter(bend => {
-      [line.from, line.to].all(point => (point - bend).length() > distance)
-    })
-
-    bent.append(passed.sorted_by(bend => line.share_at(bend)) + [line.to])
-  }
-
-  bent
-}
-
+// Fails for a line that leaves the plate, shares a stretch or has no piece.
 fn line_names(
   lines: [NamedLine],
   first_line: Int,
@@ -116,6 +75,18 @@ fn line_names(
   // A line that's barely longer than the resolution can still end up at one vertex.
   if has_length.find(false) is some(at) { fail :empty_line(at) }
   names
+}
+
+// Fails for a pinch, or a hairline gap whose faces aren't named to within `snap_distance` of its
+// ends.
+pub fn DraftMesh.check_outline(self, snap_distance: F64) fails DrawingError {
+  outline = outline_of(@plane)
+  check_no_pinch(@plane, outline)
+  stretches = straight.stretches(@plane.points, outline.map(side => side.edge()), @resolution)
+    .map(vertices => outline_stretch(@plane, vertices, @names))
+  if mesh.find_unnamed_face(@plane.points, stretches, @resolution, snap_distance) is some(place) {
+    fail :hairline_gap(place)
+  }
 }
 
 // Returns the sides that have the plate on their left only.

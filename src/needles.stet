@@ -11,9 +11,9 @@ import ./wedges { Wedge }
 // Closing one needle can uncover another, as where several corners are rounded onto one side.
 const max_passes = 8
 
-// `bends` has the places where a corner has gone, or a side now turns. `left_open` is the corner of
-// a needle that can't be closed without closing a gap in the plate.
-pub data Closed { stack: ShapeStack, bends: List<Point>, left_open: Point? }
+// `bends` has the places where a corner has gone, or a side now turns. `needle_by_gap` is the
+// corner of a needle that can't be closed without closing a gap in the plate.
+pub data Closed { stack: ShapeStack, bends: List<Point>, needle_by_gap: Point? }
 
 // A place on a shape's outline, and where that was drawn.
 data Corner { place: Point, drawn: Point }
@@ -32,7 +32,7 @@ pub fn close(take stack: ShapeStack, reach: F64, max_triangles: Int) -> Closed f
     needles = found.needles.filter(needle => by_gaps.find(needle.corner) is none)
     [first, ..] = needles else {
       bends = moved_corners(outlines).map(corner => corner.place)
-      return Closed { stack, bends, left_open: found.needles.first()?.corner }
+      return Closed { stack, bends, needle_by_gap: found.needles.first()?.corner }
     }
 
     passes += 1

@@ -1,6 +1,7 @@
-import ../fixtures/sketches { at, box, polygon }
+import ../fixtures/sketches { at, box }
+import ./drawing { Shape }
 
-fn regions_of(shapes: [Shape]) -> Regions { Regions(shapes, 1e-13, 1000) }
+fn regions_of(shapes: [Shape]) -> Regions { Regions(ShapeStack.checked(shapes, 1e-13, 1000)) }
 
 test "a covered side leaves no trace" {
   regions = regions_of([box("a", 0.0, 0.0, 1.0000001, 1.0), box("b", 1.0, 0.0, 3.0, 1.0)])
@@ -18,21 +19,4 @@ test "a hole makes corners where it cuts a side, and has none off the plate" {
   regions = regions_of([box("a", 0.0, 0.0, 2.0, 1.0), box("", 1.0, -1.0, each(3.0, 1e150), 2.0)])
   expect regions.sides.size == 4
   expect regions.corners.map(corner => corner.x).sorted_by(x => x) == [0.0, 0.0, 1.0, 1.0]
-}
-
-test "a shape or a hole that later ones cover is refused, and one that barely shows isn't" {
-  first = box(each("a", "b", ""), 1.0, 1.0, 2.0, 2.0)
-  expect regions_of([first, box("a", 0.0, 0.0, 3.0, 3.0)]) fails :covered_shape(0)
-  expect regions_of([
-    first,
-    box("a", 1.0, 1.0, 1.5, 2.0),
-    box("", 1.5, 1.0, 2.0, 2.0),
-  ]) fails :covered_shape(0)
-  expect regions_of([first, box("a", 1.0, 1.0, 1.9999999999, 2.0)]) succeeds
-}
-
-test "a drawing has to leave a plate" {
-  hole = box("", 0.0, 0.0, 3.0, 3.0)
-  expect regions_of([hole][..each(0, 1)]) fails :no_plate
-  expect regions_of([polygon("a", [(0.0, 0.0), (3.0, 0.0), (0.0, 3.0)]), hole]) fails :no_plate
 }

@@ -6,6 +6,8 @@ import ./arrangement { Arrangement, Stroke }
 import ./census
 import ./delaunay { Delaunay, Side }
 import ./drawing { DrawingError, Shape }
+import ./geometry { Bounds }
+import ./holes
 import ./mesh { Edge }
 import ./straight
 
@@ -33,6 +35,27 @@ pub fn ShapeStack.new(shapes: [Shape], resolution: F64, max_triangles: Int) -> S
 
   plan = arranged(arrangement.strokes_of(shapes, resolution), materials, resolution, max_triangles)
   ShapeStack { shapes, names: names.keys(), materials, plane: plan.painted(shapes.size), plan }
+}
+
+// Stacks a drawing's own shapes, with its holes trimmed. It fails unless there's a plate, and no
+// shape is wholly covered.
+pub fn ShapeStack.checked(drawn: [Shape], resolution: F64, max_triangles: Int) -> ShapeStack
+    fails DrawingError {
+  if drawn.all(shape => shape.fill == :hole) { fail :no_plate }
+
+  shapes = holes.trimmed(drawn, resolution)
+  stack = ShapeStack(shapes, resolution, max_triangles) catch :too_fine(place) {
+    if shapes == drawn { fail :too_fine(place) }
+    ShapeStack(shapes, holes.coarsening * resolution, max_triangles)
+  }
+
+  if stack.plane.faces.all((_, face) => shapes[face.layer].fill == :hole) { fail :no_plate }
+
+  // A hole that was trimmed may show in the part that was cut off.
+  hidden = stack.hidden()
+  if hidden.first_where(at => shapes[at] == drawn[at]) is some(at) { fail :covered_shape(at) }
+  if holes.find_covered(hidden, drawn, resolution) is some(at) { fail :covered_shape(at) }
+  stack
 }
 
 // Many crossings are no reason to refuse, unless they show.
@@ -126,4 +149,10 @@ pub fn ShapeStack.void_count(self) -> Int {
   }
 
   loops - triangle_sides / 3
+}
+
+// Returns the greater of the plate's width and height.
+pub fn ShapeStack.plate_size(self) -> F64 {
+  ends = @edges().flat_map(edge => edge.ends().map(end => @plan.vertices.points[end]))
+  Bounds.of(ends).diagonal().max_abs_component()
 }

@@ -1,8 +1,26 @@
 import random
 
-import ../fixtures/sketches { placed, polygon }
+import ../fixtures/sketches { box, placed, polygon }
 import ./drawing { Drawing }
-import ./geometry
+
+fn stacked(shapes: [Shape]) -> ShapeStack { ShapeStack.checked(shapes, 1e-13, 1000) }
+
+test "a shape or a hole that later ones cover is refused, and one that barely shows isn't" {
+  first = box(each("a", "b", ""), 1.0, 1.0, 2.0, 2.0)
+  expect stacked([first, box("a", 0.0, 0.0, 3.0, 3.0)]) fails :covered_shape(0)
+  expect stacked([
+    first,
+    box("a", 1.0, 1.0, 1.5, 2.0),
+    box("", 1.5, 1.0, 2.0, 2.0),
+  ]) fails :covered_shape(0)
+  expect stacked([first, box("a", 1.0, 1.0, 1.9999999999, 2.0)]) succeeds
+}
+
+test "a drawing has to leave a plate" {
+  hole = box("", 0.0, 0.0, 3.0, 3.0)
+  expect stacked([hole][..each(0, 1)]) fails :no_plate
+  expect stacked([polygon("a", [(0.0, 0.0), (3.0, 0.0), (0.0, 3.0)]), hole]) fails :no_plate
+}
 
 fn areas_of(plan: Arrangement, layer_count: Size) -> List<F64> {
   plane = plan.painted(layer_count)

@@ -1,6 +1,8 @@
 import ../fixtures/sketches { at, box, line, polygon }
+import ./drawing { NamedLine }
+import ./geometry { Point }
 
-fn drafted(drawing: Drawing) -> DraftMesh { DraftMesh(drawing, 1000) }
+fn drafted(drawing: Drawing) -> DraftMesh { draft_of(drawing, 1000) }
 
 fn on_square(take lines: List<NamedLine>) -> Mesh {
   drafted(Drawing { shapes: [box("a", 0.0, 0.0, 3.0, 3.0)], lines }).to_mesh()
