@@ -117,6 +117,20 @@ pub fn Delaunay.paint(edit self, outlines: Map<Edge, List<Int>>) {
   }
 }
 
+// Returns the layer of the triangle on a side's left, if there's one.
+pub fn Delaunay.layer_beside(self, side: Side) -> Int? { @faces.get(side)?.layer }
+
+// Returns the walls that have different things on their two sides. `kind_of` says what a layer
+// counts as, and none is the same as no triangle.
+pub fn Delaunay.dividing_walls(self, kind_of: fn(Int) -> Int?) -> List<Edge> {
+  @walls.keys().filter(wall => {
+    side = Side(wall.low, wall.high)
+    left = if @layer_beside(side) is some(layer) { kind_of(layer) } else { none }
+    right = if @layer_beside(side.twin()) is some(layer) { kind_of(layer) } else { none }
+    left != right
+  })
+}
+
 // Enters each of the layers that it's outside of, and leaves the others.
 pub fn toggle(edit around: SortedSet<Int>, layers: [Int]) {
   for layer in layers {

@@ -91,10 +91,11 @@ pub fn DraftMesh.check_outline(self, snap_distance: F64) fails DrawingError {
 
 // Returns the sides that have the plate on their left only.
 fn outline_of(plane: Delaunay) -> List<Side> {
-  plane.walls.keys()
-    .flat_map(wall => [Side(wall.low, wall.high), Side(wall.high, wall.low)].filter(side => {
-      plane.faces.has(side) and not plane.faces.has(side.twin())
-    }))
+  // Every material counts as the same thing.
+  plane.dividing_walls(_ => 0).map(wall => {
+    side = Side(wall.low, wall.high)
+    if plane.faces.has(side) { side } else { side.twin() }
+  })
 }
 
 fn check_no_pinch(plane: Delaunay, outline: [Side]) fails DrawingError {

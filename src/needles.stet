@@ -76,7 +76,7 @@ fn harm_done(before: ShapeStack, after: ShapeStack) -> Point? {
   }
 
   if after.void_count() <= before.void_count() { return none }
-  after.edges().map(edge => after.plan.line(edge)).min_by(line => line.length())?.middle()
+  after.material_edges().map(edge => after.plan.line(edge)).min_by(line => line.length())?.middle()
 }
 
 // Where the needles' corners go in one pass, by their vertices in `corners`. That has every shape's

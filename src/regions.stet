@@ -16,7 +16,11 @@ pub data Regions {
 pub fn Regions.new(stack: ShapeStack) -> Regions {
   plan = stack.plan
   var sides = List<Stroke>(), corners = Set<Int>(), passed = Set<Int>()
-  for stretch in straight.stretches(plan.vertices.points, stack.edges(), plan.vertices.resolution) {
+  for stretch in straight.stretches(
+    plan.vertices.points,
+    stack.material_edges(),
+    plan.vertices.resolution,
+  ) {
     (first, whole) = (Side(stretch[0], stretch[1]), Side(stretch[0], stretch[stretch.size - 1]))
     for side in [first, first.twin()] {
       if stack.material_beside(side) is some(owner) {

@@ -101,11 +101,7 @@ fn merged(parts: [List<Stroke>], resolution: F64) -> Arrangement fails DrawingEr
 fn uncovered(plan: Arrangement, layer_count: Int) -> List<Stroke> {
   if plan.pieces.is_empty() { return [] }
   plane = plan.painted(layer_count)
-  edges = plan.pieces.keys().filter(piece => {
-    side = Side(piece.low, piece.high)
-    plane.faces.get(side)?.layer != plane.faces.get(side.twin())?.layer
-  })
-
+  edges = plane.dividing_walls(shape => shape)
   straight.stretches(plan.vertices.points, edges, plan.vertices.resolution).flat_map(stretch => {
     first = Side(stretch[0], stretch[1])
     line = plane.line(Side(stretch[0], stretch[stretch.size - 1]))
@@ -122,21 +118,24 @@ pub fn ShapeStack.hidden(self) -> List<Int> {
 }
 
 pub fn ShapeStack.material_beside(self, side: Side) -> Int? {
-  @materials[(try @plane.faces.get(side)).layer]
+  @materials[try @plane.layer_beside(side)]
 }
 
 // Returns none for a hole too.
 pub fn ShapeStack.shape_beside(self, side: Side) -> Int? {
-  layer = (try @plane.faces.get(side)).layer
-  @materials[layer].map(_ => layer)
+  @unless_hole(try @plane.layer_beside(side))
 }
 
+fn ShapeStack.unless_hole(self, shape: Int) -> Int? { @materials[shape].map(_ => shape) }
+
 // Returns the pieces that show, as the outline or as a change of material.
-pub fn ShapeStack.edges(self) -> List<Edge> {
-  @plan.pieces.keys().filter(piece => {
-    side = Side(piece.low, piece.high)
-    @material_beside(side) != @material_beside(side.twin())
-  })
+pub fn ShapeStack.material_edges(self) -> List<Edge> {
+  @plane.dividing_walls(shape => @materials[shape])
+}
+
+// Returns those pieces, and the ones between two shapes of one material.
+pub fn ShapeStack.shape_edges(self) -> List<Edge> {
+  @plane.dividing_walls(shape => @unless_hole(shape))
 }
 
 // Returns how many empty places the plate surrounds, by Euler's formula.
@@ -153,6 +152,6 @@ pub fn ShapeStack.void_count(self) -> Int {
 
 // Returns the greater of the plate's width and height.
 pub fn ShapeStack.plate_size(self) -> F64 {
-  ends = @edges().flat_map(edge => edge.ends().map(end => @plan.vertices.points[end]))
+  ends = @material_edges().flat_map(edge => edge.ends().map(end => @plan.vertices.points[end]))
   Bounds.of(ends).diagonal().max_abs_component()
 }

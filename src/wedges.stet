@@ -37,11 +37,7 @@ pub fn find(stack: ShapeStack, reach: F64) -> Found {
   var found = Found {}
   if wedges.is_empty() { return found }
 
-  edges = stack.plan.pieces.keys().filter(piece => {
-    side = Side(piece.low, piece.high)
-    stack.shape_beside(side) != stack.shape_beside(side.twin())
-  })
-
+  edges = stack.shape_edges()
   view = View { strokes, sides, shown: LineTree(edges.map(edge => stack.plan.line(edge))), edges }
   for wedge in wedges {
     fillings = view.shown.near(wedge.arm, resolution)
