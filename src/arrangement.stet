@@ -1,11 +1,11 @@
 // Cuts straight strokes wherever they cross or touch, so that their pieces meet only at their ends.
 
 import ./delaunay { Delaunay }
-import ./drawing { Shape }
 import ./geometry { Line, Point }
 import ./line_tree { LineTree }
 import ./mesh { Edge }
 import ./point_index { Vertices }
+import ./straight
 
 // A cut bends a stroke by rounding, which can call for another. That dies out in a few passes,
 // unless several points are barely far enough apart to tell from each other.
@@ -15,18 +15,8 @@ const max_passes = 32
 // many times as the first did, and this many more.
 const spare_cuts = 100_000
 
-pub data Stroke { line: Line, owner: Int }
-
-// Each is owned by its shape's position. The later shapes' come first, so that where two corners
-// differ just by rounding, theirs is kept.
-pub fn strokes_of(shapes: [Shape], resolution: F64) -> List<Stroke> {
-  var strokes = List<Stroke>()
-  for owner, shape in reverse shapes {
-    strokes.append(drawing.sides_of(shape, resolution).map(line => Stroke { line, owner }))
-  }
-
-  strokes
-}
+// The owner is whatever the caller wants to know of the stroke, wherever its pieces end up.
+pub data Stroke<Owner: Plain> { line: Line, owner: Owner }
 
 // The most crossings to find, and the most cuts to make in one pass. Strokes that run
 // together cut each other without crossing, and a cut counts once for each stroke along its piece.
@@ -43,20 +33,20 @@ pub type ArrangementError =
   | too_many_crossings(points: List<Point>, finest: Point)
   | too_many_cuts(points: List<Point>)
 
-pub type Arrangement {
+pub type Arrangement<Owner: Plain> {
   pub readonly vertices: Vertices,
   // The owners of the strokes that run along each piece.
-  pub readonly pieces: Map<Edge, List<Int>>,
+  pub readonly pieces: Map<Edge, List<Owner>>,
   // The strokes' ends are the first vertices, and the rest are crossings.
   end_count: Int,
 }
 
 pub fn Arrangement.new(
-  strokes: [Stroke],
+  strokes: [Stroke<Owner>],
   resolution: F64,
   limits: Limits = Limits {},
-) -> Arrangement fails ArrangementError {
-  var plan = uncut(strokes, resolution)
+) -> Arrangement<Owner> fails ArrangementError {
+  var plan = Arrangement<Owner>.uncut(strokes, resolution)
   cuts = plan.find_cuts(limits)
   if cuts.found.is_empty() { return plan }
   if is_over(cuts.count, limits.cuts) { fail :too_many_cuts(plan.vertices.points) }
@@ -67,8 +57,8 @@ pub fn Arrangement.new(
   plan
 }
 
-fn uncut(strokes: [Stroke], resolution: F64) -> Arrangement {
-  var plan = Arrangement { vertices: Vertices([], resolution), pieces: Map(), end_count: 0 }
+fn Arrangement.uncut(strokes: [Stroke<Owner>], resolution: F64) -> Arrangement<Owner> {
+  var plan = Arrangement<Owner> { vertices: Vertices([], resolution), pieces: Map(), end_count: 0 }
   for stroke in strokes {
     if stroke.line.from == stroke.line.to { continue }
     (from, to) = (plan.vertices.add(stroke.line.from), plan.vertices.add(stroke.line.to))
@@ -110,18 +100,20 @@ pub fn Arrangement.line(self, piece: Edge) -> Line {
   Line { from: @vertices.points[piece.low], to: @vertices.points[piece.high] }
 }
 
-// Triangulates what's inside the owners under `layer_count`, whose strokes have to make closed
-// loops. A triangle's layer is the highest owner around it.
-pub fn Arrangement.painted(self, layer_count: Int) -> Delaunay {
+// Triangulates what's inside the strokes that `layer_of` gives a layer. Each layer's strokes have
+// to make closed loops, and a triangle gets the highest layer around it.
+pub fn Arrangement.painted(self, layer_of: fn(Owner) -> Int?) -> Delaunay {
   var plane = Delaunay(@vertices.points, @pieces.keys())
-  plane.paint(Map.of_pairs(@pieces.map((piece, owners) => {
-    (piece, owners.filter(owner => owner < layer_count))
-  })))
-
+  plane.paint(Map.of_pairs(@pieces.map((piece, owners) => (piece, owners.filter_map(layer_of)))))
   plane
 }
 
-fn Arrangement.add_piece(edit self, from: Int, to: Int, owners: [Int]) {
+// Joins those of the pieces that continue each other, and returns the vertices along each stretch.
+pub fn Arrangement.stretches(self, pieces: [Edge]) -> List<List<Int>> {
+  straight.stretches(@vertices.points, pieces, @vertices.resolution)
+}
+
+fn Arrangement.add_piece(edit self, from: Int, to: Int, owners: [Owner]) {
   if from != to { @pieces.get_or_insert(Edge(from, to), []).extend(owners) }
 }
 
@@ -172,16 +164,13 @@ fn Arrangement.cut(edit self, cuts: Set<Cut>) {
   var stops = Map<Edge, List<Int>>()
   for cut in cuts { stops.get_or_insert(cut.piece, []).push(cut.vertex) }
   for piece, owners in replace(edit @pieces, Map()) {
-    direction = @vertices.points[piece.high] - @vertices.points[piece.low]
+    points = @vertices.points
+    direction = points[piece.high] - points[piece.low]
     axis = direction.dominant_axis()
     var from = piece.low, path = stops.swap_remove(piece) else []
     path.retain(vertex => not piece.ends().has(vertex))
-    path.sort_by(
-      vertex => (
-        @vertices.points[vertex].component(axis) * direction.component(axis).sign(),
-        vertex,
-      )
-    )
+    forward = direction.component(axis).sign()
+    path.sort_by(vertex => (points[vertex].component(axis) * forward, vertex))
     for to in path + [piece.high] {
       @add_piece(from, to, owners)
       from = to

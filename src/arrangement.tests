@@ -2,11 +2,11 @@ import random
 
 import ../fixtures/sketches { at, toward }
 
-fn stroke(from: Point, to: Point, owner: Int) -> Stroke {
+fn stroke(from: Point, to: Point, owner: Int) -> Stroke<Int> {
   Stroke { line: Line { from, to }, owner }
 }
 
-fn loop_of(corners: [Point], owner: Int) -> List<Stroke> {
+fn loop_of(corners: [Point], owner: Int) -> List<Stroke<Int>> {
   List.filled_by(corners.size, at => stroke(corners[at], corners[(at + 1) % corners.size], owner))
 }
 
@@ -26,7 +26,7 @@ test "a triangle is painted with the highest layer around it" {
   strokes = loop_of([at(0.0, 0.0), at(4.0, 0.0), at(0.0, 4.0)], 1)
     + loop_of([at(1.0, 0.0), at(5.0, 0.0), at(1.0, 4.0)], 0)
     + [stroke(at(0.0, 1.0), at(9.0, 1.0), 2)]
-  plane = Arrangement(strokes, 1e-13).painted(2)
+  plane = Arrangement(strokes, 1e-13).painted(owner => if owner < 2 { owner } else { none })
   var areas = [0.0, 0.0]
   for side, face in plane.faces {
     line = plane.line(side)

@@ -5,18 +5,13 @@ import ./drawing { Drawing, Shape }
 import ./meshing
 
 fn census_of(shapes: [Shape], max_triangles: Int) {
-  var strokes = List<Stroke>()
-  for owner, shape in shapes {
-    strokes.append(drawing.sides_of(shape, 0.0).map(line => Stroke { line, owner }))
-  }
-
   materials: List<Int?> = shapes.map(shape => match shape.fill {
     :material(name) => some(Int(name == "a"))
     :hole => none
   })
 
   samples = List.filled_by(200, step => at(F64(step) / 5.0 - 20.03, 0.0))
-  check(strokes, materials, samples, 1e-12, max_triangles)
+  check(shape_sides.all(shapes, 0.0), materials, samples, 1e-12, max_triangles)
 }
 
 test "a lattice is found to need many triangles, unless it's covered" {

@@ -15,7 +15,8 @@ pub fn Side.new(from: Int, to: Int) -> Side { Side { from, to } }
 pub fn Side.twin(self) -> Side { Side(@to, @from) }
 pub fn Side.edge(self) -> Edge { Edge(@from, @to) }
 
-// The rest of the triangle on a side's left.
+// The rest of the triangle on a side's left. Its layer is a number that `paint`'s caller chose, and
+// that the triangle's pieces keep.
 pub data Face { apex: Int, layer: Int }
 
 pub type Delaunay {

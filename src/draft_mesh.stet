@@ -8,7 +8,8 @@ import ./mesh { Edge, Mesh, NamedEdge, Stretch, Triangle }
 import ./regions { Regions }
 import ./straight
 
-// A triangle's layer is its position in `materials`. `names` has the walls that lines run along.
+// A triangle's layer is its material's position in `materials`. `names` has the walls that lines
+// run along.
 pub data DraftMesh {
   plane: Delaunay,
   materials: List<Text>,
@@ -23,25 +24,38 @@ pub fn DraftMesh.new(
   resolution: F64,
   max_triangles: Int,
 ) -> DraftMesh fails DrawingError {
-  // The lines' owners come after the materials'.
-  first_line = regions.materials.size
-  var strokes = copy regions.sides
-  for at, NamedLine { path, .. } in lines {
-    for end in 1..path.size {
-      strokes.push(Stroke {
-        line: Line { from: path[end - 1], to: path[end] },
-        owner: first_line + at,
-      })
-    }
-  }
-
-  plan = arranged(strokes, resolution, max_triangles)
-  plane = plan.painted(first_line)
-  names = line_names(lines, first_line, plan, plane)
+  plan = arranged(strokes_of(regions, lines), resolution, max_triangles)
+  plane = plan.painted(source => source.material())
+  names = line_names(lines, plan, plane)
   DraftMesh { plane, materials: regions.materials, names, resolution }
 }
 
-fn arranged(strokes: [Stroke], resolution: F64, max_triangles: Int) -> Arrangement
+// What a stroke is part of. Each number is a position in the list of materials or of lines.
+type Source = boundary(material: Int) | line(Int)
+
+fn Source.material(self) -> Int? {
+  if self is :boundary(material) { material } else { none }
+}
+
+fn Source.line_position(self) -> Int? {
+  if self is :line(at) { at } else { none }
+}
+
+fn strokes_of(regions: Regions, lines: [NamedLine]) -> List<Stroke<Source>> {
+  var strokes = regions.boundaries.map(boundary => {
+    Stroke { line: boundary.line, owner: Source.boundary(boundary.material) }
+  })
+
+  for at, NamedLine { path, .. } in lines {
+    for end in 1..path.size {
+      strokes.push(Stroke { line: Line { from: path[end - 1], to: path[end] }, owner: :line(at) })
+    }
+  }
+
+  strokes
+}
+
+fn arranged(strokes: [Stroke<Source>], resolution: F64, max_triangles: Int) -> Arrangement<Source>
     fails DrawingError {
   // All of these crossings show, and a mesh has more triangles than crossings.
   limits = Limits { crossings: max(max_triangles, arrangement.quick_crossings) }
@@ -55,15 +69,11 @@ fn arranged(strokes: [Stroke], resolution: F64, max_triangles: Int) -> Arrangeme
 }
 
 // Fails for a line that leaves the plate, shares a stretch or has no piece.
-fn line_names(
-  lines: [NamedLine],
-  first_line: Int,
-  plan: Arrangement,
-  plane: Delaunay,
-) -> Map<Edge, Text> fails DrawingError {
+fn line_names(lines: [NamedLine], plan: Arrangement<Source>, plane: Delaunay) -> Map<Edge, Text>
+    fails DrawingError {
   var names = Map<Edge, Text>(), has_length = List.filled(lines.size, false)
-  for piece, owners in plan.pieces {
-    along = owners.filter(owner => owner >= first_line).map(owner => owner - first_line).sorted()
+  for piece, sources in plan.pieces {
+    along = sources.filter_map(source => source.line_position()).sorted()
     [at, ..] = along else continue
     side = Side(piece.low, piece.high)
     if not plane.faces.has(side) and not plane.faces.has(side.twin()) { fail :stray_line(at) }

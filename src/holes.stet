@@ -3,9 +3,10 @@
 
 import math
 
-import ./arrangement { Arrangement }
+import ./arrangement
 import ./drawing { Shape }
 import ./geometry { Bounds, Line, Point }
+import ./shape_sides
 
 // Holes are kept this share of the materials' size beyond them, so that no new side is near one.
 const margin_share = 1.0 / 64.0
@@ -56,11 +57,12 @@ pub fn find_covered(holes: [Int], shapes: [Shape], resolution: F64) -> Int? {
   first = try holes.min()
   later = shapes[first..]
   for length in [resolution, geometry.resolution(later.flat_map(shape => shape.corners))] {
-    strokes = arrangement.strokes_of(later, length)
-    plan = Arrangement(strokes, length, arrangement.quick_limits) catch _ { continue }
-
-    shown = Set.of(plan.painted(later.size).faces.map((_, face) => first + face.layer))
-    return holes.first_where(at => not shown.has(at) and not drawing.is_flat(shapes[at], length))
+    sides = shape_sides.all(later, length)
+    plan = shape_sides.cut(sides, length, arrangement.quick_limits) catch _ { continue }
+    hidden = Set.of(shape_sides.hidden(shape_sides.painted(plan), later.size))
+    return holes.first_where(
+      at => hidden.has(at - first) and not drawing.is_flat(shapes[at], length)
+    )
   }
 
   none

@@ -20,7 +20,7 @@ data Corner { place: Point, drawn: Point }
 
 // It fails rather than move anything by more than `reach`, lose a shape or open a void.
 pub fn close(take stack: ShapeStack, reach: F64, max_triangles: Int) -> Closed fails DrawingError {
-  resolution = stack.plan.vertices.resolution
+  resolution = stack.resolution()
   var passes = 0
   var outlines = stack.shapes.map(shape => {
     drawing.sides_of(shape, resolution).map(side => Corner { place: side.from, drawn: side.from })
@@ -70,9 +70,7 @@ fn moved_corners(outlines: [List<Corner>]) -> List<Corner> {
 fn harm_done(before: ShapeStack, after: ShapeStack) -> Point? {
   hidden = Set.of(before.hidden())
   if after.hidden().first_where(at => not hidden.has(at)) is some(lost) {
-    face = before.plane.faces.values().first_where(face => face.layer == lost)
-      else panic("the shape showed")
-    return before.plane.points[face.apex]
+    return before.place_on(lost) else panic("the shape showed")
   }
 
   if after.void_count() <= before.void_count() { return none }

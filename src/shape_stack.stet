@@ -1,26 +1,27 @@
-// Shapes that have been cut where they cross, and triangulated with the last one on top.
+// Which shape is on top at each spot. The shapes are cut where they cross, and triangulated.
 
 import graph { UnionFind }
 
-import ./arrangement { Arrangement, Stroke }
+import ./arrangement
 import ./census
 import ./delaunay { Delaunay, Side }
 import ./drawing { DrawingError, Shape }
-import ./geometry { Bounds }
+import ./geometry { Bounds, Point }
 import ./holes
 import ./mesh { Edge }
-import ./straight
+import ./shape_sides { CutSides, ShapeSide }
 
 // Larger batches have more covered crossings, and smaller ones need more rounds.
 const batch_size = 8
 
-// A triangle's layer is its position in `shapes`. `materials` has a position in `names` for each
-// shape but the holes.
-pub data ShapeStack {
-  shapes: List<Shape>,
-  names: List<Text>,
+// A shape is known by its position in `shapes`, and a material by its position in `names`.
+pub type ShapeStack {
+  pub readonly shapes: List<Shape>,
+  pub readonly names: List<Text>,
+  pub readonly plan: CutSides,
+  // Each shape's material, or none for a hole.
   materials: List<Int?>,
-  plan: Arrangement,
+  // A triangle's layer is the shape that's on top there.
   plane: Delaunay,
 }
 
@@ -33,8 +34,8 @@ pub fn ShapeStack.new(shapes: [Shape], resolution: F64, max_triangles: Int) -> S
     :hole => none
   })
 
-  plan = arranged(arrangement.strokes_of(shapes, resolution), materials, resolution, max_triangles)
-  ShapeStack { shapes, names: names.keys(), materials, plane: plan.painted(shapes.size), plan }
+  plan = arranged(shape_sides.all(shapes, resolution), materials, resolution, max_triangles)
+  ShapeStack { shapes, names: names.keys(), materials, plane: shape_sides.painted(plan), plan }
 }
 
 // Stacks a drawing's own shapes, with its holes trimmed. It fails unless there's a plate, and no
@@ -59,62 +60,59 @@ pub fn ShapeStack.checked(drawn: [Shape], resolution: F64, max_triangles: Int) -
 }
 
 // Many crossings are no reason to refuse, unless they show.
-fn arranged(
-  strokes: [Stroke],
-  materials: [Int?],
-  resolution: F64,
-  max_triangles: Int,
-) -> Arrangement fails DrawingError {
-  (Arrangement(strokes, resolution, arrangement.quick_limits)) catch e {
+fn arranged(sides: [ShapeSide], materials: [Int?], resolution: F64, max_triangles: Int) -> CutSides
+    fails DrawingError {
+  shape_sides.cut(sides, resolution, arrangement.quick_limits) catch e {
     match e {
       :tangled(place) => fail :too_fine(place)
       :too_many_crossings(points, _) | :too_many_cuts(points) => {
-        census.check(strokes, materials, points, resolution, max_triangles)
-        arranged_in_batches(strokes, materials.size, resolution)
+        census.check(sides, materials, points, resolution, max_triangles)
+        arranged_in_batches(sides, resolution)
       }
     }
   }
 }
 
 // Dropping what's covered within each batch keeps most covered crossings from ever being found.
-fn arranged_in_batches(strokes: [Stroke], layer_count: Int, resolution: F64) -> Arrangement
-    fails DrawingError {
-  var parts = strokes
-    .filter(stroke => stroke.line.from != stroke.line.to)
-    .group_by(stroke => stroke.owner)
-    .values()
+fn arranged_in_batches(sides: [ShapeSide], resolution: F64) -> CutSides fails DrawingError {
+  var parts =
+    sides.filter(side => side.line.from != side.line.to).group_by(side => side.shape).values()
   while parts.size > batch_size {
-    parts = parts.chunks(batch_size).map(batch => uncovered(merged(batch, resolution), layer_count))
+    parts = parts.chunks(batch_size).map(batch => uncovered(merged(batch, resolution)))
   }
 
   merged(parts, resolution)
 }
 
-fn merged(parts: [List<Stroke>], resolution: F64) -> Arrangement fails DrawingError {
-  Arrangement(parts.flat_map(part => part), resolution) catch e {
+fn merged(parts: [List<ShapeSide>], resolution: F64) -> CutSides fails DrawingError {
+  shape_sides.cut(parts.flat_map(part => part), resolution) catch e {
     :tangled(place) = e else panic("there are no limits")
     fail :too_fine(place)
   }
 }
 
 // Returns the outline of the part of each shape that's on top.
-fn uncovered(plan: Arrangement, layer_count: Int) -> List<Stroke> {
+fn uncovered(plan: CutSides) -> List<ShapeSide> {
   if plan.pieces.is_empty() { return [] }
-  plane = plan.painted(layer_count)
-  edges = plane.dividing_walls(shape => shape)
-  straight.stretches(plan.vertices.points, edges, plan.vertices.resolution).flat_map(stretch => {
+  plane = shape_sides.painted(plan)
+  plan.stretches(plane.dividing_walls(shape => shape)).flat_map(stretch => {
     first = Side(stretch[0], stretch[1])
     line = plane.line(Side(stretch[0], stretch[stretch.size - 1]))
-    [first, first.twin()].filter_map(side => plane.faces.get(side)
-      .map(face => Stroke { line, owner: face.layer }))
+    shapes = [first, first.twin()].filter_map(side => plane.layer_beside(side))
+    shapes.map(shape => ShapeSide { line, shape })
   })
 }
 
+// Lengths under this count as 0 here. It's coarser than the drawing's own if its holes needed that.
+pub fn ShapeStack.resolution(self) -> F64 { @plan.vertices.resolution }
+
 // Returns the shapes that are nowhere on top.
-pub fn ShapeStack.hidden(self) -> List<Int> {
-  var shows = List.filled(@shapes.size, false)
-  for _, face in @plane.faces { shows[face.layer] = true }
-  List.filled_by(shows.size, at => Int(at)).filter(at => not shows[at])
+pub fn ShapeStack.hidden(self) -> List<Int> { shape_sides.hidden(@plane, @shapes.size) }
+
+// Returns a corner of the part of a shape that's on top, if there's any.
+pub fn ShapeStack.place_on(self, shape: Int) -> Point? {
+  face = try @plane.faces.values().first_where(face => face.layer == shape)
+  @plane.points[face.apex]
 }
 
 pub fn ShapeStack.material_beside(self, side: Side) -> Int? {
@@ -136,6 +134,24 @@ pub fn ShapeStack.material_edges(self) -> List<Edge> {
 // Returns those pieces, and the ones between two shapes of one material.
 pub fn ShapeStack.shape_edges(self) -> List<Edge> {
   @plane.dividing_walls(shape => @unless_hole(shape))
+}
+
+// Returns those of the vertices that are a corner of a shape that shows there.
+pub fn ShapeStack.uncovered_corners(self, vertices: Set<Int>) -> List<Int> {
+  var showing = Set<(Int, Int)>(), found = List<Int>()
+  for _, face in @plane.faces {
+    if vertices.has(face.apex) { showing.add((face.apex, face.layer)) }
+  }
+
+  for at, shape in @shapes {
+    for corner in shape.corners {
+      if @plan.vertices.find(corner) is some(vertex) and showing.has((vertex, at)) {
+        found.push(vertex)
+      }
+    }
+  }
+
+  found
 }
 
 // Returns how many empty places the plate surrounds, by Euler's formula.

@@ -22,9 +22,9 @@ test "a drawing has to leave a plate" {
   expect stacked([polygon("a", [(0.0, 0.0), (3.0, 0.0), (0.0, 3.0)]), hole]) fails :no_plate
 }
 
-fn areas_of(plan: Arrangement, layer_count: Size) -> List<F64> {
-  plane = plan.painted(layer_count)
-  var areas = List.filled(layer_count, 0.0)
+fn areas_of(plan: CutSides, shape_count: Size) -> List<F64> {
+  plane = shape_sides.painted(plan)
+  var areas = List.filled(shape_count, 0.0)
   for side, face in plane.faces {
     line = plane.line(side)
     areas[face.layer] += geometry.signed_area(line.from, line.to, plane.points[face.apex]) / 3.0
@@ -47,9 +47,9 @@ test "painting in batches leaves each shape the same area on top" (seed: u32) {
 
   shapes = placed(Drawing { shapes: upright }, angle).shapes
   resolution = geometry.resolution(shapes.flat_map(shape => shape.corners))
-  strokes = arrangement.strokes_of(shapes, resolution)
-  expected = areas_of(Arrangement(strokes, resolution), shapes.size)
-  for layer, area in areas_of(arranged_in_batches(strokes, shapes.size, resolution), shapes.size) {
-    expect area.is_near(expected[layer], 1e-11) and (area == 0.0) == (expected[layer] == 0.0)
+  sides = shape_sides.all(shapes, resolution)
+  expected = areas_of(shape_sides.cut(sides, resolution), shapes.size)
+  for shape, area in areas_of(arranged_in_batches(sides, resolution), shapes.size) {
+    expect area.is_near(expected[shape], 1e-11) and (area == 0.0) == (expected[shape] == 0.0)
   }
 }

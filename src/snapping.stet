@@ -16,7 +16,7 @@ pub fn snapped(
   resolution: F64,
 ) -> List<NamedLine> fails DrawingError {
   (corners, bend_tree) = (PointTree(regions.corners), PointTree(bends))
-  sides = LineTree(regions.sides.map(side => side.line))
+  sides = LineTree(regions.boundaries.map(boundary => boundary.line))
   bounds = Bounds.of(regions.corners)
   var moved = List<NamedLine>()
   for at, line in lines {

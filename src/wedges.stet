@@ -1,10 +1,10 @@
 // Finds the thin wedges that are left where a shape's corner is rounded onto another shape's side.
 
-import ./arrangement { Stroke }
 import ./delaunay { Side }
 import ./geometry { Line, Point }
 import ./line_tree { LineTree }
 import ./mesh { Edge }
+import ./shape_sides { ShapeSide }
 import ./shape_stack { ShapeStack }
 
 // A wedge is thin if its width is under this fraction of its length.
@@ -26,19 +26,19 @@ pub fn Wedge.distance_to(self, place: Point) -> F64 {
 pub data Found { needles: List<Wedge> = [], gaps: List<Wedge> = [] }
 
 // The shapes' sides, and the edges that show, each with a tree of their lines.
-data View { strokes: List<Stroke>, sides: LineTree, edges: List<Edge>, shown: LineTree }
+data View { sides: List<ShapeSide>, tree: LineTree, edges: List<Edge>, shown: LineTree }
 
 // It looks at the corners that are within `reach` of a side, but not on it.
 pub fn find(stack: ShapeStack, reach: F64) -> Found {
-  resolution = stack.plan.vertices.resolution
-  strokes = arrangement.strokes_of(stack.shapes, resolution)
-  sides = LineTree(strokes.map(stroke => stroke.line))
-  wedges = thin_wedges(strokes, sides, reach, resolution)
+  resolution = stack.resolution()
+  sides = shape_sides.all(stack.shapes, resolution)
+  tree = LineTree(sides.map(side => side.line))
+  wedges = thin_wedges(sides, tree, reach, resolution)
   var found = Found {}
   if wedges.is_empty() { return found }
 
   edges = stack.shape_edges()
-  view = View { strokes, sides, shown: LineTree(edges.map(edge => stack.plan.line(edge))), edges }
+  view = View { sides, tree, shown: LineTree(edges.map(edge => stack.plan.line(edge))), edges }
   for wedge in wedges {
     fillings = view.shown.near(wedge.arm, resolution)
       .filter_map(at => view.filling(stack, wedge, view.edges[at], reach))
@@ -49,19 +49,19 @@ pub fn find(stack: ShapeStack, reach: F64) -> Found {
   found
 }
 
-fn thin_wedges(strokes: [Stroke], sides: LineTree, reach: F64, resolution: F64) -> List<Wedge> {
+fn thin_wedges(sides: [ShapeSide], tree: LineTree, reach: F64, resolution: F64) -> List<Wedge> {
   var wedges = List<Wedge>()
-  for outline in strokes.chunks_by(stroke => stroke.owner) {
+  for outline in sides.chunks_by(side => side.shape) {
     for at, own in outline {
       (before, corner, after) =
         (own.line.from, own.line.to, outline[(at + 1) % outline.size].line.to)
-      for near in sides.near_point(corner, reach) {
-        side = strokes[near].line
-        if strokes[near].owner == own.owner or side.from == side.to { continue }
+      for near in tree.near_point(corner, reach) {
+        side = sides[near].line
+        if sides[near].shape == own.shape or side.from == side.to { continue }
         if side.touches(corner, resolution) or not side.touches(corner, reach) { continue }
         for (end, behind) in [(before, after), (after, before)] {
           arm = thin_arm(Line { from: corner, to: end }, side, resolution) else continue
-          wedges.push(Wedge { shape: own.owner, corner, side, arm, behind })
+          wedges.push(Wedge { shape: own.shape, corner, side, arm, behind })
         }
       }
     }
@@ -87,7 +87,7 @@ type Filling = material | gap
 // Returns what's in a wedge, beside an edge that shows along its arm. It's none if that's meant to
 // be thin, or if another edge is in between.
 fn View.filling(self, stack: ShapeStack, wedge: Wedge, edge: Edge, reach: F64) -> Filling? {
-  (line, resolution) = (stack.plan.line(edge), stack.plan.vertices.resolution)
+  (line, resolution) = (stack.plan.line(edge), stack.resolution())
   if not stack.plan.pieces[edge].has(wedge.shape) { return none }
   part = try line.abreast_of(wedge.arm, resolution)
   if not [part.from, part.to].all(end => wedge.arm.touches(end, 2.0 * resolution)) { return none }
@@ -102,23 +102,19 @@ fn View.filling(self, stack: ShapeStack, wedge: Wedge, edge: Edge, reach: F64) -
   side = Side(edge.low, edge.high)
   inward = wedge.side.nearest(wedge.arm.from) - wedge.arm.from
   facing = if (line.to - line.from).cross(inward) > 0.0 { side } else { side.twin() }
-  if stack.material_beside(facing) is none {
+  shape = stack.shape_beside(facing) else {
     return if others.any(other => other.touches(across.to, resolution)) { :gap } else { none }
   }
 
-  if @is_thin(stack.plane.faces[facing].layer, across, line.to - line.from, reach) {
-    none
-  } else {
-    :material
-  }
+  if @is_thin(shape, across, line.to - line.from, reach) { none } else { :material }
 }
 
 // Whether a shape has a side near each end of this way across a wedge. Those run opposite ways.
 fn View.is_thin(self, shape: Int, across: Line, along: Point, reach: F64) -> Bool {
   (middle, distance) = (across.middle(), across.length() / 2.0 + reach)
-  turns = @sides.near_point(middle, distance)
-    .map(at => @strokes[at])
-    .filter(stroke => stroke.owner == shape and stroke.line.distance_to(middle) <= distance)
-    .map(stroke => along.dot(stroke.line.to - stroke.line.from))
+  turns = @tree.near_point(middle, distance)
+    .map(at => @sides[at])
+    .filter(side => side.shape == shape and side.line.distance_to(middle) <= distance)
+    .map(side => along.dot(side.line.to - side.line.from))
   turns.any(turn => turn > 0.0) and turns.any(turn => turn < 0.0)
 }
