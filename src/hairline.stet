@@ -56,8 +56,13 @@ fn find_hairline(borders: [Border], named: Set<Edge>, margin: F64) -> (Edge, Edg
 pub data Stretch { ends: [Int; 2], unnamed: List<(F64, F64)> }
 
 // Returns a place where a face of a hairline gap has no name. The names may stop short of the gap's
-// ends by `slack`.
-pub fn find_unnamed_face(points: [Point], stretches: [Stretch], margin: F64, slack: F64) -> Point? {
+// ends by `snap_distance`.
+pub fn find_unnamed_face(
+  points: [Point],
+  stretches: [Stretch],
+  margin: F64,
+  snap_distance: F64,
+) -> Point? {
   turned = points.map(point => point.rotate(odd_turn))
   borders = List
     .filled_by(stretches.size, at => Border(turned, stretches[at].ends, at))
@@ -65,7 +70,7 @@ pub fn find_unnamed_face(points: [Point], stretches: [Stretch], margin: F64, sla
   is_named = borders.map(border => stretches[border.owner].unnamed.is_empty())
   search_pairs(borders, is_named, (border, other) => {
     for gap in border.hairlines_to(other, borders, margin) {
-      spare = min(slack, (gap.end - gap.start) / 4.0)
+      spare = min(snap_distance, (gap.end - gap.start) / 4.0)
       (start, end) = (gap.start + spare, gap.end - spare)
       across = [end, start].map(distance => {
         place = border.line.from

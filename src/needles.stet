@@ -1,11 +1,13 @@
-// Closes each needle, by moving its corner onto the side that it was rounded from. Whatever meets
-// that corner or its sides goes with it, so that they stay joined.
+// A needle is a thin wedge of material that's only there because a shape's corner was rounded off
+// another shape's side. This closes each one, by moving its corner onto that side. Whatever meets
+// the corner or its sides goes with it, so that they stay joined. Other thin wedges are kept, and
+// sharp_corners.stet deals with those.
 
 import ./drawing { DrawingError, Shape }
 import ./geometry { Line, Point }
 import ./line_tree { LineTree }
-import ./shape_stack { ShapeStack }
 import ./point_index { Vertices }
+import ./shape_stack { ShapeStack }
 import ./wedges { Wedge }
 
 // Closing one needle can uncover another, as where several corners are rounded onto one side.
@@ -18,8 +20,9 @@ pub data Closed { stack: ShapeStack, bends: List<Point>, needle_by_gap: Point? }
 // A place on a shape's outline, and where that was drawn.
 data Corner { place: Point, drawn: Point }
 
-// It fails rather than move anything by more than `reach`, lose a shape or open a void.
-pub fn close(take stack: ShapeStack, reach: F64, max_triangles: Int) -> Closed fails DrawingError {
+// It fails rather than move anything by more than `snap_distance`, lose a shape or open a void.
+pub fn close(take stack: ShapeStack, snap_distance: F64, max_triangles: Int) -> Closed
+    fails DrawingError {
   resolution = stack.resolution()
   var passes = 0
   var outlines = stack.shapes.map(shape => {
@@ -27,7 +30,7 @@ pub fn close(take stack: ShapeStack, reach: F64, max_triangles: Int) -> Closed f
   })
 
   loop {
-    found = wedges.find(stack, reach)
+    found = wedges.find(stack, snap_distance)
     by_gaps = Vertices(found.gaps.map(gap => gap.corner), resolution)
     needles = found.needles.filter(needle => by_gaps.find(needle.corner) is none)
     [first, ..] = needles else {
@@ -38,10 +41,10 @@ pub fn close(take stack: ShapeStack, reach: F64, max_triangles: Int) -> Closed f
     passes += 1
     if passes > max_passes { fail :unclosed_needle(first.corner) }
 
-    moves = Moves(outlines, needles, reach, resolution)
+    moves = Moves(outlines, needles, snap_distance, resolution)
     outlines = outlines.map(outline => moves.applied(outline))
     for corner in moved_corners(outlines) {
-      if (corner.place - corner.drawn).length() > reach + resolution {
+      if (corner.place - corner.drawn).length() > snap_distance + resolution {
         fail :unclosed_needle(corner.drawn)
       }
     }
@@ -79,18 +82,25 @@ fn harm_done(before: ShapeStack, after: ShapeStack) -> Point? {
 
 // Where the needles' corners go in one pass, by their vertices in `corners`. That has every shape's
 // corners, and `ways` has the way that each of them goes, which for most is just a point.
-data Moves { corners: Vertices, targets: Map<Int, Point>, ways: LineTree, reach: F64 }
+data Moves { corners: Vertices, targets: Map<Int, Point>, ways: LineTree, snap_distance: F64 }
 
 // A needle waits for the next pass if its target is moving, or its corner is another's target.
-fn Moves.new(outlines: [List<Corner>], needles: [Wedge], reach: F64, resolution: F64) -> Moves {
+fn Moves.new(
+  outlines: [List<Corner>],
+  needles: [Wedge],
+  snap_distance: F64,
+  resolution: F64,
+) -> Moves {
   places = outlines.flat_map(outline => outline.map(corner => corner.place))
   corners = Vertices(places, resolution)
-  var moves = Moves { corners, targets: Map(), ways: LineTree([]), reach }, held = Set<Int>()
+  var moves = Moves { corners, targets: Map(), ways: LineTree([]), snap_distance }
+  var held = Set<Int>()
 
   // A side may be moving too, as a rule onto a longer one. Aiming ahead of it saves a pass.
   for needle in needles.sorted_by(needle => -needle.side.length()) {
     ahead = Wedge { ..needle, side: moves.moved(needle.side) }
-    target = target_of(if ahead.side.touches(needle.corner, reach) { ahead } else { needle }, reach)
+    aimed = if ahead.side.touches(needle.corner, snap_distance) { ahead } else { needle }
+    target = target_of(aimed, snap_distance)
     vertex = moves.vertex_of(needle.corner)
     if moves.targets.has(vertex) or held.has(vertex) { continue }
     if moves.corners.find(target) is some(other) and other != vertex {
@@ -117,15 +127,16 @@ fn Moves.moved(self, side: Line) -> Line {
 
 // An end of the side comes first, as a place just beside it would leave a speck. Next best is to
 // keep the corner's other side on its line.
-fn target_of(needle: Wedge, reach: F64) -> Point {
+fn target_of(needle: Wedge, snap_distance: F64) -> Point {
   Wedge { corner, side, behind, .. } = needle
   for end in [side.from, side.to] {
-    if (end - corner).length() <= reach { return end }
+    if (end - corner).length() <= snap_distance { return end }
   }
 
   share = side.offset_of(corner) / (side.offset_of(corner) - side.offset_of(behind))
   along = Line { from: corner, to: behind }.at(share)
-  side.nearest(if share < 1.0 and (along - corner).length() <= reach { along } else { corner })
+  can_slide = share < 1.0 and (along - corner).length() <= snap_distance
+  side.nearest(if can_slide { along } else { corner })
 }
 
 // A side gets a bend at each corner that it would otherwise part from, or pass through.
@@ -140,7 +151,7 @@ fn Moves.applied(self, outline: [Corner]) -> List<Corner> {
     if side.from == side.to { continue }
 
     ends = [side.from, side.to].map(end => @vertex_of(end))
-    stops = @ways.near(side, @reach)
+    stops = @ways.near(side, @snap_distance)
       .filter(near => not ends.has(near))
       .map(near => @ways.lines[near])
       .filter(way => is_caught(way, side, chord, resolution))

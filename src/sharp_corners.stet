@@ -12,12 +12,12 @@ const sharp_cosine = 0.5001
 // Triangles may be thin within this share of the shorter arm from the tip.
 const near_share = 1.0 / 3.0
 
-// A needle is a corner with a smaller sine than this. Good triangles in one could take millions, so
-// they may be thin all along it.
-const needle_sine = 0.001
+// A corner with a smaller sine than this is a thin wedge. It's meant, as needles have been closed
+// by now. Good triangles in one could take millions, so they may be thin all along it.
+const thin_wedge_sine = 0.001
 
 // `length` is that of its shorter wall.
-data Corner { tip: Int, length: F64, is_needle: Bool }
+data Corner { tip: Int, length: F64, is_thin_wedge: Bool }
 
 // One side of the corner at this position.
 data Arm { corner: Int, is_left: Bool }
@@ -54,8 +54,8 @@ pub fn SharpCorners.new(plane: Delaunay, resolution: F64) -> SharpCorners {
           sharp.along.get_or_insert(next.edge(), []).push(arm)
           sharp.under.get_or_insert(next.to, []).push(arm)
 
-          // A needle goes on past whatever crosses it.
-          if not corner.is_needle { break }
+          // A thin wedge goes on past whatever crosses it.
+          if not corner.is_thin_wedge { break }
           next = Side(
             next.to,
             neighbors[next.to].first_where(beyond => {
@@ -91,7 +91,7 @@ fn corner_between(plane: Delaunay, right: Side, left: Side) -> Corner? {
   Corner {
     tip: right.from,
     length: min(one.length(), other.length()),
-    is_needle: sine < needle_sine,
+    is_thin_wedge: sine < thin_wedge_sine,
   }
 }
 
@@ -115,7 +115,7 @@ pub fn SharpCorners.excuse(self, plane: Delaunay, shortest: Side) -> Bool {
     (first, second) = ((rung.from - tip).length(), (rung.to - tip).length())
     if (first - second).abs() > rung.length() / 2.0 { return false }
     is_inside = apex == corner.tip or @is_on(arm, apex) or @is_on(arm.opposite(), apex)
-    max(first, second) < near_share * corner.length or (corner.is_needle and is_inside)
+    max(first, second) < near_share * corner.length or (corner.is_thin_wedge and is_inside)
   })
 }
 
@@ -130,12 +130,13 @@ pub fn SharpCorners.split_point(self, plane: Delaunay, wall: Side) -> Point {
   line.at(unit * (line.length() / unit / 2.0).log2().round().exp2() / line.length())
 }
 
-// If the triangle on a wall is in a needle, returns the point of the wall that's across from its
-// apex. Splitting anywhere else would leave angles of nearly 180 degrees, which spoil the field.
+// If the triangle on a wall is in a thin wedge, returns the point of the wall that's across from
+// its apex. Splitting anywhere else would leave angles of nearly 180 degrees, which spoil the
+// field.
 fn SharpCorners.mirrored_apex(self, plane: Delaunay, wall: Side) -> Point? {
   apex = (try plane.faces.get(wall)).apex
   arms = try @along.get(plane.walls[wall.edge()])
-  if not arms.any(arm => @corners[arm.corner].is_needle and @is_on(arm.opposite(), apex)) {
+  if not arms.any(arm => @corners[arm.corner].is_thin_wedge and @is_on(arm.opposite(), apex)) {
     return none
   }
 

@@ -26,7 +26,7 @@ const rounded_taper = 1.0 / 8.0
 const max_stray = 2.0
 
 // Where a wedge is narrower than this, rounding can't tell it from its tip, beyond which it faces
-// the other way. It has to be under a half, which is how wide the narrowest wedges are halfway.
+// the other way. It stays under a half, which is how wide the narrowest wedge is at its middle.
 const tip_width = 1.0 / 4.0
 
 // A corner of `shape` is near `side`, and `arm` is the part of one of its own sides that runs along

@@ -113,7 +113,7 @@ test "a gap that's just wide enough is refined as far as a named one" (
   expect found.stop == expected.stop and found.mesh.triangles == expected.mesh.triangles
 }
 
-test "a solution with a needle that's only just solved is solved again" {
+test "a solution with a thin wedge that's only just solved is solved again" {
   (y, gap, longest_side) = each(
     (2.871289479041742, 9.344520535232985e-9, 0.5075750457020359),
     (1.873241032772519, 3.328840774616586e-8, 0.9167306441156641),

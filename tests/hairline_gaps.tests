@@ -194,7 +194,7 @@ test "a tapered gap is judged by its wider end, over the length where its sides 
   )
 }
 
-test "sides that share an end make a gap at a slit's tip, and not at a needle's" (seed: u32) {
+test "sides that share an end make a gap at a slit's tip, and not at a thin wedge's" (seed: u32) {
   var rng = random.new(seed)
   (slope, length) = (0.002 * rng.float().powi(3) + 1e-9, 0.1 + 2.0 * rng.float())
   tip = [(0.0, 0.0), (0.0, 1.0), (slope * length, length)]

@@ -67,14 +67,14 @@ fn with_sliver(x: F64) -> Drawing {
   }
 }
 
-test "a shape that is itself a needle is kept, even where a line crosses it" {
+test "a shape that is itself a thin wedge is kept, even where a line crosses it" {
   x = each(1.667, 1.666667, 1.666666667)
   var drawing = with_sliver(x)
   if each(false, true) { drawing.lines.push(line("wire", [(-1.0, 1.0), (3.0, 2.7)])) }
   mesh = trifem.make_mesh(placed(drawing, each(0.0, 1.0)), 1000)
   expect area_of(mesh, "a").is_near(3.0 * (x - 5.0 / 3.0), 1e-13)
 
-  // Only the needle's triangles are thin, and none has a very wide angle.
+  // Only the wedge's triangles are thin, and none has a very wide angle.
   for triangle in mesh.triangles {
     expect triangle.material == "a" or least_angle(mesh, triangle) >= 20.0
     corners = triangle.corners.map(corner => mesh.points[corner])
@@ -86,6 +86,6 @@ test "a shape that is itself a needle is kept, even where a line crosses it" {
   }
 }
 
-test "the field runs through a needle unharmed" {
+test "the field runs through a thin wedge unharmed" {
   expect trifem.solve(across(with_sliver(1.666667))).inflows["left"].is_near(1.0, 1e-6)
 }
