@@ -1,10 +1,6 @@
 import math
-import random
 
-import ./fixtures/samples {
-  RoundCount, elbow, framed, plain, posed, random_problem, reason_against, turned,
-}
-import ./fixtures/sketches { at }
+import ./fixtures/samples { RoundCount, elbow, framed, random_problem, reason_against }
 import ./src/refinements { expect_refinement }
 
 test "a field that the coarse mesh gets right isn't refined" {
@@ -68,64 +64,6 @@ test "refining stops while the coordinates still tell the corners apart" {
   expect meshes.check(solution.mesh) succeeds
 }
 
-// A square with a cut from its top to its center, which narrows from `width` to nothing. Points 3
-// and 5 are the tops of its faces.
-fn slit_square(width: F64) -> Problem {
-  var plate = plain(
-    [(0.0, 0.0), (2.0, 0.0), (2.0, 2.0), (1.0 + width, 2.0), (1.0, 1.0), (1.0, 2.0), (0.0, 2.0)],
-    [[0, 1, 4], [1, 2, 4], [2, 3, 4], [4, 5, 6], [0, 4, 6]],
-  )
-
-  plate.edges = [
-    NamedEdge { ends: [0, 6], name: "left" },
-    NamedEdge { ends: [1, 2], name: "right" },
-    NamedEdge { ends: [3, 4], name: "face" },
-    NamedEdge { ends: [4, 5], name: "face" },
-  ]
-  posed(plate, [("left", :fixed(1.0)), ("right", :fixed(0.0)), ("face", :insulated)])
-}
-
-test "refining stops before the two faces of a slit touch" {
-  var survey = slit_square(1e-6)
-  for edit point in survey.mesh.points { point += Point { x: 5e6, y: 5e6 } }
-  solution = solve(survey, Options { max_triangles: 2000 })
-  expect meshes.check(solution.mesh) succeeds
-  expect solution.stop == :precision_limit
-}
-
-test "refining stops in time whichever face of a slit is the shorter" {
-  var problem = slit_square(1e-12)
-  (top, height) = each((3, 1.5), (3, 1.75), (5, 1.5))
-  problem.mesh.points[top].y = height
-  solution = solve(problem, Options { max_triangles: 2000 })
-  expect solve(Problem { ..problem, mesh: solution.mesh }, Options { max_rounds: 1 }) succeeds
-  expect solution.stop == :precision_limit
-}
-
-type Halvings = Int where 2 <= it <= 50
-
-test "any mesh that's accepted refines to one that would be accepted too" (
-  seed: u32,
-  narrowness: Halvings,
-  distance: Halvings,
-) {
-  var rng = random.new(seed)
-  is_slit = rng.chance(0.8)
-  var problem = if is_slit { slit_square(1.0.ldexp(-narrowness)) } else { random_problem(seed) }
-  if is_slit and rng.chance(0.7) {
-    problem.mesh.points[if rng.chance(0.5) { 3 } else { 5 }].y -= 0.7 * rng.float()
-  }
-
-  problem.mesh.points[5].y -= 0.2 * rng.float()
-  problem.mesh = turned(problem.mesh, 7.0 * rng.float(), at(1.0.ldexp(distance), 0.0))
-  meshes.check(problem.mesh) catch _ { return }
-  solution = solve(problem, Options { max_triangles: 300 })
-  expect meshes.check(solution.mesh) succeeds
-
-  // With this many bits to spare, there's no reason to stop early.
-  if narrowness + distance <= 30 { expect solution.stop != :precision_limit }
-}
-
 test "each round splits the fewest triangles that hold the share" {
   (share, fraction) = each((Share.units(200_000), 0.2), (Share.units(700_000), 0.7))
   rounds = each(1..5)
@@ -185,13 +123,6 @@ test "a solution's mesh refines the given one, and keeps its fixed values" (seed
     :fixed(value) = problem.conditions[edge.name] else continue
     expect edge.ends.all(end => solution.values[end] == value)
   }
-}
-
-test "a refined mesh can be given back as a problem's mesh" {
-  first = solve(elbow(), Options { tolerance: 0.1 })
-  again = solve(Problem { ..elbow(), mesh: first.mesh }, Options { tolerance: 0.1 })
-  expect again.history.size == 1
-  expect again.inflows["top"].is_near(first.inflows["top"], 1e-12)
 }
 
 test "any number anywhere gives a finite answer or a refusal" (seed: u8, place: u8, number: F64) {

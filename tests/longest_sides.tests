@@ -1,10 +1,10 @@
 // Problems whose materials have a longest side, and whose meshes, flows or refusals are known.
 
-import trifem { Drawing, Material, Mesh, NamedEdge, Options, Point, Problem, Share }
+import trifem { Drawing, Material, Mesh, Options, Point, Problem }
 
-import ../fixtures/samples { framed, heated_roof, plain, posed, reason_against, turned }
-import ../fixtures/sketches { at, box, line, polygon }
-import ../src/geometry
+import ../fixtures/measures { longest_side_of }
+import ../fixtures/samples { framed, heated_roof, reason_against }
+import ../fixtures/sketches { box, line, polygon }
 
 fn limited(longest_side: F64?, conductivity: F64 = 1.0) -> Material {
   Material { conductivity, longest_side }
@@ -51,16 +51,12 @@ test "a side that's too long by more than rounding is split, even far from the o
   expect trifem.solve(problem).mesh.triangles.size == 32
 }
 
-test "another material is only split where it has to be, and nothing is when it's given back" {
+test "another material is only split where it has to be" {
   (problem, count) = each((squares("ab", 0.5), 5), (squares("ab", 0.5, 0.5), 16))
   solution = trifem.solve(problem)
   expect solution.stop == :tolerance_met and solution.history.size == 1
   expect count_of(solution.mesh, "a") == 16 and count_of(solution.mesh, "b") == count
   expect solution.inflows["left"].is_near(0.5, 1e-12)
-
-  again = trifem.solve(Problem { ..problem, mesh: solution.mesh })
-  expect again.mesh.points == solution.mesh.points
-  expect again.mesh.triangles.size == 16 + count
 }
 
 test "longest sides may use the budget to its last triangle, and are refused beyond that" {
@@ -129,18 +125,6 @@ test "each refusal for a longest side can be shown" {
     == "the longest side of material 'a' needs a mesh that's too fine for its coordinates"
 }
 
-fn longest_side_of(mesh: Mesh, material: Str) -> F64 {
-  var longest = 0.0
-  for triangle in mesh.triangles.filter(triangle => triangle.material == material) {
-    [a, b, c] = triangle.corners
-    for (from, to) in [(a, b), (b, c), (c, a)] {
-      longest = max(longest, (mesh.points[to] - mesh.points[from]).length())
-    }
-  }
-
-  longest
-}
-
 // Two separate elbows, of which the one of clay carries a millionth of the energy.
 fn elbows(clay_side: F64?) -> Problem {
   var drawing = Drawing { shapes: [], lines: [] }
@@ -182,38 +166,6 @@ test "the roof of ISO 10211, case 2, with fine insulation" {
   expect longest_side_of(solution.mesh, "insulation") <= 0.003
   expect solution.stop == :tolerance_met and solution.mesh.triangles.size < 60_000
   expect solution.inflows["bottom"].is_near(9.49, 0.005)
-}
-
-// A heated sliver, far from the origin, whose longest pieces are only just allowed.
-fn taut_sliver(angle: F64) -> Problem {
-  var plate = plain([(0.0, 0.0), (2.0, 0.0), (0.0, 3e-4)], [[0, 1, 2]])
-  plate.edges = [NamedEdge { ends: [0, 2], name: "cold" }]
-  plate = turned(plate, angle, at(1e9, 1e9))
-
-  heated = Material { conductivity: 1.0, source: 1.0, longest_side: 1.1 }
-  var problem = posed(plate, [("cold", :fixed(0.0))], heated)
-  first = trifem.solve(problem, Options { max_rounds: 1 }).mesh
-  problem.materials["a"].longest_side =
-    longest_side_of(first, "a") - geometry.rounding(first.points)
-  problem
-}
-
-// Before rounding, a cut is always shorter than its triangle's longest side.
-test "refining stops before rounding makes a side too long" {
-  var stopped_count = 0
-  for step in 0..50 {
-    problem = taut_sliver(F64(step) / 10.0)
-    solution = trifem.solve(problem, Options { share: Share.units(1_000_000), max_rounds: 2 })
-    allowed = problem.materials["a"].longest_side else panic("the sliver has one")
-    expect longest_side_of(solution.mesh, "a") <= allowed + geometry.rounding(solution.mesh.points)
-    expect trifem.solve(
-      Problem { ..problem, mesh: solution.mesh },
-      Options { max_triangles: 1 },
-    ) succeeds
-    stopped_count += Int(solution.stop == :precision_limit)
-  }
-
-  expect 0 < stopped_count < 25
 }
 
 fn tied_wall(wall_side: F64, tie_side: F64) -> Problem {

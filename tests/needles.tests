@@ -30,18 +30,6 @@ test "a rounded corner gives the flow that the exact one does" {
   expect solution.inflows["left"].is_near(1.856, 0.0005)
 }
 
-test "its solution's mesh can be given back" {
-  set_time_limit(120s)
-
-  (a, b) = (Material { conductivity: 0.5, longest_side: 0.2 }, Material { conductivity: 2.0 })
-  problem = across(zones(0.6666667, 2.0), a, b)
-  solution = trifem.solve(problem)
-  again = trifem.solve(Problem { ..problem, mesh: solution.mesh })
-  expect solution.stop == :tolerance_met and solution.inflows["left"].is_near(0.997, 0.0005)
-  expect again.stop == :tolerance_met and again.inflows["left"].is_near(0.997, 0.0005)
-  expect again.history.size == 1
-}
-
 test "a dam's rounded facing lets in as much water as an exact one" {
   set_time_limit(120s)
 

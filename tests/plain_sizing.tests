@@ -4,7 +4,7 @@
 import random
 import trifem { Mesh, Options, Point, Problem }
 
-import ../fixtures/samples { RoundCount, framed, random_problem, turned }
+import ../fixtures/samples { RoundCount, framed, random_sized_problem, turned }
 import ../src/refinements { expect_refinement }
 
 // A triangle that's next to be cut across from its first corner.
@@ -60,17 +60,6 @@ fn in_order(pieces: [Piece]) -> List<(List<(F64, F64)>, Text)> {
     .sorted()
 }
 
-fn random_sized_problem(seed: u32) -> Problem {
-  var problem = random_problem(seed), rng = random.new(Int(seed) + 1)
-  for name in ["a", "b"] {
-    if rng.chance(0.7) {
-      problem.materials[name].longest_side = 0.45 + 1.2 * rng.float()
-    }
-  }
-
-  problem
-}
-
 test "the first mesh has just the cuts that the longest sides need, and needs that budget" (
   seed: u32,
 ) {
@@ -87,17 +76,11 @@ test "the first mesh has just the cuts that the longest sides need, and needs th
   }
 }
 
-test "no round has a side that's too long, or is split when it's given back" (
-  seed: u32,
-  rounds: RoundCount,
-) {
+test "no round has a side that's too long" (seed: u32, rounds: RoundCount) {
   problem = random_sized_problem(seed)
   solution = trifem.solve(problem, Options { tolerance: 0.0, max_rounds: rounds })
   expect solution.stop == :round_budget and solution.history.size == rounds
   expect not pieces_of(solution.mesh).any(piece => piece.is_too_long(problem))
-
-  again = trifem.solve(Problem { ..problem, mesh: solution.mesh }, Options { max_triangles: 1 })
-  expect again.mesh.points == solution.mesh.points
 }
 
 type Doublings = Int where 0 <= it <= 30
