@@ -33,7 +33,7 @@ test "a bad mesh or problem is refused with a reason that can be shown" {
   expect reason_against(problem) == "triangle 4 overlaps another"
 }
 
-test "it stops at the first round that meets the tolerance" {
+test "refining stops at the first round that meets the tolerance" {
   solution = solve(elbow(), Options { tolerance: 0.1 })
   expect solution.stop == :tolerance_met
   expect solution.history.find_where(round => round.relative_error <= 0.1)
@@ -143,6 +143,15 @@ test "any number anywhere gives a finite answer or a refusal" (seed: u8, place: 
   expect numbers.all(found => found.is_finite())
 }
 
+test "thin triangles are solved until rounding takes over, and then refused" {
+  var rod = framed(["a"], left: :fixed(0.0), a: Material { conductivity: 1.0, source: 1.0 })
+  for edit point in rod.mesh.points { point.x *= 1000.0 }
+  expect solve(rod).values[1].is_near(500_000.0, 1.0)
+
+  for edit point in rod.mesh.points { point.x *= 10_000.0 }
+  expect solve(rod, Options { max_triangles: 1000 }) fails OutOfRange {}
+}
+
 test "the field can be read anywhere on the plate, up to its very edge" {
   solution = solve(framed(["aa"], left: :fixed(0.0), right: :fixed(6.0)))
   point = Point { x: each(0.0, 0.3, 1.0, 2.0000000000000004), y: each(-1e-17, 0.3, 1.0) }
@@ -167,13 +176,4 @@ test "there's no field off the plate" {
   solution = solve(elbow(), Options { max_rounds: 2 })
   expect solution.value_at(Point { x: each(1.5, -1e-9, 1e308, F64.infinity(), F64.nan()), y: 1.5 })
     is none
-}
-
-test "thin triangles are solved until rounding takes over, and then refused" {
-  var rod = framed(["a"], left: :fixed(0.0), a: Material { conductivity: 1.0, source: 1.0 })
-  for edit point in rod.mesh.points { point.x *= 1000.0 }
-  expect solve(rod).values[1].is_near(500_000.0, 1.0)
-
-  for edit point in rod.mesh.points { point.x *= 10_000.0 }
-  expect solve(rod, Options { max_triangles: 1000 }) fails OutOfRange {}
 }

@@ -19,7 +19,7 @@ test "a lattice is found to need many triangles, unless it's covered" {
   expect census_of(crossed_bars(8).shapes + [box("a", 0.0, 0.0, 16.0, 16.0)], 2) succeeds
 }
 
-test "it never counts more triangles than the plate has with no points added" (seed: u32) {
+test "the census never counts more triangles than the plate has with no points added" (seed: u32) {
   var rng = random.new(seed), shapes: List<Shape> = [box("a", 0.0, 0.0, 12.0, 12.0)]
   for _ in 0..rng.below(12) {
     (left, low) = (F64(rng.below(10)), F64(rng.below(10)))

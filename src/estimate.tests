@@ -34,6 +34,24 @@ test "a source counts even where there's no jump" {
   expect found.squared_errors.all(squared => squared.is_near(4.0 / 4.0 + 16.0 / 4.0 + 1.0, 1e-12))
 }
 
+// The corners' values are 0, 1/2, 1 and 0, so the lower triangle's flux is (-1/2, -1/2) and the
+// upper one's is (-1, 0). With the source, that leaves 1.5 at the bottom, 1 at the top, 1 at the
+// diagonal and -1.75 at the right. So the diagonal passes on 1.75 to the right and to the left.
+test "one square with a source and an exchange matches an estimate by hand" {
+  heater = Material { conductivity: 1.0, source: 6.0 }
+  found = estimate_of(framed(["a"], left: :fixed(0.0), right: :exchange(3.0, 0.0), a: heater), 0)
+
+  (source, uneven_exchange) = (36.0 * 4.0 * 0.5 / 144.0, 3.0 * 0.25 / 12.0)
+  lower = 1.5 * 1.5 / 2.0 + 1.75 * 1.75 / 2.0 + source + uneven_exchange
+  upper = 1.0 / 2.0 + 1.75 * 1.75 / 2.0 + source
+  expect found.squared_errors[0].is_near(lower, 1e-14)
+  expect found.squared_errors[1].is_near(upper, 1e-14)
+
+  (squared_error, energy) = (lower + upper, 0.25 + 0.5)
+  expect found.error.is_near(squared_error.sqrt(), 1e-14)
+  expect found.relative_error.is_near((squared_error / (energy + squared_error)).sqrt(), 1e-14)
+}
+
 // The slab's true flux is source * (x - 1, 0). The middles of a triangle's sides integrate the
 // squared difference exactly.
 test "the estimate is between the true error and twice that" {
@@ -64,25 +82,7 @@ test "an inflow too faint to square doesn't pass for an exact answer" {
   expect estimate_of(faint, 0) fails OutOfRange {}
 }
 
-// The corners' values are 0, 1/2, 1 and 0, so the lower triangle's flux is (-1/2, -1/2) and the
-// upper one's is (-1, 0). With the source, that leaves 1.5 at the bottom, 1 at the top, 1 at the
-// diagonal and -1.75 at the right. So the diagonal passes on 1.75 to the right and to the left.
-test "one square with a source and an exchange matches an estimate by hand" {
-  heater = Material { conductivity: 1.0, source: 6.0 }
-  found = estimate_of(framed(["a"], left: :fixed(0.0), right: :exchange(3.0, 0.0), a: heater), 0)
-
-  (source, uneven_exchange) = (36.0 * 4.0 * 0.5 / 144.0, 3.0 * 0.25 / 12.0)
-  lower = 1.5 * 1.5 / 2.0 + 1.75 * 1.75 / 2.0 + source + uneven_exchange
-  upper = 1.0 / 2.0 + 1.75 * 1.75 / 2.0 + source
-  expect found.squared_errors[0].is_near(lower, 1e-14)
-  expect found.squared_errors[1].is_near(upper, 1e-14)
-
-  (squared_error, energy) = (lower + upper, 0.25 + 0.5)
-  expect found.error.is_near(squared_error.sqrt(), 1e-14)
-  expect found.relative_error.is_near((squared_error / (energy + squared_error)).sqrt(), 1e-14)
-}
-
-test "a source too faint to square doesn't either, beside a material that has none" {
+test "a source too faint to square doesn't pass for an exact answer, beside a material with none" {
   glow = Material { conductivity: 1.0, source: 1e-200 }
   faint = framed(["a", "b"], left: :fixed(0.0), right: :fixed(0.0), b: glow)
   expect estimate_of(faint, 0) fails OutOfRange {}

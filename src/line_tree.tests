@@ -12,7 +12,7 @@ fn are_within(one: Line, other: Line, distance: F64) -> Bool {
     or [other.from, other.to].any(end => one.distance_to(end) <= distance)
 }
 
-test "it finds each line that a search of them all does, once" (seed: u32, count: u8) {
+test "a tree finds each line that a search of them all does, once" (seed: u32, count: u8) {
   var rng = random.new(seed)
   tree = LineTree(List.filled_by(count, _ => random_line(edit rng)))
   (line, distance) = (random_line(edit rng), F64(rng.below(3)))

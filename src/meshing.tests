@@ -28,7 +28,7 @@ test "a line's point moves to a corner before a side, and only by a millionth of
     == [moved, at(2.0, 2.0)]
 }
 
-test "the size is of the plate that shows, and a point goes to the nearer of two corners" {
+test "the snap distance goes by the plate that shows, and a point goes to the nearer of two corners" {
   shapes = [
     box("a", 0.0, 0.0, 1e3, 1.0),
     box("b", 1e-7, 0.0, 1e3, 1.0),

@@ -59,7 +59,7 @@ test "a grid's fronts are about as large as one of its rows" {
   expect factor(network) is some(factors) and factors.fronts.all(front => front.nodes.size <= 60)
 }
 
-test "they stay so when its nodes are numbered at random" (seed: u32) {
+test "a grid's fronts stay small when its nodes are numbered at random" (seed: u32) {
   var rng = random.new(seed), numbers = List.filled_by(900, at => Int(at))
   rng.shuffle(edit numbers)
   var network = List.filled(900, Node {})
@@ -95,7 +95,7 @@ fn relative_work(network: [Node]) -> F64 {
 
 type FilmCount = Int where 1 <= it <= 3
 
-test "the work stays small where nodes crowd along films, whichever way those lie" (
+test "factoring stays cheap where nodes crowd along films, whichever way those lie" (
   seed: u32,
   count: FilmCount,
 ) {
@@ -118,7 +118,7 @@ test "the work stays small where nodes crowd along films, whichever way those li
   expect relative_work(network_of(plate)) < 5.0
 }
 
-test "it stays small where a sliver is refined along any of its sides" {
+test "factoring stays cheap where a sliver is refined along any of its sides" {
   (side, angle) = (each([0, 1], [1, 2], [0, 2]), each(0.0, 0.3))
   var plate = plain(
     [(0.0, 0.0), (1.0, 0.0), (1.0, 1e-4), (0.0, 1.0), (0.5, -1.0), (2.0, 0.0)],

@@ -43,4 +43,6 @@ test "a greater contrast gives the same values, or a refusal" (seed: u32, contra
   expect_same_values(seed, contrast)
 }
 
-test "so does one where the corrections stall at a wrong level" { expect_same_values(256, 31) }
+test "a contrast whose corrections stall at a wrong level gives the same values, or a refusal" {
+  expect_same_values(256, 31)
+}

@@ -98,7 +98,7 @@ test "a drawing that needs too many triangles is refused" {
   expect refusal_of(fin(), 1000) is :too_many_triangles(1000, _)
 }
 
-test "the limit is used to the last triangle, and doesn't change the mesh" {
+test "a drawing's limit is used to the last triangle, and doesn't change the mesh" {
   drawing = Drawing {
     shapes: [box("a", 0.0, 0.0, 1.0, 1.0), box("b", 0.0, 0.0, 0.7, each(1.0, 0.01))],
   }
@@ -117,6 +117,17 @@ test "a refusal for the limit gives the place where the drawing is finest" {
   expect refusal_of(Drawing { shapes }, each(1, 30, 1000)) is :too_many_triangles(_, finest)
     and 4.99 < finest.x < 6.01
     and finest.y.is_near(7.0, 0.01)
+}
+
+test "the finest place may be between a corner and a side, with no short side near it" {
+  shapes = [
+    box("a", 0.0, 0.0, 9.0, 9.0),
+    box("b", 7.0, 7.0, 8.0, 7.0001),
+    polygon("b", [(2.0, 1e-9), (3.0, 1.0), (1.0, 1.0)]),
+  ]
+
+  expect refusal_of(Drawing { shapes }, 1000) is :too_many_triangles(_, finest)
+    and (finest - at(2.0, 0.0)).length() < 1e-8
 }
 
 test "detail that's too fine for its coordinates is refused, with its place" {
@@ -156,7 +167,7 @@ test "each refusal gives its own reason, in the drawing's terms" {
     == "lines 0 and 1 share a stretch"
 }
 
-test "a line that runs back over itself is refused in those words" {
+test "a line that runs back over itself is said to share a stretch with itself" {
   lines = [line("x", [(1.0, 1.0), (2.0, 2.0), (1.5, 1.5)])]
   expect "{refusal_of(Drawing { shapes: [box("a", 0.0, 0.0, 3.0, 3.0)], lines })}"
     == "line 0 shares a stretch with itself"
@@ -197,27 +208,4 @@ test "a sheet pile is meshed once its faces are named" {
   ]
   solution = solved(mesh, conditions, options: Options { tolerance: 0.02 })
   expect solution.inflows["up"].is_near(0.5, 0.0005)
-}
-
-test "the finest place may be between a corner and a side, with no short side near it" {
-  shapes = [
-    box("a", 0.0, 0.0, 9.0, 9.0),
-    box("b", 7.0, 7.0, 8.0, 7.0001),
-    polygon("b", [(2.0, 1e-9), (3.0, 1.0), (1.0, 1.0)]),
-  ]
-
-  expect refusal_of(Drawing { shapes }, 1000) is :too_many_triangles(_, finest)
-    and (finest - at(2.0, 0.0)).length() < 1e-8
-}
-
-test "a hole may be huge and slanted, and costs the plate no detail" {
-  far = each(1e3, 1e12, 1e150)
-  shapes = [
-    box("a", 0.0, 0.0, 2.0, 2.0),
-    box("b", 1.0, 0.5, 1.0 + 1e-9, 0.5 + 1e-9),
-    polygon("", [(-far, -far), (far, far), (-far, far)]),
-  ]
-
-  mesh = trifem.make_mesh(Drawing { shapes })
-  expect area_of(mesh, "a").is_near(2.0, 1e-12) and area_of(mesh, "b").is_near(1e-18, 1e-24)
 }

@@ -40,7 +40,7 @@ fn block_by_wall(take lines: List<NamedLine>) -> Drawing {
   Drawing { shapes: [box("a", -1.0, 0.0, 0.0, 3.0), box("a", 0.0001, 1.0, 1.0, 2.0)], lines }
 }
 
-test "the faces need names only where they face each other, and several lines may give them" {
+test "a gap's faces need names only where they face each other, and several lines may give them" {
   lines = [upright(0.0, 1.0, 1.4), upright(0.0, 2.0, 1.4), upright(0.0001, 1.0, 2.0)]
   expect gap_in(placed(block_by_wall(lines), each(0.0, 0.3, 2.0))) is none
 }
@@ -52,7 +52,7 @@ test "a line may stop short of a gap's end by rounding, and no more" {
   expect (gap_in(block_by_wall(lines)) is none) == (short < 3e-6)
 }
 
-test "any part of either face that has no name is refused, and that's the place given" {
+test "any part of a gap's face that has no name is refused, and that's the place given" {
   (x, other) = each((0.0, 0.0001), (0.0001, 0.0))
   lines = [upright(x, 1.0, 1.2), upright(x, 1.21, 2.0), upright(other, 1.0, 2.0)]
   expect gap_in(block_by_wall(lines)) is some(place) and (place - at(x, 1.205)).length() < 1e-12

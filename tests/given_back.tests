@@ -223,7 +223,7 @@ test "any mesh that's accepted refines to one that would be accepted too" (
   if narrowness + distance <= 30 { expect solution.stop != :precision_limit }
 }
 
-test "a material that was split for its neighbor's longest side isn't split again" {
+test "two materials that were split for longest sides aren't split again when they're given back" {
   (longest_side, count) = each((none, 21), (some(0.5), 32))
   problem = framed(
     ["ab"],

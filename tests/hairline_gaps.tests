@@ -43,7 +43,7 @@ test "a point that's rounded off its neighbor's side is refused" {
   expect trifem.solve(t_junction(5.0 / 3.0)) fails :hanging_point(6)
 }
 
-test "that plate is whole once it's joined, and has a slit once its faces are named" {
+test "a plate with a rounded point is whole once it's joined, and slit once its faces are named" {
   set_time_limit(120s)  // The default options refine the slit to a large mesh.
 
   var joined = t_junction(1.666667)
@@ -282,7 +282,7 @@ fn rows_facing(bars: [Bar], first: Bar, second: Bar) -> Int {
   longest
 }
 
-// The ticket's rule, row by row and in whole numbers.
+// The rule for hairline gaps, row by row and in whole numbers.
 fn gaps_among(bars: [Bar]) -> List<MeshError> {
   var gaps = List<MeshError>()
   for at, first in bars {

@@ -57,19 +57,6 @@ test "a very strong exchange acts as a fixed value" {
   expect solution.inflows["top"].is_near(elbow_conductance, 1e-3)
 }
 
-// Powers of two scale floats exactly, so even the ties fall the same way.
-test "other units give the same refinement" {
-  var rescaled = elbow()
-  rescaled.materials["a"].conductivity = 1.0 / 65_536.0
-  rescaled.conditions["top"] = :fixed(1024.0)
-  for edit point in rescaled.mesh.points { point = point.scale(1.0 / 4096.0) }
-
-  (first, second) = (trifem.solve(elbow(), options), trifem.solve(rescaled, options))
-  expect first.mesh.triangles == second.mesh.triangles
-  expect first.history.last()?.relative_error == second.history.last()?.relative_error
-  expect first.inflows["top"] == 64.0 * second.inflows["top"]
-}
-
 // With a drop of 1, what a solution conducts above the true `conductance` is its squared error.
 fn expect_honest(problem: Problem, conductance: F64, tolerance: Tolerance) {
   solution = trifem.solve(problem, Options { ..options, tolerance })
@@ -95,7 +82,7 @@ test "a thin cooling fin's error isn't overlooked" {
   expect_honest(fin, 2e-3 * 2.0.tanh(), each(0.1, 0.01))
 }
 
-test "nor is the error where two very different materials meet crosswise" {
+test "the error isn't overlooked where two very different materials meet crosswise" {
   good = Material { conductivity: each(100.0, 1e4, 1e8) }
   board = framed(["ab", "ba"], left: :fixed(1.0), right: :fixed(0.0), b: good)
   expect_honest(board, good.conductivity.sqrt(), 0.3)

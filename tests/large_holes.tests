@@ -43,7 +43,7 @@ test "four large holes trim a square to a few triangles" {
   expect mesh.triangles.size < 50 and area_of(mesh, "a").is_near(3.132078, 5e-7)
 }
 
-test "twenty holes trim it alike, however far they reach" {
+test "twenty holes trim a square alike, however far they reach" {
   mesh = trifem.make_mesh(trimmed_square(20, 10.0, each(2.0, 50.0, 1000.0)))
   expect mesh.triangles.size < 100 and area_of(mesh, "a").is_near(2.027321, 5e-7)
 }
@@ -59,6 +59,18 @@ test "holes that cross far from the plate aren't too fine for it" {
   ]
 
   expect trifem.make_mesh(Drawing { shapes }).triangles.size == 2
+}
+
+test "a hole may be huge and slanted, and costs the plate no detail" {
+  far = each(1e3, 1e12, 1e150)
+  shapes = [
+    box("a", 0.0, 0.0, 2.0, 2.0),
+    box("b", 1.0, 0.5, 1.0 + 1e-9, 0.5 + 1e-9),
+    polygon("", [(-far, -far), (far, far), (-far, far)]),
+  ]
+
+  mesh = trifem.make_mesh(Drawing { shapes })
+  expect area_of(mesh, "a").is_near(2.0, 1e-12) and area_of(mesh, "b").is_near(1e-18, 1e-24)
 }
 
 // Returns what's left of a convex polygon, up to `distance` along `direction`.
@@ -115,7 +127,7 @@ test "holes that cross off the plate leave its mesh as it is" (seed: u32, digits
     == trifem.make_mesh(Drawing { shapes: [square()] })
 }
 
-test "so do long holes that cross just beside it" (seed: u32) {
+test "long holes that cross just beside the plate leave its mesh as it is" (seed: u32) {
   var rng = random.new(seed)
   plate = polygon("a", [(-1.0, -1.0), (1.0, -1.0), (-1.0, 1.0)])
   (hub, reach) = (at(0.9 + 0.1 * rng.float(), 0.9 + 0.1 * rng.float()), 1e4.pow(rng.float()))
@@ -137,14 +149,14 @@ test "lines that cross off the plate are refused for leaving it" (seed: u32, dig
   expect trifem.make_mesh(Drawing { shapes: [square()], lines }) fails :stray_line(_)
 }
 
-test "a hole is out of order only if later ones cover it out there too" {
+test "a hole is out of order only if later ones cover it beyond the plate too" {
   (near, far) = (each(0.5, 30.0), each(100.0, 1e20))
   (large, small) = (box("", near, 0.0, 2.0 * far, far), box("", near, 0.0, far, far))
   expect trifem.make_mesh(Drawing { shapes: [square(), large, small] }) succeeds
   expect trifem.make_mesh(Drawing { shapes: [square(), small, large] }) fails :covered_shape(1)
 }
 
-test "that holds where the holes are tangled out there" {
+test "a covered hole is out of order even where the holes are tangled beyond the plate" {
   shapes = [square(), four_holes()[0]] + four_holes()
   expect trifem.make_mesh(Drawing { shapes }) fails :covered_shape(1)
 }

@@ -51,7 +51,7 @@ test "a side that's too long by more than rounding is split, even far from the o
   expect trifem.solve(problem).mesh.triangles.size == 32
 }
 
-test "another material is only split where it has to be" {
+test "a material with no longest side is only split where its neighbor needs that" {
   (problem, count) = each((squares("ab", 0.5), 5), (squares("ab", 0.5, 0.5), 16))
   solution = trifem.solve(problem)
   expect solution.stop == :tolerance_met and solution.history.size == 1
@@ -79,10 +79,37 @@ test "of two materials of one area, a refusal names the one with the shorter lon
   expect trifem.solve(squares("ab", tiny, 0.1), options) fails :side_over_budget("a", 100)
 }
 
-test "that holds where neither's squares can be counted in a float" {
+test "the shorter longest side is blamed even if neither's squares can be counted in a float" {
   options = Options { max_triangles: 100 }
   expect trifem.solve(squares("ab", 1e-200, 1e-300), options) fails :side_over_budget("b", 100)
   expect trifem.solve(squares("ab", 1e-300, 1e-200), options) fails :side_over_budget("a", 100)
+}
+
+fn tied_wall(wall_side: F64, tie_side: F64) -> Problem {
+  drawing = Drawing {
+    shapes: [box("wall", 0.0, 0.0, 10.0, 0.1), box("tie", 1.0, 0.02, 1.06, 0.08)],
+    lines: [line("bottom", [(0.0, 0.0), (10.0, 0.0)]), line("top", [(0.0, 0.1), (10.0, 0.1)])],
+  }
+
+  Problem {
+    mesh: trifem.make_mesh(drawing),
+    materials: Map.of_pairs([("wall", limited(wall_side)), ("tie", limited(tie_side, 50.0))]),
+    conditions: Map.of_pairs([("bottom", :fixed(1.0)), ("top", :fixed(0.0))]),
+  }
+}
+
+test "a refusal for the budget blames the wall, unless its tie is the costlier" {
+  set_time_limit(120s)
+
+  expect trifem.solve(tied_wall(0.005, 0.001)) fails :side_over_budget("wall", 200_000)
+  expect trifem.solve(tied_wall(0.05, 0.0001)) fails :side_over_budget("tie", 200_000)
+}
+
+test "the wall and its tie are solved with longer sides" {
+  set_time_limit(120s)
+
+  solution = trifem.solve(tied_wall(0.01, 0.001))
+  expect solution.stop == :tolerance_met and solution.inflows["bottom"].is_near(101.2, 0.05)
 }
 
 test "a longest side that the coordinates can't hold is refused" {
@@ -166,31 +193,4 @@ test "the roof of ISO 10211, case 2, with fine insulation" {
   expect longest_side_of(solution.mesh, "insulation") <= 0.003
   expect solution.stop == :tolerance_met and solution.mesh.triangles.size < 60_000
   expect solution.inflows["bottom"].is_near(9.49, 0.005)
-}
-
-fn tied_wall(wall_side: F64, tie_side: F64) -> Problem {
-  drawing = Drawing {
-    shapes: [box("wall", 0.0, 0.0, 10.0, 0.1), box("tie", 1.0, 0.02, 1.06, 0.08)],
-    lines: [line("bottom", [(0.0, 0.0), (10.0, 0.0)]), line("top", [(0.0, 0.1), (10.0, 0.1)])],
-  }
-
-  Problem {
-    mesh: trifem.make_mesh(drawing),
-    materials: Map.of_pairs([("wall", limited(wall_side)), ("tie", limited(tie_side, 50.0))]),
-    conditions: Map.of_pairs([("bottom", :fixed(1.0)), ("top", :fixed(0.0))]),
-  }
-}
-
-test "a refusal for the budget blames the wall, unless its tie is the costlier" {
-  set_time_limit(120s)
-
-  expect trifem.solve(tied_wall(0.005, 0.001)) fails :side_over_budget("wall", 200_000)
-  expect trifem.solve(tied_wall(0.05, 0.0001)) fails :side_over_budget("tie", 200_000)
-}
-
-test "the wall and its tie are solved with longer sides" {
-  set_time_limit(120s)
-
-  solution = trifem.solve(tied_wall(0.01, 0.001))
-  expect solution.stop == :tolerance_met and solution.inflows["bottom"].is_near(101.2, 0.05)
 }

@@ -151,7 +151,7 @@ test "rounded corners give the exact drawing's plate, with no sliver, speck or g
   }
 }
 
-test "the limits are a millionth of the plate's size, and a thousandth of the wedge's length" {
+test "a needle is under a millionth of the plate's size wide, and a thousandth of its own length" {
   (width, length, is_closed) =
     each((0.99e-6, 0.5, true), (1.01e-6, 0.5, false), (5e-7, 5.1e-4, true), (5e-7, 4.9e-4, false))
 
@@ -187,7 +187,7 @@ test "two needles may move a corner in turn, but not by over a millionth in all"
   }
 }
 
-test "a layer that tapers is closed at both ends, and so is one that a later shape hides an end of" {
+test "a layer that tapers is closed at both ends, even if a later shape hides one" {
   var shapes: List<Shape> = [
     box("a", 0.0, 0.0, 1.0, 1.0),
     polygon("b", [(0.25, each(1e-7, -1e-7, 0.0)), (0.75, 3e-7), (0.75, 0.5), (0.25, 0.5)]),
@@ -218,7 +218,7 @@ test "a hole's rounded corner leaves no spike" {
   expect least_height(mesh) > 0.01 and area_of(mesh, "a").is_near(12.0 + 1.0 / 6.0, 1e-12)
 }
 
-test "a side that meets the corner's other side stays joined to it, and so does a line" {
+test "a side or a line that meets a moved corner's other side stays joined to it" {
   // The corner has to go straight up, as it's over a millionth of the size along its own slope.
   corner = (4.0, -5e-6)
   middle = (6.0, -1.0 - 5e-6)
@@ -237,7 +237,7 @@ test "a side that meets the corner's other side stays joined to it, and so does 
   expect length_of(mesh, "slope").is_near(20.0.sqrt(), 8e-6)
 }
 
-test "a gap is refused as before, even where material fills part of it" {
+test "a rounded corner's gap is refused as a hairline, even where material fills part of it" {
   left = polygon("c", [(-2.0, 0.0), (0.0, 0.0), (2.0, 6.0), (-2.0, 6.0)])
   right = polygon("b", [(0.0, 0.0), (4.0, 0.0), (4.0, 5.0), (1.6666667, 5.0)])
   shapes = [box("a", -1.0, -1.0, 3.0, each(0.0, 2.0)), left, right]
@@ -263,7 +263,7 @@ test "a needle that's all that shows of a shape is refused, with its corner" {
     == "the corner at (1.6666667, 5) just misses a side, and leaves a needle that can't be closed"
 }
 
-test "so is one whose closing would open a speck of a void" {
+test "a needle is refused if closing it would open a speck of a void" {
   // The top of "b" only just covers the place where the sides of the last two shapes cross.
   (top, peak) = (1.0 + 2e-7, 1.0 + 1.5e-7)
   shapes = [

@@ -67,7 +67,28 @@ test "units from far beyond everyday ones give the same answer" {
   expect is_answered_alike(each(elbow(), random_problem(1)), units)
 }
 
-test "any units give the same answer, or a refusal" {
+// Powers of two scale floats exactly, so even the ties fall the same way.
+test "other units give the same refinement" {
+  options = Options { tolerance: 0.0, max_triangles: 6000 }
+  var rescaled = elbow()
+  rescaled.materials["a"].conductivity = 1.0 / 65_536.0
+  rescaled.conditions["top"] = :fixed(1024.0)
+  for edit point in rescaled.mesh.points { point = point.scale(1.0 / 4096.0) }
+
+  (first, second) = (trifem.solve(elbow(), options), trifem.solve(rescaled, options))
+  expect first.mesh.triangles == second.mesh.triangles
+  expect first.history.last()?.relative_error == second.history.last()?.relative_error
+  expect first.inflows["top"] == 64.0 * second.inflows["top"]
+}
+
+test "longest sides give the same mesh in any units" {
+  var original = elbow()
+  original.materials["a"].longest_side = each(0.5, 0.5 - 1e-13)
+  units = Units { length: each(-490, -120, 120, 490), conductivity: 0, value: 0 }
+  expect is_answered_alike(original, units)
+}
+
+test "a sweep of all units gives the same answer, or a refusal" {
   original = each(elbow(), random_problem(1))
   for length in -480..=480 by 80 {
     for conductivity in -1060..=1020 by 80 {
@@ -78,17 +99,10 @@ test "any units give the same answer, or a refusal" {
   }
 }
 
-test "longest sides give the same mesh in any units" {
-  var original = elbow()
-  original.materials["a"].longest_side = each(0.5, 0.5 - 1e-13)
-  units = Units { length: each(-490, -120, 120, 490), conductivity: 0, value: 0 }
-  expect is_answered_alike(original, units)
-}
-
 type LengthDoublings = Int where -490 <= it <= 490
 type Doublings = Int where -1074 <= it <= 1023
 
-test "so do units between those" (
+test "random units give the same answer, or a refusal" (
   length: LengthDoublings,
   conductivity: Doublings,
   value: Doublings,
@@ -137,7 +151,7 @@ test "fixed edges that meet divide their flow alike on a tiny plate that conduct
 
 // A product goes wrong silently only in a narrow band at either end of the floats, which a sweep
 // would miss. So this aims conductivity times each power of the other two units at those bands.
-test "so do units that bring any product to the end of the floats" {
+test "units that bring any product to the end of the floats give the same answer, or a refusal" {
   original = each(cold_corners(), random_problem(each(1..5)))
   (length, value) = (each(-470, -150, 150, 470), each(-300, 0, 300))
   for length_power in -2..=2 {
