@@ -16,18 +16,10 @@ pub fn Triangulation.refined(self, marked: [Int]) -> Triangulation {
   // No side is halved that could have been left whole.
   claim @halves_no_more_than_needed(marked, result.middles)
 
-  // No piece is lost or repeated, and what has no halved side stays as it is.
+  // No piece is lost or repeated, each has its parent's origin, and what has no halved side stays
+  // as it is.
   claim result.cells == @cells.flat_map(cell => cell.pieces(result.middles))
   claim result.segments == @segments.flat_map(segment => segment.pieces(result.middles))
-
-  // Each triangle and each named edge is a piece of an old one, and has that one's origin.
-  claim every child in result.cells {
-    any parent in @cells { child.is_piece_of(parent, result.middles) }
-  }
-
-  claim every child in result.segments {
-    any parent in @segments { child.is_piece_of(parent, result.middles) }
-  }
 
   // Named edges meet only where they met before.
   claim every first in result.segments {
@@ -107,9 +99,6 @@ fn split_cells(cells: [Cell], middles: Map<Edge, Int>, first_new: ProofOnly<Int>
   proved require every cell in cells { cell.is_ready_to_split(middles, first_new) }
   claim result == cells.flat_map(cell => cell.pieces(middles))
   claim every child in result { not child.has_halved_side(middles) }
-  claim every child in result {
-    any parent in cells { child.is_piece_of(parent, middles) }
-  }
 
   var pieces = List<Cell>()
   for at, cell in cells {
@@ -144,9 +133,6 @@ fn Cell.halves(self, middle: Int) -> [Cell; 2] {
 
 fn split_segments(segments: [Segment], middles: Map<Edge, Int>) -> List<Segment> {
   claim result == segments.flat_map(segment => segment.pieces(middles))
-  claim every child in result {
-    any parent in segments { child.is_piece_of(parent, middles) }
-  }
 
   var pieces = List<Segment>()
   for at, segment in segments {
@@ -232,29 +218,4 @@ spec fn Cell.is_ready_to_split(self, middles: Map<Edge, Int>, first_new: Int) ->
   (middles.has(@base()) or not @has_halved_side(middles)) and every edge, middle in middles {
     if @has_side(edge) { middle >= first_new }
   }
-}
-
-spec fn Cell.is_piece_of(self, parent: Cell, middles: Map<Edge, Int>) -> Bool {
-  @origin == parent.origin
-    and parent.touches(@apex, middles)
-    and parent.touches(@left, middles)
-    and parent.touches(@right, middles)
-}
-
-spec fn Cell.touches(self, vertex: Int, middles: Map<Edge, Int>) -> Bool {
-  is_on(vertex, Edge(@left, @right), middles)
-    or is_on(vertex, Edge(@apex, @left), middles)
-    or is_on(vertex, Edge(@right, @apex), middles)
-}
-
-spec fn Segment.is_piece_of(self, parent: Segment, middles: Map<Edge, Int>) -> Bool {
-  @origin == parent.origin
-    and is_on(@edge.low, parent.edge, middles)
-    and is_on(@edge.high, parent.edge, middles)
-}
-
-spec fn is_on(vertex: Int, edge: Edge, middles: Map<Edge, Int>) -> Bool {
-  vertex == edge.low
-    or vertex == edge.high
-    or (middles.get(edge) is some(middle) and middle == vertex)
 }
