@@ -1,13 +1,92 @@
 # trifem
 
-A Stet package that solves steady field problems on a plate of any shape: temperature, voltage, seepage, or anything else that follows `-div(conductivity * grad(u)) = source`. You give it a coarse triangle mesh, or have it make one from a drawing. It solves by linear finite elements, estimates the error from the jumps in flow between triangles, bisects the worst ones, and repeats until it meets your tolerance or your budget.
+trifem is a Stet package that works out how heat, current or water flows through a flat plate of any shape, once the flow has settled. You draw the plate, say what it's made of, and say what happens along its edges. The package tells you the temperature, voltage or head of water at every point, and how much flows through each edge. It also estimates how far off that answer is.
 
-Add it with `stet add PATH/TO/THIS/FOLDER local/trifem`.
+The quantity that it solves for is called the **field**. The package covers the plate with a **mesh** of triangles, and finds the field at their corners. Then it cuts the triangles that have the most error in two, and solves again. Each solve is a **round**, and the rounds go on until the answer is as accurate as you asked for, or a limit that you set is reached.
+
+This page begins with an example. After that come the [reference](#reference), the [limits](#limits), and [what's proved and what's only tested](#how-sure-it-is).
+
+## From a drawing to an answer
+Add the package to your project with `stet add PATH/TO/THIS/FOLDER local/trifem`. Then there are four steps.
+
+1. Draw the plate as shapes, and name each shape's material. Draw a named line wherever something enters or leaves it.
+2. Call `make_mesh`, which cuts the drawing into triangles.
+3. Give each material its conductivity, which is how easily things flow through it. Give each line a **condition**, which says what happens along it. Nothing crosses the rest of the plate's outline.
+4. Call `solve`, check why it stopped, and read the answer.
+
+In this example, water stands 5 m deep against an earth dam, and seeps to a drain inside it.
 
 ```stet
-import local/trifem { Material, Mesh, NamedEdge, Options, Point, Problem, Triangle }
+import local/trifem { Drawing, Material, NamedLine, Options, Point, Problem, Shape }
 
-// A steel plate is held at 100 degrees along its foot, and air cools its right side and its top.
+fn points(places: [(F64, F64)]) -> List<Point> { places.map(((x, y)) => Point { x, y }) }
+
+fn main() {
+  outline = points([(0.0, 0.0), (9.0, 0.0), (7.0, 6.0), (2.0, 6.0)])
+  drawing = Drawing {
+    shapes: [Shape { corners: outline, fill: :material("earth") }],
+    lines: [
+      NamedLine { name: "water", path: points([(0.0, 0.0), (1.666667, 5.0)]) },
+      NamedLine { name: "drain", path: points([(5.0, 1.0), (7.0, 1.0)]) },
+    ],
+  }
+
+  // The field is the head of water, which is held at 5 m on the slope and 1 m at the drain.
+  problem = Problem {
+    mesh: trifem.make_mesh(drawing),
+    materials: Map.of_pairs([("earth", Material { conductivity: 1.0 })]),  // In meters a day.
+    conditions: Map.of_pairs([("water", :fixed(5.0)), ("drain", :fixed(1.0))]),
+  }
+
+  // This asks for an estimated error of no more than 2%.
+  solution = trifem.solve(problem, Options { tolerance: 0.02 })
+  Console.print("stopped: {solution.stop.name}")
+  Console.print("seepage: {solution.inflows["water"].to_fixed(2)} m3 a day, per meter of dam")
+  if solution.value_at(Point { x: 3.0, y: 2.0 }) is some(head) {
+    Console.print("head at (3, 2): {head.to_fixed(1)} m")
+  }
+}
+```
+
+It prints:
+
+```text
+stopped: tolerance_met
+seepage: 3.77 m3 a day, per meter of dam
+head at (3, 2): 3.5 m
+```
+
+Always look at `stop`, because `solve` also returns an answer when it has run out of triangles before meeting your tolerance. If a drawing or a problem has no single answer, the call fails with a reason that you can print. You may use any units that agree with each other.
+
+demo/ has a larger example, with two materials and a hole. `stet run demo/main.stet -- dam.svg` prints the error of each round, and saves a picture of the last mesh.
+
+## Reference
+The package solves `-div(conductivity * grad(u)) = source` for the field `u`, by linear finite elements.
+
+### Drawings
+`make_mesh` turns a `Drawing` into a `Mesh`. The same drawing always gives the same mesh.
+
+A **shape** is a polygon, with its corners in either direction. Its `fill` is `:material(name)` or `:hole`. Shapes may overlap, cross, nest and share parts of sides. A later shape covers the earlier ones, and a hole cuts them away. Only what still shows counts, so a covered side costs no triangles, and a hole may reach as far beyond the plate as you like.
+
+A **line** is a name and a path of two or more points, which may end where it began. It may follow any part of the outline, or run inside the plate, across materials and other lines. Many lines may share a name. The sides of triangles that run along a line are the mesh's **named edges**.
+
+The mesh is coarse, with small triangles only where the drawing is fine. It has at most 200,000, or the limit that you give, as in `make_mesh(drawing, max_triangles: 1000)`. No triangle has an angle under 20 degrees, except near a corner where sides or lines meet at under 60 degrees inside the plate. That's within about a third of the shorter side's length. It's all along a **thin wedge**, which is one that's under a thousandth as wide as it's long.
+
+### Rounded coordinates
+Your coordinates may be rounded by up to the **snap distance**, which is a millionth of the plate's width or height, whichever is greater.
+
+- A line's point moves to the nearest corner that shows, or else to the nearest side, if that's within the snap distance.
+- A shape's corner that's within the snap distance of another shape's side can leave a thin wedge of material, which is called a **needle**. It's closed, as if the corner were on that side. That moves nothing by more than the snap distance.
+- Other thin material is kept: a layer of even thickness, a shape that's itself that thin, and a wider wedge.
+
+Rounding can also leave a crack where you meant none. Two sides of the outline, a hole's included, make a **hairline gap** if they face each other across the outside of the plate for some length, and along all of that length they're less than a thousandth of it apart. They may share an end, as at the tip of a slit. Such a gap is refused, in a drawing or in your own mesh. Join the two faces, or name both if you mean a slit, and any condition will do for them. A wider gap is taken as meant. Thin material isn't a gap, and nor is a small step in the outline.
+
+### Your own mesh
+You can also write a mesh yourself, or give back a solution's. It's never altered to mend it. Its triangles have to meet along whole sides, and share their points. Holes and separate parts are fine, but parts can't touch at just a point. Here a steel plate is held at 100 degrees along its foot, and air cools its right side and its top.
+
+```stet
+import local/trifem { Material, Mesh, NamedEdge, Point, Problem, Triangle }
+
 fn main() {
   mesh = Mesh {
     points: [(0.0, 0.0), (0.6, 0.0), (0.6, 1.0), (0.0, 1.0)].map(((x, y)) => Point { x, y }),
@@ -19,66 +98,66 @@ fn main() {
     ],
   }
 
-  problem = Problem {
+  solution = trifem.solve(Problem {
     mesh,
-    materials: Map.of_pairs([("steel", Material { conductivity: 52.0, source: 0.0 })]),
+    materials: Map.of_pairs([("steel", Material { conductivity: 52.0 })]),
     conditions: Map.of_pairs([
       ("foot", :fixed(100.0)),
       ("air", :exchange(coefficient: 750.0, ambient: 0.0)),
     ]),
-  }
+  })
 
-  solution = trifem.solve(problem, Options { tolerance: 0.01 })
-  if solution.stop != :tolerance_met { Log.line("stopped early: {solution.stop.name}") }
-
-  Console.print("{solution.inflows["foot"].round()} W/m")  // 10288 W/m
-  if solution.value_at(Point { x: 0.6, y: 0.2 }) is some(degrees) {
-    Console.print("{degrees.to_fixed(1)} degrees")  // 18.3 degrees
-  }
+  Console.print("{solution.stop.name}: {solution.inflows["foot"].round()} W/m")
 }
 ```
 
-demo/ has a larger example, of seepage under a dam, which starts from a drawing. `stet run demo/main.stet -- dam.svg` prints its error history and saves a picture of its refined mesh.
+It prints:
 
-## From a drawing
-`make_mesh` turns a drawing into an ordinary mesh. The same drawing always gives the same mesh.
-
-```stet
-import local/trifem { Drawing, Material, NamedLine, Options, Point, Problem, Shape }
-
-fn points(places: [(F64, F64)]) -> List<Point> { places.map(((x, y)) => Point { x, y }) }
-
-// Water stands 5 m deep against an earth dam, and seeps to a drain inside it.
-fn main() {
-  outline = points([(0.0, 0.0), (9.0, 0.0), (7.0, 6.0), (2.0, 6.0)])
-  drawing = Drawing {
-    shapes: [Shape { corners: outline, fill: :material("earth") }],
-    lines: [
-      NamedLine { name: "water", path: points([(0.0, 0.0), (1.666667, 5.0)]) },
-      NamedLine { name: "drain", path: points([(5.0, 1.0), (7.0, 1.0)]) },
-    ],
-  }
-
-  problem = Problem {
-    mesh: trifem.make_mesh(drawing),
-    materials: Map.of_pairs([("earth", Material { conductivity: 1.0 })]),
-    conditions: Map.of_pairs([("water", :fixed(5.0)), ("drain", :fixed(1.0))]),
-  }
-
-  solution = trifem.solve(problem, Options { tolerance: 0.02 })
-  Console.print(solution.inflows["water"].to_fixed(2))  // 3.77
-}
+```text
+tolerance_met: 10288 W/m
 ```
 
-- A **shape** is a polygon, with its corners in either direction. Its `fill` is `:material(name)` or `:hole`. Shapes may overlap, cross, nest and share parts of sides. A later shape covers the earlier ones, and a hole cuts them away. Only what still shows counts, so a covered side costs no triangles, and a hole may reach as far beyond the plate as you like.
-- A **line** is a name and a path of two or more points, which may end where it began. It may follow any part of the outline, or run inside the plate, across materials and other lines. Many may share a name. They become the named edges.
-- Your coordinates may be rounded. A line's point moves to the nearest corner that shows, or else to the nearest side, if that's within a millionth of the plate's size, which is the greater of its width and height.
-- So may a shape's corners. Where one is within that millionth of another shape's side, and leaves a wedge of material that's under a thousandth as wide as it's long, that **needle** is closed, as if the corner were on that side. That moves nothing by more than the millionth. So give your coordinates to at least a millionth of the size: a corner that's farther off is taken as meant, and its needle can cost many triangles or the answer.
-- Other thin material is kept: a layer of even thickness, a shape that's itself that thin, and a wider wedge. A corner that only points at a side leaves no wedge, so it stays where it is, and can be refused as too fine. A hairline gap is still refused, and a mesh that you give is never altered.
+### Materials and conditions
+A `Material` has a `conductivity`, and may have a `source`, which is what it produces per unit of area. Each material in the mesh needs an entry, and spare entries are ignored.
 
-No triangle has an angle under 20 degrees, except near a corner where sides or lines meet at under 60 degrees inside the plate. That's within about a third of the shorter side's length, or all along a wedge that's under a thousandth as wide as it's long. The mesh is coarse, with small triangles only where the drawing is fine. It has at most 200,000, or the limit that you give, as in `make_mesh(drawing, max_triangles: 1000)`.
+Each name of an edge needs a condition, and each condition needs an edge. A named edge may be inside the plate, as an electrode or a drain is. Each separate part of the plate needs a fixed or an exchange edge, to set the level of its field.
 
-It fails with a `DrawingError`, which gives a shape or a line by its position in its list, or a place by its coordinates. Of several faults, it gives any one.
+| Condition | Along edges of that name |
+|-|-|
+| `:fixed(value)` | The field has this value. Two different values can't meet at a point, since the flow there would be infinite. Leave an insulated stretch between them, or make one an exchange. |
+| `:inflow(amount)` | This much enters per unit of length. |
+| `:exchange(coefficient, ambient)` | `coefficient * (ambient - u)` enters per unit of length, as when air cools a surface. |
+| `:insulated` | Nothing crosses, as on any side of the outline that has no name. An edge inside the plate can't be insulated. |
+
+### Error and options
+The **flux** is the flow per unit of width. Errors are measured by their **energy**, which is the flux squared over the conductivity, added up over the plate's area. The computed flux jumps from one triangle to the next. The estimated squared error is the energy of the least extra flow that would mend those jumps. In theory the true error is never more, whatever the shapes and the materials.
+
+Each round **marks** the fewest triangles that hold a given share of the squared error. It then **bisects** them, which is to cut them in two, along with any neighbors that would be left with a vertex in the middle of a side.
+
+| Option | Default | Meaning |
+|-|-|-|
+| `tolerance` | 0.01 | The estimated error to reach, as a fraction of the root of the field's energy. That's roughly the relative error of the fluxes, where most of the energy is. |
+| `share` | 0.5 | The share of the squared error that each round marks, as a decimal of up to six places. |
+| `max_triangles` | 200,000 | The **budget** of triangles. It stops before a round that would go over this. |
+| `max_rounds` | none | The most solves, counting the first. |
+
+### A longest side
+To say how fine a material has to be, give it a length, as in `Material { conductivity: 0.000001, longest_side: 0.05 }`. By default it has none. No solution has a triangle with a longer side than its material allows, though a side of just that length, to within rounding, is fine.
+
+Before the first solve, each triangle that's too long is bisected just as a marked one is, and so are its pieces, until none is too long. That splits some neighbors too, whatever their material. It isn't a round, and `make_mesh` takes no part in it. These triangles count toward the budget. Expect 4 to 8 for each square of that side in the material's area, or more if the coarse ones are thin.
+
+### The solution
+| Field | What it holds |
+|-|-|
+| `mesh` | The last round's mesh. |
+| `values` | The field at each of its points. `value_at(point)` gives it anywhere on the plate. |
+| `fluxes`, `squared_errors` | The flux and the squared error in each of its triangles. |
+| `inflows` | The flow in through the edges of each name. A flow out is negative. |
+| `history` | Each round's size and error. |
+| `stop` | `:tolerance_met`, `:triangle_budget`, `:round_budget`, or `:precision_limit` if the coordinates can't hold a finer mesh. |
+
+### Refusals
+`make_mesh` fails with a `DrawingError`, which gives a shape or a line by its position in its list, or a place by its coordinates. Of several faults, it gives any one.
 
 | Refusal | For |
 |-|-|
@@ -88,58 +167,49 @@ It fails with a `DrawingError`, which gives a shape or a line by its position in
 | `:covered_shape` | A shape that later ones cover wholly, since it's most likely out of order. |
 | `:empty_line`, `:stray_line`, `:shared_stretch` | A line that has no length, leaves the plate, or shares a stretch with itself or another. |
 | `:pinch` | Parts of the plate that touch at just a point. |
-| `:hairline_gap` | A hairline gap (see below), unless lines name both of its faces all along it. Each straight stretch of the outline is judged whole, however the shapes or the mesh divide it. |
-| `:unclosed_needle` | A needle that can't be closed, as when it's all that shows of a shape, or when that would open or close a gap. It gives the corner. |
+| `:hairline_gap` | A hairline gap, unless lines name both of its faces all along it. Each straight stretch of the outline is judged whole, however the shapes or the mesh divide it. |
+| `:unclosed_needle` | A needle that can't be closed, as when it's all that shows of a shape, or when that would open or close a gap, or move a corner too far. It gives the corner. |
 | `:too_many_triangles`, `:too_fine` | A drawing that needs more triangles than the limit, or has detail too fine for its coordinates. It gives the place where it's finest. |
 
-A mesh of 200,000 triangles takes 1 to 3 seconds, and so do most refusals for the limit. Shapes' sides take about a second for each 70,000 times that they cross. Beyond 100,000 most covered crossings are skipped, so 3,000 large holes that cross millions of times take 5 seconds and 100 MB. But a few shapes whose own sides cross that often still cost time and memory for each crossing. Where millions of crossings show, the drawing is refused without finding them all, and the worst that was timed took 10 seconds.
-
-## What you give
-Triangles have to meet along whole sides, and share their points. Holes and separate parts are fine, if each part has a fixed or an exchange edge to set its level. A material's `source` is per unit of area. A named edge may also be inside the plate, as an electrode or a drain is.
-
-Rounded coordinates can leave a crack where you meant none. Two sides of the outline, a hole's included, make a **hairline gap** if they face each other across the outside of the plate for some length, and along all of that length they're less than a thousandth of it apart. They may share an end, as at a slit's tip. A mesh with such a gap is refused with `:hairline_gap`, which gives the two sides by their points. Join them, or name both if a slit is meant: any condition will do. Thin material isn't a gap, and nor is a small step in the outline.
-
-A wider gap is taken as meant. In a mesh that you give, the rule looks at two sides at a time, so that includes a long, narrow gap whose faces are cut into sides of under a thousand times its width.
-
-| Condition | Along edges of that name |
-|-|-|
-| `:fixed(value)` | The field has this value. Two different values can't meet at a point, since the flow there would be infinite. |
-| `:inflow(amount)` | This much enters per unit of length. |
-| `:exchange(coefficient, ambient)` | `coefficient * (ambient - u)` enters per unit of length. |
-| `:insulated` | Nothing crosses, as on any side of the outline that has no name. |
-
-| Option | Default | Meaning |
-|-|-|-|
-| `tolerance` | 0.01 | The estimated error to reach, as a fraction of the field's energy norm. That's roughly the relative error of the fluxes, where most of the energy is. |
-| `share` | 0.5 | The share of the squared error that each round marks, as a decimal of up to six places. |
-| `max_triangles` | 200,000 | It stops before a round that would go over this. |
-| `max_rounds` | none | The most solves, counting the first. |
-
-## A longest side
-To say how fine a material has to be, give it a length, as in `Material { conductivity: 0.000001, longest_side: 0.05 }`. By default it has none. No solution has a triangle with a longer side than its material allows, though a side of just that length, to within rounding, is fine.
-
-Before the first solve, each triangle that's too long is bisected just as a marked one is, and so are its pieces, until none is. That splits some neighbors too, whatever their material. It isn't a round: the history begins with the solve on the resulting mesh. It's the same for a mesh that's made from a drawing, and `make_mesh` takes no part in it.
-
-These triangles count toward `max_triangles`. Expect 4 to 8 for each square of that side in the material's area, or more if the coarse ones are thin. A million take roughly 4 to 10 seconds, most of it for their first solve. `solve` fails with a `ProblemError` that names the material if it can't keep to the length:
+`solve` fails with a `MeshError` or a `ProblemError` that names what's at fault, or with `OutOfRange` if the numbers are too extreme for 64-bit floats. A mesh's `:hairline_gap` gives the two sides by their points. These refusals are for longest sides, and name the material:
 
 | Refusal | For |
 |-|-|
-| `:invalid_material` | A longest side that isn't a finite number over 0. A material that no triangle has is ignored. |
-| `:side_over_budget` | Longest sides that need more than `max_triangles`. Raise the budget, or allow longer sides. |
+| `:invalid_material` | A longest side that isn't a finite number over 0. |
+| `:side_over_budget` | Longest sides that need more than the budget. Raise it, or allow longer sides. |
 | `:side_too_fine` | Longest sides that need a triangle, or a gap in a slit, too small for the coordinates. |
 
 Of the materials that have a side that's too long in your mesh, `:side_over_budget` names the one whose area holds the most squares of its longest side, or any of equals. That's a guide to the cost, but thin triangles can make another material the costlier.
 
-## What you get
-A `Solution` has the refined `mesh`, `values` at its points, `fluxes` and `squared_errors` in its triangles, `inflows` by edge name (a flow out is negative), and a `history` with each round's size and error. `stop` is `:tolerance_met`, `:triangle_budget`, `:round_budget` or `:precision_limit`.
+## Limits
+A **sliver** is a triangle that's far longer than it's wide. A **contrast** is one conductivity divided by another.
 
-`solve` fails with a `MeshError` or a `ProblemError` that names what's at fault, or with `OutOfRange` if the numbers are too extreme for 64-bit floats. Triangles 100,000 times as long as they're wide can cause that too, and so can a level that's set only through a far poorer conductor or a very weak exchange.
+### What can be modeled
+- The plate is flat and the flow is steady. A material conducts equally in all directions, and each material, source and condition is the same all over its material or edge.
 
-The estimate is the energy of the least extra flow that would mend the jumps. In theory the true error is never more, whatever the shapes and the materials. On the tests' elbow and heated slab, the estimate is one to two times the true error. It can be far higher where the flow runs across thin triangles: about 80 times, on a heated wall that's 100 times as wide as it's thick.
+### Drawings
+- **Zones that share a slanted side should overlap.** Otherwise rounded corners can leave a gap, which is refused as a hairline. Or two corners can miss the side by the same distance, and leave an even layer that's refused for needing too many triangles. Draw one zone so that it reaches well past that side, and then draw the other over it.
+- **A corner that's off by more than the snap distance is taken as meant,** and its wedge can cost many triangles or the answer. A corner that only points at a side leaves no wedge, so it stays where it is, and can be refused as too fine. So give your coordinates to at least a millionth of the plate's size, and to more digits if you have them.
+- **Three lines that cross at one point at shallow angles can be refused** for sharing a stretch. Add that point to each of their paths.
+- **A straight line along a face that has a rounded corner can be refused** for leaving the plate. Or it can fall inside the plate, where it can't be insulated. Add that corner to the line's path.
+- **A narrow curved gap is solved as a crack, once its sides are short.** The rule for hairline gaps looks at two straight stretches at a time, so it misses a gap whose sides are under a thousand times as long as it's wide. There's no warning. Where parts should touch, draw one over the other, and don't cut a hole to fit it. In your own mesh even a straight gap is missed if its faces are cut that short, so have the parts share their points.
 
-The tolerance is for the whole plate, and not for each edge or part. A part that carries little of the energy may not be refined at all: in a trial, one that conducted a thousandth as well had its flow 12% off. If such a part matters to you, give its material [a longest side](#a-longest-side). The flow through a very short fixed edge that meets a long one can be worse. On slivers, at the default tolerance, it was 4% off where the edge was a hundredth as long, and 40% off at a thousandth. Where two very different materials meet crosswise, as on a checkerboard, no mesh gets near the true field, and `stop` says so.
+### Accuracy
+- **The tolerance is for the whole plate,** and not for each edge or part. A part that carries little of the energy may not be refined at all: in a trial, one that conducted a thousandth as well had its flow 12% off. If such a part matters to you, give its material [a longest side](#a-longest-side).
+- **On slivers, the flow through a very short fixed edge can be far off,** where it meets a long one. At the default tolerance, it was 4% off where the edge was a hundredth as long, 40% off at a thousandth, and nine times too high at a ten-thousandth. A mesh that's made from a drawing gets that last one right.
+- **The estimate can be far above the true error** where the flow runs across slivers. It was about 80 times that, on a heated wall that's 100 times as wide as it's thick. On the tests' elbow and heated slab, it's one to two times.
+- **Where two very different materials meet crosswise,** as on a checkerboard, no mesh gets near the true field, and `stop` says so.
 
-Bisection doesn't mend a coarse triangle's shape, so slivers need many more triangles, and more time, for the same tolerance. With well-shaped ones, refining to a million triangles takes 20 to 30 seconds on one core, and under 1 GB of memory. A round costs about the same for any mesh of its size, however that lies or wherever it's fine. Checking your mesh takes time with the square of the number of long sides of the outline that lie abreast: 1 to 3 seconds for a comb of 4,000 long teeth.
+### Extreme numbers
+- **`OutOfRange` can come from a level that's barely set.** That can happen to a conductor that's set in one about 1e26 times poorer, or where an exchange of about 1e-12 of the plate's conductance is all that sets the level. Triangles 100,000 times as long as they're wide can cause it too.
+- **A longest side can give `OutOfRange` at a contrast of 1e24,** though the same problem is solved without one. Allow longer sides, or lower the contrast.
+
+### Time and size
+- **Bisection doesn't mend a triangle's shape,** so slivers need many more triangles, and more time, for the same tolerance. On slivers a longest side can exceed the budget where a drawing's mesh wouldn't: a fin of 10,000 by 1 with a longest side of 20 is refused as two triangles, and takes 6,144 from a drawing. So start from a drawing.
+- **Solving** up to a million well-shaped triangles takes 20 to 30 seconds on one core, and under 1 GB of memory. A million that come from longest sides take roughly 4 to 10 seconds. A round costs about the same for any mesh of its size, however that lies or wherever it's fine.
+- **Checking your mesh** takes time with the square of the number of long sides of the outline that lie abreast. That's 1 to 3 seconds for a comb of 4,000 long teeth.
+- **Making a mesh** of 200,000 triangles takes 1 to 3 seconds, and so do most refusals for the limit. But one long line can make a finely drawn outline eight times as slow to mesh. Add points along that line's path: cutting it in ten was enough in a trial.
+- **Shapes' sides** take about a second for each 70,000 times that they cross. Beyond 100,000 most covered crossings are skipped, so 3,000 large holes that cross millions of times take 5 seconds and 100 MB. But a few shapes whose own sides cross that often still cost time and memory for each crossing. Where millions of crossings show, the drawing is refused without finding them all, and the worst that was timed took 10 seconds.
 
 ## How sure it is
 **Proved,** for calls that return:
@@ -157,13 +227,13 @@ No proof says that a call returns, that a good problem or drawing is accepted, t
 
 **Checked on every call,** by code that's only tested:
 - That your mesh has no overlap, hanging vertex, pinch or unnamed hairline gap, and that each part of the plate has something to set its level.
-- That a mesh made from a drawing is within your limit, and has no `MeshError`. It's proved that `make_mesh` returns only meshes that pass both checks. `solve` can still refuse one with `OutOfRange`, as where a shape is itself a very thin needle.
-- That closing needles moves no part of a shape's outline by more than a millionth of the plate's size, loses no shape, and opens no void.
+- That a mesh made from a drawing is within your limit, and has no `MeshError`. It's proved that `make_mesh` returns only meshes that pass both checks. `solve` can still refuse one with `OutOfRange`, as where a shape is itself a very thin wedge.
+- That closing needles moves no part of a shape's outline by more than the snap distance, loses no shape, and opens no empty speck in the plate.
 - That no refined triangle, or gap at the tip of a slit, is too small for its coordinates. Where a triangle or a gap is near its limit, each refined mesh gets the whole check that yours does.
 - That rounding leaves no value in doubt by more than a millionth of the largest, as far as a last correction shows.
 - That the flows and sources balance over the whole plate, to a millionth of all that goes in and out. So it says nothing of a flow that's smaller than that. Adding them up by name comes after that check.
 
-**Only tested:**
+**Only tested,** often against a **plain version**, which is a slow and simple program that shares no code with the package:
 - The coordinates: that midpoints are worked out rightly, and that after rounding the pieces still cover their parents, run counterclockwise and have no vertex on another's side.
 - That a solution's mesh is accepted when you give it back. That's tried on slits, and on the narrowest gaps and triangles that are accepted. On random problems, its first round repeats the solution to the last bit. Rounds after that are new ones, and on very thin triangles any new round can fail with `OutOfRange`.
 - The size of the allowance for rounding in a longest side, and that longest sides are refused only when bisecting can't meet them. The first mesh and the budget that it needs are compared with a plain version on random problems.
@@ -178,3 +248,8 @@ No proof says that a call returns, that a good problem or drawing is accepted, t
 - That just the needles are closed. Random drawings with rounded corners are compared with the exact ones, and the limits are tried on examples.
 - A made mesh's angles and size, and that a drawing is refused just when it has a fault. Refusals are compared with a plain version on random boxes and lines at any angle, and the rest are tried on examples.
 - `value_at`.
+
+## Finding your way in the code
+trifem.stet has the public names, and the loop of rounds. src/meshing.stet lists the stages from a drawing to a mesh. NOTES.md has the rules that must always hold, and the finer ones that this page leaves out.
+
+A module's own tests are beside it, and tests/ has those that go through the whole package. test/ has scripts that time large inputs, and one that runs this page's examples. fixtures/ has the drawings, problems and measures that they share.
